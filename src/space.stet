@@ -1,0 +1,18 @@
+// Points in the world. Lengths are whole centimeters, so every comparison is exact, and z is up.
+
+// The world may reach 1,000 km from its origin.
+pub type Coordinate = Int where -100_000_000 <= it <= 100_000_000
+
+pub data Point { x: Coordinate, y: Coordinate, z: Coordinate }
+
+pub fn parse_point(x: Str, y: Str, z: Str) -> Point? {
+  Point { x: try parse_coordinate(x), y: try parse_coordinate(y), z: try parse_coordinate(z) }
+}
+
+fn parse_coordinate(word: Str) -> Coordinate? { Coordinate.of(try word.to_int()) }
+
+expect parse_point("-100000000", "0", "100000000")
+  == Point { x: -100_000_000, y: 0, z: 100_000_000 }
+
+expect parse_point("0", "100000001", "0") is none
+expect parse_point("0", "0", "1.5") is none
