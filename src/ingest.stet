@@ -8,6 +8,10 @@ pub fn apply(edit state: State, header: Header, reports: [Report]) -> Int fails 
   var run = runs.run_for(state.runs.get(header.player), header)
   if not run.take_next(header.number, reports) { return run.taken }
 
+  for report in reports {
+    if report.event is :incident(_) { _ = state.spots.add_incident(report.point, state.radius) }
+  }
+
   state.runs.put(header.player, run)
   run.taken
 }

@@ -1,4 +1,4 @@
-// trouble-spots --players HOST:PORT [--data DIR]
+// trouble-spots --players HOST:PORT [--data DIR] [--radius CM]
 //
 // Collects positions and incidents from automated playtesters. README.md has the protocols.
 import cli
@@ -6,13 +6,23 @@ import net
 import serving
 import system
 import tasks
+import server/config
+import server/rules
 import server/saved_state
 import ./intake
+import ./space { Radius }
 import ./state { database }
 
 data Options is cli.Cli {
   players: net.Address,  // where players send datagrams (UDP)
   data: cli.File?,       // the folder that holds what was collected (data by default)
+  radius: Radius?,       // the clustering radius in centimeters (200 for a new folder)
+}
+
+fn use_radius(radius: Radius) {
+  if database.change(rules.no_caller(), (state, _) => state.set_radius(radius)) { return }
+  saved = database.state().radius
+  fail config.exit_error(2, "this data was collected with --radius {saved}, which can't change")
 }
 
 fn serve(options: Options) {
@@ -29,6 +39,7 @@ fn main() {
   options = cli.read<Options>("trouble-spots")
   data: Path = options.data?.path() else "data"
   with saved_state.Store = database.open_in(data, saved_state.Options {}) {
+    if options.radius is some(radius) { use_radius(radius) }
     database.upkeep().run(() => serve(options))
   }
 }

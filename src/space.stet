@@ -5,6 +5,20 @@ pub type Coordinate = Int where -100_000_000 <= it <= 100_000_000
 
 pub data Point { x: Coordinate, y: Coordinate, z: Coordinate }
 
+// The clustering radius, which is also the scale of the server's grids.
+pub type Radius = Int where 10 <= it <= 10_000
+
+pub fn squared_distance(a: Point, b: Point) -> Int {
+  dx = a.x - b.x
+  dy = a.y - b.y
+  dz = a.z - b.z
+  dx * dx + dy * dy + dz * dz
+}
+
+pub fn Point.is_within(self, distance: Int, other: Point) -> Bool {
+  squared_distance(self, other) <= distance * distance
+}
+
 pub fn parse_point(x: Str, y: Str, z: Str) -> Point? {
   Point { x: try parse_coordinate(x), y: try parse_coordinate(y), z: try parse_coordinate(z) }
 }

@@ -3,13 +3,27 @@ import server/saved_state
 import server/store
 import ./datagram { PlayerName }
 import ./runs { Run }
+import ./space { Radius }
+import ./spots { Spots }
 
-pub data State { runs: store.Table<PlayerName, Run> = store.Table() }
+pub data State {
+  radius: Radius = 200,
+  runs: store.Table<PlayerName, Run> = store.Table(),
+  spots: Spots = Spots(),
+}
 
 pub State is store.Tables
 
 pub const database = saved_state.Database<State>.new()
 
 pub State is saved_state.Stored {
-  fn rules(_before: State, _after: State, edit _tx: saved_state.Tx) {}
+  fn rules(before: State, after: State, edit tx: saved_state.Tx) {
+    tx.guard_rule("a spot is never moved or removed", after.spots.keeps_places_of(before.spots))
+  }
+}
+
+// Returns false if it's too late, because what's saved was measured with another radius.
+pub fn State.set_radius(edit self, radius: Radius) -> Bool {
+  if @runs.size() == 0 { @radius = radius }
+  @radius == radius
 }

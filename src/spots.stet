@@ -1,0 +1,78 @@
+// The trouble spots, which are numbered as they're found and last from one build to the next.
+import server/store
+import ./place { Place }
+import ./space { Point, Radius }
+
+pub type SpotId = Int
+
+// Spots are indexed by the cube that their center is in.
+const bucket_radii = 16
+
+type Bucket = (Int, Int, Int)
+
+fn bucket_of(coordinate: Int, radius: Radius) -> Int { coordinate.floor_div(bucket_radii * radius) }
+
+data PlaceIndexes { bucket: store.Index<Bucket> }
+
+PlaceIndexes is store.Indexes<SpotId, Place> {
+  fn add_keys(edit self, _id: SpotId, place: Place) {
+    Point { x, y, z } = place.center
+    radius = place.radius
+    @bucket.add((bucket_of(x, radius), bucket_of(y, radius), bucket_of(z, radius)))
+  }
+}
+
+pub type Spots {
+  pub readonly places: store.Table<SpotId, Place, store.InMemory, PlaceIndexes> = store.Table(),
+}
+
+pub Spots is store.Tables
+
+pub fn Spots.new() -> Spots { Spots {} }
+
+pub fn Spots.keeps_places_of(self, before: Spots) -> Bool {
+  @places.all_changes(before.places, (_, earlier, later) => {
+    old_place = earlier else return true
+    new_place = later else return false
+    new_place.center == old_place.center
+      and new_place.lowest <= old_place.lowest
+      and new_place.highest >= old_place.highest
+  })
+}
+
+// Returns the buckets along one axis that are within a radius of the range between two coordinates.
+fn buckets_around(a: Int, b: Int, radius: Radius) -> (Int, Int) {
+  (bucket_of(min(a, b) - radius, radius), bucket_of(max(a, b) + radius, radius))
+}
+
+// Returns every spot that could cover a point between these two, and perhaps some others.
+fn Spots.around(self, a: Point, b: Point, radius: Radius) -> List<(SpotId, Place)> {
+  (first_x, last_x) = buckets_around(a.x, b.x, radius)
+  (first_y, last_y) = buckets_around(a.y, b.y, radius)
+  (first_z, last_z) = buckets_around(a.z, b.z, radius)
+  var found = List<(SpotId, Place)>()
+  for x in first_x..=last_x {
+    for y in first_y..=last_y {
+      for z in first_z..=last_z {
+        found.append(@places.all_with_key(it => it.bucket, (x, y, z)).to_list())
+      }
+    }
+  }
+
+  found
+}
+
+// Adds an incident to the nearest spot that covers it, which is the older one in a tie, or else to
+// a new spot.
+pub fn Spots.add_incident(edit self, point: Point, radius: Radius) -> SpotId {
+  covering = @around(point, point, radius).filter(((_, place)) => place.covers(point))
+  nearest = covering.min_by(((id, place)) => (space.squared_distance(place.center, point), id))
+  if nearest is some((id, _)) {
+    _ = @places.update(id, place => place.admit(point))
+    return id
+  }
+
+  id = @places.size() + 1
+  @places.insert(id, Place(point, radius))
+  id
+}

@@ -1,0 +1,66 @@
+// Returns the spot that each incident joins, with a radius of 200.
+fn cluster(incidents: [Point]) -> List<SpotId> {
+  var spots = Spots(), ids = List<SpotId>()
+  for point in incidents { ids.push(spots.add_incident(point, 200)) }
+
+  ids
+}
+
+fn along(xs: [space.Coordinate]) -> List<SpotId> { cluster(xs.map(x => Point { x, y: 0, z: 0 })) }
+
+fn above(zs: [space.Coordinate]) -> List<SpotId> { cluster(zs.map(z => Point { x: 0, y: 0, z })) }
+
+test "an incident joins a spot up to exactly the radius away" {
+  expect along([0, 200, -200, 201]) == [1, 1, 1, 2]
+  expect above([0, 200]) == [1, 1]
+  expect above([0, 201]) == [1, 2]
+  expect cluster([Point { x: 0, y: 0, z: 0 }, Point { x: 120, y: 120, z: 120 }]) == [1, 2]
+}
+
+test "an incident joins the nearest spot, or the older of two that are as near" {
+  expect along([150, -150, -1, 1, 0]) == [1, 2, 2, 1, 1]
+}
+
+test "incidents on a staircase don't join two floors" {
+  expect above([0, 100, 200, 300, 400]) == [1, 1, 1, 2, 2]
+  expect above([150, 0, 300]) == [1, 1, 2]
+}
+
+test "spots are found at the ends of the world" {
+  expect along([100_000_000, -100_000_000, 99_999_900, -99_999_900]) == [1, 2, 1, 2]
+}
+
+// These straddle the corner where eight buckets meet.
+type Nearby = Int where -300 <= it <= 300
+
+test "a spot is on one floor, and a new one opens only if no other fits" (
+  coordinates: List<(Nearby, Nearby, Nearby)>,
+) {
+  points = coordinates.map(((x, y, z)) => Point { x, y, z })
+  var members = Map<SpotId, List<Point>>()
+  for at, id in cluster(points) {
+    point = points[at]
+    if members.get(id) is some(earlier) {
+      expect fits(point, earlier)
+    } else {
+      expect not members.any((_, earlier) => fits(point, earlier))
+    }
+
+    members.get_or_insert(id, []).push(point)
+  }
+}
+
+fn fits(point: Point, members: [Point]) -> Bool {
+  first = members[0]
+  distance = (point.x - first.x).pow(2) + (point.y - first.y).pow(2) + (point.z - first.z).pow(2)
+  distance <= 200 * 200 and members.all(member => (member.z - point.z).abs() <= 200)
+}
+
+test "the store's rule notices a spot that's moved or removed" {
+  var before = Spots(), moved = Spots()
+  _ = before.add_incident(Point { x: 0, y: 0, z: 0 }, 200)
+  _ = moved.add_incident(Point { x: 1, y: 0, z: 0 }, 200)
+  expect before.keeps_places_of(Spots())
+  expect not Spots().keeps_places_of(before)
+  expect not moved.keeps_places_of(before)
+}

@@ -1,0 +1,8 @@
+test "the radius can change only until something has been collected" {
+  var state = State {}
+  expect state.set_radius(300)
+  state.runs.put("ann", Run { id: 1, build: 1 })
+  expect state.set_radius(300)
+  expect not state.set_radius(200)
+  expect state.radius == 300
+}
