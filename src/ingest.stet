@@ -9,7 +9,9 @@ pub fn apply(edit state: State, header: Header, reports: [Report]) -> Int fails 
   if not run.take_next(header.number, reports) { return run.taken }
 
   for report in reports {
-    if report.event is :incident(_) { _ = state.spots.add_incident(report.point, state.radius) }
+    if report.event is :incident(_) {
+      _ = state.spots.add_incident(report.point, run.build, state.radius)
+    }
   }
 
   state.runs.put(header.player, run)

@@ -1,5 +1,7 @@
 // The trouble spots, which are numbered as they're found and last from one build to the next.
 import server/store
+import ./datagram { Build }
+import ./history { History }
 import ./place { Place }
 import ./space { Point, Radius }
 
@@ -24,6 +26,7 @@ PlaceIndexes is store.Indexes<SpotId, Place> {
 
 pub type Spots {
   pub readonly places: store.Table<SpotId, Place, store.InMemory, PlaceIndexes> = store.Table(),
+  pub readonly histories: store.Table<SpotId, History> = store.Table(),
 }
 
 pub Spots is store.Tables
@@ -64,15 +67,22 @@ fn Spots.around(self, a: Point, b: Point, radius: Radius) -> List<(SpotId, Place
 
 // Adds an incident to the nearest spot that covers it, which is the older one in a tie, or else to
 // a new spot.
-pub fn Spots.add_incident(edit self, point: Point, radius: Radius) -> SpotId {
+pub fn Spots.add_incident(edit self, point: Point, build: Build, radius: Radius) -> SpotId {
   covering = @around(point, point, radius).filter(((_, place)) => place.covers(point))
   nearest = covering.min_by(((id, place)) => (space.squared_distance(place.center, point), id))
   if nearest is some((id, _)) {
     _ = @places.update(id, place => place.admit(point))
+    @history_to_edit(id).add_incident(build)
     return id
   }
 
   id = @places.size() + 1
   @places.insert(id, Place(point, radius))
+  @histories.insert(id, History(build, earlier: 0))
   id
+}
+
+fn Spots.history_to_edit(edit self, id: SpotId) -> edit History {
+  edit history = @histories.get_to_edit(id) else panic("every spot has a history")
+  history
 }

@@ -1,7 +1,7 @@
 // Returns the spot that each incident joins, with a radius of 200.
 fn cluster(incidents: [Point]) -> List<SpotId> {
   var spots = Spots(), ids = List<SpotId>()
-  for point in incidents { ids.push(spots.add_incident(point, 200)) }
+  for point in incidents { ids.push(spots.add_incident(point, 1, 200)) }
 
   ids
 }
@@ -58,9 +58,19 @@ fn fits(point: Point, members: [Point]) -> Bool {
 
 test "the store's rule notices a spot that's moved or removed" {
   var before = Spots(), moved = Spots()
-  _ = before.add_incident(Point { x: 0, y: 0, z: 0 }, 200)
-  _ = moved.add_incident(Point { x: 1, y: 0, z: 0 }, 200)
+  _ = before.add_incident(Point { x: 0, y: 0, z: 0 }, 1, 200)
+  _ = moved.add_incident(Point { x: 1, y: 0, z: 0 }, 1, 200)
   expect before.keeps_places_of(Spots())
   expect not Spots().keeps_places_of(before)
   expect not moved.keeps_places_of(before)
+}
+
+test "a spot keeps its number and its history in a later build" {
+  var spots = Spots()
+  for build in [7, 7, 9] {
+    expect spots.add_incident(Point { x: build, y: 0, z: 0 }, build, 200) == 1
+  }
+
+  history = spots.histories.get(1) else panic("no history")
+  expect [7, 8, 9].map(build => history.in_build(build).incidents) == [2, 0, 1]
 }

@@ -1,0 +1,124 @@
+// What happened at one spot in each build, and whether that shows it to be fixed.
+import server/store
+import ./datagram { Build }
+
+// A spot is fixed only once its bug should have struck this many times, and hasn't. If the bug is
+// still there at the same rate, that happens about one time in twenty.
+const missed_strikes = 3
+
+// Spots are ranked as if each had this many more crossings, so that one incident in one crossing
+// doesn't come before ninety in a hundred.
+const benefit_of_doubt = 10
+
+// The fewest clean crossings in one newer build that can show a fix.
+pub type MinClean = Int where 1 <= it <= 1_000_000
+
+pub data Tally {
+  incidents: Size = 0,
+  clean: Size = 0,
+  earlier: Size = 0,  // crossings before the spot was found, which give a rate but never a fix
+}
+
+pub fn Tally.crossings(self) -> Int { @incidents + @clean + @earlier }
+
+pub type Status =
+  | open      // It hasn't been crossed cleanly in a newer build.
+  | checking  // It has, but not often enough.
+  | fixed
+
+pub type History {
+  pub readonly bad_build: Build,  // the newest build with an incident
+  pub readonly tallies: Map<Build, Tally>,
+}
+  claim @tallies.get(@bad_build) is some(tally) and tally.incidents > 0
+  claim every build, tally in @tallies { tally.incidents == 0 or build <= @bad_build }
+
+pub History is store.Row
+
+// Begins with the spot's first incident.
+pub fn History.new(build: Build, earlier: Size) -> History {
+  var tallies = Map<Build, Tally>()
+  tallies[build] = Tally { incidents: 1, earlier }
+  History { bad_build: build, tallies }
+}
+
+pub fn History.in_build(self, build: Build) -> Tally { @tallies.get(build) else Tally {} }
+
+pub fn History.add_incident(edit self, build: Build) {
+  spec before = (old self).in_build(build)
+
+  claim @in_build(build) == Tally { ..before, incidents: before.incidents + 1 }
+  claim every other: Build {
+    other == build or @in_build(other) == (old self).in_build(other)
+  }
+
+  @tallies.get_or_insert(build, Tally {}).incidents += 1
+  @bad_build = max(@bad_build, build)
+}
+
+pub fn History.add_clean_crossing(edit self, build: Build) {
+  spec before = (old self).in_build(build)
+
+  claim @in_build(build) == Tally { ..before, clean: before.clean + 1 }
+  claim every other: Build {
+    other == build or @in_build(other) == (old self).in_build(other)
+  }
+
+  @tallies.get_or_insert(build, Tally {}).clean += 1
+}
+
+// The newest build with an incident is the one that a spot is measured by.
+pub fn History.bad_tally(self) -> Tally { @in_build(@bad_build) }
+
+// A larger one is worse.
+pub fn History.severity(self) -> F64 {
+  tally = @bad_tally()
+  F64(tally.incidents) / F64(tally.crossings() + benefit_of_doubt)
+}
+
+// Counts the clean crossings in all builds that are newer than the last incident.
+pub fn History.clean_since(self) -> Int {
+  @tallies.entry_list().sum(entry => if entry.key > @bad_build { entry.value.clean } else { 0 })
+}
+
+fn History.most_clean_in_a_newer_build(self) -> Size {
+  var most: Size = 0
+  for build, tally in @tallies {
+    if build > @bad_build { most = max(most, tally.clean) }
+  }
+
+  most
+}
+
+// Returns the fewest further clean crossings that could show a fix.
+pub fn History.clean_needed(self, min_clean: MinClean) -> Int {
+  tally = @bad_tally()
+  for_rate = (missed_strikes * tally.crossings()).ceil_div(tally.incidents) - @clean_since()
+  for_minimum = min_clean - @most_clean_in_a_newer_build()
+  max(max(for_rate, for_minimum), 0)
+}
+
+pub fn History.status(self, min_clean: MinClean) -> Status {
+  // **Fixes.** A spot is fixed exactly when a newer build has the minimum of clean crossings, and
+  // all the newer builds together have enough for the old rate to have given three incidents.
+  spec bad = @in_build(@bad_build)
+  spec has_minimum = any build, tally in @tallies {
+    build > @bad_build and tally.clean >= min_clean
+  }
+
+  spec beats_rate = @clean_since() * bad.incidents >= 3 * (bad.incidents + bad.clean + bad.earlier)
+
+  claim (result is :fixed) == (has_minimum and beats_rate)
+
+  // A designer is never told that a spot is fixed while its latest news is an incident.
+  claim if result is :fixed {
+    every troubled, tally in @tallies {
+      if tally.incidents > 0 {
+        any build, later in @tallies { build > troubled and later.clean >= min_clean }
+      }
+    }
+  }
+
+  if @clean_needed(min_clean) == 0 { return :fixed }
+  if @clean_since() > 0 { :checking } else { :open }
+}
