@@ -15,7 +15,7 @@ const max_in_flight = 512
 
 data Arrival { sender: net.Peer, bytes: List<u8> }
 
-// Runs until it's canceled, or the socket fails.
+// Runs until it's canceled.
 pub fn serve(socket: net.Socket) {
   tasks.workers<Arrival>(
     max_tasks: max_in_flight,
@@ -27,6 +27,12 @@ pub fn serve(socket: net.Socket) {
       }
     },
   )
+
+  // Carrying on would leave designers reading results that look current, and aren't.
+  if not tasks.is_canceled() {
+    Log.line("the players' socket failed")
+    tasks.quit(1)
+  }
 }
 
 fn next_arrival(socket: net.Socket) -> tasks.Next<Arrival> {

@@ -1,4 +1,5 @@
-// trouble-spots --players HOST:PORT [--data DIR] [--radius CM]
+// trouble-spots --players HOST:PORT --designers HOST:PORT [--data DIR] [--radius CM]
+//               [--min-clean N]
 //
 // Collects positions and incidents from automated playtesters. README.md has the protocols.
 import cli
@@ -7,16 +8,21 @@ import serving
 import system
 import tasks
 import server/config
+import server/listener
 import server/rules
 import server/saved_state
+import ./history { MinClean }
 import ./intake
 import ./space { Radius }
 import ./state { database }
+import ./talk
 
 data Options is cli.Cli {
-  players: net.Address,  // where players send datagrams (UDP)
-  data: cli.File?,       // the folder that holds what was collected (data by default)
-  radius: Radius?,       // the clustering radius in centimeters (200 for a new folder)
+  players: net.Address,      // where players send datagrams (UDP)
+  designers: net.Address,    // where designers connect (TCP)
+  data: cli.File?,           // the folder that holds what was collected (data by default)
+  radius: Radius?,           // the clustering radius in centimeters (200 for a new folder)
+  min_clean: MinClean = 20,  // the fewest clean crossings in a newer build that show a fix
 }
 
 fn use_radius(radius: Radius) {
@@ -28,8 +34,16 @@ fn use_radius(radius: Radius) {
 fn serve(options: Options) {
   _serving = serving.begin()
   socket = net.listen_udp(options.players.host, options.players.port)
-  Console.line("ready")
-  tasks.cancel_when(() => intake.serve(socket), () => { _ = Signal.wait_for_term() })
+  has_listened = listener.serve(
+    options.designers.host,
+    options.designers.port,
+    talk.options,
+    port => Console.line("ready for designers on {options.designers.line_with_port(port)}"),
+    connection => talk.handle_connection(edit connection, options.min_clean),
+    talk.send_goodbye,
+    background: () => intake.serve(socket),
+  )
+  if not has_listened { tasks.quit(1) }
 }
 
 // The exit code is 2 for a bad option, 3 if the data is in use, 4 if it's damaged, and 1 for any

@@ -1,12 +1,22 @@
 // These tests run the real main on a simulated network, disk and clock.
-import server/scenarios { power_loss, set_disk_fault, start, udp_connect_to, write_bytes }
+import server/scenarios {
+  checkpoint, power_loss, send_sigterm, set_disk_fault, start, udp_connect_to, write_bytes,
+}
 
 with scenarios
 
-const players_port: net.Port = 8090
+const players_port: net.Port = 8091
 
 fn with_server(scenario: fn()) {
-  scenarios.run(main, settings: ["--players", "127.0.0.1:{players_port}"], scenario)
+  addresses = ["--players", "127.0.0.1:8091", "--designers", "127.0.0.1:8090"]
+  scenarios.run(main, settings: addresses + ["--min-clean", "3", "--radius", "100"], scenario)
+}
+
+// Sends a query on a new connection, and returns the reply.
+fn ask(query: Str) -> Text {
+  reply = write_bytes("designer", "{query}\n", 10s).bytes().utf8_lossy()
+  scenarios.close("designer")
+  reply.trim_end()
 }
 
 // Sends a datagram, and returns the reply, which is empty if there wasn't one.
@@ -58,5 +68,41 @@ test "a datagram is acknowledged only once it's on disk" {
     power_loss()
     start([])
     expect send("ann", "REPORT ann 1 5 3\n2 at 0 0 0") == "ACK 5 3"
+  })
+}
+
+test "designers read the worst spots first" {
+  with_server(() => {
+    expect ask("WORST") == "OK 0"
+    expect send("ann", "REPORT ann 7 1 1\n0 stuck 0 0 0") == "ACK 1 1"
+    expect send("bo", "REPORT bo 7 1 1\n0 fell 0 0 101") == "ACK 1 1"
+    expect send("cy", "REPORT cy 7 1 1\n0 fell 50 0 101") == "ACK 1 1"
+
+    upper =
+      "spot 2 open at=0,0,101 build=7 incidents=2 crossings=2 rate=100.00% clean_since=0 needs=3"
+    lower =
+      "spot 1 open at=0,0,0 build=7 incidents=1 crossings=1 rate=100.00% clean_since=0 needs=3"
+    expect ask("WORST") == "OK 2\n{upper}\n{lower}"
+    expect ask("WORST {Int.max_value()}") == "OK 2\n{upper}\n{lower}"
+    expect ask("WORST 1") == "OK 1\n{upper}"
+    expect ask("FIXED") == "OK 0"
+    expect ask("SPOT 1") == "OK 2\n{lower}\nbuild 7 incidents=1 crossings=1 clean=0"
+  })
+}
+
+test "a bad query is told why, and a line that isn't one closes the connection" {
+  with_server(() => {
+    reply = write_bytes("designer", "SPOT 1\nSPOT\nWORST 0\nHELLO\nWORST\n", 1s)
+    expect reply.bytes() == "ERR missing\nERR args\nERR args\nERR unknown\n"
+    expect reply.is_closed()
+  })
+}
+
+test "a shutdown doesn't wait for an idle designer" {
+  with_server(() => {
+    expect write_bytes("designer", "WORST\n", 1s).bytes() == "OK 0\n"
+    since = checkpoint()
+    send_sigterm()
+    expect since.exit_codes() == [0] and checkpoint().at - since.at < 1000
   })
 }

@@ -1,0 +1,76 @@
+// What designers ask, and the lines that answer them. README.md has the format.
+import ./datagram { parse_positive }
+import ./history { History, MinClean }
+import ./space { Point }
+import ./spots { SpotId }
+import ./state { State }
+
+const default_count = 20
+
+pub type Query = worst(count: Int) | fixed(count: Int) | spot(SpotId)
+
+// Why a query has no answer. The designer is sent "ERR" and the case's name.
+pub type Rejection =
+  | unknown  // There's no such command.
+  | args     // Its arguments are wrong.
+  | missing  // There's no such spot.
+
+pub fn parse(line: [u8]) -> Query fails Rejection {
+  text = line.utf8() else fail :unknown
+  match text.words().list() {
+    ["WORST"] => :worst(default_count)
+    ["WORST", count] => :worst(parse_positive(count) else fail :args)
+    ["FIXED"] => :fixed(default_count)
+    ["FIXED", count] => :fixed(parse_positive(count) else fail :args)
+    ["SPOT", id] => :spot(parse_positive(id) else fail :args)
+    ["WORST" | "FIXED" | "SPOT", ..] => fail :args
+    else => fail :unknown
+  }
+}
+
+pub fn answer(state: State, query: Query, min_clean: MinClean) -> List<Text> fails Rejection {
+  match query {
+    :worst(count) => ranking(state, count, min_clean, is_fixed: false)
+    :fixed(count) => ranking(state, count, min_clean, is_fixed: true)
+    :spot(id) => details(state, id, min_clean)
+  }
+}
+
+// Lists the spots that are fixed, or those that aren't, from the worst down.
+fn ranking(state: State, count: Int, min_clean: MinClean, is_fixed: Bool) -> List<Text> {
+  var ranked = List<(F64, SpotId)>()
+  state.spots.histories.scan_from(1, (id, history) => {
+    if (history.status(min_clean) is :fixed) == is_fixed { ranked.push((history.severity(), id)) }
+    true
+  })
+
+  ranked.sort_by(((severity, id)) => (-severity, id))
+  ranked.first_items(min(count, ranked.size)).map(((_, id)) => {
+    history = state.spots.histories.get(id) else panic("it was just ranked")
+    summary(state, id, history, min_clean)
+  })
+}
+
+fn details(state: State, id: SpotId, min_clean: MinClean) -> List<Text> fails Rejection {
+  history = state.spots.histories.get(id) else fail :missing
+  var lines: List<Text> = [summary(state, id, history, min_clean)]
+  for build in history.tallies.keys().sorted() {
+    tally = history.in_build(build)
+    lines.push(
+      "build {build} incidents={tally.incidents} crossings={tally.crossings()} clean={tally.clean}"
+    )
+  }
+
+  lines
+}
+
+fn summary(state: State, id: SpotId, history: History, min_clean: MinClean) -> Text {
+  place = state.spots.places.get(id) else panic("every spot has a place")
+  tally = history.bad_tally()
+  percent = 100.0 * F64(tally.incidents) / F64(tally.crossings())
+  "spot {id} {history.status(min_clean).name} at={commas(place.center)} build={history.bad_build}"
+    + " incidents={tally.incidents} crossings={tally.crossings()} rate={percent.to_fixed(2)}%"
+    + " clean_since={history.clean_since()} needs={history.clean_needed(min_clean)}"
+}
+
+fn commas(point: Point) -> Text { "{point.x},{point.y},{point.z}" }
