@@ -2,13 +2,13 @@
 import server/saved_state
 import server/store
 import ./datagram { PlayerName }
-import ./runs { Run }
+import ./player { Player }
 import ./space { Radius }
 import ./spots { Spots }
 
 pub data State {
   radius: Radius = 200,
-  runs: store.Table<PlayerName, Run> = store.Table(),
+  players: store.Table<PlayerName, Player> = store.Table(),
   spots: Spots = Spots(),
 }
 
@@ -24,6 +24,6 @@ pub State is saved_state.Stored {
 
 // Returns false if it's too late, because what's saved was measured with another radius.
 pub fn State.set_radius(edit self, radius: Radius) -> Bool {
-  if @runs.size() == 0 { @radius = radius }
+  if @players.size() == 0 { @radius = radius }
   @radius == radius
 }

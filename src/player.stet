@@ -1,0 +1,30 @@
+// What we remember of a player between datagrams.
+import ./datagram { Header, Refusal, Report }
+import ./runs { Run }
+import ./trouble { Condition }
+
+pub data Player {
+  run: Run,
+  latest: Report? = none,  // in this run
+  condition: Condition = Condition {},
+}
+
+// Returns the player that a datagram carries on from.
+pub fn resume(saved: Player?, header: Header) -> Player fails Refusal {
+  run = runs.run_for(saved?.run, header)
+  player = saved else return Player { run }
+  if player.run.id == run.id { return player }
+
+  // A player that's restarted where it was stuck is still stuck, but a new build is a new test.
+  if player.run.build == run.build {
+    Player { run, condition: player.condition }
+  } else {
+    Player { run }
+  }
+}
+
+// Returns the report that the player traveled from, or none if it was put where it is now.
+pub fn Player.move(edit self, report: Report) -> Report? {
+  previous = replace(edit @latest, report)
+  if report.event is :spawn { none } else { previous }
+}

@@ -1,0 +1,44 @@
+// Helpers that play through a State with no server. Its radius is 200 cm.
+import ./datagram { Build, Event, GameTime, Header, PlayerName, Report }
+import ./history { Tally }
+import ./ingest
+import ./space { Point }
+import ./state { State }
+
+pub data Bot {
+  name: PlayerName = "ann",
+  build: Build = 1,
+  run: Int = 1,
+  sent: Int = 0,
+  time: GameTime = 0,
+}
+
+pub fn point(x: Int, y: Int = 0, z: Int = 0) -> Point { Point { x, y, z } }
+
+// Sends one report, `after` milliseconds after the last.
+pub fn Bot.report(edit self, edit state: State, event: Event, at: Point, after: Size = 1_000) {
+  @time += after
+  @sent += 1
+  header = Header { player: @name, build: @build, run: @run, number: @sent }
+  taken = ingest.apply(edit state, header, [Report { time: @time, event, point: at }]) catch _ {
+    panic("the report was refused")
+  }
+
+  expect taken == @sent
+}
+
+// Reports each of these places along the x axis, a second apart.
+pub fn Bot.walk(edit self, edit state: State, xs: [Int], y: Int = 0, z: Int = 0) {
+  for x in xs { @report(edit state, :at, point(x, y, z)) }
+}
+
+pub fn Bot.restart(edit self, build: Build) { self = Bot { name: @name, build, run: @run + 1 } }
+
+pub fn tally(state: State, spot: Int, build: Build) -> Tally {
+  (state.spots.histories.get(spot) else panic("no such spot")).in_build(build)
+}
+
+// Returns each spot's count of incidents, in all builds.
+pub fn incidents(state: State) -> List<Int> {
+  state.spots.histories.all().values().map(each => each.tallies.values().sum(it => it.incidents))
+}

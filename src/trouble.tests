@@ -1,0 +1,74 @@
+import ./playtest { Bot, incidents, point }
+import ./state { State }
+
+test "a player that's stuck for an hour is one incident, however often it says so" {
+  var state = State {}, bot = Bot {}
+  period = each(1, 60, 1_200)
+  for second in 0..3_600 {
+    jitter = point(second % 7 * 60, second % 3 * 50)
+    bot.report(edit state, if second % period == 0 { :incident(:stuck) } else { :at }, jitter)
+  }
+
+  expect incidents(state) == [1]
+}
+
+test "a fall that never ends is one incident, where it began" {
+  var state = State {}, bot = Bot {}
+  period = each(1, 30)
+  for second in 0..600 {
+    below = point(second * 300, 0, second * -5_000)
+    bot.report(edit state, if second % period == 0 { :incident(:fell) } else { :at }, below)
+  }
+
+  expect incidents(state) == [1]
+  expect state.spots.places.get(1)?.center == point(0)
+}
+
+test "a player that's stuck in a moving train is one incident" {
+  var state = State {}, bot = Bot {}
+  for second in 0..600 {
+    bot.report(edit state, :incident(:stuck), point(second * 1_000))
+  }
+
+  expect incidents(state) == [1]
+}
+
+test "a player that keeps being put back where it's stuck is one incident" {
+  var state = State {}, bot = Bot {}
+  for _ in 0..10 {
+    bot.report(edit state, :incident(:stuck), point(0), after: 60_000)
+    bot.report(edit state, :spawn, point(50))
+    bot.report(edit state, :incident(:stuck), point(0), after: 60_000)
+    bot.restart(build: 1)
+  }
+
+  expect incidents(state) == [1]
+}
+
+test "a player that gets away for five seconds can have another incident" {
+  var state = State {}, bot = Bot {}
+  (x, away, expected) = each((401, 5_000, 2), (400, 5_000, 1), (401, 4_999, 1))
+  bot.report(edit state, :incident(:stuck), point(0))
+  bot.report(edit state, :at, point(x), after: away)
+  bot.report(edit state, :incident(:stuck), point(0))
+  expect incidents(state) == [expected]
+}
+
+test "a spawn somewhere else, or a new build, ends the trouble at once" {
+  var state = State {}, bot = Bot {}
+  bot.report(edit state, :incident(:fell), point(0))
+  bot.report(edit state, :spawn, point(1_000))
+  bot.report(edit state, :incident(:fell), point(0))
+  bot.restart(build: 2)
+  bot.report(edit state, :incident(:fell), point(0))
+  expect incidents(state) == [3]
+}
+
+test "trouble that's carried into a new run can end by that run's clock" {
+  var state = State {}, bot = Bot {}
+  bot.report(edit state, :incident(:stuck), point(0), after: 3_600_000)
+  bot.restart(build: 1)
+  bot.walk(edit state, [0, 500, 1_000, 1_500, 2_000, 2_500])
+  bot.report(edit state, :incident(:stuck), point(3_000))
+  expect incidents(state) == [1, 1]
+}
