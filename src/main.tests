@@ -1,4 +1,5 @@
 // These tests run the real main on a simulated network, disk and clock.
+import tasks
 import server/scenarios {
   checkpoint, power_loss, send_sigterm, set_disk_fault, start, udp_connect_to, write_bytes,
 }
@@ -104,5 +105,54 @@ test "a shutdown doesn't wait for an idle designer" {
     since = checkpoint()
     send_sigterm()
     expect since.exit_codes() == [0] and checkpoint().at - since.at < 1000
+  })
+}
+
+// Returns a datagram in which a player runs through the origin, and on for five seconds.
+fn crossing(player: Str, build: Int, run: Int = 1) -> Text {
+  reports = List.filled_by(7, second => "{second * 1_000} at {second * 600 - 300} 0 0")
+  "REPORT {player} {build} {run} 1\n{reports.join("\n")}"
+}
+
+test "a spot is fixed by clean crossings in a newer build, and reopens if the bug returns" {
+  with_server(() => {
+    expect send("ann", "REPORT ann 7 1 1\n0 fell 0 0 0") == "ACK 1 1"
+    for player in ["bo", "cy"] { expect send(player, crossing(player, build: 8)) == "ACK 1 1" }
+
+    spot = "at=0,0,0 build=7 incidents=1 crossings=1 rate=100.00%"
+    expect ask("WORST") == "OK 1\nspot 1 checking {spot} clean_since=2 needs=1"
+    expect send("di", crossing("di", build: 8)) == "ACK 1 1"
+    expect ask("WORST") == "OK 0"
+    expect ask("FIXED") == "OK 1\nspot 1 fixed {spot} clean_since=3 needs=0"
+
+    expect send("ann", "REPORT ann 8 2 1\n0 fell 10 0 0") == "ACK 2 1"
+    expect ask("FIXED") == "OK 0"
+    expect ask("WORST")
+      == "OK 1\nspot 1 open at=0,0,0 build=8 incidents=1 crossings=4 rate=25.00% clean_since=0 needs=12"
+  })
+}
+
+test "players that cross at once, and repeat their datagrams, each count once" {
+  with_server(() => {
+    expect send("ann", "REPORT ann 7 1 1\n0 fell 0 0 0") == "ACK 1 1"
+    replies = simulate(only: [], () => {
+      tasks.map_index(4, i => send("socket-{i}", crossing("bot-{i % 2}", build: 8)))
+    })
+
+    expect replies.all(reply => reply == "ACK 1 1")
+    expect ask("SPOT 1").ends_with("\nbuild 8 incidents=0 crossings=2 clean=2")
+  })
+}
+
+// This runs many times, with a crash, a power loss or a bad disk at each write and sync in turn.
+test "whatever fails, an acknowledged datagram is kept, and one that's sent again counts once" {
+  with_server(() => {
+    expect send("ann", "REPORT ann 7 1 1\n0 fell 0 0 0") == "ACK 1 1"
+    reply = simulate(() => send("first-try", crossing("bo", build: 8)))
+
+    counted_once = "\nbuild 8 incidents=0 crossings=1 clean=1"
+    if reply == "ACK 1 1" { expect ask("SPOT 1").ends_with(counted_once) }
+    expect send("second-try", crossing("bo", build: 8)) == "ACK 1 1"
+    expect ask("SPOT 1").ends_with(counted_once)
   })
 }

@@ -1,4 +1,5 @@
 // What we remember of a player between datagrams.
+import ./crossings { Crossings }
 import ./datagram { Header, Refusal, Report }
 import ./runs { Run }
 import ./trouble { Condition }
@@ -7,6 +8,7 @@ pub data Player {
   run: Run,
   latest: Report? = none,  // in this run
   condition: Condition = Condition {},
+  crossings: Crossings = Crossings {},
 }
 
 // Returns the player that a datagram carries on from.

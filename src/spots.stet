@@ -4,6 +4,7 @@ import ./datagram { Build }
 import ./history { History }
 import ./place { Place }
 import ./space { Point, Radius }
+import ./stride { Stride }
 
 pub type SpotId = Int
 
@@ -80,6 +81,18 @@ pub fn Spots.add_incident(edit self, point: Point, build: Build, radius: Radius)
   @places.insert(id, Place(point, radius))
   @histories.insert(id, History(build, earlier: 0))
   id
+}
+
+// Returns the spots that a stride enters from outside, even if it also leaves them.
+pub fn Spots.entered_by(self, stride: Stride, radius: Radius) -> List<(SpotId, Place)> {
+  @around(stride.from, stride.to, radius).filter(((_, place)) => {
+    not place.covers(stride.from)
+      and (place.covers(stride.to) or place.covers(stride.nearest_to(place.center)))
+  })
+}
+
+pub fn Spots.add_clean_crossing(edit self, id: SpotId, build: Build) {
+  @history_to_edit(id).add_clean_crossing(build)
 }
 
 fn Spots.history_to_edit(edit self, id: SpotId) -> edit History {

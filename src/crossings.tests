@@ -1,0 +1,102 @@
+import ./playtest { Bot, point, tally }
+import ./state { State }
+
+// A spot at the origin, from build 1, and a player that's about to cross it in build 2.
+fn setting() -> (State, Bot) {
+  var state = State {}, finder = Bot { name: "finder" }
+  finder.report(edit state, :incident(:fell), point(0))
+  (state, Bot { build: 2 })
+}
+
+fn clean(state: State) -> Int { tally(state, spot: 1, build: 2).clean }
+
+// Takes five seconds, well away from the spot.
+const onward = [600, 700, 800, 900, 1_000]
+
+test "a crossing is clean once the player has been away for five seconds" {
+  var (state, bot) = setting()
+  bot.walk(edit state, [-500, 0, 400, 500, 600, 700, 800])
+  bot.report(edit state, :at, point(900), after: 999)
+  expect clean(state) == 0
+  bot.report(edit state, :at, point(900), after: 1)
+  expect clean(state) == 1
+  bot.walk(edit state, onward)
+  expect clean(state) == 1
+}
+
+test "a path crosses a spot if it comes within the radius, even between two reports" {
+  var (state, bot) = setting()
+  (y, z, expected) = each((0, 0, 1), (200, 0, 1), (201, 0, 0), (0, -200, 1), (0, 201, 0))
+  bot.walk(edit state, [-700, 500], y, z)
+  bot.walk(edit state, onward, y, z)
+  expect clean(state) == expected
+}
+
+test "a path on the floor above a spot's incidents doesn't cross it" {
+  var (state, bot) = setting()
+  var below = Bot { name: "below" }
+  below.report(edit state, :incident(:stuck), point(0, 0, -150))
+  bot.walk(edit state, [-500, 0, 500], z: 150)
+  bot.walk(edit state, onward, z: 150)
+  expect clean(state) == 0
+}
+
+test "pacing around a spot for an hour is one crossing" {
+  var (state, bot) = setting()
+  for _ in 0..900 { bot.walk(edit state, [-500, 0, 500, 190]) }
+
+  expect clean(state) == 0
+  bot.walk(edit state, onward)
+  expect clean(state) == 1
+}
+
+test "a player that comes back later crosses again" {
+  var (state, bot) = setting()
+  for _ in 0..3 {
+    bot.walk(edit state, [500, 0])
+    bot.walk(edit state, onward)
+  }
+
+  expect clean(state) == 3
+}
+
+test "an incident just after a crossing spoils it, wherever the player says that it was" {
+  var (state, bot) = setting()
+  bot.walk(edit state, [-500, 0, 500, 600, 700, 800])
+  bot.report(edit state, :incident(:fell), point(each(0, 900)))
+  for _ in 0..3 { bot.walk(edit state, onward) }
+
+  expect clean(state) == 0
+}
+
+test "a player that falls through a spot from the floor above doesn't cross it" {
+  var (state, bot) = setting()
+  bot.report(edit state, :incident(:fell), point(0, 0, 6_000))
+  for second in 1..30 {
+    bot.report(edit state, :at, point(0, 0, 6_000 - second * 600))
+  }
+
+  expect clean(state) == 0
+}
+
+type Gap = spawn | teleport | dash | silence | restart
+
+test "a crossing that we didn't see all of isn't clean" {
+  var (state, bot) = setting()
+  bot.walk(edit state, [-500, -100])
+  x = each(100, 500)
+  match each(Gap.all) {
+    :spawn => bot.report(edit state, :spawn, point(x))
+    :teleport => bot.report(edit state, :at, point(1_901))
+    :dash => bot.report(edit state, :at, point(x), after: 19)
+    :silence => bot.report(edit state, :at, point(x), after: 2_001)
+    :restart => {
+      bot.restart(build: 2)
+      bot.walk(edit state, [x])
+    }
+  }
+
+  for _ in 0..2 { bot.walk(edit state, onward) }
+
+  expect clean(state) == 0
+}

@@ -1,0 +1,41 @@
+// The path between two reports, which is taken for a straight line if they're close enough.
+import ./datagram { Report }
+import ./space { Point, Radius }
+
+const max_silence = 2_000  // milliseconds
+const max_radii = 10
+const max_speed = 10  // centimeters a millisecond, or 360 km/h
+
+pub data Stride { from: Point, to: Point }
+
+// Returns none if we can't say which way the player came, as after a teleport that it didn't
+// report.
+pub fn between(previous: Report?, report: Report, radius: Radius) -> Stride? {
+  before = try previous
+  elapsed = report.time - before.time
+  if not (0 <= elapsed <= max_silence) { return none }
+  if not report.point.is_within(min(max_radii * radius, max_speed * elapsed), before.point) {
+    return none
+  }
+
+  Stride { from: before.point, to: report.point }
+}
+
+// Returns the point that's `part` of `whole` of the way along.
+pub fn Stride.point_at(self, part: Int, whole: Int) -> Point {
+  require 0 <= part <= whole and whole > 0
+
+  Point {
+    x: @from.x + (@to.x - @from.x) * part / whole,
+    y: @from.y + (@to.y - @from.y) * part / whole,
+    z: @from.z + (@to.z - @from.z) * part / whole,
+  }
+}
+
+pub fn Stride.nearest_to(self, target: Point) -> Point {
+  whole = space.squared_distance(@from, @to)
+  part = (target.x - @from.x) * (@to.x - @from.x)
+    + (target.y - @from.y) * (@to.y - @from.y)
+    + (target.z - @from.z) * (@to.z - @from.z)
+  if part <= 0 { @from } else if part >= whole { @to } else { @point_at(part, whole) }
+}
