@@ -1,9 +1,11 @@
 // Applies a datagram to the State. That's a draft, which is discarded if the datagram is refused.
 import ./datagram { Header, Refusal, Report }
+import ./grid
 import ./player { Player, resume }
+import ./space { Point }
 import ./spots
 import ./state { State }
-import ./stride
+import ./stride { Stride }
 
 // Returns how many of the run's datagrams have now been taken.
 pub fn apply(edit state: State, header: Header, reports: [Report]) -> Int fails Refusal {
@@ -25,20 +27,43 @@ fn follow(edit state: State, edit player: Player, report: Report) {
     spots.Spots.add_clean_crossing never called and player.crossings.unfinished.is_empty()
   }
 
-  radius = state.radius
-  build = player.run.build
   previous = player.move(report)
-  if player.condition.observe(previous, report, radius) {
-    _ = state.spots.add_incident(report.point, build, radius)
+  if player.condition.observe(previous, report, state.radius) {
+    record_incident(edit state, player, report)
   }
 
   if player.condition.trouble is not none { return player.crossings.spoil() }
-  path = stride.between(previous, report, radius) else return player.crossings.spoil()
-  for (id, place) in state.spots.entered_by(path, radius) {
+
+  if stride.between(previous, report, state.radius) is some(path) {
+    record_travel(edit state, edit player, path.points(spacing: state.radius / 2))
+    record_crossings(edit state, edit player, path, report)
+  } else {
+    record_travel(edit state, edit player, [report.point])
+    player.crossings.spoil()
+  }
+}
+
+fn record_incident(edit state: State, player: Player, report: Report) {
+  build = player.run.build
+
+  // The last crossing of the cell is taken to be the one that ended in this incident.
+  traffic = state.traffic.crossings(grid.cell_of(report.point, state.radius), build)
+  _ = state.spots.add_incident(report.point, build, state.radius, earlier: max(traffic - 1, 0))
+}
+
+fn record_travel(edit state: State, edit player: Player, points: [Point]) {
+  for point in points {
+    cell = grid.cell_of(point, state.radius)
+    if player.footprints.step_into(cell) { state.traffic.add_crossing(cell, player.run.build) }
+  }
+}
+
+fn record_crossings(edit state: State, edit player: Player, path: Stride, report: Report) {
+  for (id, place) in state.spots.entered_by(path, state.radius) {
     player.crossings.enter(id, place.center, report.time)
   }
 
-  for crossing in player.crossings.finish(report, radius) {
-    state.spots.add_clean_crossing(crossing.spot, build)
+  for crossing in player.crossings.finish(report, state.radius) {
+    state.spots.add_clean_crossing(crossing.spot, player.run.build)
   }
 }

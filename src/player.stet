@@ -2,6 +2,7 @@
 import ./crossings { Crossings }
 import ./datagram { Header, Refusal, Report }
 import ./runs { Run }
+import ./traffic { Footprints }
 import ./trouble { Condition }
 
 pub data Player {
@@ -9,6 +10,7 @@ pub data Player {
   latest: Report? = none,  // in this run
   condition: Condition = Condition {},
   crossings: Crossings = Crossings {},
+  footprints: Footprints = Footprints {},
 }
 
 // Returns the player that a datagram carries on from.

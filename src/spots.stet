@@ -67,8 +67,14 @@ fn Spots.around(self, a: Point, b: Point, radius: Radius) -> List<(SpotId, Place
 }
 
 // Adds an incident to the nearest spot that covers it, which is the older one in a tie, or else to
-// a new spot.
-pub fn Spots.add_incident(edit self, point: Point, build: Build, radius: Radius) -> SpotId {
+// a new spot. `earlier` is the number of crossings that a new one begins with.
+pub fn Spots.add_incident(
+  edit self,
+  point: Point,
+  build: Build,
+  radius: Radius,
+  earlier: Size = 0,
+) -> SpotId {
   covering = @around(point, point, radius).filter(((_, place)) => place.covers(point))
   nearest = covering.min_by(((id, place)) => (space.squared_distance(place.center, point), id))
   if nearest is some((id, _)) {
@@ -79,7 +85,7 @@ pub fn Spots.add_incident(edit self, point: Point, build: Build, radius: Radius)
 
   id = @places.size() + 1
   @places.insert(id, Place(point, radius))
-  @histories.insert(id, History(build, earlier: 0))
+  @histories.insert(id, History(build, earlier))
   id
 }
 

@@ -5,11 +5,13 @@ import ./datagram { PlayerName }
 import ./player { Player }
 import ./space { Radius }
 import ./spots { Spots }
+import ./traffic { Traffic }
 
 pub data State {
   radius: Radius = 200,
   players: store.Table<PlayerName, Player> = store.Table(),
   spots: Spots = Spots(),
+  traffic: Traffic = Traffic(),
 }
 
 pub State is store.Tables

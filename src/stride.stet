@@ -32,6 +32,12 @@ pub fn Stride.point_at(self, part: Int, whole: Int) -> Point {
   }
 }
 
+// Returns points no further apart than `spacing`, which include the end but not the start.
+pub fn Stride.points(self, spacing: Int) -> List<Point> {
+  count = space.squared_distance(@from, @to).isqrt() / spacing + 1
+  List.filled_by(count, i => @point_at(i + 1, count))
+}
+
 pub fn Stride.nearest_to(self, target: Point) -> Point {
   whole = space.squared_distance(@from, @to)
   part = (target.x - @from.x) * (@to.x - @from.x)
