@@ -7,7 +7,8 @@ pub type Build = Int where it >= 0
 // Milliseconds of game time, from whatever start the player likes.
 pub type GameTime = Size
 
-pub type PlayerName = Text where 1 <= it.size <= 64
+// Names are shown in designers' terminals, so they're printable ASCII.
+pub type PlayerName = Text where 1 <= it.size <= 64 and it.bytes.all(byte => byte is '!'..='~')
 
 pub data Header { player: PlayerName, build: Build, run: Int, number: Int }
 

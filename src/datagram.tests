@@ -5,6 +5,7 @@ test "a header needs a name, a build, and a positive run and number" {
   words = each("a 1 1", "a 1 1 1 1", "a -1 1 1", "a 1 0 1", "a 1 1 0", "a v2 1 1")
   expect parse_header("REPORT {words}") is none
   expect parse_header("REPORT {"a".repeat(65)} 1 1 1") is none
+  expect parse_header("REPORT a\0b 1 1 1") is none
 }
 
 test "any report reads back the same" (report: Report) {

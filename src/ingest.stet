@@ -1,5 +1,6 @@
 // Applies a datagram to the State. That's a draft, which is discarded if the datagram is refused.
-import ./datagram { Header, Refusal, Report }
+import ./approach { Approach, Waypoint }
+import ./datagram { Header, IncidentKind, PlayerName, Refusal, Report }
 import ./grid
 import ./player { Player, resume }
 import ./space { Point }
@@ -12,13 +13,13 @@ pub fn apply(edit state: State, header: Header, reports: [Report]) -> Int fails 
   var player = resume(state.players.get(header.player), header)
   if not player.run.take_next(header.number, reports) { return player.run.taken }
 
-  for report in reports { follow(edit state, edit player, report) }
+  for report in reports { follow(edit state, header.player, edit player, report) }
 
   state.players.put(header.player, player)
   header.number
 }
 
-fn follow(edit state: State, edit player: Player, report: Report) {
+fn follow(edit state: State, name: PlayerName, edit player: Player, report: Report) {
   // **Clean crossings.** None is counted at an incident, a spawn or the start of a run, or while
   // the player is in trouble, and none that was under way then is left to be counted later.
   claim if report.event is not :at
@@ -28,10 +29,12 @@ fn follow(edit state: State, edit player: Player, report: Report) {
   }
 
   previous = player.move(report)
-  if player.condition.observe(previous, report, state.radius) {
-    record_incident(edit state, player, report)
+  is_new = player.condition.observe(previous, report, state.radius)
+  if is_new and report.event is :incident(kind) {
+    record_incident(edit state, name, player, kind, report)
   }
 
+  player.trail.add(report, state.radius)
   if player.condition.trouble is not none { return player.crossings.spoil() }
 
   if stride.between(previous, report, state.radius) is some(path) {
@@ -43,12 +46,25 @@ fn follow(edit state: State, edit player: Player, report: Report) {
   }
 }
 
-fn record_incident(edit state: State, player: Player, report: Report) {
+fn record_incident(
+  edit state: State,
+  name: PlayerName,
+  player: Player,
+  kind: IncidentKind,
+  report: Report,
+) {
   build = player.run.build
 
   // The last crossing of the cell is taken to be the one that ended in this incident.
   traffic = state.traffic.crossings(grid.cell_of(report.point, state.radius), build)
-  _ = state.spots.add_incident(report.point, build, state.radius, earlier: max(traffic - 1, 0))
+  id = state.spots.add_incident(report.point, build, state.radius, earlier: max(traffic - 1, 0))
+  state.spots.add_approach(id, Approach {
+    player: name,
+    build,
+    kind,
+    lead_up: player.trail.lead_up_to(report),
+    incident: Waypoint { time: report.time, point: report.point },
+  })
 }
 
 fn record_travel(edit state: State, edit player: Player, points: [Point]) {

@@ -75,19 +75,24 @@ test "a datagram is acknowledged only once it's on disk" {
 test "designers read the worst spots first" {
   with_server(() => {
     expect ask("WORST") == "OK 0"
-    expect send("ann", "REPORT ann 7 1 1\n0 stuck 0 0 0") == "ACK 1 1"
+    expect send("ann", "REPORT ann 7 1 1\n0 at -500 0 0\n1500 stuck 0 0 0") == "ACK 1 1"
     expect send("bo", "REPORT bo 7 1 1\n0 fell 0 0 101") == "ACK 1 1"
-    expect send("cy", "REPORT cy 7 1 1\n0 fell 50 0 101") == "ACK 1 1"
+    expect send("cy", "REPORT cy 7 1 1\n0 other 50 0 101") == "ACK 1 1"
 
-    upper =
-      "spot 2 open at=0,0,101 build=7 incidents=2 crossings=2 rate=100.00% clean_since=0 needs=3"
-    lower =
-      "spot 1 open at=0,0,0 build=7 incidents=1 crossings=1 rate=100.00% clean_since=0 needs=3"
+    upper = "spot 2 open fell,other at=0,0,101 build=7 incidents=2 crossings=2 rate=100.00% clean_since=0 needs=3"
+    lower = "spot 1 open stuck at=0,0,0 build=7 incidents=1 crossings=1 rate=100.00% clean_since=0 needs=3"
     expect ask("WORST") == "OK 2\n{upper}\n{lower}"
     expect ask("WORST {Int.max_value()}") == "OK 2\n{upper}\n{lower}"
     expect ask("WORST 1") == "OK 1\n{upper}"
     expect ask("FIXED") == "OK 0"
-    expect ask("SPOT 1") == "OK 2\n{lower}\nbuild 7 incidents=1 crossings=1 clean=0"
+    expect ask("SPOT 1") == """
+      OK 5
+      {lower}
+      approach stuck build=7 player=ann
+      step -1500ms -500,0,0
+      step 0ms 0,0,0
+      build 7 incidents=1 crossings=1 clean=0
+      """
   })
 }
 
@@ -119,7 +124,7 @@ test "a spot is fixed by clean crossings in a newer build, and reopens if the bu
     expect send("ann", "REPORT ann 7 1 1\n0 fell 0 0 0") == "ACK 1 1"
     for player in ["bo", "cy"] { expect send(player, crossing(player, build: 8)) == "ACK 1 1" }
 
-    spot = "at=0,0,0 build=7 incidents=1 crossings=1 rate=100.00%"
+    spot = "fell at=0,0,0 build=7 incidents=1 crossings=1 rate=100.00%"
     expect ask("WORST") == "OK 1\nspot 1 checking {spot} clean_since=2 needs=1"
     expect send("di", crossing("di", build: 8)) == "ACK 1 1"
     expect ask("WORST") == "OK 0"
@@ -128,7 +133,7 @@ test "a spot is fixed by clean crossings in a newer build, and reopens if the bu
     expect send("ann", "REPORT ann 8 2 1\n0 fell 10 0 0") == "ACK 2 1"
     expect ask("FIXED") == "OK 0"
     expect ask("WORST")
-      == "OK 1\nspot 1 open at=0,0,0 build=8 incidents=1 crossings=4 rate=25.00% clean_since=0 needs=12"
+      == "OK 1\nspot 1 open fell at=0,0,0 build=8 incidents=1 crossings=4 rate=25.00% clean_since=0 needs=12"
   })
 }
 

@@ -1,4 +1,5 @@
 // What we remember of a player between datagrams.
+import ./approach { Trail }
 import ./crossings { Crossings }
 import ./datagram { Header, Refusal, Report }
 import ./runs { Run }
@@ -11,6 +12,7 @@ pub data Player {
   condition: Condition = Condition {},
   crossings: Crossings = Crossings {},
   footprints: Footprints = Footprints {},
+  trail: Trail = Trail {},
 }
 
 // Returns the player that a datagram carries on from.

@@ -1,4 +1,5 @@
 // What designers ask, and the lines that answer them. README.md has the format.
+import ./approach { Approach, Symptoms }
 import ./datagram { parse_positive }
 import ./history { History, MinClean }
 import ./space { Point }
@@ -54,6 +55,7 @@ fn ranking(state: State, count: Int, min_clean: MinClean, is_fixed: Bool) -> Lis
 fn details(state: State, id: SpotId, min_clean: MinClean) -> List<Text> fails Rejection {
   history = state.spots.histories.get(id) else fail :missing
   var lines: List<Text> = [summary(state, id, history, min_clean)]
+  lines.append(approach_lines(symptoms_of(state, id).approach))
   for build in history.tallies.keys().sorted() {
     tally = history.in_build(build)
     lines.push(
@@ -64,13 +66,25 @@ fn details(state: State, id: SpotId, min_clean: MinClean) -> List<Text> fails Re
   lines
 }
 
+fn symptoms_of(state: State, id: SpotId) -> Symptoms {
+  state.spots.symptoms.get(id) else panic("every spot has symptoms")
+}
+
+fn approach_lines(approach: Approach) -> List<Text> {
+  Approach { player, build, kind, lead_up, incident } = approach
+  steps =
+    (lead_up + [incident]).map(step => "step {step.time - incident.time}ms {commas(step.point)}")
+  ["approach {kind.name} build={build} player={player}"] + steps
+}
+
 fn summary(state: State, id: SpotId, history: History, min_clean: MinClean) -> Text {
   place = state.spots.places.get(id) else panic("every spot has a place")
   tally = history.bad_tally()
+  kinds = symptoms_of(state, id).kinds.map(kind => kind.name).sorted().join(",")
   percent = 100.0 * F64(tally.incidents) / F64(tally.crossings())
-  "spot {id} {history.status(min_clean).name} at={commas(place.center)} build={history.bad_build}"
-    + " incidents={tally.incidents} crossings={tally.crossings()} rate={percent.to_fixed(2)}%"
-    + " clean_since={history.clean_since()} needs={history.clean_needed(min_clean)}"
+  "spot {id} {history.status(min_clean).name} {kinds} at={commas(place.center)}"
+    + " build={history.bad_build} incidents={tally.incidents} crossings={tally.crossings()}"
+    + " rate={percent.to_fixed(2)}% clean_since={history.clean_since()} needs={history.clean_needed(min_clean)}"
 }
 
 fn commas(point: Point) -> Text { "{point.x},{point.y},{point.z}" }

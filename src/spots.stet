@@ -1,5 +1,6 @@
 // The trouble spots, which are numbered as they're found and last from one build to the next.
 import server/store
+import ./approach { Approach, Symptoms }
 import ./datagram { Build }
 import ./history { History }
 import ./place { Place }
@@ -28,6 +29,7 @@ PlaceIndexes is store.Indexes<SpotId, Place> {
 pub type Spots {
   pub readonly places: store.Table<SpotId, Place, store.InMemory, PlaceIndexes> = store.Table(),
   pub readonly histories: store.Table<SpotId, History> = store.Table(),
+  pub readonly symptoms: store.Table<SpotId, Symptoms> = store.Table(),
 }
 
 pub Spots is store.Tables
@@ -87,6 +89,11 @@ pub fn Spots.add_incident(
   @places.insert(id, Place(point, radius))
   @histories.insert(id, History(build, earlier))
   id
+}
+
+pub fn Spots.add_approach(edit self, id: SpotId, approach: Approach) {
+  if @symptoms.update(id, symptoms => symptoms.add(approach)) { return }
+  @symptoms.insert(id, Symptoms { kinds: [approach.kind], approach })
 }
 
 // Returns the spots that a stride enters from outside, even if it also leaves them.

@@ -1,0 +1,54 @@
+import ./playtest { Bot, point }
+import ./state { State }
+
+fn symptoms(state: State) -> Symptoms { state.spots.symptoms.get(1) else panic("no spot") }
+
+fn lead_up(state: State) -> List<Int> { symptoms(state).approach.lead_up.map(each => each.point.x) }
+
+test "an approach is the way from the last spawn, however long the player then stood still" {
+  var state = State {}, bot = Bot {}
+  bot.walk(edit state, [9_000, 9_500])
+  bot.report(edit state, :spawn, point(-900))
+  bot.walk(edit state, [-600, -300])
+  for _ in 0..100 { bot.walk(edit state, [0, 20]) }
+
+  bot.report(edit state, :incident(:stuck), point(10))
+  expect lead_up(state) == [-900, -600, -300, 0]
+}
+
+test "a long approach keeps its last 32 waypoints" {
+  var state = State {}, bot = Bot {}
+  bot.walk(edit state, List.filled_by(100, i => i * 500))
+  bot.report(edit state, :incident(:stuck), point(50_000))
+  expect lead_up(state) == List.filled_by(32, i => (68 + i) * 500)
+}
+
+test "a fall that's reported late keeps the way there, and not the way down" {
+  var state = State {}, bot = Bot {}
+  for x in [-900, -600, -300] { bot.report(edit state, :at, point(x, 0, x)) }
+
+  for tick in 1..100 {
+    bot.report(edit state, :at, point(0, 0, -400 - tick * 200), after: 50)
+  }
+
+  bot.report(edit state, :incident(:fell), point(0), after: 0)
+  expect lead_up(state) == [-900, -600, -300]
+}
+
+fn fall(edit state: State, name: Str, build: Build, way: [Int]) {
+  var bot = Bot { name, build }
+  bot.walk(edit state, way)
+  bot.report(edit state, :incident(:fell), point(0))
+}
+
+test "a spot keeps the longest approach from the newest build that has one" {
+  var state = State {}
+  fall(edit state, "short", build: 2, way: [300])
+  fall(edit state, "long", build: 2, way: [600, 300])
+  fall(edit state, "old", build: 1, way: [900, 600, 300])
+  fall(edit state, "none", build: 3, way: [])
+  expect symptoms(state).approach.player == "long"
+  fall(edit state, "new", build: 3, way: [-300])
+  expect symptoms(state).approach.player == "new"
+  expect symptoms(state).kinds == [:fell]
+}
