@@ -12,6 +12,8 @@ pub type Tile = (Int, Int, Int)  // x, y and layer
 
 fn cell_width(radius: Radius) -> Int { radius * 3 / 2 }
 
+pub fn tile_width(radius: Radius) -> Int { cells_per_side * cell_width(radius) }
+
 pub fn cell_of(point: Point, radius: Radius) -> Cell {
   width = cell_width(radius)
   Cell {

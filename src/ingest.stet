@@ -54,6 +54,7 @@ fn record_incident(
   report: Report,
 ) {
   build = player.run.build
+  state.coverage.add_visit(report.point, build, state.radius)
 
   // The last crossing of the cell is taken to be the one that ended in this incident.
   traffic = state.traffic.crossings(grid.cell_of(report.point, state.radius), build)
@@ -69,6 +70,7 @@ fn record_incident(
 
 fn record_travel(edit state: State, edit player: Player, points: [Point]) {
   for point in points {
+    state.coverage.add_visit(point, player.run.build, state.radius)
     cell = grid.cell_of(point, state.radius)
     if player.footprints.step_into(cell) { state.traffic.add_crossing(cell, player.run.build) }
   }

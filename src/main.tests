@@ -96,6 +96,19 @@ test "designers read the worst spots first" {
   })
 }
 
+test "designers read the areas that nobody has tested, ever or lately" {
+  with_server(() => {
+    expect send("ann", "REPORT ann 7 1 1\n0 at 50 50 0") == "ACK 1 1"
+    expect ask("UNTESTED 0,0,-50 3000,1000,50")
+      == "OK 1\narea from=1200,0 to=3000,1000 square_meters=180"
+    expect ask("UNTESTED 0,0,-50 3000,1000,50 8")
+      == "OK 1\narea from=0,0 to=3000,1000 square_meters=300"
+    for args in ["", "0,0 1,1", "0,0,0 0,1,1", "0,0,0 1,1,1 -1", "0,0,0 1,1,100000001"] {
+      expect ask("UNTESTED {args}") == "ERR args"
+    }
+  })
+}
+
 test "a bad query is told why, and a line that isn't one closes the connection" {
   with_server(() => {
     reply = write_bytes("designer", "SPOT 1\nSPOT\nWORST 0\nHELLO\nWORST\n", 1s)

@@ -1,6 +1,7 @@
 // What designers ask, and the lines that answer them. README.md has the format.
 import ./approach { Approach, Symptoms }
-import ./datagram { parse_positive }
+import ./coverage { Area, Region }
+import ./datagram { Build, parse_positive }
 import ./history { History, MinClean }
 import ./space { Point }
 import ./spots { SpotId }
@@ -8,7 +9,11 @@ import ./state { State }
 
 const default_count = 20
 
-pub type Query = worst(count: Int) | fixed(count: Int) | spot(SpotId)
+pub type Query =
+  | worst(count: Int)
+  | fixed(count: Int)
+  | spot(SpotId)
+  | untested(Region, since: Build)
 
 // Why a query has no answer. The designer is sent "ERR" and the case's name.
 pub type Rejection =
@@ -24,9 +29,25 @@ pub fn parse(line: [u8]) -> Query fails Rejection {
     ["FIXED"] => :fixed(default_count)
     ["FIXED", count] => :fixed(parse_positive(count) else fail :args)
     ["SPOT", id] => :spot(parse_positive(id) else fail :args)
-    ["WORST" | "FIXED" | "SPOT", ..] => fail :args
+    ["UNTESTED", a, b] => :untested(parse_region(a, b) else fail :args, since: 0)
+    ["UNTESTED", a, b, build] => {
+      :untested(
+        parse_region(a, b) else fail :args,
+        since: datagram.parse_build(build) else fail :args,
+      )
+    }
+    ["WORST" | "FIXED" | "SPOT" | "UNTESTED", ..] => fail :args
     else => fail :unknown
   }
+}
+
+fn parse_region(a: Str, b: Str) -> Region? {
+  coverage.region_between(try parse_corner(a), try parse_corner(b))
+}
+
+fn parse_corner(word: Str) -> Point? {
+  [x, y, z] = word.split(',').list() else return none
+  space.parse_point(x, y, z)
 }
 
 pub fn answer(state: State, query: Query, min_clean: MinClean) -> List<Text> fails Rejection {
@@ -34,6 +55,7 @@ pub fn answer(state: State, query: Query, min_clean: MinClean) -> List<Text> fai
     :worst(count) => ranking(state, count, min_clean, is_fixed: false)
     :fixed(count) => ranking(state, count, min_clean, is_fixed: true)
     :spot(id) => details(state, id, min_clean)
+    :untested(region, since) => state.coverage.untested(region, since, state.radius).map(area_line)
   }
 }
 
@@ -85,6 +107,11 @@ fn summary(state: State, id: SpotId, history: History, min_clean: MinClean) -> T
   "spot {id} {history.status(min_clean).name} {kinds} at={commas(place.center)}"
     + " build={history.bad_build} incidents={tally.incidents} crossings={tally.crossings()}"
     + " rate={percent.to_fixed(2)}% clean_since={history.clean_since()} needs={history.clean_needed(min_clean)}"
+}
+
+fn area_line(area: Area) -> Text {
+  square_meters = area.size().ceil_div(100 * 100)
+  "area from={area.from_x},{area.from_y} to={area.to_x},{area.to_y} square_meters={square_meters}"
 }
 
 fn commas(point: Point) -> Text { "{point.x},{point.y},{point.z}" }

@@ -1,6 +1,7 @@
 // The stored data, and the rules that every change to it has to follow.
 import server/saved_state
 import server/store
+import ./coverage { Coverage }
 import ./datagram { PlayerName }
 import ./player { Player }
 import ./space { Radius }
@@ -12,6 +13,7 @@ pub data State {
   players: store.Table<PlayerName, Player> = store.Table(),
   spots: Spots = Spots(),
   traffic: Traffic = Traffic(),
+  coverage: Coverage = Coverage(),
 }
 
 pub State is store.Tables
