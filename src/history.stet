@@ -82,6 +82,9 @@ pub fn History.clean_since(self) -> Int {
 }
 
 fn History.most_clean_in_a_newer_build(self) -> Size {
+  claim every build, tally in @tallies { build <= @bad_build or tally.clean <= result }
+  claim result == 0 or any build, tally in @tallies { build > @bad_build and tally.clean == result }
+
   var most: Size = 0
   for build, tally in @tallies {
     if build > @bad_build { most = max(most, tally.clean) }
@@ -90,10 +93,23 @@ fn History.most_clean_in_a_newer_build(self) -> Size {
   most
 }
 
+// Returns how many crossings it takes, at a tally's rate, to expect the missed strikes.
+fn crossings_for_rate(tally: Tally) -> Int {
+  require tally.incidents > 0
+  claim (result - 1) * tally.incidents < 3 * tally.crossings() <= result * tally.incidents
+
+  (missed_strikes * tally.crossings()).ceil_div(tally.incidents)
+}
+
 // Returns the fewest further clean crossings that could show a fix.
 pub fn History.clean_needed(self, min_clean: MinClean) -> Int {
-  tally = @bad_tally()
-  for_rate = (missed_strikes * tally.crossings()).ceil_div(tally.incidents) - @clean_since()
+  spec bad = @in_build(@bad_build)
+
+  claim (result == 0)
+    == (@most_clean_in_a_newer_build() >= min_clean
+      and @clean_since() * bad.incidents >= 3 * bad.crossings())
+
+  for_rate = crossings_for_rate(@bad_tally()) - @clean_since()
   for_minimum = min_clean - @most_clean_in_a_newer_build()
   max(max(for_rate, for_minimum), 0)
 }
