@@ -27,10 +27,11 @@ pub fn Condition.observe(edit self, previous: Report?, report: Report, radius: R
   claim if is_incident { @trouble?.last_sign == report.time }
 
   // **Stuck for an hour.** Nothing more is counted while the player stays within two radii of its
-  // incident, whatever it reports and however long that takes. Nor is it while the reports of
+  // incident and has none on another floor, however long that takes. Nor is it while the reports of
   // trouble keep coming, even if the player is carried off.
   claim if old @trouble is some(before) {
     spec has_stayed = space.squared_distance(report.point, before.origin) <= 4 * radius * radius
+      and (not is_incident or (report.point.z - before.origin.z).abs() <= radius)
     spec is_recent = previous is not none and report.time - before.last_sign < 5_000
     if has_stayed or is_recent { not result and @trouble?.origin == before.origin }
   }
@@ -54,7 +55,11 @@ pub fn Condition.observe(edit self, previous: Report?, report: Report, radius: R
 }
 
 fn is_over(trouble: Trouble, previous: Report?, report: Report, radius: Radius) -> Bool {
-  if not is_away(report.point, trouble.origin, radius) { return false }
+  // The next floor can be nearer than two radii. Only an incident counts there, and not a position,
+  // since a stuck player may be jumping.
+  is_on_another_floor =
+    report.event is :incident(_) and (report.point.z - trouble.origin.z).abs() > radius
+  if not (is_on_another_floor or is_away(report.point, trouble.origin, radius)) { return false }
   if previous is none { return true }
   report.time - trouble.last_sign >= settle_time and not is_falling(previous, report)
 }

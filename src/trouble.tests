@@ -54,6 +54,16 @@ test "a player that gets away for five seconds can have another incident" {
   expect incidents(state) == [expected]
 }
 
+test "the same player can be stuck on one floor, and later on the next" {
+  var state = State {}, bot = Bot {}
+  bot.report(edit state, :incident(:stuck), point(0))
+  bot.report(edit state, :at, point(0, 0, 300), after: 60_000)
+  bot.report(edit state, :incident(:stuck), point(0, 0, 200))
+  expect incidents(state) == [1]
+  bot.report(edit state, :incident(:stuck), point(0, 0, 201), after: 5_000)
+  expect incidents(state) == [1, 1]
+}
+
 test "a spawn somewhere else, or a new build, ends the trouble at once" {
   var state = State {}, bot = Bot {}
   bot.report(edit state, :incident(:fell), point(0))
