@@ -20,6 +20,12 @@ pub fn Crossings.enter(edit self, spot: SpotId, center: Point, time: GameTime) {
 
 // Returns the crossings that this report shows to have been clean.
 pub fn Crossings.finish(edit self, report: Report, radius: Radius) -> List<Crossing> {
+  // The player is away from each of them, and was last near it at least five seconds ago.
+  claim every crossing in result {
+    space.squared_distance(report.point, crossing.center) > 4 * radius * radius
+      and report.time - crossing.last_near >= 5_000
+  }
+
   for edit crossing in @unfinished {
     if not is_away(report.point, crossing.center, radius) { crossing.last_near = report.time }
   }

@@ -174,3 +174,31 @@ test "whatever fails, an acknowledged datagram is kept, and one that's sent agai
     expect ask("SPOT 1").ends_with(counted_once)
   })
 }
+
+test "whatever fails, a repeat isn't acknowledged before the first copy is on disk" {
+  with_server(() => {
+    replies = simulate(() => {
+      tasks.map_index(2, i => send("copy-{i}", "REPORT ann 7 1 1\n0 fell 0 0 0"))
+    })
+
+    power_loss()
+    start([])
+    if replies.has("ACK 1 1") {
+      expect ask("SPOT 1").ends_with("incidents=1 crossings=1 clean=0")
+    }
+  })
+}
+
+test "a lost datagram can't make a crossing look clean" {
+  with_server(() => {
+    expect send("ann", "REPORT ann 7 1 1\n0 fell 0 0 0") == "ACK 1 1"
+    expect send("bo", "REPORT bo 8 1 1\n0 at -300 0 0\n1000 at 0 0 0") == "ACK 1 1"
+    onward = List.filled_by(9, i => "{(i + 2) * 1_000} at {(i + 1) * 300} 0 0").join("\n")
+    expect send("bo", "REPORT bo 8 1 3\n{onward}") == "ACK 1 1"
+    expect ask("SPOT 1").ends_with("\nbuild 7 incidents=1 crossings=1 clean=0")
+
+    expect send("bo", "REPORT bo 8 1 2\n1500 stuck 0 0 0") == "ACK 1 2"
+    expect send("bo", "REPORT bo 8 1 3\n{onward}") == "ACK 1 3"
+    expect ask("SPOT 1").ends_with("\nbuild 8 incidents=1 crossings=1 clean=0")
+  })
+}
