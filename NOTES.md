@@ -2,7 +2,7 @@
 
 ## Open questions about the spec
 - **How many clean crossings are enough?** A fixed number would pass a rare bug that's still there. So we ask for a minimum in one newer build (20 by default), and also for enough in all newer builds together that the old bug should have struck three times.
-- **When is a stuck player's next report a new incident?** Once the player has got away, and five seconds have passed without trouble. So a second mishap within five seconds of the first is taken for part of it.
+- **When is a stuck player's next report a new incident?** Once the player is over two radii away, or has the incident on another floor, and five seconds have passed without trouble or falling. So a second mishap within five seconds of the first is taken for part of it.
 - **What is "newer"?** Builds are whole numbers on one line of development, and a larger one is newer. Branches and separate worlds each need their own server.
 - **What is there to test?** The server has no map, so a designer names the box in which to look for untested areas.
 - **Who may send and read?** The spec has no accounts, so anyone who can reach the ports may. Nothing can be taken back, including reports that name the wrong build.
@@ -14,4 +14,17 @@
 4. Incidents that are further apart in height than the clustering radius are never in the same spot.
 5. A report that was acknowledged counts exactly once, even if datagrams are lost, repeated or reordered, or the server crashes.
 6. A spot keeps its number and its history from one build to the next.
-7. An area is listed as untested exactly when nobody has been there.
+7. A square of ground is listed as untested exactly when nobody has been seen there.
+
+## Other rules
+- A spot's center is its first incident. A later one, of any kind, joins the nearest spot that can take it, or the older of two that are as near. Spots never merge.
+- A spawn over two radii away, or a new build, ends a player's trouble at once. A restart in the same place and build doesn't.
+- A player in trouble crosses nothing and tests nothing, apart from the place where the trouble began.
+- A player that comes back to a spot within five seconds is still on the same crossing.
+- Crossings before a spot's first incident are estimated from the traffic in its cell of a grid, in that build. They count toward its rate, and never toward a fix. Each part of the grid keeps its three newest builds.
+- Spots are ranked by incidents / (crossings + 10), and then by number, so that one unlucky crossing doesn't top the list.
+- A spot's status is worked out when it's asked for, so a new `--min-clean`, or late reports from its bad build, can change it.
+- An approach is up to 32 waypoints since the last spawn, at least half a radius and 250 ms apart. A spot keeps the longest from the newest build that has any.
+- Untested areas are made of squares about twelve radii wide (24 m by default), cut to the region asked for. One visit anywhere in a square tests it, and visits less than a radius apart in height may be taken together.
+- Spots, their histories and players' names are kept forever.
+- A datagram that doesn't begin with `REPORT ` gets no reply. A designer's connection closes after 30 idle minutes.

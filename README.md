@@ -1,2 +1,92 @@
 # Open World Trouble Spots
-A server that collects positions and incidents from automated playtesters. SPEC.md says what it's for.
+A server that collects positions and incidents from automated playtesters, clusters the places where they get stuck or fall, and checks whether later builds have fixed them. Players send to it over UDP, and level designers query it over TCP.
+
+## Running it
+    stet build
+    tmp/main --players 127.0.0.1:7700 --designers 127.0.0.1:7700
+
+| Option | Default | |
+|-|-|-|
+| `--data DIR` | `data` | Where everything is saved. |
+| `--radius CM` | 200 | The clustering radius, from 10 to 10,000. Keep it under the height of a floor. It's saved, and can't change once reports have arrived. |
+| `--min-clean N` | 20 | The fewest clean crossings in one newer build that can show a fix. |
+
+There's no sign-in, so listen only on a network that you trust.
+
+In bash, be a player that falls through the ground, and then a designer:
+
+    cat > /dev/udp/127.0.0.1/7700 <<END
+    REPORT ann 41 1 1
+    0 spawn -900 0 0
+    1000 at -450 0 0
+    2000 fell 0 0 0
+    END
+    sleep 1
+    exec 3<> /dev/tcp/127.0.0.1/7700; echo "SPOT 1" >&3; head -7 <&3
+
+That prints:
+
+    OK 6
+    spot 1 open fell at=0,0,0 build=41 incidents=1 crossings=1 rate=100.00% clean_since=0 needs=20
+    approach fell build=41 player=ann
+    step -2000ms -900,0,0
+    step -1000ms -450,0,0
+    step 0ms 0,0,0
+    build 41 incidents=1 crossings=1 clean=0
+
+## What players send
+A datagram is `REPORT player build run number`, followed by one or more lines of `time event x y z`.
+
+- **player** is a name of up to 64 printable ASCII characters, which no other running player has.
+- **build** is a whole number, and a larger one is newer.
+- **run** is positive, and larger each time that the player starts or changes build. Its start time will do.
+- **number** counts the run's datagrams from 1.
+- **time** is in milliseconds, and never goes back within a run.
+- **event** is `at` for a position, `spawn` for a spawn or a teleport, or an incident: `stuck`, `fell` or `other`. Report a fall within five seconds, at the point where it began. Repeating an incident does no harm.
+- **x y z** are whole centimeters within 1,000 km of the origin, and z is up.
+
+Send a position at least every two seconds and every ten radii. Across a longer gap, or at over 360 km/h, the path is unknown and crosses nothing.
+
+| Reply | Meaning |
+|-|-|
+| `ACK run n` | The run's first n datagrams are on disk. Datagrams are taken only in order, so keep sending the later ones until they're acknowledged. A player that gives up on one has to begin a new run. |
+| `ERR run number unsaved` | The disk or memory is full or failing. Send it again later. |
+| `ERR run number reason` | None of it was taken. It's `malformed`, its run is `stale`, its `build` isn't the run's, or its `time` went back. |
+| `ERR header` | Its first line can't be read. |
+
+The class Player in test/night.py is a whole client.
+
+## What designers ask
+A query is one line. The reply is `OK n` and then n lines, or `ERR` and one of `args`, `missing`, `busy` or `unknown`. The last two close the connection.
+
+| Query | Lists |
+|-|-|
+| `WORST [count]` | The spots that aren't fixed, worst first. The count is 20 by default. |
+| `FIXED [count]` | The spots that are. |
+| `SPOT id` | One spot, an approach that triggered it, and its counts in each build. |
+| `UNTESTED x,y,z x,y,z [build]` | The rectangles between two corners where nobody has been, largest first. With a build, only visits in that build or a newer one count. Give one floor's heights to ask about that floor. |
+
+In a spot's line, `build` is the newest build with an incident, and `incidents`, `crossings` and `rate` are from that build. `clean_since` counts the clean crossings in newer builds, and `needs` is the fewest more that could show a fix. A spot is `open` until it has any, then `checking`, and then `fixed`.
+
+A **clean crossing** is a path that enters a spot from outside, after which the player stays over two radii from its center for five seconds, all with no incident, spawn or gap. A spot is **fixed** when one newer build has `--min-clean` of them, and all newer builds together have enough for the old rate to have given three incidents. So a bug that struck one crossing in 100 takes 300. An incident in a later build reopens it.
+
+## What's proved
+- Given a spot's counts, it's called fixed exactly under the rule above, and so never without enough clean crossings in a build that's newer than all its incidents. Adding up `clean_since` is only tested.
+- Adding an incident or a clean crossing to a spot's history changes that one count in that one build.
+- No clean crossing is counted at an incident, a spawn or the start of a run, or while the player is in trouble, and those under way are dropped.
+- A player in trouble adds no incident while it stays within two radii of where that began and has none on another floor, or while it travels on and reports trouble at gaps of under five seconds. A player that was fine always has its incident recognized.
+- The incidents that a spot admits are within the radius of its center, and within the radius of each other in height. Finding the spot to offer one to is only tested.
+- A run takes a datagram only if it has the next number, and an earlier run is never begun again.
+
+That no spot is moved or removed is checked on every change.
+
+The rest is only tested. That includes which spots a path enters, gaps and the five-second wait, rates and ranking, approaches, untested areas, both protocols, and that an acknowledged datagram counts once through crashes and power failures.
+
+test/night.py plays 300 players through the built server. At its full length of eight hours a night, with a position each second in a world 8 km square, a night took about 70 seconds and the server held about 60 MB.
+
+## How it's built
+- **main** starts **intake** (UDP) and **talk** (TCP). **datagram** and **queries** are their formats.
+- **ingest** applies a datagram to the **state** as one change to the store.
+- A **player** is followed by **runs**, **trouble**, **stride**, **crossings** and **approach**.
+- **spots** holds each spot's **place** and **history**.
+- **traffic** and **coverage** record all travel on a **grid**, whose points are in **space**.
