@@ -75,14 +75,14 @@ A **clean crossing** is a path that enters a spot from outside, after which the 
 - Adding an incident or a clean crossing to a spot's history changes that one count in that one build.
 - No clean crossing is counted at an incident, a spawn or the start of a run, or while the player is in trouble, and those under way are dropped.
 - A player in trouble adds no incident while it stays within two radii of where that began and has none on another floor, or while it travels on and reports trouble at gaps of under five seconds. A player that was fine always has its incident recognized.
-- The incidents that a spot admits are within the radius of its center, and within the radius of each other in height. Finding the spot to offer one to is only tested.
+- The incidents that a spot covers are within the radius of its center, and those it has admitted are within the radius of each other in height. That it covers one is checked each time it's admitted, and finding the nearest spot is only tested.
 - A run takes a datagram only if it has the next number, and an earlier run is never begun again.
 
 That no spot is moved or removed is checked on every change.
 
 The rest is only tested. That includes which spots a path enters, gaps and the five-second wait, rates and ranking, approaches, untested areas, both protocols, and that an acknowledged datagram counts once through crashes and power failures.
 
-test/night.py plays 300 players through the built server. At its full length of eight hours a night, with a position each second in a world 8 km square, a night took about 70 seconds and the server held about 60 MB.
+test/night.py plays 300 players through the built server. slow/full-nights.sh does so for eight hours a night. With a position each second in a world 8 km square, a night took about 70 seconds and the server held about 60 MB.
 
 ## How it's built
 - **main** starts **intake** (UDP) and **talk** (TCP). **datagram** and **queries** are their formats.
