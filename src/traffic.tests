@@ -1,4 +1,6 @@
 import ./playtest { Bot, point, tally }
+import ./queries
+import ./space { Point }
 import ./state { State }
 
 fn through(edit state: State, edit bot: Bot, z: Int = 0) {
@@ -33,6 +35,44 @@ test "jitter between cells before an incident is one crossing" {
   }
 
   bot.report(edit state, :incident(:stuck), point(5, 5, 5))
+  expect tally(state, spot: 1, build: 1).crossings() == 1
+}
+
+// Walks a route along the x axis, in which every point is moved by `by`.
+fn walk_route(edit state: State, edit bot: Bot, times: Int, y: Int, z: Int, by: Point = point(0)) {
+  for _ in 0..times {
+    bot.report(edit state, :spawn, point(by.x - 800, by.y + y, by.z + z))
+    bot.walk(edit state, List.filled_by(9, i => by.x - 350 + i * 450), by.y + y, by.z + z)
+  }
+}
+
+fn spawn_and_fall(edit state: State, at: Point) {
+  var bot = Bot { name: "bo" }
+  bot.report(edit state, :spawn, at)
+  bot.report(edit state, :incident(:fell), at)
+}
+
+test "a rare fall just under or beside a busy route isn't fixed by twenty walks" {
+  var state = State {}, bot = Bot {}
+  (route_y, y, z) = each((100, 100, -1), (290, 305, 0))
+  by = each(point(0), point(37, -1_234, 99), point(-150, 110, -200))
+  walk_route(edit state, edit bot, times: 100, route_y, z: 0, by)
+  spawn_and_fall(edit state, point(by.x + 100, by.y + y, by.z + z))
+  counts = "incidents=1 crossings=101 rate=0.99%"
+  expect queries.answer(state, :worst(20), 20)[0].ends_with("{counts} clean_since=0 needs=303")
+
+  bot.restart(build: 2)
+  walk_route(edit state, edit bot, times: 20, route_y, z: 0, by)
+  line = queries.answer(state, :worst(20), 20)[0]
+  expect line.starts_with("spot 1 checking") and line.ends_with("{counts} clean_since=20 needs=283")
+  expect queries.answer(state, :fixed(20), 20).is_empty()
+}
+
+test "a busy route on the next floor, or over three radii away, isn't counted" {
+  var state = State {}, bot = Bot {}
+  (y, z) = each((100, 199), (100, -203), (800, -2))
+  walk_route(edit state, edit bot, times: 100, y, z)
+  spawn_and_fall(edit state, point(100, 100, -2))
   expect tally(state, spot: 1, build: 1).crossings() == 1
 }
 
