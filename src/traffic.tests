@@ -1,3 +1,5 @@
+import random
+import ./history { Tally }
 import ./playtest { Bot, point, tally }
 import ./queries
 import ./space { Point }
@@ -74,6 +76,78 @@ test "a busy route on the next floor, or over three radii away, isn't counted" {
   walk_route(edit state, edit bot, times: 100, y, z)
   spawn_and_fall(edit state, point(100, 100, -2))
   expect tally(state, spot: 1, build: 1).crossings() == 1
+}
+
+fn draw(edit rng: random.Rng, limit: Int) -> Int { rng.below(2 * limit + 1) - limit }
+
+fn draw_point(edit rng: random.Rng, limit: Int) -> Point {
+  point(draw(edit rng, limit), draw(edit rng, limit), draw(edit rng, limit))
+}
+
+fn moved(from: Point, step: Point, times: Int = 1) -> Point {
+  point(from.x + step.x * times, from.y + step.y * times, from.z + step.z * times)
+}
+
+// Walks a straight line through `via`, which may fall anywhere between two reports.
+fn walk_line(edit state: State, edit bot: Bot, edit rng: random.Rng, via: Point, step: Point) {
+  pace = 1 + rng.below(16)
+  start = -rng.below(4 * pace)
+  bot.report(edit state, :spawn, moved(via, step, start))
+  for i in 1..=4 {
+    bot.report(edit state, :at, moved(via, step, start + i * pace))
+  }
+}
+
+type Arrival = unseen | spawned | from_afar | reported_late
+
+// The bot's fall is the one crossing that it makes.
+fn arrive_and_fall(edit state: State, at: Point, arrival: Arrival) {
+  var bot = Bot { name: "bo" }
+  step = point(min(state.radius, 1_000))
+  match arrival {
+    :unseen => {}
+    :spawned => bot.report(edit state, :spawn, at)
+    :from_afar => bot.report(edit state, :at, moved(at, step, -4))
+    :reported_late => for i in -1..=3 { bot.report(edit state, :at, moved(at, step, 3 * i - 1)) }
+  }
+
+  bot.report(edit state, :incident(:fell), at)
+}
+
+test "wherever a spot is, it begins with every walk that passed close, and no distant one" (
+  seed: u64,
+) {
+  var rng = random.new(seed)
+  for radius in [10, 11, 100, 200, 333, 10_000] {
+    var state = State { radius }, bot = Bot {}, close = 0
+    incident = draw_point(edit rng, 99_000_000)
+    step = draw_point(edit rng, min(radius, 1_000) / 3)
+    for _ in 0..rng.below(30) {
+      offset = draw_point(edit rng, radius / 2)
+      if 4 * space.squared_distance(offset, point(0)) > radius * radius { continue }
+      walk_line(edit state, edit bot, edit rng, moved(incident, offset), step)
+      close += 1
+    }
+
+    for side in [-1, 1] {
+      next_floor = moved(incident, point(0, 0, radius + 1), side)
+      walk_line(edit state, edit bot, edit rng, next_floor, Point { ..step, z: 0 })
+      for other_side in [-1, 1] {
+        diagonal = point(side, other_side)
+        corner = moved(incident, diagonal, radius * 2_122 / 1_000 + 1)  // just over three radii
+        walk_line(
+          edit state,
+          edit bot,
+          edit rng,
+          corner,
+          point(step.x, -side * other_side * step.x),
+        )
+      }
+    }
+
+    arrive_and_fall(edit state, incident, Arrival.all[rng.below(Arrival.all.size)])
+    expect tally(state, spot: 1, build: 1) == Tally { incidents: 1, clean: 0, earlier: close }
+  }
 }
 
 test "a tile keeps the counts of its three newest builds" {
