@@ -11,17 +11,18 @@
 1. A spot is called fixed only after enough clean crossings in a build that's newer than every build in which it had an incident.
 2. A crossing isn't clean unless we saw all of it, and the player had no trouble during it or just after.
 3. One player stuck for an hour counts as one incident.
-4. Incidents that are further apart in height than the clustering radius are never in the same spot.
+4. Floors that are further apart than the clustering radius share neither incidents nor crossings.
 5. A report that was acknowledged counts exactly once, even if datagrams are lost, repeated or reordered, or the server crashes.
 6. A spot keeps its number and its history from one build to the next.
 7. A square of ground is listed as untested exactly when nobody has been seen there.
+8. A spot's rate, and so what it needs to be fixed, doesn't hang on which side of some line its first incident fell. README.md has the bounds on its earlier crossings.
 
 ## Other rules
 - A spot's center is its first incident. A later one, of any kind, joins the nearest spot that can take it, or the older of two that are as near. Spots never merge.
 - A spawn over two radii away, or a new build, ends a player's trouble at once. A restart in the same place and build doesn't.
 - A player in trouble crosses nothing and tests nothing, apart from the place where the trouble began.
 - A player that comes back to a spot within five seconds is still on the same crossing.
-- Crossings before a spot's first incident are estimated from the traffic in its cell of a grid, in that build. They count toward its rate, and never toward a fix. Each part of the grid keeps its three newest builds.
+- The grid from which earlier crossings are estimated keeps the three newest builds in each of its parts. Traffic in the first saved format still counts, but only in the cells that a path entered, so it can miss a route that's close to an incident.
 - Spots are ranked by incidents / (crossings + 10), and then by number, so that one unlucky crossing doesn't top the list.
 - A spot's status is worked out when it's asked for, so a new `--min-clean`, or late reports from its bad build, can change it.
 - An approach is up to 32 waypoints since the last spawn, at least half a radius and 250 ms apart. A spot keeps the longest from the newest build that has any.

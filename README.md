@@ -70,12 +70,19 @@ In a spot's line, `build` is the newest build with an incident, and `incidents`,
 
 A **clean crossing** is a path that enters a spot from outside, after which the player stays over two radii from its center for five seconds, all with no incident, spawn or gap. A spot is **fixed** when one newer build has `--min-clean` of them, and all newer builds together have enough for the old rate to have given three incidents. So a bug that struck one crossing in 100 takes 300. An incident in a later build reopens it.
 
+A spot's **crossings before its first incident** are estimated from a grid, and are never clean. Wherever the spot is, they include every walk in that build that passed within half a radius of the incident. They include none that stayed more than a radius above or below it, or more than three radii from it. Between those bounds the estimate can be off, by where the grid's lines fall:
+
+- A route counts in full or not at all. One that's a radius to the side counts for about 9 spots in 10, and one that's two radii to the side for 1 in 6. Above or below, the chance falls evenly from half a radius to a whole one.
+- Routes that are scattered evenly over the spot's floor give about 1.6 times the true number, or from 1.25 to 1.8 times if they're parallel. Such a spot's rate is too low, and it needs more clean crossings.
+- A player that comes back without a spawn is on the same crossing if it stayed within one and a half radii, and on a new one if it went over three along x or y. Between those, a patrol may count once or at every pass.
+
 ## What's proved
 - Given a spot's counts, it's called fixed exactly under the rule above, and so never without enough clean crossings in a build that's newer than all its incidents. Adding up `clean_since` is only tested.
 - Adding an incident or a clean crossing to a spot's history changes that one count in that one build.
 - No clean crossing is counted at an incident, a spawn or the start of a run, or while the player is in trouble, and those under way are dropped.
 - A player in trouble adds no incident while it stays within two radii of where that began and has none on another floor, or while it travels on and reports trouble at gaps of under five seconds. A player that was fine always has its incident recognized.
 - The incidents that a spot covers are within the radius of its center, and those it has admitted are within the radius of each other in height. That it covers one is checked each time it's admitted, and finding the nearest spot is only tested.
+- For earlier crossings, the grid's cells near a point include that of any incident within half a radius of it, and not that of one over a radius above or below it, or over three radii away. Finding the points along a path, and counting each walk once, are only tested.
 - A run takes a datagram only if it has the next number, and an earlier run is never begun again.
 
 That no spot is moved or removed is checked on every change.

@@ -1,6 +1,7 @@
 // How a player got to an incident, for a designer to walk again.
 import ./datagram { Build, GameTime, IncidentKind, PlayerName, Report }
 import ./space { Point, Radius }
+import ./stride { Stride }
 
 // Waypoints are spaced in distance, so that standing still doesn't push out the way there, and in
 // time, so that a trail outlasts a fall that's reported late.
@@ -33,6 +34,21 @@ pub fn Trail.add(edit self, report: Report, radius: Radius) {
 
   if @waypoints.size >= max_waypoints { _ = @waypoints.remove(0) }
   @waypoints.push(Waypoint { time: report.time, point: report.point })
+}
+
+// Returns the known paths between waypoints that ended at this time or later.
+pub fn Trail.strides_since(self, time: Int, radius: Radius) -> List<Stride> {
+  var strides = List<Stride>(), previous: Report? = none
+  for waypoint in @waypoints {
+    report = Report { time: waypoint.time, event: :at, point: waypoint.point }
+    if report.time >= time and stride.between(previous, report, radius) is some(path) {
+      strides.push(path)
+    }
+
+    previous = report
+  }
+
+  strides
 }
 
 // A fall is reported at the point where it began, so the way down from there is left out.

@@ -3,7 +3,6 @@ import ./approach { Approach, Waypoint }
 import ./datagram { Header, IncidentKind, PlayerName, Refusal, Report }
 import ./grid
 import ./player { Player, resume }
-import ./space { Point }
 import ./spots
 import ./state { State }
 import ./stride { Stride }
@@ -38,10 +37,10 @@ fn follow(edit state: State, name: PlayerName, edit player: Player, report: Repo
   if player.condition.trouble is not none { return player.crossings.spoil() }
 
   if stride.between(previous, report, state.radius) is some(path) {
-    record_travel(edit state, edit player, path.points(spacing: state.radius / 2))
+    record_travel(edit state, edit player, path)
     record_crossings(edit state, edit player, path, report)
   } else {
-    record_travel(edit state, edit player, [report.point])
+    record_travel(edit state, edit player, Stride { from: report.point, to: report.point })
     player.crossings.spoil()
   }
 }
@@ -56,9 +55,11 @@ fn record_incident(
   build = player.run.build
   state.coverage.add_visit(report.point, build, state.radius)
 
-  // The last crossing of the cell is taken to be the one that ended in this incident.
-  traffic = state.traffic.crossings(grid.cell_of(report.point, state.radius), build)
-  id = state.spots.add_incident(report.point, build, state.radius, earlier: max(traffic - 1, 0))
+  // The crossing that ended in this incident isn't an earlier one.
+  cell = grid.cell_of(report.point, state.radius)
+  own = if player.has_just_crossed(cell, report.time, state.radius) { 1 } else { 0 }
+  earlier = max(state.traffic.crossings(cell, build) - own, 0)
+  id = state.spots.add_incident(report.point, build, state.radius, earlier)
   state.spots.add_approach(id, Approach {
     player: name,
     build,
@@ -68,12 +69,12 @@ fn record_incident(
   })
 }
 
-fn record_travel(edit state: State, edit player: Player, points: [Point]) {
-  for point in points {
+fn record_travel(edit state: State, edit player: Player, path: Stride) {
+  for point in path.points(spacing: state.radius / 2) {
     state.coverage.add_visit(point, player.run.build, state.radius)
-    cell = grid.cell_of(point, state.radius)
-    if player.footprints.step_into(cell) { state.traffic.add_crossing(cell, player.run.build) }
   }
+
+  state.traffic.add_crossings(player.footprints.follow(path, state.radius), player.run.build)
 }
 
 fn record_crossings(edit state: State, edit player: Player, path: Stride, report: Report) {

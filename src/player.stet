@@ -1,10 +1,12 @@
 // What we remember of a player between datagrams.
 import ./approach { Trail }
 import ./crossings { Crossings }
-import ./datagram { Header, Refusal, Report }
+import ./datagram { GameTime, Header, Refusal, Report }
+import ./grid { Cell }
 import ./runs { Run }
+import ./space { Radius }
 import ./traffic { Footprints }
-import ./trouble { Condition }
+import ./trouble { Condition, settle_time }
 
 pub data Player {
   run: Run,
@@ -32,5 +34,15 @@ pub fn resume(saved: Player?, header: Header) -> Player fails Refusal {
 // Returns the report that the player traveled from, or none if it was put where it is now.
 pub fn Player.move(edit self, report: Report) -> Report? {
   previous = replace(edit @latest, report)
-  if report.event is :spawn { none } else { previous }
+  if report.event is not :spawn { return previous }
+  @footprints = Footprints {}  // It's a new walk, however near the last one ended.
+  none
+}
+
+// Returns whether a cell's traffic already has the crossing that the player is on. A fall may be
+// reported from well past the cell.
+pub fn Player.has_just_crossed(self, cell: Cell, now: GameTime, radius: Radius) -> Bool {
+  @footprints.counted.has(cell)
+    or @trail.strides_since(now - settle_time, radius)
+      .any(path => traffic.passes_near(path, cell, radius))
 }

@@ -150,12 +150,54 @@ test "wherever a spot is, it begins with every walk that passed close, and no di
   }
 }
 
+test "each walk of a route is one crossing, however it wavers and hops across the grid's lines" {
+  var state = State {}, bot = Bot {}
+  (y, z) = (each(0, 100, 200), each(0, 50, 99))
+  for walk in 0..10 {
+    bot.report(edit state, :spawn, point(-900, y, z))
+    for i in 0..30 {
+      bot.report(
+        edit state,
+        :at,
+        point(i * 60 - 900, y + (walk + i) % 3 * 70 - 70, z + i % 2 * 240),
+      )
+    }
+  }
+
+  spawn_and_fall(edit state, point(0, y, z - 1))
+  expect tally(state, spot: 1, build: 1).crossings() == 11
+}
+
+test "a patrol crosses each time that it comes back, and so does a short walk from a spawn" {
+  var state = State {}, bot = Bot {}
+  x = each(0, 150, 299)
+  for _ in 0..10 { bot.walk(edit state, [x - 601, x + 601]) }
+
+  for _ in 0..5 {
+    bot.report(edit state, :spawn, point(x - 120))
+    bot.walk(edit state, [x + 120])
+  }
+
+  spawn_and_fall(edit state, point(x))
+  expect tally(state, spot: 1, build: 1).earlier == 19 + 5
+}
+
+test "a count that was saved for a tile's whole height is read in both of its layers" {
+  var saved = CountsV1 {}
+  saved.cells[2 * 8 + 5] = 7
+  var traffic = Traffic()
+  traffic.counts.put((0, 0, -1, 1), Counts.upgrade(saved))
+  expect [-3, -2, -1, 0].map(layer => traffic.crossings(Cell { x: 2, y: 5, layer }, 1))
+    == [0, 7, 7, 0]
+  expect traffic.crossings(Cell { x: 2, y: 6, layer: -2 }, 1) == 0
+}
+
 test "a tile keeps the counts of its three newest builds" {
   var traffic = Traffic()
   cell = Cell { x: -1, y: 9, layer: -3 }
   other = Cell { ..cell, layer: -2 }
-  traffic.add_crossing(other, 1)
-  for build in [2, 5, 3, 5, 4, 1] { traffic.add_crossing(cell, build) }
+  traffic.add_crossings([other], 1)
+  for build in [2, 5, 3, 5, 4, 1] { traffic.add_crossings([cell], build) }
 
   expect [1, 2, 3, 4, 5].map(build => traffic.crossings(cell, build)) == [0, 0, 1, 1, 2]
   expect traffic.crossings(other, 1) == 1
@@ -163,8 +205,8 @@ test "a tile keeps the counts of its three newest builds" {
 
 test "every cell has a count of its own" {
   var traffic = Traffic()
-  cells = List.filled_by(400, i => Cell { x: i / 20 - 10, y: i % 20 - 10, layer: 0 })
-  for cell in cells { traffic.add_crossing(cell, 1) }
-
+  cells =
+    List.filled_by(1_600, i => Cell { x: i / 20 % 20 - 10, y: i % 20 - 10, layer: i / 400 - 2 })
+  traffic.add_crossings(cells, 1)
   expect cells.all(cell => traffic.crossings(cell, 1) == 1)
 }
