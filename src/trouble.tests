@@ -12,6 +12,34 @@ test "a player that's stuck for an hour is one incident, however often it says s
   expect incidents(state) == [1]
 }
 
+test "a stuck player that jumps for an hour is one incident" {
+  (radius, height) = each((100, 120), (200, 210))
+  var state = State { radius }, bot = Bot {}
+  bot.report(edit state, :spawn, point(0), after: 0)
+  for second in 1..=3_600 {
+    at = point(0, 0, if second % 2 == 0 { height } else { 0 })
+    bot.report(edit state, if second % 9 == 1 { :incident(:stuck) } else { :at }, at)
+  }
+
+  expect incidents(state) == [1]
+  expect state.spots.places.get(1)?.center == point(0)
+}
+
+test "a player that walks or is spawned onto the next floor has a new incident there" {
+  var state = State {}, bot = Bot {}
+  bot.report(edit state, :spawn, point(0), after: 0)
+  bot.report(edit state, :incident(:stuck), point(0))
+  if each(false, true) {
+    bot.report(edit state, :spawn, point(0, 0, 300))
+    bot.report(edit state, :incident(:stuck), point(0, 0, 300), after: 10_000)
+  } else {
+    bot.walk(edit state, [0; 10], z: 300)
+    bot.report(edit state, :incident(:stuck), point(0, 0, 300))
+  }
+
+  expect incidents(state) == [1, 1]
+}
+
 test "a fall that never ends is one incident, where it began" {
   var state = State {}, bot = Bot {}
   period = each(1, 30)
