@@ -70,3 +70,35 @@ fn is_falling(previous: Report?, report: Report) -> Bool {
   drop = before.point.z - report.point.z
   drop > 0 and drop * 1_000 / falling_speed >= report.time - before.time
 }
+
+// **Jumping for an hour.** Only a proof calls this. A player that stays within two radii of its
+// incident adds no other, whatever it reports and for however long, if it's always back within a
+// radius of that height in under five seconds, and isn't spawned beyond that.
+pub fn jumping_adds_no_incident(incident: Report, later: [Report], radius: Radius) -> Bool {
+  require incident.event is :incident(_)
+  claim result
+
+  var condition = Condition {}, previous = incident, last_on_floor = incident.time
+  _ = condition.observe(none, incident, radius)
+  for report in later {
+    invariant condition.trouble?.origin == incident.point
+
+    if (report.point.z - incident.point.z).abs() <= radius {
+      last_on_floor = report.time
+    } else if report.event is :spawn or report.time - last_on_floor >= 5_000 {
+      break
+    }
+
+    if report.time < previous.time or not report.point.is_within(2 * radius, incident.point) {
+      break
+    }
+
+    if condition.observe(if report.event is :spawn { none } else { previous }, report, radius) {
+      return false
+    }
+
+    previous = report
+  }
+
+  true
+}

@@ -1,3 +1,4 @@
+import ./datagram { Event }
 import ./playtest { Bot, incidents, point }
 import ./state { State }
 
@@ -23,6 +24,38 @@ test "a stuck player that jumps for an hour is one incident" {
 
   expect incidents(state) == [1]
   expect state.spots.places.get(1)?.center == point(0)
+}
+
+type Height = Int where -400 <= it <= 400
+type Pause = Int where 0 <= it <= 1_600
+type Act = position | stuck | restart
+type Jump = List<(Act, Height, Pause)> where it.size <= 4
+
+test "however a stuck player jumps about, it's one incident" (
+  jumps: List<(Jump, Event, u16)>,
+  is_high: Bool,
+) {
+  var state = State {}, bot = Bot {}
+  scale = if is_high { 5 } else { 1 }
+  bot.report(edit state, :incident(:stuck), point(0))
+
+  // An incident on a first jump of over two radii can't be told from one on a distant floor.
+  if is_high {
+    for z in [2_000, 0] { bot.report(edit state, :at, point(0, 0, z), after: 6_000) }
+  }
+
+  for (jump, landing, rest) in jumps {
+    for (act, height, pause) in jump {
+      if act is :restart { bot.restart(build: 1) }
+      event: Event = if act is :position { :at } else { :incident(:stuck) }
+      bot.report(edit state, event, point(0, 0, height * scale), after: pause)
+    }
+
+    bot.report(edit state, landing, point(0))
+    bot.report(edit state, :at, point(0), after: rest)
+  }
+
+  expect incidents(state) == [1]
 }
 
 test "a player that walks or is spawned onto the next floor has a new incident there" {
