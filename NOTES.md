@@ -1,16 +1,13 @@
 # Notes
 
 ## Open questions about the spec
-- **How many clean crossings are enough?** A fixed number would pass a rare bug that's still there. So we ask for a minimum in one newer build (20 by default), and also for enough in all newer builds together that the old bug should have struck three times.
-- **When is a stuck player's next report a new incident?** Once the player is over two radii away, or has the incident on another floor, and five seconds have passed without trouble or falling. So a second mishap within five seconds of the first is taken for part of it.
-- **What is "newer"?** Builds are whole numbers on one line of development, and a larger one is newer. Branches and separate worlds each need their own server.
-- **What is there to test?** The server has no map, so a designer names the box in which to look for untested areas.
-- **Who may send and read?** The spec has no accounts, so anyone who can reach the ports may. Nothing can be taken back, including reports that name the wrong build.
+- **What of a jump that's higher than two radii?** The rule for the next floor stops at two radii, but a player that jumps is to be one incident however it does so. So we use that rule at any height straight above or below the trouble, with one exception. If the player hasn't yet been seen to jump, an incident or a restart over two radii up or down is taken to be on another floor without the five seconds there, since the reports can't tell which it is.
+- **What if the first incident is reported in mid-air?** Then the ground may be more than a radius below it, and is taken for another floor. A player that rests there for five seconds and says `stuck` again has a second incident.
 
 ## Rules that must always hold
 1. A spot is called fixed only after enough clean crossings in a build that's newer than every build in which it had an incident.
 2. A crossing isn't clean unless we saw all of it, and the player had no trouble during it or just after.
-3. One player stuck for an hour counts as one incident.
+3. One player stuck in one place for an hour counts as one incident, however it jumps about.
 4. Floors that are further apart than the clustering radius share neither incidents nor crossings.
 5. A report that was acknowledged counts exactly once, even if datagrams are lost, repeated or reordered, or the server crashes.
 6. A spot keeps its number and its history from one build to the next.
@@ -20,6 +17,8 @@
 ## Other rules
 - A spot's center is its first incident. A later one, of any kind, joins the nearest spot that can take it, or the older of two that are as near. Spots never merge.
 - A spawn over two radii away, or a new build, ends a player's trouble at once. A restart in the same place and build doesn't.
+- A second mishap within five seconds of the first is taken for part of it, unless the player was spawned elsewhere in between.
+- A gap of over two seconds, or a restart, begins a player's five seconds on the next floor again. A restart isn't a spawn. After a spawn there, its next incident is new at once, unless it has left that floor.
 - A player in trouble crosses nothing and tests nothing, apart from the place where the trouble began.
 - A player that comes back to a spot within five seconds is still on the same crossing.
 - The grid from which earlier crossings are estimated keeps the three newest builds in each of its parts. Traffic in the first saved format still counts, but only in the cells that a path entered, so it can miss a route that's close to an incident.
@@ -27,5 +26,7 @@
 - A spot's status is worked out when it's asked for, so a new `--min-clean`, or late reports from its bad build, can change it.
 - An approach is up to 32 waypoints since the last spawn, at least half a radius and 250 ms apart. A spot keeps the longest from the newest build that has any.
 - Untested areas are made of squares about twelve radii wide (24 m by default), cut to the region asked for. One visit anywhere in a square tests it, and visits less than a radius apart in height may be taken together.
+- Builds are on one line of development, and a server holds one world. Branches and separate worlds each need their own server.
+- Nothing can be taken back, including reports that name the wrong build.
 - Spots, their histories and players' names are kept forever.
 - A datagram that doesn't begin with `REPORT ` gets no reply. A designer's connection closes after 30 idle minutes.

@@ -68,6 +68,8 @@ A query is one line. The reply is `OK n` and then n lines, or `ERR` and one of `
 
 In a spot's line, `build` is the newest build with an incident, and `incidents`, `crossings` and `rate` are from that build. `clean_since` counts the clean crossings in newer builds, and `needs` is the fewest more that could show a fix. A spot is `open` until it has any, then `checking`, and then `fixed`.
 
+An **incident** lasts until the player is over two radii from where it began, and has gone five seconds without trouble or falling, or is spawned that far away. Within two radii, one that's more than a radius above or below is new only if the player was spawned on that floor, or has been reporting from there for five seconds on end and has had those five quiet seconds. So a stuck player that jumps is one incident.
+
 A **clean crossing** is a path that enters a spot from outside, after which the player stays over two radii from its center for five seconds, all with no incident, spawn or gap. A spot is **fixed** when one newer build has `--min-clean` of them, and all newer builds together have enough for the old rate to have given three incidents. So a bug that struck one crossing in 100 takes 300. An incident in a later build reopens it.
 
 A spot's **crossings before its first incident** are estimated from a grid, and are never clean. Wherever the spot is, they include every walk in that build that passed within half a radius of the incident. They include none that stayed more than a radius above or below it, or more than three radii from it. Between those bounds the estimate can be off, by where the grid's lines fall:
@@ -80,7 +82,9 @@ A spot's **crossings before its first incident** are estimated from a grid, and 
 - Given a spot's counts, it's called fixed exactly under the rule above, and so never without enough clean crossings in a build that's newer than all its incidents. Adding up `clean_since` is only tested.
 - Adding an incident or a clean crossing to a spot's history changes that one count in that one build.
 - No clean crossing is counted at an incident, a spawn or the start of a run, or while the player is in trouble, and those under way are dropped.
-- A player in trouble adds no incident while it stays within two radii of where that began and has none on another floor, or while it travels on and reports trouble at gaps of under five seconds. A player that was fine always has its incident recognized.
+- A player in trouble adds no incident while it stays within two radii of where that began, however long it jumps about, if it's always back within a radius of that height in under five seconds and isn't spawned beyond that. Jumps of over two radii, and restarts in mid-jump, are only tested.
+- Nor does it add one while it travels on and reports trouble at gaps of under five seconds, unless it was spawned on another floor.
+- A player that was fine always has its incident recognized. So does one that's known to have been spawned on the next floor, or to have been there and quiet for five seconds without falling. That a real spawn or stay is noticed is only tested.
 - The incidents that a spot covers are within the radius of its center, and those it has admitted are within the radius of each other in height. That it covers one is checked each time it's admitted, and finding the nearest spot is only tested.
 - For earlier crossings, the grid's cells near a point include that of any incident within half a radius of it, and not that of one over a radius above or below it, or over three radii away. Finding the points along a path, and counting each walk once, are only tested.
 - A run takes a datagram only if it has the next number, and an earlier run is never begun again.

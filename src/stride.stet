@@ -2,7 +2,7 @@
 import ./datagram { Report }
 import ./space { Point, Radius }
 
-const max_silence = 2_000  // milliseconds
+pub const max_silence = 2_000  // milliseconds
 const max_radii = 10
 const max_speed = 10  // centimeters a millisecond, or 360 km/h
 

@@ -2,13 +2,26 @@
 // until it has got away, and whatever it reports meanwhile is part of that incident.
 import ./datagram { GameTime, Report }
 import ./space { Point, Radius }
+import ./stride
 
 // How long a player has to go without trouble, in milliseconds, before we believe that it's fine.
 pub const settle_time = 5_000
 
 const falling_speed = 500  // centimeters a second
 
-pub data Trouble { origin: Point, last_sign: GameTime }
+// A player's time more than a radius above or below its trouble, which is a jump or another floor.
+pub data Stay {
+  is_above: Bool,
+  since: GameTime,  // when its reports from there began, or went on after a gap
+  was_spawned: Bool = false,
+}
+
+pub data Trouble {
+  origin: Point,
+  last_sign: GameTime,
+  stay: Stay? = none,
+  has_jumped: Bool = false,  // whether it has come back from a stay
+}
 
 pub data Condition { trouble: Trouble? = none }
 
@@ -26,17 +39,37 @@ pub fn Condition.observe(edit self, previous: Report?, report: Report, radius: R
   claim if result { is_incident and @trouble?.origin == report.point }
   claim if is_incident { @trouble?.last_sign == report.time }
 
-  // **Stuck for an hour.** Nothing more is counted while the player stays within two radii of its
-  // incident and has none on another floor, however long that takes. Nor is it while the reports of
-  // trouble keep coming, even if the player is carried off.
   claim if old @trouble is some(before) {
-    spec has_stayed = space.squared_distance(report.point, before.origin) <= 4 * radius * radius
-      and (not is_incident or (report.point.z - before.origin.z).abs() <= radius)
+    spec rise = report.point.z - before.origin.z
+    spec was_there = rise.abs() > radius and before.stay?.is_above == (rise > 0)
+    spec was_spawned_there = was_there and before.stay?.was_spawned == true
+    spec has_stood_there = was_there
+      and before.stay is some(stay)
+      and report.time - stay.since >= 5_000
+      and previous is some(last)
+      and report.time - last.time <= 2_000
     spec is_recent = previous is not none and report.time - before.last_sign < 5_000
-    if has_stayed or is_recent { not result and @trouble?.origin == before.origin }
+    spec is_near = space.squared_distance(report.point, before.origin) <= 4 * radius * radius
+
+    // **The next floor.** An incident there is new if the player was spawned there, or has been
+    // reporting from there for five seconds, and has been quiet for as long and isn't falling.
+    // **Stuck for an hour.** Nothing else is counted while the player stays within two radii of its
+    // incident, however long that takes. Nor is it while the reports of trouble keep coming, even
+    // if the player is carried off.
+    if is_incident and was_spawned_there {
+      result
+    } else if is_incident
+        and has_stood_there
+        and not is_recent
+        and not is_falling(previous, report) {
+      result
+    } else if is_near or is_recent {
+      not result and @trouble?.origin == before.origin
+    }
   }
 
   if edit @trouble is some(trouble) {
+    trouble.follow_height(previous, report, radius)
     if is_over(trouble, previous, report, radius) {
       @trouble = none
     } else {
@@ -54,12 +87,45 @@ pub fn Condition.observe(edit self, previous: Report?, report: Report, radius: R
   true
 }
 
+fn Trouble.follow_height(edit self, previous: Report?, report: Report, radius: Radius) {
+  rise = report.point.z - @origin.z
+  is_level = rise.abs() <= radius
+  if @stay is some(stay) and (is_level or stay.is_above != (rise > 0)) {
+    @stay = none
+    @has_jumped = true
+  }
+
+  if is_level { return }
+
+  var stay = @stay else Stay { is_above: rise > 0, since: report.time }
+  is_unbroken = previous is some(last) and report.time - last.time <= stride.max_silence
+  if not is_unbroken { stay.since = report.time }
+  if report.event is :spawn { stay.was_spawned = true }
+  @stay = stay
+}
+
+// Returns whether the player is above or below its trouble, and may only be in the air.
+fn may_be_jumping(trouble: Trouble, previous: Report?, report: Report, radius: Radius) -> Bool {
+  stay = trouble.stay else return false
+  if stay.was_spawned or report.time - stay.since >= settle_time { return false }
+  if not is_away(report.point, trouble.origin, radius) { return true }
+
+  // A jump can be higher than two radii. But an incident or a restart that far up or down is taken
+  // to be on another floor, unless the player has been seen to jump.
+  is_in_line = not is_away(Point { ..report.point, z: trouble.origin.z }, trouble.origin, radius)
+  is_in_line and (trouble.has_jumped or (report.event is :at and previous is not none))
+}
+
 fn is_over(trouble: Trouble, previous: Report?, report: Report, radius: Radius) -> Bool {
-  // The next floor can be nearer than two radii. Only an incident counts there, and not a position,
-  // since a stuck player may be jumping.
-  is_on_another_floor =
-    report.event is :incident(_) and (report.point.z - trouble.origin.z).abs() > radius
-  if not (is_on_another_floor or is_away(report.point, trouble.origin, radius)) { return false }
+  if may_be_jumping(trouble, previous, report, radius) { return false }
+
+  // The next floor can be nearer than two radii. Only an incident ends the trouble there.
+  if report.event is :incident(_) and trouble.stay is some(stay) {
+    if stay.was_spawned { return true }
+  } else if not is_away(report.point, trouble.origin, radius) {
+    return false
+  }
+
   if previous is none { return true }
   report.time - trouble.last_sign >= settle_time and not is_falling(previous, report)
 }
@@ -81,7 +147,10 @@ pub fn jumping_adds_no_incident(incident: Report, later: [Report], radius: Radiu
   var condition = Condition {}, previous = incident, last_on_floor = incident.time
   _ = condition.observe(none, incident, radius)
   for report in later {
-    invariant condition.trouble?.origin == incident.point
+    invariant condition.trouble?.origin == incident.point and last_on_floor <= previous.time
+    invariant if condition.trouble?.stay is some(stay) {
+      not stay.was_spawned and stay.since >= last_on_floor
+    }
 
     if (report.point.z - incident.point.z).abs() <= radius {
       last_on_floor = report.time

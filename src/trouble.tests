@@ -121,8 +121,57 @@ test "the same player can be stuck on one floor, and later on the next" {
   bot.report(edit state, :at, point(0, 0, 300), after: 60_000)
   bot.report(edit state, :incident(:stuck), point(0, 0, 200))
   expect incidents(state) == [1]
-  bot.report(edit state, :incident(:stuck), point(0, 0, 201), after: 5_000)
+  bot.walk(edit state, [0; 5], z: 201)
+  bot.report(edit state, :incident(:stuck), point(0, 0, 201))
   expect incidents(state) == [1, 1]
+}
+
+test "reaching the next floor takes five seconds of reports from it, with no break" {
+  var state = State {}, bot = Bot {}
+  side = each(1, -1)
+  (midway, gap, last, expected) = each(
+    (300, 2_000, 1_000, 2),
+    (300, 2_000, 999, 1),
+    (300, 2_001, 1_000, 1),
+    (200, 2_000, 1_000, 1),
+    (-300, 2_000, 1_000, 1),
+  )
+
+  bot.report(edit state, :incident(:stuck), point(0))
+  bot.report(edit state, :at, point(0, 0, side * 300), after: 60_000)
+  bot.report(edit state, :at, point(0, 0, side * midway), after: gap)
+  bot.report(edit state, :at, point(0, 0, side * 300), after: 2_000)
+  bot.report(edit state, :incident(:stuck), point(0, 0, side * 300), after: last)
+  expect incidents(state).size == expected
+}
+
+test "a player that walks to the next floor still needs five quiet seconds" {
+  var state = State {}, bot = Bot {}
+  bot.report(edit state, :incident(:stuck), point(0))
+  for _ in 0..10 { bot.report(edit state, :incident(:stuck), point(0, 0, 300)) }
+
+  expect incidents(state) == [1]
+}
+
+test "a spawn on the next floor counts at once, but only while the player stays there" {
+  var state = State {}, bot = Bot {}
+  (midway, z, expected) = each((300, 300, 2), (0, 300, 1), (300, -300, 1), (300, 0, 1))
+  bot.report(edit state, :incident(:stuck), point(0))
+  bot.report(edit state, :spawn, point(0, 0, 300))
+  bot.report(edit state, :at, point(0, 0, midway))
+  bot.report(edit state, :incident(:stuck), point(0, 0, z))
+  expect incidents(state).size == expected
+}
+
+test "an incident over two radii up is new at once, unless the player has been jumping" {
+  var state = State {}, bot = Bot {}
+  (midway, seconds_there, expected) = each((0, 0, 2), (401, 0, 1), (401, 5, 2))
+  bot.report(edit state, :incident(:stuck), point(0))
+  bot.report(edit state, :at, point(0, 0, midway), after: 60_000)
+  bot.report(edit state, :at, point(0))
+  bot.walk(edit state, List.filled(seconds_there, 0), z: 401)
+  bot.report(edit state, :incident(:stuck), point(0, 0, 401))
+  expect incidents(state).size == expected
 }
 
 test "a spawn somewhere else, or a new build, ends the trouble at once" {
