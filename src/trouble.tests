@@ -94,6 +94,16 @@ test "a player that's stuck in a moving train is one incident" {
   expect incidents(state) == [1]
 }
 
+test "a player that's carried along has to repeat its incident at gaps of under five seconds" {
+  var state = State {}, bot = Bot {}
+  (gap, expected) = each((4_999, 1), (5_000, 3))
+  for i in 0..50 {
+    bot.report(edit state, :incident(:stuck), point(i * 25), after: gap)
+  }
+
+  expect incidents(state).sum() == expected
+}
+
 test "a player that keeps being put back where it's stuck is one incident" {
   var state = State {}, bot = Bot {}
   for _ in 0..10 {
