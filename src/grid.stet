@@ -56,9 +56,11 @@ pub proof fn only_near_points_count(point: Point, incident: Point, radius: Radiu
   prove (point.x - incident.x).abs() <= 2 * radius
   prove (point.y - incident.y).abs() <= 2 * radius
   prove (point.z - incident.z).abs() <= radius
+
+  // The squares of those bounds add up to nine.
   prove (point.x - incident.x) * (point.x - incident.x) <= 4 * radius * radius
-  prove (point.y - incident.y) * (point.y - incident.y) <= 4 * radius * radius
-  prove (point.z - incident.z) * (point.z - incident.z) <= radius * radius
+    and (point.y - incident.y) * (point.y - incident.y) <= 4 * radius * radius
+    and (point.z - incident.z) * (point.z - incident.z) <= radius * radius
 }
 
 pub fn Block.has(self, cell: Cell) -> Bool {
