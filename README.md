@@ -93,7 +93,7 @@ That no spot is moved or removed is checked on every change.
 
 The rest is only tested. That includes which spots a path enters, gaps and the five-second wait, rates and ranking, approaches, untested areas, both protocols, and that an acknowledged datagram counts once through crashes and power failures.
 
-test/night.py plays 300 players through the built server. slow/full-nights.sh does so for eight hours a night. With a position each second in a world 8 km square, a night took about 70 seconds and the server held about 60 MB.
+test/night.py plays 300 players through the built server. slow/full-nights.sh does so for eight hours a night. With a position each second in a world 8 km square, a night took about a minute, and the server held about 140 MB after two.
 
 ## How it's built
 - **main** starts **intake** (UDP) and **talk** (TCP). **datagram** and **queries** are their formats.
