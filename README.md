@@ -70,6 +70,8 @@ In a spot's line, `build` is the newest build with an incident, and `incidents`,
 
 An **incident** lasts until the player is over two radii from where it began, and has gone five seconds without trouble or falling, or is spawned that far away. Within two radii, one that's more than a radius above or below is new only if the player was spawned on that floor, or has been reporting from there for five seconds on end and has had those five quiet seconds. So a stuck player that jumps is one incident.
 
+**Falling** is losing height at five meters a second or more, from one report to the next. It keeps an incident going, but never begins one. A player that goes downhill more slowly gets away like any other.
+
 A **clean crossing** is a path that enters a spot from outside, after which the player stays over two radii from its center for five seconds, all with no incident, spawn or gap. A spot is **fixed** when one newer build has `--min-clean` of them, and all newer builds together have enough for the old rate to have given three incidents. So a bug that struck one crossing in 100 takes 300. An incident in a later build reopens it.
 
 A spot's **crossings before its first incident** are estimated from a grid, and are never clean. Wherever the spot is, they include every walk in that build that passed within half a radius of the incident. They include none that stayed more than a radius above or below it, or more than three radii from it. Between those bounds the estimate can be off, by where the grid's lines fall:

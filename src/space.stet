@@ -9,6 +9,9 @@ pub data Point { x: Coordinate, y: Coordinate, z: Coordinate }
 pub type Radius = Int where 10 <= it <= 10_000
 
 pub fn squared_distance(a: Point, b: Point) -> Int {
+  // Other claims measure with this.
+  claim result == (a.x - b.x) * (a.x - b.x) + (a.y - b.y) * (a.y - b.y) + (a.z - b.z) * (a.z - b.z)
+
   dx = a.x - b.x
   dy = a.y - b.y
   dz = a.z - b.z

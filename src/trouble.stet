@@ -30,6 +30,12 @@ pub fn is_away(point: Point, from: Point, radius: Radius) -> Bool {
   not point.is_within(2 * radius, from)
 }
 
+spec fn is_off_to_the_side(point: Point, from: Point, radius: Radius) -> Bool {
+  dx = point.x - from.x
+  dy = point.y - from.y
+  dx * dx + dy * dy > 4 * radius * radius
+}
+
 // Returns whether the report is a new incident. `previous` is none if the player was put here.
 pub fn Condition.observe(edit self, previous: Report?, report: Report, radius: Radius) -> Bool {
   spec is_incident = report.event is :incident(_)
@@ -49,23 +55,38 @@ pub fn Condition.observe(edit self, previous: Report?, report: Report, radius: R
       and previous is some(last)
       and report.time - last.time <= 2_000
     spec is_recent = previous is not none and report.time - before.last_sign < 5_000
+    spec is_quiet = not is_recent and not is_falling(previous, report)
     spec is_near = space.squared_distance(report.point, before.origin) <= 4 * radius * radius
 
     // **The next floor.** An incident there is new if the player was spawned there, or has been
     // reporting from there for five seconds, and has been quiet for as long and isn't falling.
     // **Stuck for an hour.** Nothing else is counted while the player stays within two radii of its
-    // incident, however long that takes. Nor is it while the reports of trouble keep coming, even
-    // if the player is carried off.
-    if is_incident and was_spawned_there {
+    // incident, however long that takes. Nor is it while the player falls or the reports of trouble
+    // keep coming, even if the player is carried off.
+    spec is_on_next_floor = was_spawned_there or (has_stood_there and is_quiet)
+
+    // **Getting away.** The trouble ends once the player is further off and quiet, unless it may be
+    // in the middle of a high jump.
+    spec is_not_jumping = is_on_next_floor
+      or report.event is :spawn
+      or rise.abs() <= radius
+      or is_off_to_the_side(report.point, before.origin, radius)
+
+    if is_incident and is_on_next_floor {
       result
-    } else if is_incident
-        and has_stood_there
-        and not is_recent
-        and not is_falling(previous, report) {
-      result
-    } else if is_near or is_recent {
+    } else if is_near or not is_quiet {
+      not result and @trouble?.origin == before.origin
+    } else if is_not_jumping {
+      if is_incident { result } else { @trouble is none }
+    } else if before.has_jumped or (report.event is :at and previous is not none) {
       not result and @trouble?.origin == before.origin
     }
+  }
+
+  // Only an incident, a fall, a spawn or a restart begins the five quiet seconds again.
+  claim if old @trouble is some(before) and @trouble is some(after) {
+    spec is_sign = is_incident or previous is none or is_falling(previous, report)
+    after.last_sign == if is_sign { report.time } else { before.last_sign }
   }
 
   if edit @trouble is some(trouble) {
@@ -132,6 +153,12 @@ fn is_over(trouble: Trouble, previous: Report?, report: Report, radius: Radius) 
 
 // A player under the ground gets ever further from its incident, and may not report it again.
 fn is_falling(previous: Report?, report: Report) -> Bool {
+  // **Falling** is losing height at five meters a second or more, from one report to the next.
+  claim result
+    == (previous is some(last)
+      and last.point.z > report.point.z
+      and 1_000 * (last.point.z - report.point.z) >= 500 * (report.time - last.time))
+
   before = previous else return false
   drop = before.point.z - report.point.z
   drop > 0 and drop * 1_000 / falling_speed >= report.time - before.time
@@ -170,4 +197,32 @@ pub fn jumping_adds_no_incident(incident: Report, later: [Report], radius: Radiu
   }
 
   true
+}
+
+// **Walking away.** Only a proof calls this. A player that goes on from an incident, by any way on
+// which it doesn't fall, never loses its next one, if that's five seconds later and over two radii
+// to the side.
+pub fn next_incident_is_counted(
+  first: Report,
+  way: [Report],
+  next: Report,
+  radius: Radius,
+) -> Bool {
+  require first.event is :incident(_) and next.event is :incident(_)
+  require next.time - first.time >= 5_000
+  claim if is_off_to_the_side(next.point, first.point, radius) { result }
+
+  var condition = Condition {}, previous = first
+  _ = condition.observe(none, first, radius)
+  for report in way {
+    invariant if condition.trouble is some(trouble) {
+      trouble.origin == first.point and trouble.last_sign == first.time
+    }
+
+    if report.event is not :at or is_falling(previous, report) { return true }
+    _ = condition.observe(previous, report, radius)
+    previous = report
+  }
+
+  is_falling(previous, next) or condition.observe(previous, next, radius)
 }
