@@ -100,3 +100,13 @@ test "a crossing that we didn't see all of isn't clean" {
 
   expect clean(state) == 0
 }
+
+test "a player that passes through a spot on its way out of trouble doesn't cross it" {
+  var (state, bot) = setting()
+  bot.report(edit state, :incident(:stuck), point(-300))
+  bot.walk(edit state, [-300; 10])
+  if each(true, false) { bot.walk(edit state, [0]) }
+  for _ in 0..2 { bot.walk(edit state, onward) }
+
+  expect clean(state) == 0
+}

@@ -23,10 +23,12 @@ fn follow(edit state: State, name: PlayerName, edit player: Player, report: Repo
   // the player is in trouble, and none that was under way then is left to be counted later.
   claim if report.event is not :at
       or old player.latest is none
+      or old player.condition.trouble is not none
       or player.condition.trouble is not none {
     spots.Spots.add_clean_crossing never called and player.crossings.unfinished.is_empty()
   }
 
+  was_in_trouble = player.condition.trouble is not none
   previous = player.move(report)
   is_new = player.condition.observe(previous, report, state.radius)
   if is_new and report.event is :incident(kind) {
@@ -36,11 +38,13 @@ fn follow(edit state: State, name: PlayerName, edit player: Player, report: Repo
   player.trail.add(report, state.radius)
   if player.condition.trouble is not none { return player.crossings.spoil() }
 
-  if stride.between(previous, report, state.radius) is some(path) {
-    record_travel(edit state, edit player, path)
-    record_crossings(edit state, edit player, path, report)
+  path = stride.between(previous, report, state.radius)
+  record_travel(edit state, edit player, path else Stride { from: report.point, to: report.point })
+
+  // The stride that ends the trouble began in it, so nothing that it crosses is clean.
+  if path is some(seen) and not was_in_trouble {
+    record_crossings(edit state, edit player, seen, report)
   } else {
-    record_travel(edit state, edit player, Stride { from: report.point, to: report.point })
     player.crossings.spoil()
   }
 }
