@@ -7,6 +7,15 @@ import ./trouble { is_away, settle_time }
 
 pub data Crossing { spot: SpotId, center: Point, last_near: GameTime }
 
+spec fn Crossing.is_near(self, report: Report, radius: Radius) -> Bool {
+  space.squared_distance(report.point, @center) <= 4 * radius * radius
+}
+
+// The player is over two radii away, and was last nearer at least five seconds ago.
+pub spec fn Crossing.has_settled(self, report: Report, radius: Radius) -> Bool {
+  not @is_near(report, radius) and report.time - @last_near >= 5_000
+}
+
 pub data Crossings { unfinished: List<Crossing> = [] }
 
 // Call this when the player is in trouble, or its path is unknown.
@@ -14,16 +23,34 @@ pub fn Crossings.spoil(edit self) { @unfinished.clear() }
 
 // A player that comes back before it has settled is still on the same crossing.
 pub fn Crossings.enter(edit self, spot: SpotId, center: Point, time: GameTime) {
+  claim @unfinished.count(crossing => crossing.spot == spot) == 1
+  claim every crossing in @unfinished {
+    if crossing.spot == spot {
+      crossing.center == center and crossing.last_near == time
+    } else {
+      (old @unfinished).has(crossing)
+    }
+  }
+
   @unfinished.retain(crossing => crossing.spot != spot)
   @unfinished.push(Crossing { spot, center, last_near: time })
 }
 
 // Returns the crossings that this report shows to have been clean.
 pub fn Crossings.finish(edit self, report: Report, radius: Radius) -> List<Crossing> {
-  // The player is away from each of them, and was last near it at least five seconds ago.
+  // They're just those that were under way and have settled.
   claim every crossing in result {
-    space.squared_distance(report.point, crossing.center) > 4 * radius * radius
-      and report.time - crossing.last_near >= 5_000
+    (old @unfinished).has(crossing) and crossing.has_settled(report, radius)
+  }
+
+  claim every crossing in old @unfinished {
+    if crossing.has_settled(report, radius) { result.has(crossing) }
+  }
+
+  // None is left to be counted again, and a report near one begins its wait again.
+  claim every crossing in @unfinished {
+    not crossing.has_settled(report, radius)
+      and (not crossing.is_near(report, radius) or crossing.last_near == report.time)
   }
 
   for edit crossing in @unfinished {

@@ -110,3 +110,21 @@ test "a player that passes through a spot on its way out of trouble doesn't cros
 
   expect clean(state) == 0
 }
+
+test "a stride of just two seconds, ten radii or 360 km/h isn't a gap" {
+  var (state, bot) = setting()
+  bot.walk(edit state, [-500, -100])
+  (x, after) = each((500, 2_000), (1_900, 1_000), (500, 60))
+  bot.report(edit state, :at, point(x), after)
+  bot.walk(edit state, onward)
+  expect clean(state) == 1
+}
+
+test "a gap in the five seconds after a crossing spoils it, even one that ends the wait" {
+  var (state, bot) = setting()
+  bot.walk(edit state, [-500, 0])
+  bot.walk(edit state, onward[..each(1..5)])
+  bot.report(edit state, :at, point(1_000), after: 2_001)
+  bot.walk(edit state, onward)
+  expect clean(state) == 0
+}

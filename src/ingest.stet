@@ -19,14 +19,19 @@ pub fn apply(edit state: State, header: Header, reports: [Report]) -> Int fails 
 }
 
 fn follow(edit state: State, name: PlayerName, edit player: Player, report: Report) {
-  // **Clean crossings.** None is counted at an incident, a spawn or the start of a run, or while
-  // the player is in trouble, and none that was under way then is left to be counted later.
-  claim if report.event is not :at
-      or old player.latest is none
-      or old player.condition.trouble is not none
-      or player.condition.trouble is not none {
+  spec is_uneventful = report.event is :at
+    and old player.latest is some(last)
+    and not stride.is_gap(last, report, old state.radius)
+    and old player.condition.trouble is none
+
+  // **Clean crossings.** None is counted at an incident, a spawn, a gap or the start of a run, or
+  // while the player is in trouble, and none that was under way then is left to be counted later.
+  claim if not is_uneventful or player.condition.trouble is not none {
     spots.Spots.add_clean_crossing never called and player.crossings.unfinished.is_empty()
   }
+
+  // The next gap is measured from this report.
+  claim player.latest == report
 
   was_in_trouble = player.condition.trouble is not none
   previous = player.move(report)
@@ -82,7 +87,18 @@ fn record_travel(edit state: State, edit player: Player, path: Stride) {
 }
 
 fn record_crossings(edit state: State, edit player: Player, path: Stride, report: Report) {
+  // A crossing is counted only if it was under way and has settled, and only in the player's build.
+  claim before spots.Spots.add_clean_crossing(_, id, build) {
+    build == old player.run.build and any crossing in old player.crossings.unfinished {
+      crossing.spot == id and crossing.has_settled(report, old state.radius)
+    }
+  }
+
   for (id, place) in state.spots.entered_by(path, state.radius) {
+    invariant every crossing in player.crossings.unfinished {
+      crossing.last_near == report.time or (old player.crossings.unfinished).has(crossing)
+    }
+
     player.crossings.enter(id, place.center, report.time)
   }
 

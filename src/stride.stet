@@ -8,9 +8,24 @@ const max_speed = 10  // centimeters a millisecond, or 360 km/h
 
 pub data Stride { from: Point, to: Point }
 
+// **Gaps.** There's one after over two seconds or ten radii, or at over 360 km/h.
+pub spec fn is_gap(last: Report, report: Report, radius: Radius) -> Bool {
+  elapsed = report.time - last.time
+  squared_length = space.squared_distance(report.point, last.point)
+  not (0 <= elapsed <= 2_000)
+    or squared_length > 100 * radius * radius
+    or squared_length > 100 * elapsed * elapsed
+}
+
 // Returns none if we can't say which way the player came, as after a teleport that it didn't
 // report.
 pub fn between(previous: Report?, report: Report, radius: Radius) -> Stride? {
+  claim if previous is some(last) and not is_gap(last, report, radius) {
+    result == Stride { from: last.point, to: report.point }
+  } else {
+    result is none
+  }
+
   before = try previous
   elapsed = report.time - before.time
   if not (0 <= elapsed <= max_silence) { return none }
