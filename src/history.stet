@@ -21,6 +21,10 @@ pub data Tally {
 
 pub fn Tally.crossings(self) -> Int { @incidents + @clean + @earlier }
 
+fn Tally.is_at_least(self, other: Tally) -> Bool {
+  @incidents >= other.incidents and @clean >= other.clean and @earlier >= other.earlier
+}
+
 pub type Status =
   | open      // It hasn't been crossed cleanly in a newer build.
   | checking  // It has, but not often enough.
@@ -65,6 +69,11 @@ pub fn History.add_clean_crossing(edit self, build: Build) {
   }
 
   @tallies.get_or_insert(build, Tally {}).clean += 1
+}
+
+// Returns whether no count in any build is lower than it was.
+pub fn History.keeps_counts_of(self, before: History) -> Bool {
+  every build, was in before.tallies { @in_build(build).is_at_least(was) }
 }
 
 // The newest build with an incident is the one that a spot is measured by.

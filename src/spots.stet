@@ -46,6 +46,13 @@ pub fn Spots.keeps_places_of(self, before: Spots) -> Bool {
   })
 }
 
+pub fn Spots.keeps_histories_of(self, before: Spots) -> Bool {
+  @histories.all_changes(before.histories, (_, earlier, later) => {
+    old_history = earlier else return true
+    later is some(history) and history.keeps_counts_of(old_history)
+  })
+}
+
 // Returns the buckets along one axis that are within a radius of the range between two coordinates.
 fn buckets_around(a: Int, b: Int, radius: Radius) -> (Int, Int) {
   (bucket_of(min(a, b) - radius, radius), bucket_of(max(a, b) + radius, radius))
@@ -81,7 +88,7 @@ pub fn Spots.add_incident(
   nearest = covering.min_by(((id, place)) => (space.squared_distance(place.center, point), id))
   if nearest is some((id, _)) {
     _ = @places.update(id, place => place.admit(point))
-    @history_to_edit(id).add_incident(build)
+    @edit_history(id, history => history.add_incident(build))
     return id
   }
 
@@ -105,10 +112,9 @@ pub fn Spots.entered_by(self, stride: Stride, radius: Radius) -> List<(SpotId, P
 }
 
 pub fn Spots.add_clean_crossing(edit self, id: SpotId, build: Build) {
-  @history_to_edit(id).add_clean_crossing(build)
+  @edit_history(id, history => history.add_clean_crossing(build))
 }
 
-fn Spots.history_to_edit(edit self, id: SpotId) -> edit History {
-  edit history = @histories.get_to_edit(id) else panic("every spot has a history")
-  history
+fn Spots.edit_history(edit self, id: SpotId, change: fn(edit History)) {
+  if not @histories.update(id, change) { panic("every spot has a history") }
 }

@@ -65,6 +65,27 @@ test "the store's rule notices a spot that's moved or removed" {
   expect not moved.keeps_places_of(before)
 }
 
+test "the store's rule notices a history that's removed, or any count that goes down" {
+  var before = Spots()
+  _ = before.add_incident(Point { x: 0, y: 0, z: 0 }, 7, 200, earlier: 5)
+  for build in [7, 9] {
+    _ = before.add_incident(Point { x: 0, y: 0, z: 0 }, build, 200)
+  }
+
+  before.add_clean_crossing(1, 8)
+
+  (earlier, incident_build, clean_build) = (each(4, 5, 6), each(7, 8), each(8, 9))
+  var history = History(7, earlier), after = copy before
+  for build in [incident_build, 9] { history.add_incident(build) }
+  history.add_clean_crossing(clean_build)
+  after.histories.put(1, history)
+  expect after.keeps_histories_of(before)
+    == (earlier >= 5 and incident_build == 7 and clean_build == 8)
+
+  after.histories.remove(1)
+  expect not after.keeps_histories_of(before)
+}
+
 test "a spot keeps its number and its history in a later build" {
   var spots = Spots()
   for build in [7, 7, 9] {

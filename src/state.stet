@@ -22,8 +22,30 @@ pub const database = saved_state.Database<State>.new()
 
 pub State is saved_state.Stored {
   fn rules(before: State, after: State, edit tx: saved_state.Tx) {
-    tx.guard_rule("a spot is never moved or removed", after.spots.keeps_places_of(before.spots))
+    kept_places =
+      tx.keeps_rule("a spot is never moved or removed", after.spots.keeps_places_of(before.spots))
+    proved require kept_places
+
+    kept_histories =
+      tx.keeps_rule("a spot's counts never go down", after.spots.keeps_histories_of(before.spots))
+    proved require kept_histories
+
+    kept_runs = tx.keeps_rule("a datagram that was taken stays taken", after.keeps_runs_of(before))
+    proved require kept_runs
+
+    is_same_scale = after.radius == before.radius or before.players.size() == 0
+    kept_radius = tx.keeps_rule("the radius is fixed once reports have arrived", is_same_scale)
+    proved require kept_radius
   }
+}
+
+// A run that was forgotten or set back would take its datagrams a second time.
+fn State.keeps_runs_of(self, before: State) -> Bool {
+  @players.all_changes(before.players, (_, earlier, later) => {
+    was = earlier?.run else return true
+    run = later?.run else return false
+    run.id > was.id or (run.id == was.id and run.taken >= was.taken)
+  })
 }
 
 // Returns false if it's too late, because what's saved was measured with another radius.
