@@ -3,16 +3,58 @@ import ./approach { Approach, Waypoint }
 import ./datagram { Header, IncidentKind, PlayerName, Refusal, Report }
 import ./grid
 import ./player { Player, resume }
+import ./runs { Run }
 import ./spots
 import ./state { State }
 import ./stride { Stride }
 
+// The run that a datagram names, as far as it has got. One that isn't saved has taken nothing.
+spec fn run_of(state: State, header: Header) -> Run {
+  if state.players.row(header.player)?.run is some(run) and run.id == header.run { return run }
+  Run { id: header.run, build: header.build }
+}
+
+spec fn is_stale(state: State, header: Header) -> Bool {
+  state.players.row(header.player) is some(saved) and saved.run.id > header.run
+}
+
 // Returns how many of the run's datagrams have now been taken.
 pub fn apply(edit state: State, header: Header, reports: [Report]) -> Int fails Refusal {
+  spec run = run_of(old state, header)
+  spec is_next = header.number == run.taken + 1
+
+  // **Exactly once.** A datagram that's repeated, early or refused changes nothing.
+  claim if fails or not is_next { identical(state, old state) }
+
+  // It's refused for just these reasons. Otherwise the answer is the number that's saved.
+  claim if is_stale(old state, header) {
+    fails :stale
+  } else if header.build != run.build {
+    fails :build
+  } else if is_next and not runs.is_in_order(reports, since: run.time) {
+    fails :time
+  } else {
+    succeeds
+      and result == run_of(state, header).taken
+      and result == if is_next { header.number } else { run.taken }
+  }
+
+  // Each of the next datagram's reports is followed once, in order and in the datagram's build.
+  claim if succeeds and is_next { follow.calls.size == reports.size }
+  claim before follow(_, _, sender, report) {
+    reports.get(follow.calls.size) == report and sender.run.build == header.build
+  }
+
+  claim state.players.differs_only_at(old state.players, header.player)
+
   var player = resume(state.players.get(header.player), header)
   if not player.run.take_next(header.number, reports) { return player.run.taken }
 
-  for report in reports { follow(edit state, header.player, edit player, report) }
+  for at, report in reports {
+    invariant follow.calls.size == at
+
+    follow(edit state, header.player, edit player, report)
+  }
 
   state.players.put(header.player, player)
   header.number
@@ -105,4 +147,29 @@ fn record_crossings(edit state: State, edit player: Player, path: Stride, report
   for crossing in player.crossings.finish(report, state.radius) {
     state.spots.add_clean_crossing(crossing.spot, player.run.build)
   }
+}
+
+// **A late copy.** Only a proof calls this. Once a datagram has been acknowledged, a copy of it
+// changes nothing, whatever any player has sent in between.
+pub fn late_copy_changes_nothing(
+  edit state: State,
+  header: Header,
+  reports: [Report],
+  between: [(Header, List<Report>)],
+) -> ProofOnly<Bool> {
+  require header.number >= 1
+  claim result
+
+  acknowledged = apply(edit state, header, reports) catch _ { 0 }
+  if acknowledged < header.number { return proof_only(true) }
+
+  for (other, its_reports) in between {
+    invariant is_stale(state, header) or run_of(state, header).taken >= header.number
+
+    _ = apply(edit state, other, its_reports) catch _ {}
+  }
+
+  spec before = state
+  _ = apply(edit state, header, reports) catch _ {}
+  proof_only(identical(state, before))
 }

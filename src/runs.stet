@@ -20,6 +20,12 @@ pub fn run_for(latest: Run?, header: Header) -> Run fails Refusal {
   Run { id: header.run, build: header.build }
 }
 
+pub spec fn is_in_order(reports: [Report], since: GameTime) -> Bool {
+  every i in 0..reports.size {
+    reports[i].time >= if i == 0 { since } else { reports[i - 1].time }
+  }
+}
+
 // Returns false, and changes nothing, unless this is the run's next datagram.
 pub fn Run.take_next(edit self, number: Int, reports: [Report]) -> Bool fails Refusal {
   require number >= 1
@@ -28,9 +34,18 @@ pub fn Run.take_next(edit self, number: Int, reports: [Report]) -> Bool fails Re
     @taken == old @taken + if result { 1 } else { 0 }
   }
 
+  claim if number == old @taken + 1 and not is_in_order(reports, since: old @time) {
+    fails :time
+  } else {
+    succeeds
+  }
+
   if number - 1 != @taken { return false }
 
-  for report in reports {
+  for at, report in reports {
+    invariant is_in_order(reports[..at], since: old @time)
+    invariant @time == if at == 0 { old @time } else { reports[at - 1].time }
+
     if report.time < @time { fail :time }
     @time = report.time
   }
