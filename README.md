@@ -101,5 +101,5 @@ test/night.py plays 300 players through the built server. slow/full-nights.sh do
 - **main** starts **intake** (UDP) and **talk** (TCP). **datagram** and **queries** are their formats.
 - **ingest** applies a datagram to the **state** as one change to the store.
 - A **player** is followed by **runs**, **trouble**, **stride**, **crossings** and **approach**.
-- **spots** holds each spot's **place** and **history**.
+- **spots** holds each spot's **place** and **history**, and **ranking** puts them in order.
 - **traffic** and **coverage** record all travel on a **grid**, whose points are in **space**.

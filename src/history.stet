@@ -81,12 +81,20 @@ pub fn History.bad_tally(self) -> Tally { @in_build(@bad_build) }
 
 // A larger one is worse.
 pub fn History.severity(self) -> F64 {
+  spec bad = @in_build(@bad_build)
+
+  claim result == F64(bad.incidents) / F64(bad.incidents + bad.clean + bad.earlier + 10)
+  claim not result.is_nan()
+
   tally = @bad_tally()
   F64(tally.incidents) / F64(tally.crossings() + benefit_of_doubt)
 }
 
 // Counts the clean crossings in all builds that are newer than the last incident.
 pub fn History.clean_since(self) -> Int {
+  claim result
+    == @tallies.entry_list().filter(entry => entry.key > @bad_build).sum(entry => entry.value.clean)
+
   @tallies.entry_list().sum(entry => if entry.key > @bad_build { entry.value.clean } else { 0 })
 }
 
@@ -134,6 +142,10 @@ pub fn History.status(self, min_clean: MinClean) -> Status {
   spec beats_rate = @clean_since() * bad.incidents >= 3 * (bad.incidents + bad.clean + bad.earlier)
 
   claim (result is :fixed) == (has_minimum and beats_rate)
+
+  // It's open exactly when no newer build has a clean crossing.
+  claim (result is :open)
+    == every build, tally in @tallies { build <= @bad_build or tally.clean == 0 }
 
   // A designer is never told that a spot is fixed while its latest news is an incident.
   claim if result is :fixed {

@@ -3,6 +3,7 @@ import ./approach { Approach, Symptoms }
 import ./coverage { Area, Region }
 import ./datagram { Build, parse_positive }
 import ./history { History, MinClean }
+import ./ranking
 import ./space { Point }
 import ./spots { SpotId }
 import ./state { State }
@@ -51,26 +52,26 @@ fn parse_corner(word: Str) -> Point? {
 }
 
 pub fn answer(state: State, query: Query, min_clean: MinClean) -> List<Text> fails Rejection {
+  // WORST and FIXED have a line for each spot at the top of their ranking, in its order.
+  claim if query is :worst(count) | :fixed(count) {
+    spec ranks = ranking.worst_first(state.spots, min_clean, is_fixed: query is :fixed(_))
+    succeeds
+      and result.size == min(count, ranks.size)
+      and every i, line in result { line.starts_with("spot {ranks[i].id} ") }
+  }
+
   match query {
-    :worst(count) => ranking(state, count, min_clean, is_fixed: false)
-    :fixed(count) => ranking(state, count, min_clean, is_fixed: true)
+    :worst(count) => summaries(state, count, min_clean, is_fixed: false)
+    :fixed(count) => summaries(state, count, min_clean, is_fixed: true)
     :spot(id) => details(state, id, min_clean)
     :untested(region, since) => state.coverage.untested(region, since, state.radius).map(area_line)
   }
 }
 
-// Lists the spots that are fixed, or those that aren't, from the worst down.
-fn ranking(state: State, count: Int, min_clean: MinClean, is_fixed: Bool) -> List<Text> {
-  var ranked = List<(F64, SpotId)>()
-  state.spots.histories.scan_from(1, (id, history) => {
-    if (history.status(min_clean) is :fixed) == is_fixed { ranked.push((history.severity(), id)) }
-    true
-  })
-
-  ranked.sort_by(((severity, id)) => (-severity, id))
-  ranked.first_items(min(count, ranked.size)).map(((_, id)) => {
-    history = state.spots.histories.get(id) else panic("it was just ranked")
-    summary(state, id, history, min_clean)
+fn summaries(state: State, count: Int, min_clean: MinClean, is_fixed: Bool) -> List<Text> {
+  ranking.worst_first(state.spots, min_clean, is_fixed).first_items(count).map(rank => {
+    history = state.spots.histories.get(rank.id) else panic("it was just ranked")
+    summary(state, rank.id, history, min_clean)
   })
 }
 

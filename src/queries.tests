@@ -1,0 +1,55 @@
+import ./playtest { Bot, point }
+
+// Adds a spot with these counts in build 1. If it's to be fixed, build 2 crosses it often enough.
+fn add_spot(edit state: State, incidents: Int, clean: Int, is_fixed: Bool) {
+  id = state.spots.places.size() + 1
+  for i in 0..incidents {
+    var bot = Bot { name: "bot-{id}-{i}" }
+    bot.report(edit state, :incident(:fell), point(id * 1_000))
+  }
+
+  for _ in 0..clean { state.spots.add_clean_crossing(id, 1) }
+
+  enough = 3 * (incidents + clean)
+  for _ in 0..if is_fixed { enough } else { id % 2 } { state.spots.add_clean_crossing(id, 2) }
+}
+
+fn listed(state: State, line: Str) -> Text {
+  lines = answer(state, parse(line), min_clean: 3)
+  lines.map(each => "{each.words().list()[1]}").join(" ")
+}
+
+test "spots are ranked by incidents / (crossings + 10), and then by number" {
+  var state = State {}
+  (is_fixed, query, other) = each((false, "WORST", "FIXED"), (true, "FIXED", "WORST"))
+
+  // The first three tie at 1/11, which they wouldn't if anything but ten were added.
+  for (incidents, clean) in [(1, 0), (2, 10), (1, 0), (3, 21), (2, 9)] {
+    add_spot(edit state, incidents, clean, is_fixed)
+  }
+
+  add_spot(edit state, incidents: 5, clean: 0, not is_fixed)
+  expect listed(state, query) == "5 1 2 3 4"
+  expect listed(state, "{query} 2") == "5 1"
+  expect listed(state, other) == "6"
+}
+
+test "twenty spots are listed unless a count is given" {
+  var state = State {}
+  (is_fixed, query) = each((false, "WORST"), (true, "FIXED"))
+  for _ in 0..25 { add_spot(edit state, incidents: 1, clean: 0, is_fixed) }
+
+  expect listed(state, query) == List.filled_by(20, i => "{i + 1}").join(" ")
+  expect listed(state, "{query} 30") == List.filled_by(25, i => "{i + 1}").join(" ")
+}
+
+test "a spot's builds are listed from the oldest, whichever reported first" {
+  var state = State {}
+  add_spot(edit state, incidents: 2, clean: 1, is_fixed: false)
+  state.spots.add_clean_crossing(1, 0)
+  expect answer(state, :spot(1), min_clean: 3).last_items(3) == [
+    "build 0 incidents=0 crossings=1 clean=1",
+    "build 1 incidents=2 crossings=3 clean=1",
+    "build 2 incidents=0 crossings=1 clean=1",
+  ]
+}
