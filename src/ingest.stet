@@ -1,12 +1,14 @@
 // Applies a datagram to the State. That's a draft, which is discarded if the datagram is refused.
 import ./approach { Approach, Waypoint }
+import ./crossings { Crossings }
 import ./datagram { Header, IncidentKind, PlayerName, Refusal, Report }
 import ./grid
 import ./player { Player, resume }
 import ./runs { Run }
-import ./spots
+import ./spots { Spots }
 import ./state { State }
 import ./stride { Stride }
+import ./trouble { Condition }
 
 // The run that a datagram names, as far as it has got. One that isn't saved has taken nothing.
 spec fn run_of(state: State, header: Header) -> Run {
@@ -69,7 +71,21 @@ fn follow(edit state: State, name: PlayerName, edit player: Player, report: Repo
   // **Clean crossings.** None is counted at an incident, a spawn, a gap or the start of a run, or
   // while the player is in trouble, and none that was under way then is left to be counted later.
   claim if not is_uneventful or player.condition.trouble is not none {
-    spots.Spots.add_clean_crossing never called and player.crossings.unfinished.is_empty()
+    Spots.add_clean_crossing never called and player.crossings.unfinished.is_empty()
+  }
+
+  // **Incidents.** One is added, where it was reported, exactly when it's recognized as new.
+  claim Condition.observe.calls.size == 1
+  claim before Condition.observe(condition, from, seen, radius) {
+    condition == old player.condition
+      and seen == report
+      and radius == old state.radius
+      and from == if report.event is :spawn { none } else { old player.latest }
+  }
+
+  claim Spots.add_incident.calls.size == if Condition.observe returned true { 1 } else { 0 }
+  claim before Spots.add_incident(_, point, build, radius, _) {
+    point == report.point and build == old player.run.build and radius == old state.radius
   }
 
   // The next gap is measured from this report.
@@ -130,10 +146,18 @@ fn record_travel(edit state: State, edit player: Player, path: Stride) {
 
 fn record_crossings(edit state: State, edit player: Player, path: Stride, report: Report) {
   // A crossing is counted only if it was under way and has settled, and only in the player's build.
-  claim before spots.Spots.add_clean_crossing(_, id, build) {
+  claim before Spots.add_clean_crossing(_, id, build) {
     build == old player.run.build and any crossing in old player.crossings.unfinished {
       crossing.spot == id and crossing.has_settled(report, old state.radius)
     }
+  }
+
+  // One begins only at a spot that this path enters.
+  claim before Crossings.enter(_, id, center, time) {
+    time == report.time
+      and any (entered, place) in (old state).spots.entered_by(path, old state.radius) {
+        entered == id and place.center == center
+      }
   }
 
   for (id, place) in state.spots.entered_by(path, state.radius) {

@@ -19,6 +19,18 @@ pub data Player {
 
 // Returns the player that a datagram carries on from.
 pub fn resume(saved: Player?, header: Header) -> Player fails Refusal {
+  // A new run has no path or crossings behind it, and keeps the trouble only in the same build.
+  claim if succeeds and saved is some(was) {
+    if was.run.id == header.run {
+      result == was
+    } else {
+      result.latest is none
+        and result.crossings.unfinished.is_empty()
+        and result.condition
+          == if was.run.build == header.build { was.condition } else { Condition {} }
+    }
+  }
+
   run = runs.run_for(saved?.run, header)
   player = saved else return Player { run }
   if player.run.id == run.id { return player }

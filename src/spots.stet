@@ -2,7 +2,7 @@
 import server/store
 import ./approach { Approach, Symptoms }
 import ./datagram { Build }
-import ./history { History }
+import ./history { History, Tally }
 import ./place { Place }
 import ./space { Point, Radius }
 import ./stride { Stride }
@@ -36,11 +36,22 @@ pub Spots is store.Tables
 
 pub fn Spots.new() -> Spots { Spots {} }
 
+pub spec fn Spots.tally(self, id: SpotId, build: Build) -> Tally {
+  @histories.row(id)?.in_build(build) else Tally {}
+}
+
+spec fn Spots.has_same_other_tallies(self, before: Spots, id: SpotId, build: Build) -> Bool {
+  @histories.differs_only_at(before.histories, id) and every other: Build {
+    other == build or @tally(id, other) == before.tally(id, other)
+  }
+}
+
 pub fn Spots.keeps_places_of(self, before: Spots) -> Bool {
   @places.all_changes(before.places, (_, earlier, later) => {
     old_place = earlier else return true
     new_place = later else return false
     new_place.center == old_place.center
+      and new_place.radius == old_place.radius
       and new_place.lowest <= old_place.lowest
       and new_place.highest >= old_place.highest
   })
@@ -60,6 +71,8 @@ fn buckets_around(a: Int, b: Int, radius: Radius) -> (Int, Int) {
 
 // Returns every spot that could cover a point between these two, and perhaps some others.
 fn Spots.around(self, a: Point, b: Point, radius: Radius) -> List<(SpotId, Place)> {
+  claim every (id, place) in result { @places.row(id) == place }
+
   (first_x, last_x) = buckets_around(a.x, b.x, radius)
   (first_y, last_y) = buckets_around(a.y, b.y, radius)
   (first_z, last_z) = buckets_around(a.z, b.z, radius)
@@ -84,6 +97,19 @@ pub fn Spots.add_incident(
   radius: Radius,
   earlier: Size = 0,
 ) -> SpotId {
+  spec before = (old self).tally(result, build)
+
+  // One spot gains one incident, in this build.
+  claim @tally(result, build).incidents == before.incidents + 1
+    and @tally(result, build).clean == before.clean
+    and @has_same_other_tallies(old self, result, build)
+
+  // **Floors.** That spot is near it, and the heights that the claim on Place limits now span it.
+  claim @places.row(result) is some(place)
+    and place.covers(point)
+    and place.lowest <= point.z <= place.highest
+    and place.radius == ((old @places).row(result)?.radius else radius)
+
   covering = @around(point, point, radius).filter(((_, place)) => place.covers(point))
   nearest = covering.min_by(((id, place)) => (space.squared_distance(place.center, point), id))
   if nearest is some((id, _)) {
@@ -105,6 +131,15 @@ pub fn Spots.add_approach(edit self, id: SpotId, approach: Approach) {
 
 // Returns the spots that a stride enters from outside, even if it also leaves them.
 pub fn Spots.entered_by(self, stride: Stride, radius: Radius) -> List<(SpotId, Place)> {
+  // **Floors.** A stride that stays over a radius above or below any of a spot's incidents doesn't
+  // enter it.
+  claim every (id, place) in result {
+    @places.row(id) == place
+      and not place.covers(stride.from)
+      and min(stride.from.z, stride.to.z) - place.lowest <= place.radius
+      and place.highest - max(stride.from.z, stride.to.z) <= place.radius
+  }
+
   @around(stride.from, stride.to, radius).filter(((_, place)) => {
     not place.covers(stride.from)
       and (place.covers(stride.to) or place.covers(stride.nearest_to(place.center)))
@@ -112,6 +147,11 @@ pub fn Spots.entered_by(self, stride: Stride, radius: Radius) -> List<(SpotId, P
 }
 
 pub fn Spots.add_clean_crossing(edit self, id: SpotId, build: Build) {
+  spec before = (old self).tally(id, build)
+
+  claim @tally(id, build) == Tally { ..before, clean: before.clean + 1 }
+    and @has_same_other_tallies(old self, id, build)
+
   @edit_history(id, history => history.add_clean_crossing(build))
 }
 

@@ -39,7 +39,12 @@ pub fn between(previous: Report?, report: Report, radius: Radius) -> Stride? {
 // Returns the point that's `part` of `whole` of the way along.
 pub fn Stride.point_at(self, part: Int, whole: Int) -> Point {
   require 0 <= part <= whole and whole > 0
+  claim min(@from.z, @to.z) <= result.z <= max(@from.z, @to.z)
 
+  spec rise = @to.z - @from.z
+  prove if rise < 0 { rise * whole <= rise * part <= 0 }
+  prove if rise < 0 { (-rise * part) / whole <= -rise }
+  prove if rise < 0 { rise <= rise * part / whole <= 0 }
   Point {
     x: @from.x + (@to.x - @from.x) * part / whole,
     y: @from.y + (@to.y - @from.y) * part / whole,
@@ -54,6 +59,8 @@ pub fn Stride.points(self, spacing: Int) -> List<Point> {
 }
 
 pub fn Stride.nearest_to(self, target: Point) -> Point {
+  claim min(@from.z, @to.z) <= result.z <= max(@from.z, @to.z)
+
   whole = space.squared_distance(@from, @to)
   part = (target.x - @from.x) * (@to.x - @from.x)
     + (target.y - @from.y) * (@to.y - @from.y)

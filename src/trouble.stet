@@ -89,6 +89,25 @@ pub fn Condition.observe(edit self, previous: Report?, report: Report, radius: R
     after.last_sign == if is_sign { report.time } else { before.last_sign }
   }
 
+  // A stay is noticed at once, and lasts while the player is on that side. A spawn marks it, and
+  // only a silence of over two seconds, a spawn or a restart begins its five seconds again.
+  claim if not result and old @trouble is some(before) and @trouble is some(after) {
+    spec rise = report.point.z - before.origin.z
+    spec earlier = if before.stay?.is_above == (rise > 0) { before.stay } else { none }
+    spec is_unbroken = previous is some(last) and report.time - last.time <= 2_000
+
+    after.stay
+      == if rise.abs() <= radius {
+        none
+      } else {
+        Stay {
+          is_above: rise > 0,
+          since: if is_unbroken and earlier is some(stay) { stay.since } else { report.time },
+          was_spawned: report.event is :spawn or earlier?.was_spawned == true,
+        }
+      }
+  }
+
   if edit @trouble is some(trouble) {
     trouble.follow_height(previous, report, radius)
     if is_over(trouble, previous, report, radius) {
