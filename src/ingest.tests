@@ -1,4 +1,6 @@
+import random
 import ./datagram { Event }
+import ./model { Model, Sighting }
 import ./playtest { Bot, point }
 import ./queries
 
@@ -32,4 +34,88 @@ test "whatever players report, every query answers, and no incident is made up" 
     queries.answer(state, :worst(1_000), 1).size + queries.answer(state, :fixed(1_000), 1).size
   expect listed == counted.size
   for id in 1..=listed { expect queries.answer(state, :spot(id), 1).size >= 4 }
+}
+
+// Returns a run in a small yard. Its steps are quarters of a radius, so that they often end exactly
+// on a limit. The yard lies across the corner where eight of the index's buckets meet.
+fn roam(edit rng: random.Rng, radius: Int) -> List<Report> {
+  var reports = List<Report>(), time = 0, place = [0; 3]
+  for _ in 0..100 {
+    axis = [0, 0, 0, 1, 1, 2][rng.below(6)]
+    reach = [24, 8, 5][axis]
+    place[axis] = (rng.below(2 * reach + 1) - reach) * radius / 4
+    time += if rng.below(20) == 0 {
+      [0, 20, 2_001][rng.below(3)]
+    } else {
+      1_000 + 500 * rng.below(3)
+    }
+
+    event: Event = match rng.below(50) {
+      0 => :spawn
+      1..=3 => :incident(:stuck)
+      else => :at
+    }
+
+    reports.push(Report { time, event, point: point(place[0], place[1], place[2]) })
+  }
+
+  reports
+}
+
+// Sends one report, and returns what was made of it.
+fn send_one(edit state: State, header: Header, report: Report) -> Sighting {
+  counted = playtest.incidents(state).sum()
+  expect apply(edit state, header, [report]) == header.number
+  Sighting {
+    player: header.player,
+    run: header.run,
+    build: header.build,
+    report,
+    is_in_trouble: state.players.get(header.player)?.condition.trouble is not none,
+    is_new_incident: playtest.incidents(state).sum() > counted,
+  }
+}
+
+test "spots and their counts agree with a plain model" (seed: u64) {
+  var rng = random.new(seed)
+  radius = [10, 100, 200, 333][rng.below(4)]
+  var state = State { radius }, plain = Model(radius)
+  for run in 1..=2 {
+    players = ["ann", "bo"].map(name => (name, rng.below(3), roam(edit rng, radius)))
+    for number in 1..=100 {
+      for (player, build, reports) in players {
+        plain.add(send_one(edit state, Header { player, build, run, number }, reports[number - 1]))
+      }
+    }
+  }
+
+  expect state.spots.places.all().values().map(place => place.center)
+    == plain.spots.map(spot => spot.center())
+  for at, spot in plain.spots {
+    for build in 0..3 {
+      tally = playtest.tally(state, spot: at + 1, build)
+      expect tally.incidents == spot.incidents.count(incident => incident.build == build)
+      expect tally.clean == spot.clean.count(each => each == build)
+    }
+  }
+}
+
+fn all_spots(state: State) -> List<List<Text>> {
+  state.spots.places.all().keys().map(id => queries.answer(state, :spot(id), 1))
+}
+
+test "a run gives the same spots however it's split up, repeated and reordered" (seed: u64) {
+  var rng = random.new(seed), whole = State {}, state = State {}, taken = 0
+  reports = roam(edit rng, 200)
+  header = Header { player: "ann", build: 1, run: 1, number: 1 }
+  expect apply(edit whole, header, reports) == 1
+
+  datagrams = reports.chunks(1 + rng.below(20)).list()
+  while taken < datagrams.size {
+    number = (taken - 1 + rng.below(5)).clamp(1, datagrams.size)
+    if number == taken + 1 { taken = number }
+    expect apply(edit state, Header { ..header, number }, datagrams[number - 1]) == taken
+  }
+
+  expect all_spots(state) == all_spots(whole)
 }
