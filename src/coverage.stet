@@ -7,11 +7,22 @@ import ./space { Coordinate, Point, Radius }
 // The heights keep a visit to one floor from passing for the next, which may begin in this layer.
 data Visits { newest_build: Build, lowest: Coordinate, highest: Coordinate }
 
+fn Visits.includes(self, other: Visits) -> Bool {
+  @newest_build >= other.newest_build and @lowest <= other.lowest and @highest >= other.highest
+}
+
 pub type Coverage { tiles: store.Table<Tile, Visits> = store.Table() }
 
 pub Coverage is store.Tables
 
 pub fn Coverage.new() -> Coverage { Coverage {} }
+
+pub fn Coverage.keeps_visits_of(self, before: Coverage) -> Bool {
+  @tiles.all_changes(before.tiles, (_, earlier, later) => {
+    old_visits = earlier else return true
+    later is some(visits) and visits.includes(old_visits)
+  })
+}
 
 // A part of the world to look in. It includes its top, but not its far edges in x and y.
 pub data Region { from: Point, to: Point } where from.x < to.x and from.y < to.y and from.z <= to.z
@@ -31,6 +42,17 @@ pub fn region_between(a: Point, b: Point) -> Region? {
 }
 
 pub fn Coverage.add_visit(edit self, point: Point, build: Build, radius: Radius) {
+  spec key = grid.cell_of(point, radius).tile()
+  spec visit = Visits { newest_build: build, lowest: point.z, highest: point.z }
+  spec was = (old @tiles).row(key) else visit
+
+  // One tile gains this visit, and no other height or build.
+  claim @tiles.differs_only_at(old @tiles, key)
+  claim @tiles.row(key) is some(now)
+    and now.newest_build == max(was.newest_build, build)
+    and now.lowest == min(was.lowest, point.z)
+    and now.highest == max(was.highest, point.z)
+
   tile = grid.cell_of(point, radius).tile()
   before = @tiles.get(tile) else return @tiles.insert(tile, Visits {
     newest_build: build,

@@ -1,3 +1,4 @@
+import random
 import ./playtest { Bot, point }
 import ./state { State }
 
@@ -63,6 +64,52 @@ test "a square is in exactly one area if nobody has been there, and otherwise in
       })
 
       expect holding == if is_untested { 1 } else { 0 }
+    }
+  }
+}
+
+// Returns a number within three steps of 0, which is often on a step or just beside one.
+fn near_a_line(edit rng: random.Rng, step: Int) -> Int {
+  (rng.below(6) - 3) * step + [-1, 0, 1, rng.below(step)][rng.below(4)]
+}
+
+fn draw_point(edit rng: random.Rng, width: Int, radius: Int) -> Point {
+  point(near_a_line(edit rng, width), near_a_line(edit rng, width), near_a_line(edit rng, radius))
+}
+
+test "at any radius, the areas are the ground in a region that nobody has visited" (seed: u64) {
+  var rng = random.new(seed), coverage = Coverage(), visits = List<(Point, Build)>()
+  (radius, width) = [(10, 120), (11, 128), (200, 2_400), (10_000, 120_000)][rng.below(4)]
+  for _ in 0..rng.below(80) {
+    visits.push((draw_point(edit rng, width, radius), rng.below(3)))
+  }
+
+  for (at, build) in visits { coverage.add_visit(at, build, radius) }
+
+  corner = draw_point(edit rng, width, radius)
+  region = region_between(corner, draw_point(edit rng, width, radius)) else return
+  Region { from, to } = region
+  since = rng.below(3)
+  areas = coverage.untested(region, since, radius)
+  expect areas.map(area => -area.size()).is_sorted()
+  expect areas.all(area => area.from_x < area.to_x and area.from_y < area.to_y)
+
+  for _ in 0..100 {
+    Point { x, y, .. } = draw_point(edit rng, width, radius)
+    holding = areas.count(area => area.from_x <= x < area.to_x and area.from_y <= y < area.to_y)
+    heights = visits.filter_map(((at, build)) => {
+      is_here =
+        at.x.floor_div(width) == x.floor_div(width) and at.y.floor_div(width) == y.floor_div(width)
+      if is_here and build >= since { some(at.z) } else { none }
+    })
+
+    // Visits that are less than a radius apart in height may be taken together.
+    if not (from.x <= x < to.x and from.y <= y < to.y) or heights.any(z => from.z <= z <= to.z) {
+      expect holding == 0
+    } else if heights.any(z => from.z - radius < z < to.z + radius) {
+      expect holding <= 1
+    } else {
+      expect holding == 1
     }
   }
 }

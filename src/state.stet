@@ -33,6 +33,10 @@ pub State is saved_state.Stored {
     kept_runs = tx.keeps_rule("a datagram that was taken stays taken", after.keeps_runs_of(before))
     proved require kept_runs
 
+    kept_visits =
+      tx.keeps_rule("a visit is never forgotten", after.coverage.keeps_visits_of(before.coverage))
+    proved require kept_visits
+
     is_same_scale = after.radius == before.radius or before.players.size() == 0
     kept_radius = tx.keeps_rule("the radius is fixed once reports have arrived", is_same_scale)
     proved require kept_radius

@@ -42,6 +42,15 @@ test "the store refuses a change that would let a datagram be taken again" {
   expect broken_rule(state => state.players.remove("ann")) == rule
 }
 
+test "the store refuses a change that forgets a visit, its build or its height" {
+  rule = "a visit is never forgotten"
+  (x, z, build, expected) =
+    each((0, 0, 8, "none"), (-1, 0, 7, rule), (0, 0, 6, rule), (0, 1, 7, rule))
+  var coverage = Coverage()
+  coverage.add_visit(point(x, 0, z), build, 200)
+  expect broken_rule(state => state.coverage = copy coverage) == expected
+}
+
 test "the store refuses a late change of radius" {
   expect broken_rule(state => state.radius = 300) == "the radius is fixed once reports have arrived"
 }
