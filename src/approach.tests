@@ -52,3 +52,21 @@ test "a spot keeps the longest approach from the newest build that has one" {
   expect symptoms(state).approach.player == "new"
   expect symptoms(state).kinds == [:fell]
 }
+
+test "waypoints are over half a radius and at least 250 ms apart" {
+  var state = State {}, bot = Bot {}
+  (x, after, expected) = each((101, 250, 2), (100, 250, 1), (101, 249, 1))
+  bot.report(edit state, :spawn, point(0))
+  bot.report(edit state, :at, point(x), after)
+  bot.report(edit state, :incident(:stuck), point(500))
+  expect lead_up(state).size == expected
+}
+
+test "the way to a fall loses only a descent below where the fall began" {
+  var state = State {}, bot = Bot {}
+  (first, second, expected) = each((0, -100, 1), (100, 0, 2), (-100, -100, 2))
+  bot.report(edit state, :spawn, point(-600, 0, first))
+  bot.report(edit state, :at, point(-300, 0, second))
+  bot.report(edit state, :incident(:fell), point(0))
+  expect lead_up(state).size == expected
+}

@@ -128,3 +128,12 @@ test "a gap in the five seconds after a crossing spoils it, even one that ends t
   bot.walk(edit state, onward)
   expect clean(state) == 0
 }
+
+test "a slanting path crosses a spot only if it comes within the radius" {
+  var (state, bot) = setting()
+  (offset, expected) = each((141, 1), (142, 0))
+  bot.report(edit state, :at, point(offset - 300, -offset - 300, -300))
+  bot.report(edit state, :at, point(offset + 600, -offset + 600, 600))
+  bot.walk(edit state, onward, y: 600, z: 600)
+  expect clean(state) == expected
+}

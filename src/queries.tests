@@ -53,3 +53,8 @@ test "a spot's builds are listed from the oldest, whichever reported first" {
     "build 2 incidents=0 crossings=1 clean=1",
   ]
 }
+
+test "an area's size is rounded up to whole square meters" {
+  expect answer(State {}, parse("UNTESTED 100,700,0 250,1000,0"), min_clean: 3)
+    == ["area from=100,700 to=250,1000 square_meters=5"]
+}

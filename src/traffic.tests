@@ -210,3 +210,8 @@ test "every cell has a count of its own" {
   traffic.add_crossings(cells, 1)
   expect cells.all(cell => traffic.crossings(cell, 1) == 1)
 }
+
+test "the grid's lines are where saved traffic and visits have them" {
+  expect grid.cell_of(point(299, 300, 99), 200) == Cell { x: 0, y: 1, layer: 0 }
+  expect grid.cell_of(point(-1, -301, -101), 200) == Cell { x: -1, y: -2, layer: -2 }
+}
