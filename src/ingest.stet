@@ -95,7 +95,7 @@ fn follow(edit state: State, name: PlayerName, edit player: Player, report: Repo
   previous = player.move(report)
   is_new = player.condition.observe(previous, report, state.radius)
   if is_new and report.event is :incident(kind) {
-    record_incident(edit state, name, player, kind, report)
+    record_incident(edit state, name, player, kind, report, was_in_trouble)
   }
 
   player.trail.add(report, state.radius)
@@ -118,13 +118,14 @@ fn record_incident(
   player: Player,
   kind: IncidentKind,
   report: Report,
+  was_in_trouble: Bool,
 ) {
   build = player.run.build
   state.coverage.add_visit(report.point, build, state.radius)
 
   // The crossing that ended in this incident isn't an earlier one.
   cell = grid.cell_of(report.point, state.radius)
-  own = if player.has_just_crossed(cell, report.time, state.radius) { 1 } else { 0 }
+  own = if player.has_just_crossed(cell, report.time, state.radius, was_in_trouble) { 1 } else { 0 }
   earlier = max(state.traffic.crossings(cell, build) - own, 0)
   id = state.spots.add_incident(report.point, build, state.radius, earlier)
   state.spots.add_approach(id, Approach {

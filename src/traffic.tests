@@ -215,3 +215,13 @@ test "the grid's lines are where saved traffic and visits have them" {
   expect grid.cell_of(point(299, 300, 99), 200) == Cell { x: 0, y: 1, layer: 0 }
   expect grid.cell_of(point(-1, -301, -101), 200) == Cell { x: -1, y: -2, layer: -2 }
 }
+
+test "a player that comes straight from other trouble takes no earlier crossing away" {
+  var state = State {}, bot = Bot {}, unlucky = Bot { name: "bo" }
+  for _ in 0..10 { through(edit state, edit bot) }
+
+  unlucky.report(edit state, :incident(:stuck), point(-1_500, 100))
+  unlucky.walk(edit state, [-1_200, -800, -400, 0], y: 100)
+  unlucky.report(edit state, :incident(:stuck), point(100, 100))
+  expect tally(state, spot: 2, build: 1) == Tally { incidents: 1, clean: 0, earlier: 10 }
+}
