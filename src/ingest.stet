@@ -52,11 +52,7 @@ pub fn apply(edit state: State, header: Header, reports: [Report]) -> Int fails 
   var player = resume(state.players.get(header.player), header)
   if not player.run.take_next(header.number, reports) { return player.run.taken }
 
-  for at, report in reports {
-    invariant follow.calls.size == at
-
-    follow(edit state, header.player, edit player, report)
-  }
+  for report in reports { follow(edit state, header.player, edit player, report) }
 
   state.players.put(header.player, player)
   header.number

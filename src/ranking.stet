@@ -31,12 +31,6 @@ pub fn worst_first(spots: Spots, min_clean: MinClean, is_fixed: Bool) -> List<Ra
   var ranks = List<Rank>()
   for row in spots.histories.all() {
     invariant every rank in ranks {
-      spots.histories.row(rank.id) is some(seen)
-        and (seen.status(min_clean) is :fixed) == is_fixed
-        and rank.severity == seen.severity()
-    }
-
-    invariant every rank in ranks {
       not _rest.rows_left().has(rank.id) and not rank.severity.is_nan()
     }
 

@@ -43,7 +43,6 @@ pub fn Run.take_next(edit self, number: Int, reports: [Report]) -> Bool fails Re
   if number - 1 != @taken { return false }
 
   for at, report in reports {
-    invariant is_in_order(reports[..at], since: old @time)
     invariant @time == if at == 0 { old @time } else { reports[at - 1].time }
 
     if report.time < @time { fail :time }

@@ -41,10 +41,6 @@ pub fn Stride.point_at(self, part: Int, whole: Int) -> Point {
   require 0 <= part <= whole and whole > 0
   claim min(@from.z, @to.z) <= result.z <= max(@from.z, @to.z)
 
-  spec rise = @to.z - @from.z
-  prove if rise < 0 { rise * whole <= rise * part <= 0 }
-  prove if rise < 0 { (-rise * part) / whole <= -rise }
-  prove if rise < 0 { rise <= rise * part / whole <= 0 }
   Point {
     x: @from.x + (@to.x - @from.x) * part / whole,
     y: @from.y + (@to.y - @from.y) * part / whole,
