@@ -47,6 +47,11 @@ pub fn apply(edit state: State, header: Header, reports: [Report]) -> Int fails 
     reports.get(follow.calls.size) == report and sender.run.build == header.build
   }
 
+  // The sender is saved as its last report left it, and no other player is touched.
+  claim if succeeds and is_next and reports.last() is some(last) {
+    state.players.row(header.player)?.latest == last
+  }
+
   claim state.players.differs_only_at(old state.players, header.player)
 
   var player = resume(state.players.get(header.player), header)
@@ -84,7 +89,11 @@ fn follow(edit state: State, name: PlayerName, edit player: Player, report: Repo
     point == report.point and build == old player.run.build and radius == old state.radius
   }
 
-  // The next gap is measured from this report.
+  // Crossings are found on the way from the last report, and the next way begins at this one.
+  claim before record_crossings(_, _, way, end) {
+    (old player.latest)?.point == way.from and way.to == report.point and end == report
+  }
+
   claim player.latest == report
 
   was_in_trouble = player.condition.trouble is not none
