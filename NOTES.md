@@ -3,14 +3,15 @@
 ## Open questions about the spec
 - **What of a jump that's higher than two radii?** The rule for the next floor stops at two radii, but a player that jumps is to be one incident however it does so. So we use that rule at any height straight above or below the trouble, with one exception. If the player hasn't yet been seen to jump, an incident or a restart over two radii up or down is taken to be on another floor without the five seconds there, since the reports can't tell which it is.
 - **What if the first incident is reported in mid-air?** Then the ground may be more than a radius below it, and is taken for another floor. A player that rests there for five seconds and says `stuck` again has a second incident.
+- **What if a spot begins between two floors?** If its first incident is on the stairs, within a radius of both, then walks on both floors cross it until an incident on one of them joins it. We keep the crossings that the other floor has given by then, since no count is ever taken back.
 
 ## Rules that must always hold
 1. A spot is called fixed only after enough clean crossings in a build that's newer than every build in which it had an incident.
 2. A crossing isn't clean unless we saw all of it, and the player had no trouble during it or just after.
-3. One player stuck in one place for an hour counts as one incident, however it jumps about.
+3. One player stuck in one place for an hour counts as one incident, however it jumps about. Once it has got away, its next incident is a new one.
 4. Floors that are further apart than the clustering radius share neither incidents nor crossings.
 5. A report that was acknowledged counts exactly once, even if datagrams are lost, repeated or reordered, or the server crashes.
-6. A spot keeps its number and its history from one build to the next.
+6. A spot keeps its number and its history from one build to the next. None of its counts ever goes down.
 7. A square of ground is listed as untested exactly when nobody has been seen there.
 8. A spot's rate, and so what it needs to be fixed, doesn't hang on which side of some line its first incident fell. README.md has the bounds on its earlier crossings.
 
@@ -20,7 +21,7 @@
 - A second mishap within five seconds of the first is taken for part of it, unless the player was spawned elsewhere in between.
 - A gap of over two seconds, or a restart, begins a player's five seconds on the next floor again. A restart isn't a spawn. After a spawn there, its next incident is new at once, unless it has left that floor.
 - A player in trouble crosses nothing and tests nothing, apart from the place where the trouble began. The stride that ends its trouble counts as travel, but begins no clean crossing.
-- A player that comes back to a spot within five seconds is still on the same crossing.
+- A player that comes back to a spot within five seconds is still on the same crossing. The five seconds run from its last report within two radii, or from the end of the stride that entered the spot if that's later.
 - The grid from which earlier crossings are estimated keeps the three newest builds in each of its parts. Traffic in the first saved format still counts, but only in the cells that a path entered, so it can miss a route that's close to an incident.
 - Spots are ranked by incidents / (crossings + 10), and then by number, so that one unlucky crossing doesn't top the list.
 - A spot's status is worked out when it's asked for, so a new `--min-clean`, or late reports from its bad build, can change it.

@@ -80,20 +80,50 @@ A spot's **crossings before its first incident** are estimated from a grid, and 
 - Routes that are scattered evenly over the spot's floor give about 1.6 times the true number, or from 1.25 to 1.8 times if they're parallel. Such a spot's rate is too low, and it needs more clean crossings.
 - A player that comes back without a spawn is on the same crossing if it stayed within one and a half radii, and on a new one if it went over three along x or y. Between those, a patrol may count once or at every pass.
 
+The walk that ended in the incident is taken out of the estimate. If the incident is reported from well past the place, that can leave it one too high or too low.
+
 ## What's proved
-- Given a spot's counts, it's called fixed exactly under the rule above, and so never without enough clean crossings in a build that's newer than all its incidents. Adding up `clean_since` is only tested.
-- Adding an incident or a clean crossing to a spot's history changes that one count in that one build.
-- No clean crossing is counted at an incident, a spawn or the start of a run, or while the player is in trouble, and those under way are dropped.
-- A player in trouble adds no incident while it stays within two radii of where that began, however long it jumps about, if it's always back within a radius of that height in under five seconds and isn't spawned beyond that. Jumps of over two radii, and restarts in mid-jump, are only tested.
-- Nor does it add one while it travels on and reports trouble at gaps of under five seconds, unless it was spawned on another floor.
-- A player that was fine always has its incident recognized. So does one that's known to have been spawned on the next floor, or to have been there and quiet for five seconds without falling. That a real spawn or stay is noticed is only tested.
-- The incidents that a spot covers are within the radius of its center, and those it has admitted are within the radius of each other in height. That it covers one is checked each time it's admitted, and finding the nearest spot is only tested.
-- For earlier crossings, the grid's cells near a point include that of any incident within half a radius of it, and not that of one over a radius above or below it, or over three radii away. Finding the points along a path, and counting each walk once, are only tested.
-- A run takes a datagram only if it has the next number, and an earlier run is never begun again.
+The rules are numbered as in NOTES.md. The proofs are about calls that return, and take the store's word for what its tables do. That nothing panics is only tested.
 
-That no spot is moved or removed is checked on every change.
+**1. Fixes**
+- Given a spot's counts, it's called fixed exactly under the rule above, and so never without enough clean crossings in a build that's newer than all its incidents. `clean_since` is the sum over just those builds, and a spot is open exactly when they have no clean crossing.
+- The ranking for `FIXED` has just the fixed spots, and that for `WORST` all the others. Each is there once, in order of incidents / (crossings + 10), as a 64-bit float, and then of number. An answer's lines name the first `count` of them. The rest of a line, including `needs`, is only tested.
 
-The rest is only tested. That includes which spots a path enters, gaps and the five-second wait, rates and ranking, approaches, untested areas, both protocols, and that an acknowledged datagram counts once through crashes and power failures.
+**2. Clean crossings**
+- A path is unknown exactly after over two seconds or ten radii, or at over 360 km/h.
+- No clean crossing is counted at such a gap, an incident, a spawn or the start of a run, or on a stride that begins or ends in trouble. Those under way are dropped.
+- One is counted only if it was under way, and the player is over two radii off and was last noted nearer at least five seconds before. It adds one to that spot's count in the player's build, and to no other.
+- That every clean crossing is found and counted is only tested.
+
+**3. One incident**
+- A player in trouble adds no incident while it stays within two radii of where that began, however long it jumps about, if it's always back within a radius of that height in under five seconds and isn't spawned beyond that. An hour of jumps of over two radii, or with restarts in mid-jump, is only tested.
+- Nor does it add one while it falls, or travels on and reports trouble at gaps of under five seconds, unless it was spawned on another floor.
+- Its trouble ends once it's over two radii to the side, and has gone five seconds without an incident, falling, a spawn or a restart. A spawn over two radii away ends it at once. So a player that walks off without falling never loses an incident that's five seconds later and that far to the side.
+- A player that was fine always has its incident recognized. So does one that was spawned on the next floor and has stayed there, or has been reporting from there and quiet for five seconds without falling.
+- Each incident that's recognized adds one to one spot's count, in the player's build.
+
+**4. Floors**
+- An incident goes to a spot whose center is within the radius of it, and a spot's incidents are within the radius of each other in height. That the spot covers it is checked each time one is admitted.
+- A crossing begins only on a stride from outside the spot, and never on one that stays over a radius above or below any of the spot's incidents so far.
+- Finding the nearest spot, and just which paths on its floor enter it, are only tested.
+
+**5. Counting once**
+- A datagram that's repeated, early or refused changes nothing. Once one has been acknowledged, a copy changes nothing, whatever has arrived in between.
+- One that has been read is refused just when its run is `stale`, its `build` is wrong, or it's the next and its `time` goes back. Otherwise the next one is taken, each of its reports is followed once and in order, and the number to acknowledge is the one that's saved.
+- Reading it, sending the reply only after the save, and keeping it through crashes and power failures are only tested.
+
+**6. History**
+- No change to the store moves or removes a spot, lowers any of its counts in any build, sets a player's run back, or alters the radius once reports have arrived. These are also checked on every change as the server runs.
+
+**7. Untested areas**
+- Recording a visit adds just its height and build, in just one square. No change forgets one, which is also checked as the server runs.
+- Which points a path visits, and turning the other squares into areas, are only tested.
+
+**8. Earlier crossings**
+- The grid's cells near a point include that of any incident within half a radius of it, and not that of one over a radius above or below it, or over three radii away.
+- Finding the points along a path, and counting each walk once, are only tested.
+
+The rest is only tested, including rates, approaches and both protocols. Clustering and clean crossings are compared with the plain model in src/model.tests, on random runs.
 
 test/night.py plays 300 players through the built server. slow/full-nights.sh does so for eight hours a night. With a position each second in a world 8 km square, a night took about a minute, and the server held about 140 MB after two.
 
