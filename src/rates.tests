@@ -30,3 +30,17 @@ test "a rare fall isn't fixed by twenty walks because an older build found it" {
   expect summary(state)
     == "spot 1 checking fell at=0,0,0 build=2 incidents=1 crossings=100 rate=1.00% clean_since=20 needs=280"
 }
+
+type FewBuilds = Int where 1 <= it <= 3
+
+test "from the build that found a spot on, every walk is one crossing, in any order" (
+  walks: List<(FewBuilds, Outcome)>,
+) {
+  var state = State {}
+  for (build, outcome) in walks { walk(edit state, build, outcome) }
+
+  (found_in, _) = walks.first_where(((_, outcome)) => outcome is :falls_there) else return
+  for build in found_in..=3 {
+    expect playtest.tally(state, spot: 1, build).crossings() == walks.count(it => it.0 == build)
+  }
+}
