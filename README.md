@@ -74,7 +74,7 @@ An **incident** lasts until the player is over two radii from where it began, an
 
 A **clean crossing** is a path that enters a spot from outside, after which the player stays over two radii from its center for five seconds, all with no incident, spawn or gap. A spot is **fixed** when one newer build has `--min-clean` of them, and all newer builds together have enough for the old rate to have given three incidents. So a bug that struck one crossing in 100 takes 300. An incident in a later build reopens it.
 
-A spot's **crossings before its first incident** are estimated from a grid, and are never clean. Wherever the spot is, they include every walk in that build that passed within half a radius of the incident. They include none that stayed more than a radius above or below it, or more than three radii from it. Between those bounds the estimate can be off, by where the grid's lines fall:
+A spot's **crossings before its first incident** are estimated from a grid, and are never clean. Wherever the spot is, they include every walk, in that build or a newer one, that passed within half a radius of the incident. They include none that stayed more than a radius above or below it, or more than three radii from it. Between those bounds the estimate can be off, by where the grid's lines fall:
 
 - A route counts in full or not at all. One that's a radius to the side counts for about 9 spots in 10, and one that's two radii to the side for 1 in 6. Above or below, the chance falls evenly from half a radius to a whole one.
 - Routes that are scattered evenly over the spot's floor give about 1.6 times the true number, or from 1.25 to 1.8 times if they're parallel. Such a spot's rate is too low, and it needs more clean crossings.

@@ -71,6 +71,17 @@ pub fn History.add_clean_crossing(edit self, build: Build) {
   @tallies.get_or_insert(build, Tally {}).clean += 1
 }
 
+pub fn History.add_earlier_crossings(edit self, build: Build, count: Size) {
+  spec before = (old self).in_build(build)
+
+  claim @in_build(build) == Tally { ..before, earlier: before.earlier + count }
+  claim every other: Build {
+    other == build or @in_build(other) == (old self).in_build(other)
+  }
+
+  @tallies.get_or_insert(build, Tally {}).earlier += count
+}
+
 // Returns whether no count in any build is lower than it was.
 pub fn History.keeps_counts_of(self, before: History) -> Bool {
   every build, was in before.tallies { @in_build(build).is_at_least(was) }

@@ -1,11 +1,11 @@
 // Applies a datagram to the State. That's a draft, which is discarded if the datagram is refused.
 import ./approach { Approach, Waypoint }
 import ./crossings { Crossings }
-import ./datagram { Header, IncidentKind, PlayerName, Refusal, Report }
-import ./grid
+import ./datagram { Build, Header, IncidentKind, PlayerName, Refusal, Report }
+import ./grid { Cell }
 import ./player { Player, resume }
 import ./runs { Run }
-import ./spots { Spots }
+import ./spots { SpotId, Spots }
 import ./state { State }
 import ./stride { Stride }
 import ./trouble { Condition }
@@ -132,7 +132,10 @@ fn record_incident(
   cell = grid.cell_of(report.point, state.radius)
   own = if player.has_just_crossed(cell, report.time, state.radius, was_in_trouble) { 1 } else { 0 }
   earlier = max(state.traffic.crossings(cell, build) - own, 0)
+  known_spots = state.spots.places.size()
   id = state.spots.add_incident(report.point, build, state.radius, earlier)
+  if state.spots.places.size() > known_spots { add_newer_traffic(edit state, id, cell, build) }
+
   state.spots.add_approach(id, Approach {
     player: name,
     build,
@@ -140,6 +143,15 @@ fn record_incident(
     lead_up: player.trail.lead_up_to(report),
     incident: Waypoint { time: report.time, point: report.point },
   })
+}
+
+// Newer builds may have been played before a spot was found, and its rate will come from one of
+// them if it has an incident too.
+fn add_newer_traffic(edit state: State, id: SpotId, cell: Cell, found_in: Build) {
+  for build in state.traffic.builds_near(cell) {
+    count = state.traffic.crossings(cell, build)
+    if build > found_in and count > 0 { state.spots.add_earlier_crossings(id, build, count) }
+  }
 }
 
 fn record_travel(edit state: State, edit player: Player, path: Stride) {

@@ -155,6 +155,10 @@ pub fn Spots.add_clean_crossing(edit self, id: SpotId, build: Build) {
   @edit_history(id, history => history.add_clean_crossing(build))
 }
 
+pub fn Spots.add_earlier_crossings(edit self, id: SpotId, build: Build, count: Size) {
+  @edit_history(id, history => history.add_earlier_crossings(build, count))
+}
+
 fn Spots.edit_history(edit self, id: SpotId, change: fn(edit History)) {
   if not @histories.update(id, change) { panic("every spot has a history") }
 }

@@ -39,6 +39,11 @@ pub fn Traffic.crossings(self, cell: Cell, build: Build) -> Size {
   counts.layers[cell.layer_in_tile()][cell.index_in_layer()]
 }
 
+// Returns the builds that have counts in a cell's tile.
+pub fn Traffic.builds_near(self, cell: Cell) -> List<Build> {
+  @counts.all().under(cell.tile()).keys().map(((_, _, _, build)) => build)
+}
+
 // Adds one to each cell. A row is slow to unpack, so its cells are done together.
 pub fn Traffic.add_crossings(edit self, take cells: List<Cell>, build: Build) {
   while cells.first()?.tile() is some(tile) {
