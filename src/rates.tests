@@ -31,6 +31,20 @@ test "a rare fall isn't fixed by twenty walks because an older build found it" {
     == "spot 1 checking fell at=0,0,0 build=2 incidents=1 crossings=100 rate=1.00% clean_since=20 needs=280"
 }
 
+test "a rare fall isn't fixed by twenty walks because the route was blocked just past it" {
+  var state = State {}
+  walk(edit state, build: 1, :falls_there)
+  for i in 0..99 {
+    var bot = Bot { name: "blocked-{i}" }
+    bot.walk(edit state, [-750, -250, 250, 750])
+    bot.report(edit state, :incident(:stuck), point(1_250))
+  }
+
+  walk(edit state, build: 2, :walks_on, times: 20)
+  expect summary(state)
+    == "spot 1 checking fell at=0,0,0 build=1 incidents=1 crossings=100 rate=1.00% clean_since=20 needs=280"
+}
+
 type FewBuilds = Int where 1 <= it <= 3
 
 test "from the build that found a spot on, every walk is one crossing, in any order" (
