@@ -5,7 +5,7 @@ import ./playtest { Bot, point }
 import ./queries
 import ./state { State }
 
-type Outcome = walks_on | falls_there
+type Outcome = walks_on | is_stuck_further_on | is_teleported | falls_there | falls_and_is_respawned
 
 // Each walk is by a new player.
 fn walk(edit state: State, build: Build, outcome: Outcome, times: Int = 1) {
@@ -14,7 +14,24 @@ fn walk(edit state: State, build: Build, outcome: Outcome, times: Int = 1) {
     bot.walk(edit state, [-750, -250])
     match outcome {
       :walks_on => bot.walk(edit state, List.filled_by(8, i => 250 + i * 500))
-      :falls_there => bot.report(edit state, :incident(:fell), point(0))
+      :is_stuck_further_on => {
+        bot.walk(edit state, [250, 750])
+        bot.report(edit state, :incident(:stuck), point(1_250))
+      }
+      :is_teleported => {
+        bot.walk(edit state, [250, 750])
+        bot.report(edit state, :spawn, point(90_000))
+      }
+      :falls_there => {
+        bot.walk(edit state, [-50])
+        bot.report(edit state, :incident(:fell), point(0))
+      }
+      :falls_and_is_respawned => {
+        bot.walk(edit state, [-50])
+        bot.walk(edit state, [0], z: -500)
+        bot.report(edit state, :spawn, point(90_000))
+        bot.report(edit state, :incident(:fell), point(0))
+      }
     }
   }
 }
@@ -53,8 +70,14 @@ test "from the build that found a spot on, every walk is one crossing, in any or
   var state = State {}
   for (build, outcome) in walks { walk(edit state, build, outcome) }
 
-  (found_in, _) = walks.first_where(((_, outcome)) => outcome is :falls_there) else return
+  (found_in, found_by) =
+    walks.first_where(it => it.1 is :falls_there | :falls_and_is_respawned) else return
+  spots = state.spots.places.all().to_list()
+  (spot, _) = spots.first_where(((_, place)) => place.center == point(0)) else panic("no spot")
   for build in found_in..=3 {
-    expect playtest.tally(state, spot: 1, build).crossings() == walks.count(it => it.0 == build)
+    // As README.md says, the estimate keeps the finder's own walk if it was respawned first.
+    extra = if build == found_in and found_by is :falls_and_is_respawned { 1 } else { 0 }
+    expect playtest.tally(state, spot, build).crossings()
+      == walks.count(it => it.0 == build) + extra
   }
 }
