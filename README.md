@@ -74,13 +74,15 @@ An **incident** lasts until the player is over two radii from where it began, an
 
 A **clean crossing** is a path that enters a spot from outside, after which the player stays over two radii from its center for five seconds, all with no incident, spawn or gap. A spot is **fixed** when one newer build has `--min-clean` of them, and all newer builds together have enough for the old rate to have given three incidents. So a bug that struck one crossing in 100 takes 300. An incident in a later build reopens it.
 
+A spot's **crossings** are its incidents, its clean crossings, and those that were cut short by a spawn or by an incident at another spot. One that a gap or a restart broke off isn't counted, nor is one whose player was respawned from over a radius below the spot, since it may have been a fall.
+
 A spot's **crossings before its first incident** are estimated from a grid, and are never clean. Wherever the spot is, they include every walk, in that build or a newer one, that passed within half a radius of the incident. They include none that stayed more than a radius above or below it, or more than three radii from it. Between those bounds the estimate can be off, by where the grid's lines fall:
 
 - A route counts in full or not at all. One that's a radius to the side counts for about 9 spots in 10, and one that's two radii to the side for 1 in 6. Above or below, the chance falls evenly from half a radius to a whole one.
 - Routes that are scattered evenly over the spot's floor give about 1.6 times the true number, or from 1.25 to 1.8 times if they're parallel. Such a spot's rate is too low, and it needs more clean crossings.
 - A player that comes back without a spawn is on the same crossing if it stayed within one and a half radii, and on a new one if it went over three along x or y. Between those, a patrol may count once or at every pass.
 
-The walk that ended in the incident is taken out of the estimate. If the incident is reported from well past the place, that can leave it one too high or too low.
+The walk that ended in the incident is taken out of the estimate. If the incident is reported from well past the place, or after a respawn, that can leave it one too high or too low.
 
 ## What's proved
 The rules are numbered as in NOTES.md. The proofs are about calls that return, and take the store's word for what its tables do. That nothing panics is only tested.

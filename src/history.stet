@@ -16,13 +16,19 @@ pub type MinClean = Int where 1 <= it <= 1_000_000
 pub data Tally {
   incidents: Size = 0,
   clean: Size = 0,
-  earlier: Size = 0,  // crossings before the spot was found, which give a rate but never a fix
+
+  // These crossings give a rate, but never a fix.
+  earlier: Size = 0,    // before the spot was found
+  cut_short: Size = 0,  // by a spawn, or an incident at another spot
 }
 
-pub fn Tally.crossings(self) -> Int { @incidents + @clean + @earlier }
+pub fn Tally.crossings(self) -> Int { @incidents + @clean + @earlier + @cut_short }
 
 fn Tally.is_at_least(self, other: Tally) -> Bool {
-  @incidents >= other.incidents and @clean >= other.clean and @earlier >= other.earlier
+  @incidents >= other.incidents
+    and @clean >= other.clean
+    and @earlier >= other.earlier
+    and @cut_short >= other.cut_short
 }
 
 pub type Status =
@@ -82,6 +88,17 @@ pub fn History.add_earlier_crossings(edit self, build: Build, count: Size) {
   @tallies.get_or_insert(build, Tally {}).earlier += count
 }
 
+pub fn History.add_cut_short_crossing(edit self, build: Build) {
+  spec before = (old self).in_build(build)
+
+  claim @in_build(build) == Tally { ..before, cut_short: before.cut_short + 1 }
+  claim every other: Build {
+    other == build or @in_build(other) == (old self).in_build(other)
+  }
+
+  @tallies.get_or_insert(build, Tally {}).cut_short += 1
+}
+
 // Returns whether no count in any build is lower than it was.
 pub fn History.keeps_counts_of(self, before: History) -> Bool {
   every build, was in before.tallies { @in_build(build).is_at_least(was) }
@@ -94,7 +111,8 @@ pub fn History.bad_tally(self) -> Tally { @in_build(@bad_build) }
 pub fn History.severity(self) -> F64 {
   spec bad = @in_build(@bad_build)
 
-  claim result == F64(bad.incidents) / F64(bad.incidents + bad.clean + bad.earlier + 10)
+  claim result
+    == F64(bad.incidents) / F64(bad.incidents + bad.clean + bad.earlier + bad.cut_short + 10)
   claim not result.is_nan()
 
   tally = @bad_tally()
@@ -150,7 +168,8 @@ pub fn History.status(self, min_clean: MinClean) -> Status {
     build > @bad_build and tally.clean >= min_clean
   }
 
-  spec beats_rate = @clean_since() * bad.incidents >= 3 * (bad.incidents + bad.clean + bad.earlier)
+  spec beats_rate =
+    @clean_since() * bad.incidents >= 3 * (bad.incidents + bad.clean + bad.earlier + bad.cut_short)
 
   claim (result is :fixed) == (has_minimum and beats_rate)
 

@@ -60,6 +60,14 @@ test "one incident in one crossing ranks between a frequent bug and a rare one" 
   expect frequent.severity() > History(1, earlier: 0).severity() > rare.severity()
 }
 
+test "a crossing that was cut short lowers a rate, shows no fix and is never taken back" {
+  var history = History(7, earlier: 8)
+  for build in [7, 8] { history.add_cut_short_crossing(build) }
+
+  expect history.status(1) == :open and history.clean_needed(1) == 30
+  expect not History(7, earlier: 8).keeps_counts_of(history)
+}
+
 type FewBuilds = Int where 0 <= it <= 3
 
 test "the order in which builds report doesn't matter" (news: List<(FewBuilds, Bool)>) {

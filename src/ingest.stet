@@ -97,6 +97,7 @@ fn follow(edit state: State, name: PlayerName, edit player: Player, report: Repo
   claim player.latest == report
 
   was_in_trouble = player.condition.trouble is not none
+  if report.event is :spawn { record_spawn(edit state, player) }
   previous = player.move(report)
   is_new = player.condition.observe(previous, report, state.radius)
   if is_new and report.event is :incident(kind) {
@@ -114,6 +115,17 @@ fn follow(edit state: State, name: PlayerName, edit player: Player, report: Repo
     record_crossings(edit state, edit player, seen, report)
   } else {
     player.crossings.spoil()
+  }
+}
+
+// Counts the crossings that a spawn cuts short. A player that's taken from under a spot may have
+// fallen there, and then the incident that it has yet to report is its crossing.
+fn record_spawn(edit state: State, player: Player) {
+  last = player.latest else return
+  for crossing in player.crossings.unfinished {
+    if crossing.center.z - last.point.z <= state.radius {
+      state.spots.add_cut_short_crossing(crossing.spot, player.run.build)
+    }
   }
 }
 
@@ -143,6 +155,11 @@ fn record_incident(
     lead_up: player.trail.lead_up_to(report),
     incident: Waypoint { time: report.time, point: report.point },
   })
+
+  // The player got through any other spots that it was crossing.
+  for crossing in player.crossings.unfinished {
+    if crossing.spot != id { state.spots.add_cut_short_crossing(crossing.spot, build) }
+  }
 }
 
 // Newer builds may have been played before a spot was found, and its rate will come from one of

@@ -159,6 +159,10 @@ pub fn Spots.add_earlier_crossings(edit self, id: SpotId, build: Build, count: S
   @edit_history(id, history => history.add_earlier_crossings(build, count))
 }
 
+pub fn Spots.add_cut_short_crossing(edit self, id: SpotId, build: Build) {
+  @edit_history(id, history => history.add_cut_short_crossing(build))
+}
+
 fn Spots.edit_history(edit self, id: SpotId, change: fn(edit History)) {
   if not @histories.update(id, change) { panic("every spot has a history") }
 }
