@@ -224,3 +224,13 @@ test "trouble that's carried into a new run can end by that run's clock" {
   bot.report(edit state, :incident(:stuck), point(3_000))
   expect incidents(state) == [1, 1]
 }
+
+test "a player that begins a new run in mid-fall is still one incident" {
+  var state = State {}, bot = Bot {}
+  for second in 0..300 {
+    if second % 60 == 59 { bot.restart(build: 1) }
+    bot.report(edit state, :incident(:fell), point(0, 0, second * -1_000))
+  }
+
+  expect incidents(state) == [1]
+}
