@@ -234,3 +234,47 @@ test "a player that begins a new run in mid-fall is still one incident" {
 
   expect incidents(state) == [1]
 }
+
+type Speed = Int where -5_000 <= it <= 5_000
+type UnderFiveSeconds = Int where 0 <= it < 5_000
+
+test "a player that's carried off is one incident, whenever it restarts" (
+  moves: List<(Speed, Speed, UnderFiveSeconds, Bool)>,
+) {
+  var state = State {}, bot = Bot {}, at = point(401)
+  for place in [point(0), at] { bot.report(edit state, :incident(:stuck), place) }
+  for (x, z, pause, restarts) in moves {
+    if restarts { bot.restart(build: 1) }
+    at = point(at.x + x.abs(), 0, at.z + z)
+    bot.report(edit state, :incident(:stuck), at, after: pause)
+  }
+
+  expect incidents(state) == [1]
+}
+
+type FallNews = position | fell_here | fell_at_the_top
+
+test "a player that's falling is one incident, whenever it restarts" (
+  seconds: List<(FallNews, Bool)>,
+  drift: Speed,
+) {
+  var state = State {}, bot = Bot {}
+  bot.report(edit state, :incident(:fell), point(0))
+  bot.report(edit state, :at, point(drift, 0, -1_000))
+  for i, (news, restarts) in seconds {
+    if restarts { bot.restart(build: 1) }
+    here = point((i + 2) * drift, 0, (i + 2) * -1_000)
+    bot.report(edit state, if news is :fell_here { :incident(:fell) } else { :at }, here)
+    if news is :fell_at_the_top { bot.report(edit state, :incident(:fell), point(0), after: 0) }
+  }
+
+  expect incidents(state) == [1]
+}
+
+test "a player that's stuck where its trouble began, and is restarted elsewhere, is fine at once" {
+  var state = State {}, bot = Bot {}
+  for x in [0, each(0, 1_000), 0] { bot.report(edit state, :incident(:stuck), point(x)) }
+  bot.restart(build: 1)
+  bot.report(edit state, :incident(:stuck), point(9_000))
+  expect incidents(state) == [1, 1]
+}
