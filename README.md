@@ -42,7 +42,7 @@ A datagram is `REPORT player build run number`, followed by one or more lines of
 - **run** is positive, and larger each time that the player starts or changes build. Its start time will do.
 - **number** counts the run's datagrams from 1.
 - **time** is in milliseconds, and never goes back within a run.
-- **event** is `at` for a position, `spawn` for a spawn or a teleport, or an incident: `stuck`, `fell` or `other`. Report a fall within five seconds, at the point where it began. Repeating an incident does no harm while the player stays within two radii of it. One that's carried further, however slowly, has to repeat it at gaps of under five seconds, or it has a new incident every two radii.
+- **event** is `at` for a position, `spawn` for a spawn or a teleport (also when it begins a run), or an incident: `stuck`, `fell` or `other`. Report a fall within five seconds, at the point where it began. Repeating an incident does no harm while the player stays within two radii of it. One that's carried further, however slowly, has to repeat it at gaps of under five seconds, or it has a new incident every two radii.
 - **x y z** are whole centimeters within 1,000 km of the origin, and z is up.
 
 Send a position at least every two seconds and every ten radii. Across a longer gap, or at over 360 km/h, the path is unknown and crosses nothing.

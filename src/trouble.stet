@@ -20,7 +20,8 @@ pub data Trouble {
   origin: Point,
   last_sign: GameTime,
   stay: Stay? = none,
-  has_jumped: Bool = false,  // whether it has come back from a stay
+  has_jumped: Bool = false,      // whether it has come back from a stay
+  is_carried_off: Bool = false,  // whether its last sign was over two radii from the origin
 }
 
 pub data Condition { trouble: Trouble? = none }
@@ -36,13 +37,16 @@ spec fn is_off_to_the_side(point: Point, from: Point, radius: Radius) -> Bool {
   dx * dx + dy * dy > 4 * radius * radius
 }
 
-// Returns whether the report is a new incident. `previous` is none if the player was put here.
+// Returns whether the report is a new incident. `previous` is none after a spawn or a restart.
 pub fn Condition.observe(edit self, previous: Report?, report: Report, radius: Radius) -> Bool {
   spec is_incident = report.event is :incident(_)
 
   // A player who was fine has its incident counted, and only an incident is ever counted.
   claim if old @trouble is none { result == is_incident }
-  claim if result { is_incident and @trouble?.origin == report.point }
+  claim if result {
+    is_incident and @trouble == Trouble { origin: report.point, last_sign: report.time }
+  }
+
   claim if is_incident { @trouble?.last_sign == report.time }
 
   claim if old @trouble is some(before) {
@@ -54,7 +58,12 @@ pub fn Condition.observe(edit self, previous: Report?, report: Report, radius: R
       and report.time - stay.since >= 5_000
       and previous is some(last)
       and report.time - last.time <= 2_000
-    spec is_recent = previous is not none and report.time - before.last_sign < 5_000
+    spec is_recent = if previous is none {
+      before.is_carried_off and report.event is not :spawn
+    } else {
+      report.time - before.last_sign < 5_000
+    }
+
     spec is_quiet = not is_recent and not is_falling(previous, report)
     spec is_near = space.squared_distance(report.point, before.origin) <= 4 * radius * radius
 
@@ -83,10 +92,16 @@ pub fn Condition.observe(edit self, previous: Report?, report: Report, radius: R
     }
   }
 
-  // Only an incident, a fall, a spawn or a restart begins the five quiet seconds again.
+  // Only an incident, a fall, a spawn or a restart begins the five quiet seconds again, and shows
+  // whether the player has been carried off.
   claim if old @trouble is some(before) and @trouble is some(after) {
     spec is_sign = is_incident or previous is none or is_falling(previous, report)
-    after.last_sign == if is_sign { report.time } else { before.last_sign }
+    spec is_far = space.squared_distance(report.point, before.origin) > 4 * radius * radius
+    spec shows_where = is_sign and (is_far or report.event is not :incident(:fell))
+
+    after.last_sign == (if is_sign { report.time } else { before.last_sign })
+      and (result
+        or after.is_carried_off == if shows_where { is_far } else { before.is_carried_off })
   }
 
   // A stay is noticed at once, and lasts while the player is on that side. A spawn marks it, and
@@ -115,7 +130,7 @@ pub fn Condition.observe(edit self, previous: Report?, report: Report, radius: R
     } else {
       // A new run has a new clock, so a player who was put here has to start its wait again.
       if report.event is :incident(_) or previous is none or is_falling(previous, report) {
-        trouble.last_sign = report.time
+        trouble.note_sign(report, radius)
       }
 
       return false
@@ -125,6 +140,16 @@ pub fn Condition.observe(edit self, previous: Report?, report: Report, radius: R
   if report.event is not :incident(_) { return false }
   @trouble = Trouble { origin: report.point, last_sign: report.time }
   true
+}
+
+fn Trouble.note_sign(edit self, report: Report, radius: Radius) {
+  @last_sign = report.time
+  if is_away(report.point, @origin, radius) {
+    @is_carried_off = true
+  } else if report.event is not :incident(:fell) {
+    // A fall is reported where it began, so it doesn't show that the player is back.
+    @is_carried_off = false
+  }
 }
 
 fn Trouble.follow_height(edit self, previous: Report?, report: Report, radius: Radius) {
@@ -166,7 +191,9 @@ fn is_over(trouble: Trouble, previous: Report?, report: Report, radius: Radius) 
     return false
   }
 
-  if previous is none { return true }
+  // A new run that begins far away shows that the player was moved, unless its trouble took it
+  // there.
+  if previous is none { return report.event is :spawn or not trouble.is_carried_off }
   report.time - trouble.last_sign >= settle_time and not is_falling(previous, report)
 }
 
