@@ -1,5 +1,7 @@
 // A fall may be reported five seconds late, and until then the way down looks like any other
 // travel.
+import random
+import ./history { Tally }
 import ./playtest { Bot, point, tally }
 import ./state { State }
 
@@ -17,4 +19,32 @@ test "a fall that began between two reports isn't also a clean crossing" {
   for z in [-2_000, -3_000, -4_000] { bot.walk(edit state, [0], z: z) }
   bot.report(edit state, :incident(:fell), point(0), after: 200)
   expect tally(state, spot: 1, build: 2).crossings() == 1
+}
+
+// Walks along the x axis, falls anywhere in the spot at the origin, perhaps lands on a lower floor,
+// and reports the fall in time.
+fn walk_and_fall(edit state: State, seed: u64) {
+  var rng = random.new(seed), bot = Bot { build: 2 }
+  period = [100, 500, 1_000, 2_000][rng.below(4)]
+  speed = 300 + rng.below(700)
+  edge = rng.below(401) - 200
+  depth = [201, 300, 1_500, 100_000][rng.below(4)]
+  delay = [0, 5_000, rng.below(5_000)][rng.below(3)]
+
+  // The fall begins at time 0.
+  var time = -2_000 - rng.below(2) * rng.below(period)
+  bot.report(edit state, :spawn, point(edge + time * speed / 1_000))
+  while time + period <= delay {
+    time += period
+    z = -min(max(time, 0).pow(2) / 5_000, depth)
+    bot.report(edit state, :at, point(edge + time * speed / 1_000, 0, z), after: period)
+  }
+
+  bot.report(edit state, :incident(:fell), point(edge), after: delay - time)
+}
+
+test "a fall that's reported in time is one incident, and no other crossing" (seed: u64) {
+  var state = known_spot()
+  walk_and_fall(edit state, seed)
+  expect tally(state, spot: 1, build: 2) == Tally { incidents: 1 }
 }
