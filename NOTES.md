@@ -21,7 +21,7 @@
 - A second mishap within five seconds of the first is taken for part of it, unless the player was spawned elsewhere in between.
 - A gap of over two seconds, or a restart, begins a player's five seconds on the next floor again. A restart isn't a spawn. After a spawn there, its next incident is new at once, unless it has left that floor.
 - A player in trouble crosses nothing and tests nothing, apart from the place where the trouble began. The stride that ends its trouble counts as travel, but begins no clean crossing.
-- A player that comes back to a spot within five seconds is still on the same crossing. The five seconds run from its last report within two radii, or from the end of the stride that entered the spot if that's later.
+- A player that comes back to a spot within five seconds is still on the same crossing. The five seconds run from its last report within two radii, or from the end of the stride that left the spot if that's later.
 - The grid from which earlier crossings are estimated keeps the three newest builds in each of its parts. Traffic in the first saved format still counts, but only in the cells that a path entered, so it can miss a route that's close to an incident.
 - Spots are ranked by incidents / (crossings + 10), and then by number, so that one unlucky crossing doesn't top the list.
 - A spot's status is worked out when it's asked for, so a new `--min-clean`, or late reports from its bad build, can change it.

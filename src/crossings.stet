@@ -7,13 +7,15 @@ import ./trouble { is_away, settle_time }
 
 pub data Crossing { spot: SpotId, center: Point, last_near: GameTime }
 
-spec fn Crossing.is_near(self, report: Report, radius: Radius) -> Bool {
+// The stride ended within two radii, or began within one.
+spec fn Crossing.is_near(self, from: Point, report: Report, radius: Radius) -> Bool {
   space.squared_distance(report.point, @center) <= 4 * radius * radius
+    or space.squared_distance(from, @center) <= radius * radius
 }
 
-// The player is over two radii away, and was last nearer at least five seconds ago.
-pub spec fn Crossing.has_settled(self, report: Report, radius: Radius) -> Bool {
-  not @is_near(report, radius) and report.time - @last_near >= 5_000
+// This stride isn't near, and the last that was ended at least five seconds ago.
+pub spec fn Crossing.has_settled(self, from: Point, report: Report, radius: Radius) -> Bool {
+  not @is_near(from, report, radius) and report.time - @last_near >= 5_000
 }
 
 pub data Crossings { unfinished: List<Crossing> = [] }
@@ -36,25 +38,29 @@ pub fn Crossings.enter(edit self, spot: SpotId, center: Point, time: GameTime) {
   @unfinished.push(Crossing { spot, center, last_near: time })
 }
 
-// Returns the crossings that this report shows to have been clean.
-pub fn Crossings.finish(edit self, report: Report, radius: Radius) -> List<Crossing> {
+// Returns the crossings that the stride to this report shows to have been clean.
+pub fn Crossings.finish(edit self, from: Point, report: Report, radius: Radius) -> List<Crossing> {
   // They're just those that were under way and have settled.
   claim every crossing in result {
-    (old @unfinished).has(crossing) and crossing.has_settled(report, radius)
+    (old @unfinished).has(crossing) and crossing.has_settled(from, report, radius)
   }
 
   claim every crossing in old @unfinished {
-    if crossing.has_settled(report, radius) { result.has(crossing) }
+    if crossing.has_settled(from, report, radius) { result.has(crossing) }
   }
 
   // None is left to be counted again, and a report near one begins its wait again.
   claim every crossing in @unfinished {
-    not crossing.has_settled(report, radius)
-      and (not crossing.is_near(report, radius) or crossing.last_near == report.time)
+    not crossing.has_settled(from, report, radius)
+      and (not crossing.is_near(from, report, radius) or crossing.last_near == report.time)
   }
 
   for edit crossing in @unfinished {
-    if not is_away(report.point, crossing.center, radius) { crossing.last_near = report.time }
+    // A fall could have begun at any time in the stride that leaves a spot.
+    was_inside = from.is_within(radius, crossing.center)
+    if was_inside or not is_away(report.point, crossing.center, radius) {
+      crossing.last_near = report.time
+    }
   }
 
   clean = @unfinished.filter(crossing => report.time - crossing.last_near >= settle_time)

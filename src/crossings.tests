@@ -45,15 +45,16 @@ test "pacing around a spot for an hour is one crossing" {
   var (state, bot) = setting()
   for _ in 0..900 { bot.walk(edit state, [-500, 0, 500, 190]) }
 
+  bot.walk(edit state, onward)  // The first of these strides leaves the spot.
   expect clean(state) == 0
-  bot.walk(edit state, onward)
+  bot.walk(edit state, [1_100])
   expect clean(state) == 1
 }
 
 test "a player that comes back later crosses again" {
   var (state, bot) = setting()
   for _ in 0..3 {
-    bot.walk(edit state, [500, 0])
+    bot.walk(edit state, [500, 0, 500])
     bot.walk(edit state, onward)
   }
 

@@ -183,7 +183,7 @@ fn record_crossings(edit state: State, edit player: Player, path: Stride, report
   // A crossing is counted only if it was under way and has settled, and only in the player's build.
   claim before Spots.add_clean_crossing(_, id, build) {
     build == old player.run.build and any crossing in old player.crossings.unfinished {
-      crossing.spot == id and crossing.has_settled(report, old state.radius)
+      crossing.spot == id and crossing.has_settled(path.from, report, old state.radius)
     }
   }
 
@@ -203,7 +203,7 @@ fn record_crossings(edit state: State, edit player: Player, path: Stride, report
     player.crossings.enter(id, place.center, report.time)
   }
 
-  for crossing in player.crossings.finish(report, state.radius) {
+  for crossing in player.crossings.finish(path.from, report, state.radius) {
     state.spots.add_clean_crossing(crossing.spot, player.run.build)
   }
 }

@@ -62,9 +62,11 @@ fn carries_on(last: Sighting, next: Sighting, radius: Int) -> Bool {
 fn Model.has_crossed(self, walk: [Entry], spot: Int) -> Bool {
   start = walk.find_last_where(entry => entry.entered.has(spot)) else return false
   var last_near = walk[start].sighting.report.time
-  for entry in walk[start..] {
-    Report { time, point, .. } = entry.sighting.report
-    if distance(point, @spots[spot].center()) <= F64(2 * @radius) { last_near = time }
+  center = @spots[spot].center()
+  for at in start + 1..walk.size {
+    Report { time, point, .. } = walk[at].sighting.report
+    if distance(point, center) <= F64(2 * @radius) { last_near = time }
+    if distance(walk[at - 1].sighting.report.point, center) <= F64(@radius) { last_near = time }
     if time - last_near >= 5_000 { return true }
   }
 
