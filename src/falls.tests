@@ -3,6 +3,7 @@
 import random
 import ./history { Tally }
 import ./playtest { Bot, point, tally }
+import ./space { Point }
 import ./state { State }
 
 // Returns a spot at the origin, from build 1.
@@ -47,4 +48,18 @@ test "a fall that's reported in time is one incident, and no other crossing" (se
   var state = known_spot()
   walk_and_fall(edit state, seed)
   expect tally(state, spot: 1, build: 2) == Tally { incidents: 1 }
+}
+
+fn lead_up(state: State) -> List<Point> {
+  symptoms = state.spots.symptoms.get(1) else panic("no spot")
+  symptoms.approach.lead_up.map(waypoint => waypoint.point)
+}
+
+test "the approach to a fall leaves out the cave where the player landed" {
+  var state = State {}, bot = Bot {}
+  bot.walk(edit state, [-900, -450, 0])
+  bot.walk(edit state, [50], z: -490)
+  bot.walk(edit state, [100, 500], z: -1_500)
+  bot.report(edit state, :incident(:fell), point(0))
+  expect lead_up(state) == [point(-900), point(-450), point(0)]
 }
