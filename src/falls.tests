@@ -63,3 +63,22 @@ test "the approach to a fall leaves out the cave where the player landed" {
   bot.report(edit state, :incident(:fell), point(0))
   expect lead_up(state) == [point(-900), point(-450), point(0)]
 }
+
+test "the approach to a fall that's reported in time is just the way there" (seed: u64) {
+  var state = State {}
+  walk_and_fall(edit state, seed)
+  trail = state.players.get("ann")?.trail else panic("no player")
+  way = trail.waypoints.map(waypoint => waypoint.point)
+  expect not lead_up(state).is_empty()
+  if way.find_where(step => step.z < 0) is some(first_below) {
+    expect lead_up(state) == way[..first_below]
+  }
+}
+
+test "a climb to a fall is kept, and so is a descent that was too long ago to be the fall" {
+  var state = State {}, bot = Bot {}
+  heights = [0, -900, -800, -700, -600, -500, -400]
+  for i, z in heights { bot.walk(edit state, [(i - 7) * 300], z: z) }
+  bot.report(edit state, :incident(:fell), point(0))
+  expect lead_up(state).map(step => step.z) == heights
+}
