@@ -25,7 +25,7 @@
 - The grid from which earlier crossings are estimated keeps the three newest builds in each of its parts. Traffic in the first saved format still counts, but only in the cells that a path entered, so it can miss a route that's close to an incident.
 - Spots are ranked by incidents / (crossings + 10), and then by number, so that one unlucky crossing doesn't top the list.
 - A spot's status is worked out when it's asked for, so a new `--min-clean`, or late reports from its bad build, can change it.
-- An approach is up to 32 waypoints since the last spawn, at least half a radius and 250 ms apart. A spot keeps the longest from the newest build that has any.
+- An approach is up to 32 waypoints since the last spawn, at least half a radius and 250 ms apart. That to a fall leaves out the way down, and any walk on a lower floor after it. A spot keeps the longest from the newest build that has any.
 - Untested areas are made of squares about twelve radii wide (24 m by default), cut to the region asked for. One visit anywhere in a square tests it, and visits less than a radius apart in height may be taken together.
 - Builds are on one line of development, and a server holds one world. Branches and separate worlds each need their own server.
 - Nothing can be taken back, including reports that name the wrong build.

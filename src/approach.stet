@@ -2,6 +2,7 @@
 import ./datagram { Build, GameTime, IncidentKind, PlayerName, Report }
 import ./space { Point, Radius }
 import ./stride { Stride }
+import ./trouble { settle_time }
 
 // Waypoints are spaced in distance, so that standing still doesn't push out the way there, and in
 // time, so that a trail outlasts a fall that's reported late.
@@ -52,15 +53,30 @@ pub fn Trail.strides_since(self, time: Int, radius: Radius) -> List<Stride> {
 }
 
 // A fall is reported at the point where it began, so the way down from there is left out.
-pub fn Trail.lead_up_to(self, incident: Report) -> List<Waypoint> {
-  var end = @waypoints.size
-  while incident.event is :incident(:fell) and end >= 2 {
+pub fn Trail.lead_up_to(self, incident: Report, radius: Radius) -> List<Waypoint> {
+  if incident.event is not :incident(:fell) { return @waypoints }
+
+  var end = @first_drop_below(incident, radius) else @waypoints.size
+  while end >= 2 {
     height = @waypoints[end - 1].point.z
     if height >= incident.point.z or height >= @waypoints[end - 2].point.z { break }
     end -= 1
   }
 
   copy @waypoints[..end]
+}
+
+// A player may land and walk on before it reports a fall. If it's still on a lower floor, this
+// returns the waypoint at which it came down there, unless that was too long ago to be the fall.
+fn Trail.first_drop_below(self, fall: Report, radius: Radius) -> Size? {
+  var first: Size? = none
+  for at in reverse 1..@waypoints.size {
+    Waypoint { time, point } = @waypoints[at]
+    if fall.point.z - point.z <= radius or fall.time - time > settle_time { break }
+    if point.z < @waypoints[at - 1].point.z { first = at }
+  }
+
+  first
 }
 
 // An approach has to show a way there, and then the newest build's is the likeliest to still work.
