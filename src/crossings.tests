@@ -138,3 +138,17 @@ test "a slanting path crosses a spot only if it comes within the radius" {
   bot.walk(edit state, onward, y: 600, z: 600)
   expect clean(state) == expected
 }
+
+test "a walk down a ramp crosses a spot that it enters past the center" {
+  var (state, bot) = setting()
+  var below = Bot { name: "below" }
+  below.report(edit state, :incident(:stuck), point(0, 0, -150))
+
+  // The spot now reaches only 50 cm up. The ramp passes through 100,0,30.
+  step = each(100, 400)
+  for i in 0..30 {
+    bot.walk(edit state, [i * step - 1_000], z: 580 - i * step / 2)
+  }
+
+  expect clean(state) == 1
+}
