@@ -1,3 +1,5 @@
+import random
+
 // Returns the spot that each incident joins, with a radius of 200.
 fn cluster(incidents: [Point]) -> List<SpotId> {
   var spots = Spots(), ids = List<SpotId>()
@@ -94,4 +96,29 @@ test "a spot keeps its number and its history in a later build" {
 
   history = spots.histories.get(1) else panic("no history")
   expect [7, 8, 9].map(build => history.in_build(build).incidents) == [2, 0, 1]
+}
+
+fn draw_point(edit rng: random.Rng, limit: Int) -> Point {
+  width = 2 * limit + 1
+  Point { x: rng.below(width) - limit, y: rng.below(width) - limit, z: rng.below(width) - limit }
+}
+
+test "a stride at any slant enters a spot just when some point of it is inside" (seed: u64) {
+  var rng = random.new(seed), spots = Spots()
+  center = Point { x: 0, y: 0, z: 0 }
+  for z in [0, rng.below(401) - 200] { _ = spots.add_incident(Point { ..center, z }, 1, 200) }
+  place = spots.places.get(1) else panic("no spot")
+
+  for _ in 0..30 {
+    path = Stride { from: draw_point(edit rng, 400), to: draw_point(edit rng, 400) }
+    if place.covers(path.from) { continue }
+
+    // These are under a centimeter apart. Rounding blurs the spot's edge by up to three.
+    level = path.points(spacing: 1).filter(it => place.highest - 200 <= it.z <= place.lowest + 200)
+    if spots.entered_by(path, 200).is_empty() {
+      expect not level.any(point => point.is_within(197, center))
+    } else {
+      expect level.any(point => point.is_within(203, center))
+    }
+  }
 }
