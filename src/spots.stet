@@ -140,10 +140,22 @@ pub fn Spots.entered_by(self, stride: Stride, radius: Radius) -> List<(SpotId, P
       and place.highest - max(stride.from.z, stride.to.z) <= place.radius
   }
 
-  @around(stride.from, stride.to, radius).filter(((_, place)) => {
-    not place.covers(stride.from)
-      and (place.covers(stride.to) or place.covers(stride.nearest_to(place.center)))
-  })
+  @around(stride.from, stride.to, radius)
+    .filter(((_, place)) => { not place.covers(stride.from) and reaches(stride, place) })
+}
+
+fn reaches(stride: Stride, place: Place) -> Bool {
+  claim if result {
+    min(stride.from.z, stride.to.z) - place.lowest <= place.radius
+      and place.highest - max(stride.from.z, stride.to.z) <= place.radius
+  }
+
+  nearest = stride.nearest_to(place.center)
+  if place.covers(stride.to) or place.covers(nearest) { return true }
+
+  // On a slope, the nearest point can be too high or low for the spot, and another be inside it.
+  height = nearest.z.clamp(place.highest - place.radius, place.lowest + place.radius)
+  stride.at_height(height) is some(point) and place.covers(point)
 }
 
 pub fn Spots.add_clean_crossing(edit self, id: SpotId, build: Build) {

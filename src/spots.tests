@@ -113,12 +113,16 @@ test "a stride at any slant enters a spot just when some point of it is inside" 
     path = Stride { from: draw_point(edit rng, 400), to: draw_point(edit rng, 400) }
     if place.covers(path.from) { continue }
 
-    // These are under a centimeter apart. Rounding blurs the spot's edge by up to three.
-    level = path.points(spacing: 1).filter(it => place.highest - 200 <= it.z <= place.lowest + 200)
+    // These steps are under a centimeter long. Rounding blurs a distance by up to three.
+    (bottom, top) = (place.highest - 200, place.lowest + 200)
     if spots.entered_by(path, 200).is_empty() {
-      expect not level.any(point => point.is_within(197, center))
+      for step in 0..=2_000 {
+        exact_z = F64(path.from.z) + F64((path.to.z - path.from.z) * step) / 2_000.0
+        is_level = F64(bottom) <= exact_z <= F64(top)
+        expect not (is_level and path.point_at(step, 2_000).is_within(197, center))
+      }
     } else {
-      expect level.any(point => point.is_within(203, center))
+      expect path.points(spacing: 1).any(it => bottom <= it.z <= top and it.is_within(203, center))
     }
   }
 }

@@ -63,3 +63,11 @@ pub fn Stride.nearest_to(self, target: Point) -> Point {
     + (target.z - @from.z) * (@to.z - @from.z)
   if part <= 0 { @from } else if part >= whole { @to } else { @point_at(part, whole) }
 }
+
+// Returns the point at which it climbs or drops through a height.
+pub fn Stride.at_height(self, z: Int) -> Point? {
+  claim if result is some(point) { min(@from.z, @to.z) <= point.z <= max(@from.z, @to.z) }
+
+  if @from.z == @to.z or not (min(@from.z, @to.z) <= z <= max(@from.z, @to.z)) { return none }
+  @point_at((z - @from.z).abs(), (@to.z - @from.z).abs())
+}
