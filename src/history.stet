@@ -24,7 +24,7 @@ pub data Tally {
 
 pub fn Tally.crossings(self) -> Int { @incidents + @clean + @earlier + @cut_short }
 
-fn Tally.is_at_least(self, other: Tally) -> Bool {
+pub fn Tally.is_at_least(self, other: Tally) -> Bool {
   @incidents >= other.incidents
     and @clean >= other.clean
     and @earlier >= other.earlier

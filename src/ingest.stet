@@ -20,6 +20,16 @@ spec fn is_stale(state: State, header: Header) -> Bool {
   state.players.row(header.player) is some(saved) and saved.run.id > header.run
 }
 
+// No spot has lost its history, or any count. The store's rule is proved from this.
+spec fn keeps_counts(state: State, before: State) -> Bool {
+  every id: SpotId {
+    (before.spots.histories.row(id) is none or state.spots.histories.row(id) is not none)
+      and every build: Build {
+        state.spots.tally(id, build).is_at_least(before.spots.tally(id, build))
+      }
+  }
+}
+
 // Returns how many of the run's datagrams have now been taken.
 pub fn apply(edit state: State, header: Header, reports: [Report]) -> Int fails Refusal {
   spec run = run_of(old state, header)
@@ -54,10 +64,16 @@ pub fn apply(edit state: State, header: Header, reports: [Report]) -> Int fails 
 
   claim state.players.differs_only_at(old state.players, header.player)
 
+  claim keeps_counts(state, old state)
+
   var player = resume(state.players.get(header.player), header)
   if not player.run.take_next(header.number, reports) { return player.run.taken }
 
-  for report in reports { follow(edit state, header.player, edit player, report) }
+  for report in reports {
+    invariant keeps_counts(state, old state)
+
+    follow(edit state, header.player, edit player, report)
+  }
 
   state.players.put(header.player, player)
   header.number
@@ -95,6 +111,7 @@ fn follow(edit state: State, name: PlayerName, edit player: Player, report: Repo
   }
 
   claim player.latest == report
+  claim keeps_counts(state, old state)
 
   was_in_trouble = player.condition.trouble is not none
   if report.event is :spawn { record_spawn(edit state, player) }
@@ -121,8 +138,12 @@ fn follow(edit state: State, name: PlayerName, edit player: Player, report: Repo
 // Counts the crossings that a spawn cuts short. A player that's taken from under a spot may have
 // fallen there, and then the incident that it has yet to report is its crossing.
 fn record_spawn(edit state: State, player: Player) {
+  claim keeps_counts(state, old state)
+
   last = player.latest else return
   for crossing in player.crossings.unfinished {
+    invariant keeps_counts(state, old state)
+
     if crossing.center.z - last.point.z <= state.radius {
       state.spots.add_cut_short_crossing(crossing.spot, player.run.build)
     }
@@ -137,6 +158,8 @@ fn record_incident(
   report: Report,
   was_in_trouble: Bool,
 ) {
+  claim keeps_counts(state, old state)
+
   build = player.run.build
   state.coverage.add_visit(report.point, build, state.radius)
 
@@ -158,6 +181,8 @@ fn record_incident(
 
   // The player got through any other spots that it was crossing.
   for crossing in player.crossings.unfinished {
+    invariant keeps_counts(state, old state)
+
     if crossing.spot != id { state.spots.add_cut_short_crossing(crossing.spot, build) }
   }
 }
@@ -165,7 +190,11 @@ fn record_incident(
 // Newer builds may have been played before a spot was found, and its rate will come from one of
 // them if it has an incident too.
 fn add_newer_traffic(edit state: State, id: SpotId, cell: Cell, found_in: Build) {
+  claim keeps_counts(state, old state)
+
   for build in state.traffic.builds_near(cell) {
+    invariant keeps_counts(state, old state)
+
     count = state.traffic.crossings(cell, build)
     if build > found_in and count > 0 { state.spots.add_earlier_crossings(id, build, count) }
   }
@@ -195,6 +224,8 @@ fn record_crossings(edit state: State, edit player: Player, path: Stride, report
       }
   }
 
+  claim keeps_counts(state, old state)
+
   for (id, place) in state.spots.entered_by(path, state.radius) {
     invariant every crossing in player.crossings.unfinished {
       crossing.last_near == report.time or (old player.crossings.unfinished).has(crossing)
@@ -204,6 +235,8 @@ fn record_crossings(edit state: State, edit player: Player, path: Stride, report
   }
 
   for crossing in player.crossings.finish(path.from, report, state.radius) {
+    invariant keeps_counts(state, old state)
+
     state.spots.add_clean_crossing(crossing.spot, player.run.build)
   }
 }

@@ -168,10 +168,20 @@ pub fn Spots.add_clean_crossing(edit self, id: SpotId, build: Build) {
 }
 
 pub fn Spots.add_earlier_crossings(edit self, id: SpotId, build: Build, count: Size) {
+  spec before = (old self).tally(id, build)
+
+  claim @tally(id, build) == Tally { ..before, earlier: before.earlier + count }
+    and @has_same_other_tallies(old self, id, build)
+
   @edit_history(id, history => history.add_earlier_crossings(build, count))
 }
 
 pub fn Spots.add_cut_short_crossing(edit self, id: SpotId, build: Build) {
+  spec before = (old self).tally(id, build)
+
+  claim @tally(id, build) == Tally { ..before, cut_short: before.cut_short + 1 }
+    and @has_same_other_tallies(old self, id, build)
+
   @edit_history(id, history => history.add_cut_short_crossing(build))
 }
 
