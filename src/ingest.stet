@@ -69,7 +69,8 @@ pub fn apply(edit state: State, header: Header, reports: [Report]) -> Int fails 
   var player = resume(state.players.get(header.player), header)
   if not player.run.take_next(header.number, reports) { return player.run.taken }
 
-  for report in reports {
+  for at, report in reports {
+    invariant at == 0 or player.latest == reports[at - 1]
     invariant keeps_counts(state, old state)
 
     follow(edit state, header.player, edit player, report)
