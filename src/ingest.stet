@@ -63,7 +63,6 @@ pub fn apply(edit state: State, header: Header, reports: [Report]) -> Int fails 
   }
 
   claim state.players.differs_only_at(old state.players, header.player)
-
   claim keeps_counts(state, old state)
 
   var player = resume(state.players.get(header.player), header)

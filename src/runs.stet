@@ -43,6 +43,7 @@ pub fn Run.take_next(edit self, number: Int, reports: [Report]) -> Bool fails Re
   if number - 1 != @taken { return false }
 
   for at, report in reports {
+    // Each report is compared with the one before it, as in is_in_order.
     invariant @time == if at == 0 { old @time } else { reports[at - 1].time }
 
     if report.time < @time { fail :time }
