@@ -42,7 +42,7 @@ A datagram is `REPORT player build run number`, followed by one or more lines of
 - **run** is positive, and larger each time that the player starts or changes build. Its start time will do.
 - **number** counts the run's datagrams from 1.
 - **time** is in milliseconds, and never goes back within a run.
-- **event** is `at` for a position, `spawn` for a spawn or a teleport (also when it begins a run), or an incident: `stuck`, `fell` or `other`. Report a fall within five seconds, at the point where it began. Repeating an incident does no harm while the player stays within two radii of it. One that's carried further, however slowly, has to repeat it at gaps of under five seconds, or it has a new incident every two radii.
+- **event** is `at` for a position, `spawn` for a spawn or a teleport (also when it begins a run), or an incident: `stuck`, `fell` or `other`. Report a fall within five seconds, at the point where it began, and if possible before the respawn. Repeating an incident does no harm while the player stays on that floor and within two radii of it. One that's carried further, however slowly, has to repeat it at gaps of under five seconds, or it has a new incident every two radii.
 - **x y z** are whole centimeters within 1,000 km of the origin, and z is up.
 
 Send a position at least every two seconds and every ten radii. Across a longer gap, or at over 360 km/h, the path is unknown and crosses nothing.
@@ -93,13 +93,13 @@ The rules are numbered as in NOTES.md. The proofs are about calls that return, a
 
 **2. Clean crossings**
 - A path is unknown exactly after over two seconds or ten radii, or at over 360 km/h.
-- No clean crossing is counted at such a gap, an incident, a spawn or the start of a run, or on a stride that begins or ends in trouble. Those under way are dropped.
+- No clean crossing is counted at such a gap, an incident, a spawn or the start of a run, or on a stride that begins or ends in trouble. Those under way then are never counted as clean.
 - One is counted only if it was under way, and the player is over two radii off and was last noted nearer at least five seconds before. It adds one to that spot's count in the player's build, and to no other.
-- That every clean crossing is found and counted is only tested.
+- That every clean crossing is found and counted, and that a fall which is reported late isn't one, are only tested.
 
 **3. One incident**
 - A player in trouble adds no incident while it stays within two radii of where that began, however long it jumps about, if it's always back within a radius of that height in under five seconds and isn't spawned beyond that. An hour of jumps of over two radii, or with restarts in mid-jump, is only tested.
-- Nor does it add one while it falls, or travels on and reports trouble at gaps of under five seconds, unless it was spawned on another floor.
+- Nor does it add one while it falls, or travels on and reports trouble at gaps of under five seconds, unless it's spawned on another floor or over two radii away. That holds through a restart only if the player had already been seen in trouble over two radii away.
 - Its trouble ends once it's over two radii to the side, and has gone five seconds without an incident, falling, a spawn or a restart. A spawn over two radii away ends it at once. So a player that walks off without falling never loses an incident that's five seconds later and that far to the side.
 - A player that was fine always has its incident recognized. So does one that was spawned on the next floor and has stayed there, or has been reporting from there and quiet for five seconds without falling.
 - Each incident that's recognized adds one to one spot's count, in the player's build.
@@ -118,14 +118,14 @@ The rules are numbered as in NOTES.md. The proofs are about calls that return, a
 - No change to the store moves or removes a spot, lowers any of its counts in any build, sets a player's run back, or alters the radius once reports have arrived. These are also checked on every change as the server runs.
 
 **7. Untested areas**
-- Recording a visit adds just its height and build, in just one square. No change forgets one, which is also checked as the server runs.
+- A visit is recorded in just one square, whose heights and newest build grow just enough to include it. No change forgets one, which is also checked as the server runs.
 - Which points a path visits, and turning the other squares into areas, are only tested.
 
 **8. Earlier crossings**
 - The grid's cells near a point include that of any incident within half a radius of it, and not that of one over a radius above or below it, or over three radii away.
-- Finding the points along a path, and counting each walk once, are only tested.
+- Finding the points along a path, counting each walk once, and giving a new spot the walks of newer builds, are only tested.
 
-The rest is only tested, including rates, approaches and both protocols. Clustering and clean crossings are compared with the plain model in src/model.tests, on random runs.
+The rest is only tested, including approaches, both protocols, and which crossings go into the rate that a fix depends on. Clustering and clean crossings are compared with the plain model in src/model.tests, on random runs.
 
 test/night.py plays 300 players through the built server. slow/full-nights.sh does so for eight hours a night. With a position each second in a world 8 km square, a night took about a minute, and the server held about 140 MB after two.
 
