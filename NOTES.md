@@ -3,7 +3,7 @@
 ## Open questions about the spec
 - **What of a jump that's higher than two radii?** The rule for the next floor stops at two radii, but a player that jumps is to be one incident however it does so. So we use that rule at any height straight above or below the trouble, with one exception. If the player hasn't yet been seen to jump, and isn't falling or being carried, an incident or a restart over two radii up or down is taken to be on another floor without the five seconds there, since the reports can't tell which it is.
 - **What if the first incident is reported in mid-air?** Then the ground may be more than a radius below it, and is taken for another floor. A player that rests there for five seconds and says `stuck` again has a second incident, and no walk on the ground can fix the spot in the air.
-- **What if a spot begins between two floors?** If its first incident is on the stairs, within a radius of both, then walks on both floors cross it until an incident on one of them joins it. We keep the crossings that the other floor has given by then, since no count is ever taken back. So walks on the wrong floor alone can have it called fixed. An incident that's reported in mid-jump can do the same. A radius of under half a floor's height rules it out.
+- **What if a spot begins between two floors?** If its first incident is on the stairs, within a radius of both, then walks on both floors cross it until an incident on one of them joins it. We keep the crossings that the other floor has given by then, since no count is ever taken back. So walks on the wrong floor alone can have it called fixed. An incident that's reported in mid-jump can do the same.
 - **Is a trapped player that climbs between two levels one incident?** We take a ledge that's over a radius up for the next floor. So a player in a pit, which spends half a minute on each level in turn, has 120 incidents an hour. We could instead count each floor once until it gets two radii away.
 - **Should a second mishap count if it comes within five seconds of the first?** We take it for part of the first, for as long as it's repeated. So a player that reports `other`, runs 20 m in four seconds and is stuck there for an hour adds nothing there, and that spot can be called fixed. Counting it would give a player that's carried along, and then comes to rest, a second incident.
 - **Which build should give a spot's rate?** We use the newest with an incident, however little it was played. A bug at 1 in 100, which strikes on the only crossing in the next build, then needs 20 clean crossings and not 300. We could pool the builds that had incidents.
