@@ -42,3 +42,23 @@ pub fn tally(state: State, spot: Int, build: Build) -> Tally {
 pub fn incidents(state: State) -> List<Int> {
   state.spots.histories.all().values().map(each => each.tallies.values().sum(it => it.incidents))
 }
+
+// Returns a new player that has made the first reports of a walk. The third is over a hole at
+// 100,100,0, and the tenth is the last.
+pub fn begin_walk(edit state: State, build: Build, reports: Int, z: Int = 0) -> Bot {
+  var bot = Bot { name: "bot-{state.players.size()}", build }
+  bot.report(edit state, :spawn, point(-800, 100, z))
+  bot.walk(edit state, List.filled_by(reports - 1, i => i * 450 - 350), y: 100, z)
+  bot
+}
+
+pub fn walk_over_hole(edit state: State, build: Build, times: Int = 1) {
+  for _ in 0..times { _ = begin_walk(edit state, build, reports: 10) }
+}
+
+pub fn fall_in_hole(edit state: State, build: Build, times: Int = 1) {
+  for _ in 0..times {
+    var bot = begin_walk(edit state, build, reports: 2)
+    bot.report(edit state, :incident(:fell), point(100, 100))
+  }
+}

@@ -1,7 +1,7 @@
 // A spot's rate decides how many clean crossings show a fix, so one that's too high ends in a false
-// fix. These tests walk one route, through a spot at the origin.
+// fix. Each of these tests walks one route, through a spot at or near the origin.
 import ./datagram { Build }
-import ./playtest { Bot, point }
+import ./playtest { Bot, fall_in_hole, point, walk_over_hole }
 import ./queries
 import ./state { State }
 
@@ -80,4 +80,37 @@ test "from the build that found a spot on, every walk is one crossing, in any or
     expect playtest.tally(state, spot, build).crossings()
       == walks.count(it => it.0 == build) + extra
   }
+}
+
+test "a rare fall isn't fixed by twenty walks because it took the only walk in a build" {
+  var state = State {}
+  fall_in_hole(edit state, build: 1)
+  walk_over_hole(edit state, build: 1, times: 99)
+  fall_in_hole(edit state, build: 2)
+  spot = "fell at=100,100,0 build=2 incidents=1 crossings=1 rate=100.00%"
+  expect summary(state) == "spot 1 open {spot} clean_since=0 needs=152"
+  walk_over_hole(edit state, build: 3, times: 151)
+  expect summary(state) == "spot 1 checking {spot} clean_since=151 needs=1"
+  walk_over_hole(edit state, build: 3)
+  expect summary(state) == "spot 1 fixed {spot} clean_since=152 needs=0"
+}
+
+test "the pooled rate has the builds between two incidents, and none before the first" {
+  var state = State {}
+  fall_in_hole(edit state, build: 2)
+  for (build, times) in [(2, 24), (3, 50), (4, 24)] { walk_over_hole(edit state, build, times) }
+
+  fall_in_hole(edit state, build: 4)
+  line = "spot 1 open fell at=100,100,0 build=4 incidents=1 crossings=25 rate=4.00% clean_since=0 needs=150"
+  expect summary(state) == line
+  walk_over_hole(edit state, build: 1, times: 100)
+  expect summary(state) == line
+}
+
+test "a fall that has become rare needs enough walks for its newest rate" {
+  var state = State {}
+  fall_in_hole(edit state, build: 1, times: 30)
+  fall_in_hole(edit state, build: 2)
+  walk_over_hole(edit state, build: 2, times: 99)
+  expect summary(state).ends_with("rate=1.00% clean_since=0 needs=300")
 }
