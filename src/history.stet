@@ -160,9 +160,14 @@ pub fn History.clean_needed(self, min_clean: MinClean) -> Int {
   max(max(for_rate, for_minimum), 0)
 }
 
+// A build is pooled if there's an incident in it, or in builds on both sides of it.
+spec fn History.is_pooled(self, build: Build) -> Bool {
+  build <= @bad_build and any older, tally in @tallies { older <= build and tally.incidents > 0 }
+}
+
 pub fn History.status(self, min_clean: MinClean) -> Status {
   // **Fixes.** A spot is fixed exactly when a newer build has the minimum of clean crossings, and
-  // all the newer builds together have enough for the old rate to have given three incidents.
+  // all the newer builds together have enough for both rates to have given three incidents.
   spec bad = @in_build(@bad_build)
   spec has_minimum = any build, tally in @tallies {
     build > @bad_build and tally.clean >= min_clean
@@ -171,7 +176,11 @@ pub fn History.status(self, min_clean: MinClean) -> Status {
   spec beats_rate =
     @clean_since() * bad.incidents >= 3 * (bad.incidents + bad.clean + bad.earlier + bad.cut_short)
 
-  claim (result is :fixed) == (has_minimum and beats_rate)
+  spec pool = @tallies.entry_list().filter(entry => @is_pooled(entry.key))
+  spec beats_pooled_rate = @clean_since() * pool.sum(entry => entry.value.incidents)
+    >= 3 * pool.sum(entry => entry.value.crossings())
+
+  claim (result is :fixed) == (has_minimum and beats_rate and beats_pooled_rate)
 
   // It's open exactly when no newer build has a clean crossing.
   claim (result is :open)

@@ -1,3 +1,5 @@
+import random
+
 fn History.cross(edit self, build: Build, times: Int) {
   for _ in 0..times { @add_clean_crossing(build) }
 }
@@ -83,4 +85,66 @@ fn after(news: [(FewBuilds, Bool)]) -> History {
   }
 
   history
+}
+
+// Returns counts of every kind in builds 0 to 5, which arrived in any order.
+fn draw_history(seed: u64) -> History {
+  var rng = random.new(seed)
+  var history = History(rng.below(6), earlier: rng.below(30))
+  for _ in 0..rng.below(20) {
+    build = rng.below(6)
+    match rng.below(4) {
+      0 => history.add_incident(build)
+      1 => history.cross(build, times: rng.below(30))
+      2 => history.add_earlier_crossings(build, rng.below(30))
+      else => history.add_cut_short_crossing(build)
+    }
+  }
+
+  history
+}
+
+test "a spot needs just enough clean crossings for both of its rates" (seed: u64) {
+  var history = draw_history(seed)
+  builds = List.filled_by(6, build => history.in_build(build))
+  oldest = builds.find_where(tally => tally.incidents > 0) else panic("no incident")
+  newest = builds.find_last_where(tally => tally.incidents > 0) else panic("no incident")
+  clean = builds[newest + 1..].sum(tally => tally.clean)
+
+  var needs = 0
+  for first in [oldest, newest] {
+    pool = builds[first..newest + 1]
+    while (clean + needs) * pool.sum(it => it.incidents) < 3 * pool.sum(it => it.crossings()) {
+      needs += 1
+    }
+  }
+
+  for left in reverse 0..=needs {
+    expect history.clean_needed(1) == left and (history.status(1) is :fixed) == (left == 0)
+    history.cross(6, times: 1)
+  }
+}
+
+// Plays 40 nightly builds, with 25 walks each, of a hole that takes one walk in 100.
+fn unmended_hole(edit rng: random.Rng) -> History? {
+  var found: History? = none
+  for walk in 0..40 * 25 {
+    (build, falls) = (walk / 25, rng.below(100) == 0)
+    if edit found is some(history) {
+      if falls { history.add_incident(build) } else { history.add_clean_crossing(build) }
+    } else if falls {
+      found = History(build, earlier: walk % 25)
+    }
+  }
+
+  found
+}
+
+test "under a sixth of rare bugs that nobody has mended look fixed by luck" {
+  var rng = random.new(1), fixed = 0
+  for _ in 0..1_200 {
+    if unmended_hole(edit rng)?.status(20) == :fixed { fixed += 1 }
+  }
+
+  expect fixed < 200
 }
