@@ -6,14 +6,13 @@
 - **What if a spot begins between two floors?** If its first incident is on the stairs, within a radius of both, then walks on both floors cross it until an incident on one of them joins it. We keep the crossings that the other floor has given by then, since no count is ever taken back. So walks on the wrong floor alone can have it called fixed. An incident that's reported in mid-jump can do the same.
 - **Is a trapped player that climbs between two levels one incident?** We take a ledge that's over a radius up for the next floor. So a player in a pit, which spends half a minute on each level in turn, has 120 incidents an hour. We could instead count each floor once until it gets two radii away.
 - **Should a second mishap count if it comes within five seconds of the first?** We take it for part of the first, for as long as it's repeated. So a player that reports `other`, runs 20 m in four seconds and is stuck there for an hour adds nothing there, and that spot can be called fixed. Counting it would give a player that's carried along, and then comes to rest, a second incident.
-- **Which build should give a spot's rate?** We use the newest with an incident, however little it was played. A bug at 1 in 100, which strikes on the only crossing in the next build, then needs 20 clean crossings and not 300. We could pool the builds that had incidents.
 - **What of the seconds before a fall is reported?** The way down counts as travel, so it marks a cave below as tested. If the player is respawned before it reports the fall, the approach shows where it was respawned. Putting those right means holding all travel back for five seconds, or having players report a fall before its positions and its respawn.
 - **How is a spot closed if nobody can enter it?** One at a spawn point that players only leave, or one that has been walled off, stays in `WORST` for good. Designers would need a command to close it.
 - **Is a slow sink a fall?** Under five meters a second it isn't. A player that sinks through the ground at 3 m/s, and says `fell` every ten seconds, makes 360 spots an hour.
 - **Can a wrong build number be taken back?** Not now. Twenty clean crossings that name build 420 for 42 keep a spot fixed despite incidents in build 42, and their squares stay tested. Three such numbers in one place push out the real builds' earlier crossings.
 
 ## Rules that must always hold
-1. A spot is called fixed only after enough clean crossings in a build that's newer than every build in which it had an incident.
+1. A spot is called fixed only after enough clean crossings in a build that's newer than every build in which it had an incident. The newer builds together must have enough for both rates, its newest bad build's and the pooled one, to have given three incidents.
 2. A crossing isn't clean unless we saw all of it, and the player had no trouble during it or just after.
 3. One player stuck in one place for an hour counts as one incident, however it jumps about. Once it has got away, its next incident is a new one.
 4. Floors that are further apart than the clustering radius share neither incidents nor crossings.

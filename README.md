@@ -72,7 +72,9 @@ An **incident** lasts until the player is over two radii from where it began, an
 
 **Falling** is losing height at five meters a second or more, from one report to the next. It keeps an incident going, but never begins one. A player that goes downhill more slowly gets away like any other.
 
-A **clean crossing** is a path that enters a spot from outside, after which the player stays over two radii from its center for five seconds, all with no incident, spawn or gap. A spot is **fixed** when one newer build has `--min-clean` of them, and all newer builds together have enough for the old rate to have given three incidents. So a bug that struck one crossing in 100 takes 300. An incident in a later build reopens it.
+A **clean crossing** is a path that enters a spot from outside, after which the player stays over two radii from its center for five seconds, all with no incident, spawn or gap.
+
+A spot is **fixed** when one newer build has `--min-clean` clean crossings, and all newer builds together have enough for each of two rates to have given three incidents. One is the `rate` in its line. The other is its **pooled rate**: its incidents over its crossings in every build from the oldest with an incident to the newest, including those between that had none. So a bug that struck one crossing in 100 takes 300. A rare bug can still look fixed by luck, and an incident in a later build reopens it.
 
 A spot's **crossings** are its incidents, its clean crossings, and those that were cut short by a spawn or by an incident at another spot. One that a gap or a restart broke off isn't counted, nor is one whose player was respawned from over a radius below the spot, since it may have been a fall.
 
@@ -88,7 +90,7 @@ The walk that ended in the incident is taken out of the estimate. If the inciden
 The rules are numbered as in NOTES.md. The proofs are about calls that return, and take the store's word for what its tables do. That nothing panics is only tested.
 
 **1. Fixes**
-- Given a spot's counts, it's called fixed exactly under the rule above, and so never without enough clean crossings in a build that's newer than all its incidents. `clean_since` is the sum over just those builds, and a spot is open exactly when they have no clean crossing.
+- Given a spot's counts, it's called fixed exactly under the rule above, with both rates, and so never without enough clean crossings in a build that's newer than all its incidents. `clean_since` is the sum over just those builds, and a spot is open exactly when they have no clean crossing.
 - The ranking for `FIXED` has just the fixed spots, and that for `WORST` all the others. Each is there once, in order of incidents / (crossings + 10), as a 64-bit float, and then of number. An answer's lines name the first `count` of them. The rest of a line, including `needs`, is only tested.
 
 **2. Clean crossings**

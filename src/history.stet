@@ -139,12 +139,49 @@ fn History.most_clean_in_a_newer_build(self) -> Size {
   most
 }
 
-// Returns how many crossings it takes, at a tally's rate, to expect the missed strikes.
-fn crossings_for_rate(tally: Tally) -> Int {
-  require tally.incidents > 0
-  claim (result - 1) * tally.incidents < 3 * tally.crossings() <= result * tally.incidents
+fn History.first_bad_build(self) -> Build {
+  claim @in_build(result).incidents > 0
+  claim every build, tally in @tallies { tally.incidents == 0 or result <= build }
 
-  (missed_strikes * tally.crossings()).ceil_div(tally.incidents)
+  var first = @bad_build
+  for build, tally in @tallies {
+    if tally.incidents > 0 { first = min(first, build) }
+  }
+
+  first
+}
+
+// A build is pooled if there's an incident in it, or in builds on both sides of it.
+spec fn History.is_pooled(self, build: Build) -> Bool {
+  build <= @bad_build and any older, tally in @tallies { older <= build and tally.incidents > 0 }
+}
+
+// Returns the incidents and the crossings of the builds in which the bug is known to have been
+// there. One build alone makes a rare bug look common, if it struck there in a few crossings.
+fn History.pooled_counts(self) -> (Int, Int) {
+  spec pool = @tallies.entry_list().filter(entry => @is_pooled(entry.key))
+
+  claim result.0 == pool.sum(entry => entry.value.incidents)
+  claim result.1 == pool.sum(entry => entry.value.crossings())
+
+  first = @first_bad_build()
+  var incidents = 0, crossings = 0
+  for build, tally in @tallies {
+    if first <= build <= @bad_build {
+      incidents += tally.incidents
+      crossings += tally.crossings()
+    }
+  }
+
+  (incidents, crossings)
+}
+
+// Returns how many crossings it takes, at this rate, to expect the missed strikes.
+fn crossings_for_rate(incidents: Int, crossings: Int) -> Int {
+  require incidents > 0
+  claim (result - 1) * incidents < 3 * crossings <= result * incidents
+
+  (missed_strikes * crossings).ceil_div(incidents)
 }
 
 // Returns the fewest further clean crossings that could show a fix.
@@ -153,16 +190,16 @@ pub fn History.clean_needed(self, min_clean: MinClean) -> Int {
 
   claim (result == 0)
     == (@most_clean_in_a_newer_build() >= min_clean
-      and @clean_since() * bad.incidents >= 3 * bad.crossings())
+      and @clean_since() * bad.incidents >= 3 * bad.crossings()
+      and @clean_since() * @pooled_counts().0 >= 3 * @pooled_counts().1)
 
-  for_rate = crossings_for_rate(@bad_tally()) - @clean_since()
+  newest = @bad_tally()
+  (incidents, crossings) = @pooled_counts()
+  at_newest_rate = crossings_for_rate(newest.incidents, newest.crossings())
+  at_pooled_rate = crossings_for_rate(incidents, crossings)
+  for_rates = max(at_newest_rate, at_pooled_rate) - @clean_since()
   for_minimum = min_clean - @most_clean_in_a_newer_build()
-  max(max(for_rate, for_minimum), 0)
-}
-
-// A build is pooled if there's an incident in it, or in builds on both sides of it.
-spec fn History.is_pooled(self, build: Build) -> Bool {
-  build <= @bad_build and any older, tally in @tallies { older <= build and tally.incidents > 0 }
+  max(max(for_rates, for_minimum), 0)
 }
 
 pub fn History.status(self, min_clean: MinClean) -> Status {
