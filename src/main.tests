@@ -7,9 +7,9 @@ import server/scenarios {
 with scenarios
 
 const players_port: net.Port = 8091
+const addresses: List<Text> = ["--players", "127.0.0.1:8091", "--designers", "127.0.0.1:8090"]
 
 fn with_server(scenario: fn()) {
-  addresses = ["--players", "127.0.0.1:8091", "--designers", "127.0.0.1:8090"]
   scenarios.run(main, settings: addresses + ["--min-clean", "3", "--radius", "100"], scenario)
 }
 
@@ -200,5 +200,33 @@ test "a lost datagram can't make a crossing look clean" {
     expect send("bo", "REPORT bo 8 1 2\n1500 stuck 0 0 0") == "ACK 1 2"
     expect send("bo", "REPORT bo 8 1 3\n{onward}") == "ACK 1 3"
     expect ask("SPOT 1").ends_with("\nbuild 8 incidents=1 crossings=1 clean=0")
+  })
+}
+
+// Returns these seconds of a player that spends half a minute on a pit's floor, and half on a
+// ledge, in turn.
+fn in_pit(first: Int, last: Int) -> Text {
+  var lines = ""
+  for second in first..=last {
+    event = if second % 10 == 1 { "stuck" } else { "at" }
+    lines.add("\n{second * 1_000} {event} 0 0 {second / 30 % 2 * 250}")
+  }
+
+  lines
+}
+
+test "a player that's trapped in a pit counts once on each floor, through a power loss" {
+  scenarios.run(main, settings: addresses, () => {
+    expect send("cy", "REPORT cy 1 1 1\n0 spawn 0 0 0{in_pit(1, 1_849)}") == "ACK 1 1"
+    power_loss()
+    start([])
+    expect send("cy", "REPORT cy 1 1 2{in_pit(1_850, 3_600)}") == "ACK 1 2"
+    once = "build=1 incidents=1 crossings=1 rate=100.00% clean_since=0 needs=20"
+    expect ask("WORST")
+      == "OK 2\nspot 1 open stuck at=0,0,0 {once}\nspot 2 open stuck at=0,0,250 {once}"
+
+    out_and_back = "3601000 spawn 5000 0 0\n3602000 spawn 0 0 0\n3603000 stuck 0 0 0"
+    expect send("cy", "REPORT cy 1 1 3\n{out_and_back}") == "ACK 1 3"
+    expect ask("WORST 1").starts_with("OK 1\nspot 1 open stuck at=0,0,0 build=1 incidents=2 ")
   })
 }
