@@ -272,3 +272,27 @@ pub fn next_incident_is_counted(
 
   is_falling(previous, next) or condition.observe(previous, next, radius)
 }
+
+// **Trapped.** Only a proof calls this. On up to four floors, no incident is counted within two
+// radii, and one in height, of an earlier one, whatever the player reports and whenever it
+// restarts. That lasts until it's fine, or has a new incident, over two radii from all of them.
+pub fn each_floor_counts_once(moves: [(Report?, Report)], radius: Radius) -> Bool {
+  claim result
+
+  var condition = Condition {}, counted = List<Point>()
+  for (previous, report) in moves {
+    here = report.point
+    is_far = counted.all(earlier => not here.is_within(2 * radius, earlier))
+    is_repeat = counted.any(earlier => {
+      here.is_within(2 * radius, earlier) and (here.z - earlier.z).abs() <= radius
+    })
+
+    is_new = condition.observe(previous, report, radius)
+    if is_new and is_repeat { return false }
+    if is_new and counted.size == 4 { break }
+    if is_far and not counted.is_empty() and (is_new or condition.trouble is none) { break }
+    if is_new { counted.push(here) }
+  }
+
+  true
+}
