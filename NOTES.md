@@ -4,7 +4,6 @@
 - **What of a jump that's higher than two radii?** The rule for the next floor stops at two radii, but a player that jumps is to be one incident however it does so. So we use that rule at any height straight above or below the trouble, with one exception. If the player hasn't yet been seen to jump, and isn't falling or being carried, an incident or a restart over two radii up or down is taken to be on another floor without the five seconds there, since the reports can't tell which it is.
 - **What if the first incident is reported in mid-air?** Then the ground may be more than a radius below it, and is taken for another floor. A player that rests there for five seconds and says `stuck` again has a second incident, and no walk on the ground can fix the spot in the air.
 - **What if a spot begins between two floors?** If its first incident is on the stairs, within a radius of both, then walks on both floors cross it until an incident on one of them joins it. We keep the crossings that the other floor has given by then, since no count is ever taken back. So walks on the wrong floor alone can have it called fixed. An incident that's reported in mid-jump can do the same.
-- **Is a trapped player that climbs between two levels one incident?** We take a ledge that's over a radius up for the next floor. So a player in a pit, which spends half a minute on each level in turn, has 120 incidents an hour. We could instead count each floor once until it gets two radii away.
 - **Should a second mishap count if it comes within five seconds of the first?** We take it for part of the first, for as long as it's repeated. So a player that reports `other`, runs 20 m in four seconds and is stuck there for an hour adds nothing there, and that spot can be called fixed. Counting it would give a player that's carried along, and then comes to rest, a second incident.
 - **What of the seconds before a fall is reported?** The way down counts as travel, so it marks a cave below as tested. If the player is respawned before it reports the fall, the approach shows where it was respawned. Putting those right means holding all travel back for five seconds, or having players report a fall before its positions and its respawn.
 - **How is a spot closed if nobody can enter it?** One at a spawn point that players only leave, or one that has been walled off, stays in `WORST` for good. Designers would need a command to close it.
@@ -14,7 +13,7 @@
 ## Rules that must always hold
 1. A spot is called fixed only after enough clean crossings in a build that's newer than every build in which it had an incident. The newer builds together must have enough for both rates, its newest bad build's and the pooled one, to have given three incidents.
 2. A crossing isn't clean unless we saw all of it, and the player had no trouble during it or just after.
-3. One player stuck in one place for an hour counts as one incident, however it jumps about. Once it has got away, its next incident is a new one.
+3. One player stuck in one place for an hour counts as one incident, however it jumps about. A trapped player counts once on each floor, however often it climbs between them, for up to four floors. Once it has got away, its next incident is a new one.
 4. Floors that are further apart than the clustering radius share neither incidents nor crossings.
 5. A report that was acknowledged counts exactly once, even if datagrams are lost, repeated or reordered, or the server crashes.
 6. A spot keeps its number and its history from one build to the next. None of its counts ever goes down.
@@ -23,10 +22,11 @@
 
 ## Other rules
 - A spot's center is its first incident. A later one, of any kind, joins the nearest spot that can take it, or the older of two that are as near. Spots never merge.
+- A player with incidents on several floors has got away only when it's over two radii from all that are remembered. Its jumps, its time on the next floor and whether it's carried off are measured from the one on whose floor it last was. A fifth floor pushes out the one that it left longest ago.
 - A spawn over two radii away, or a new build, ends a player's trouble at once. So does a restart that far away, unless the player had already been seen to fall or be carried over two radii. Then, as after a restart in the same place, its five quiet seconds begin again.
 - A second mishap within five seconds of the first is taken for part of it, unless the player was spawned elsewhere in between.
 - A gap of over two seconds, or a restart, begins a player's five seconds on the next floor again. A restart isn't a spawn. After a spawn there, its next incident is new at once, unless it has left that floor.
-- A player in trouble crosses nothing and tests nothing, apart from the place where the trouble began. The stride that ends its trouble counts as travel, but begins no clean crossing.
+- A player in trouble crosses nothing and tests nothing, apart from the places where its incidents were counted. The stride that ends its trouble counts as travel, but begins no clean crossing.
 - A player that comes back to a spot within five seconds is still on the same crossing. The five seconds run from its last report within two radii, or from the end of the stride that left the spot if that's later.
 - The grid from which earlier crossings are estimated keeps the three newest builds in each of its parts. Traffic in the first saved format still counts, but only in the cells that a path entered, so it can miss a route that's close to an incident.
 - Spots are ranked by incidents / (crossings + 10), and then by number, so that one unlucky crossing doesn't top the list.

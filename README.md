@@ -68,7 +68,9 @@ A query is one line. The reply is `OK n` and then n lines, or `ERR` and one of `
 
 In a spot's line, `build` is the newest build with an incident, and `incidents`, `crossings` and `rate` are from that build. `clean_since` counts the clean crossings in newer builds, and `needs` is the fewest more that could show a fix. A spot is `open` until it has any, then `checking`, and then `fixed`.
 
-An **incident** lasts until the player is over two radii from where it began, and has gone five seconds without trouble or falling, or is spawned that far away. Within two radii, one that's more than a radius above or below is new only if the player was spawned on that floor, or has been reporting from there for five seconds on end and has had those five quiet seconds. So a stuck player that jumps is one incident.
+An **incident** puts a player in trouble until it's over two radii from there, and has gone five seconds without an incident or falling, or is spawned that far away. Within two radii, an incident that's more than a radius above or below is new only if the player was spawned on that floor, or has been reporting from there for five seconds on end and has had those five quiet seconds. So a stuck player that jumps is one incident.
+
+A **trapped player** counts once on each floor. An incident on the next floor doesn't end its trouble, and it then has to get away from both. Until it does, an incident within two radii, and one radius in height, of one that was counted is that one again, even if the player or the server has restarted. Only its last four floors are remembered.
 
 **Falling** is losing height at five meters a second or more, from one report to the next. It keeps an incident going, but never begins one. A player that goes downhill more slowly gets away like any other.
 
@@ -102,8 +104,9 @@ The rules are numbered as in NOTES.md. The proofs are about calls that return, a
 **3. One incident**
 - A player in trouble adds no incident while it stays within two radii of where that began, however long it jumps about, if it's always back within a radius of that height in under five seconds and isn't spawned beyond that. An hour of jumps of over two radii, or with restarts in mid-jump, is only tested.
 - Nor does it add one while it falls, or travels on and reports trouble at gaps of under five seconds, unless it's spawned on another floor or over two radii away. That holds through a restart only if the player had already been seen in trouble over two radii away.
-- Its trouble ends once it's over two radii to the side, and has gone five seconds without an incident, falling, a spawn or a restart. A spawn over two radii away ends it at once. So a player that walks off without falling never loses an incident that's five seconds later and that far to the side.
-- A player that was fine always has its incident recognized. So does one that was spawned on the next floor and has stayed there, or has been reporting from there and quiet for five seconds without falling.
+- On up to four floors, none is counted within two radii, and one in height, of an earlier one, until the player is fine, or has a new incident, over two radii from all of them. That holds through the player's restarts in the same build. The server's restarts, and which floor a fifth pushes out, are only tested.
+- Its trouble ends once it's over two radii to the side of all its incidents, and has gone five seconds without an incident, falling, a spawn or a restart. A spawn over two radii from all of them ends it at once. So a player that walks off from its first incident without falling never loses one that's five seconds later and that far to the side.
+- A player that was fine always has its incident recognized. So does one that was spawned on the next floor and has stayed there, or has been reporting from there and quiet for five seconds without falling, unless it has already been counted there.
 - Each incident that's recognized adds one to one spot's count, in the player's build.
 
 **4. Floors**

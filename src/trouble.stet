@@ -1,5 +1,5 @@
 // Tells a new incident from more news of the same one. A player is in trouble from an incident
-// until it has got away, and whatever it reports meanwhile is part of that incident.
+// until it has got away, and meanwhile it adds at most one incident on each other floor.
 import ./datagram { GameTime, Report }
 import ./space { Point, Radius }
 import ./stride
@@ -9,6 +9,8 @@ pub const settle_time = 5_000
 
 const falling_speed = 500  // centimeters a second
 
+const floors_kept = 4
+
 // A player's time more than a radius above or below its trouble, which is a jump or another floor.
 pub data Stay {
   is_above: Bool,
@@ -17,11 +19,24 @@ pub data Stay {
 }
 
 pub data Trouble {
-  origin: Point,
+  origin: Point,  // its incident on the floor where the player last was
   last_sign: GameTime,
   stay: Stay? = none,
   has_jumped: Bool = false,      // whether it has come back from a stay
   is_carried_off: Bool = false,  // whether its last sign was over two radii from the origin
+
+  // Its other incidents, in the order in which the player last left their floors.
+  other_floors: List<Point> = [],
+}
+
+spec fn Trouble.has_counted(self, point: Point) -> Bool {
+  point == @origin or @other_floors.has(point)
+}
+
+// The trouble as a report is measured against it.
+spec fn Trouble.seen_from(self, report: Report, radius: Radius) -> Trouble {
+  at = @floor_returned_to(report, radius) else return self
+  Trouble { ..self, origin: @other_floors[at], stay: none, has_jumped: true }
 }
 
 pub data Condition { trouble: Trouble? = none }
@@ -29,6 +44,10 @@ pub data Condition { trouble: Trouble? = none }
 // This is further than the radius, so that jitter at the edge of a spot doesn't leave and return.
 pub fn is_away(point: Point, from: Point, radius: Radius) -> Bool {
   not point.is_within(2 * radius, from)
+}
+
+fn is_on_floor(point: Point, incident: Point, radius: Radius) -> Bool {
+  not is_away(point, incident, radius) and (point.z - incident.z).abs() <= radius
 }
 
 spec fn is_off_to_the_side(point: Point, from: Point, radius: Radius) -> Bool {
@@ -43,13 +62,24 @@ pub fn Condition.observe(edit self, previous: Report?, report: Report, radius: R
 
   // A player who was fine has its incident counted, and only an incident is ever counted.
   claim if old @trouble is none { result == is_incident }
+  claim if old @trouble is none and @trouble is some(after) {
+    result and after.other_floors.is_empty()
+  }
+
   claim if result {
-    is_incident and @trouble == Trouble { origin: report.point, last_sign: report.time }
+    is_incident
+      and @trouble is some(after)
+      and after == Trouble {
+        origin: report.point,
+        last_sign: report.time,
+        other_floors: after.other_floors,
+      }
   }
 
   claim if is_incident { @trouble?.last_sign == report.time }
 
-  claim if old @trouble is some(before) {
+  claim if old @trouble is some(was) {
+    spec before = was.seen_from(report, radius)
     spec rise = report.point.z - before.origin.z
     spec was_there = rise.abs() > radius and before.stay?.is_above == (rise > 0)
     spec was_spawned_there = was_there and before.stay?.was_spawned == true
@@ -66,6 +96,9 @@ pub fn Condition.observe(edit self, previous: Report?, report: Report, radius: R
 
     spec is_quiet = not is_recent and not is_falling(previous, report)
     spec is_near = space.squared_distance(report.point, before.origin) <= 4 * radius * radius
+    spec is_far_from_all = every floor in was.other_floors + [was.origin] {
+      space.squared_distance(report.point, floor) > 4 * radius * radius
+    }
 
     // **The next floor.** An incident there is new if the player was spawned there, or has been
     // reporting from there for five seconds, and has been quiet for as long and isn't falling.
@@ -74,27 +107,63 @@ pub fn Condition.observe(edit self, previous: Report?, report: Report, radius: R
     // keep coming, even if the player is carried off.
     spec is_on_next_floor = was_spawned_there or (has_stood_there and is_quiet)
 
-    // **Getting away.** The trouble ends once the player is further off and quiet, unless it may be
-    // in the middle of a high jump.
+    // **Getting away.** The trouble ends once the player is further off from all of its incidents
+    // and quiet, unless it may be in the middle of a high jump. Only then are its floors forgotten.
+    spec is_counted = result and @trouble?.other_floors.is_empty() == (is_far_from_all and is_quiet)
     spec is_not_jumping = is_on_next_floor
       or report.event is :spawn
       or rise.abs() <= radius
       or is_off_to_the_side(report.point, before.origin, radius)
 
     if is_incident and is_on_next_floor {
-      result
+      is_counted
     } else if is_near or not is_quiet {
       not result and @trouble?.origin == before.origin
     } else if is_not_jumping {
-      if is_incident { result } else { @trouble is none }
+      if is_incident {
+        is_counted
+      } else if is_far_from_all {
+        @trouble is none
+      } else {
+        @trouble?.origin == before.origin
+      }
     } else if before.has_jumped or (report.event is :at and previous is not none) {
       not result and @trouble?.origin == before.origin
     }
   }
 
+  // **Each floor once.** Within two radii of any of its incidents the trouble goes on, and within a
+  // radius of that one's height nothing is counted.
+  claim if old @trouble is some(was) {
+    every floor: Point {
+      if was.has_counted(floor) and report.point.is_within(2 * radius, floor) {
+        @trouble is some(after)
+          and (not result
+            or ((report.point.z - floor.z).abs() > radius and not after.other_floors.is_empty()))
+      }
+    }
+  }
+
+  // The floors that are remembered are just those that were counted, until there's a fifth.
+  claim if old @trouble is some(was) and @trouble is some(after) {
+    if not result {
+      after.other_floors.size == was.other_floors.size
+        and every point: Point { after.has_counted(point) == was.has_counted(point) }
+    } else if not after.other_floors.is_empty() {
+      after.other_floors.size == min(was.other_floors.size + 1, 3) and every point: Point {
+        if after.other_floors.has(point) {
+          was.has_counted(point)
+        } else {
+          was.other_floors.size >= 3 or not was.has_counted(point)
+        }
+      }
+    }
+  }
+
   // Only an incident, a fall, a spawn or a restart begins the five quiet seconds again, and shows
   // whether the player has been carried off.
-  claim if old @trouble is some(before) and @trouble is some(after) {
+  claim if old @trouble is some(was) and @trouble is some(after) {
+    spec before = was.seen_from(report, radius)
     spec is_sign = is_incident or previous is none or is_falling(previous, report)
     spec is_far = space.squared_distance(report.point, before.origin) > 4 * radius * radius
     spec shows_where = is_sign and (is_far or report.event is not :incident(:fell))
@@ -106,7 +175,8 @@ pub fn Condition.observe(edit self, previous: Report?, report: Report, radius: R
 
   // A stay is noticed at once, and lasts while the player is on that side. A spawn marks it, and
   // only a silence of over two seconds, a spawn or a restart begins its five seconds again.
-  claim if not result and old @trouble is some(before) and @trouble is some(after) {
+  claim if not result and old @trouble is some(was) and @trouble is some(after) {
+    spec before = was.seen_from(report, radius)
     spec rise = report.point.z - before.origin.z
     spec earlier = if before.stay?.is_above == (rise > 0) { before.stay } else { none }
     spec is_unbroken = previous is some(last) and report.time - last.time <= 2_000
@@ -124,9 +194,14 @@ pub fn Condition.observe(edit self, previous: Report?, report: Report, radius: R
   }
 
   if edit @trouble is some(trouble) {
+    trouble.follow_floor(report, radius)
     trouble.follow_height(previous, report, radius)
-    if is_over(trouble, previous, report, radius) {
+    has_left = has_left_origin(trouble, previous, report, radius)
+    if has_left and has_got_away(trouble, previous, report, radius) {
       @trouble = none
+    } else if has_left and report.event is :incident(_) {
+      trouble.add_floor(report)
+      return true
     } else {
       // A new run has a new clock, so a player who was put here has to start its wait again.
       if report.event is :incident(_) or previous is none or is_falling(previous, report) {
@@ -140,6 +215,46 @@ pub fn Condition.observe(edit self, previous: Report?, report: Report, radius: R
   if report.event is not :incident(_) { return false }
   @trouble = Trouble { origin: report.point, last_sign: report.time }
   true
+}
+
+fn Trouble.add_floor(edit self, incident: Report) {
+  floors = @other_floors + [@origin]
+  self = Trouble {
+    origin: incident.point,
+    last_sign: incident.time,
+    other_floors: floors.last_items(floors_kept - 1),
+  }
+}
+
+// Returns which of the other floors the player has come back to, if it has.
+fn Trouble.floor_returned_to(self, report: Report, radius: Radius) -> Size? {
+  // Other claims measure from the floor that this gives. It's near the player, and is never given
+  // in place of one that the player is still on.
+  claim if result is some(at) {
+    @other_floors.get(at) is some(floor)
+      and report.point.is_within(2 * radius, floor)
+      and (report.event is :spawn or (report.point.z - floor.z).abs() <= radius)
+      and not (report.point.is_within(2 * radius, @origin)
+        and (report.point.z - @origin.z).abs() <= radius)
+  }
+
+  here = report.point
+  if is_on_floor(here, @origin, radius) { return none }
+  if @other_floors.find_where(floor => is_on_floor(here, floor, radius)) is some(at) { return at }
+
+  // A spawn that's near only one of the others puts the player on the floor next to that one.
+  if report.event is not :spawn or not is_away(here, @origin, radius) { return none }
+  @other_floors.find_where(floor => not is_away(here, floor, radius))
+}
+
+// Jumps are measured from the floor that the player is on, even if it reports no incident there.
+fn Trouble.follow_floor(edit self, report: Report, radius: Radius) {
+  at = @floor_returned_to(report, radius) else return
+  floor = @other_floors.remove(at)
+  @other_floors.push(@origin)
+  @origin = floor
+  @stay = none
+  @has_jumped = true
 }
 
 fn Trouble.note_sign(edit self, report: Report, radius: Radius) {
@@ -181,16 +296,26 @@ fn may_be_jumping(trouble: Trouble, previous: Report?, report: Report, radius: R
   is_in_line and (trouble.has_jumped or (report.event is :at and previous is not none))
 }
 
-fn is_over(trouble: Trouble, previous: Report?, report: Report, radius: Radius) -> Bool {
+fn has_left_origin(trouble: Trouble, previous: Report?, report: Report, radius: Radius) -> Bool {
   if may_be_jumping(trouble, previous, report, radius) { return false }
 
-  // The next floor can be nearer than two radii. Only an incident ends the trouble there.
+  // The next floor can be nearer than two radii. Only an incident moves the trouble there.
   if report.event is :incident(_) and trouble.stay is some(stay) {
     if stay.was_spawned { return true }
   } else if not is_away(report.point, trouble.origin, radius) {
     return false
   }
 
+  has_gone_quiet(trouble, previous, report)
+}
+
+fn has_got_away(trouble: Trouble, previous: Report?, report: Report, radius: Radius) -> Bool {
+  is_away(report.point, trouble.origin, radius)
+    and trouble.other_floors.all(floor => is_away(report.point, floor, radius))
+    and has_gone_quiet(trouble, previous, report)
+}
+
+fn has_gone_quiet(trouble: Trouble, previous: Report?, report: Report) -> Bool {
   // A new run that begins far away shows that the player was moved, unless its trouble took it
   // there.
   if previous is none { return report.event is :spawn or not trouble.is_carried_off }
@@ -221,6 +346,7 @@ pub fn jumping_adds_no_incident(incident: Report, later: [Report], radius: Radiu
   _ = condition.observe(none, incident, radius)
   for report in later {
     invariant condition.trouble?.origin == incident.point and last_on_floor <= previous.time
+    invariant condition.trouble?.other_floors.size == 0
     invariant if condition.trouble?.stay is some(stay) {
       not stay.was_spawned and stay.since >= last_on_floor
     }
@@ -262,7 +388,9 @@ pub fn next_incident_is_counted(
   _ = condition.observe(none, first, radius)
   for report in way {
     invariant if condition.trouble is some(trouble) {
-      trouble.origin == first.point and trouble.last_sign == first.time
+      trouble.origin == first.point
+        and trouble.last_sign == first.time
+        and trouble.other_floors.is_empty()
     }
 
     if report.event is not :at or is_falling(previous, report) { return true }
@@ -281,6 +409,14 @@ pub fn each_floor_counts_once(moves: [(Report?, Report)], radius: Radius) -> Boo
 
   var condition = Condition {}, counted = List<Point>()
   for (previous, report) in moves {
+    invariant if condition.trouble is some(trouble) {
+      counted.size == trouble.other_floors.size + 1
+        and counted.size <= 4
+        and every point in counted { trouble.has_counted(point) }
+    } else {
+      counted.is_empty()
+    }
+
     here = report.point
     is_far = counted.all(earlier => not here.is_within(2 * radius, earlier))
     is_repeat = counted.any(earlier => {
