@@ -82,3 +82,14 @@ test "a climb to a fall is kept, and so is a descent that was too long ago to be
   bot.report(edit state, :incident(:fell), point(0))
   expect lead_up(state).map(step => step.z) == heights
 }
+
+test "the approach to a fall keeps a dip in its own floor, and leaves out a lower floor" {
+  var state = State {}, bot = Bot { name: "bo" }
+  (first, second, kept) = each((-100, -50, 3), (-200, -200, 3), (-201, -201, 1))
+  way = [point(-1_250, 100), point(-800, 100, first), point(-350, 100, second)]
+  bot.report(edit state, :spawn, way[0])
+  for step in way[1..] { bot.report(edit state, :at, step) }
+
+  bot.report(edit state, :incident(:fell), point(100, 100))
+  expect lead_up(state) == way[..kept]
+}

@@ -114,3 +114,24 @@ test "a fall that has become rare needs enough walks for its newest rate" {
   walk_over_hole(edit state, build: 2, times: 99)
   expect summary(state).ends_with("rate=1.00% clean_since=0 needs=300")
 }
+
+fn build_lines(state: State) -> List<Text> {
+  queries.answer(state, :spot(1), min_clean: 20).filter(line => line.starts_with("build "))
+}
+
+test "a crossing that a spawn cuts short counts, unless the player was over a radius below" {
+  var state = State {}
+  (z, last_z, crossings) = each((-50, -50, 2), (0, -200, 2), (0, -201, 1), (0, 201, 2))
+  fall_in_hole(edit state, build: 1)
+  var bot = playtest.begin_walk(edit state, build: 1, reports: 3, z)
+  bot.report(edit state, :at, point(550, 100, last_z))
+  bot.report(edit state, :spawn, point(9_000, 100))
+  expect build_lines(state) == ["build 1 incidents=1 crossings={crossings} clean=0"]
+}
+
+test "a new spot has no earlier crossings from an older build" {
+  var state = State {}
+  walk_over_hole(edit state, build: 1, times: 10)
+  fall_in_hole(edit state, build: 2)
+  expect build_lines(state) == ["build 2 incidents=1 crossings=1 clean=0"]
+}
