@@ -69,6 +69,11 @@ pub fn Trail.lead_up_to(self, incident: Report, radius: Radius) -> List<Waypoint
 // A player may land and walk on before it reports a fall. If it's still on a lower floor, this
 // returns the waypoint at which it came down there, unless that was too long ago to be the fall.
 fn Trail.first_drop_below(self, fall: Report, radius: Radius) -> Size? {
+  // No waypoint from that one on is on the fall's own floor.
+  claim if result is some(drop) {
+    every i in drop..@waypoints.size { @waypoints[i].point.z < fall.point.z - radius }
+  }
+
   var first: Size? = none
   for at in reverse 1..@waypoints.size {
     Waypoint { time, point } = @waypoints[at]

@@ -93,3 +93,22 @@ test "the approach to a fall keeps a dip in its own floor, and leaves out a lowe
   bot.report(edit state, :incident(:fell), point(100, 100))
   expect lead_up(state) == way[..kept]
 }
+
+type OnFloor = Int where -200 <= it <= 200
+type Bumps = List<OnFloor> where 1 <= it.size < 32
+
+test "the approach to a fall keeps all of a way there on its own floor, however uneven" (
+  bumps: Bumps,
+) {
+  var state = State {}, bot = Bot {}
+
+  // The last stride is level, since a descent there is taken for the start of the fall.
+  way = List.filled_by(
+    bumps.size + 1,
+    i => point((i - bumps.size) * 450, 0, bumps[min(i, bumps.size - 1)]),
+  )
+  for step in way { bot.report(edit state, :at, step) }
+
+  bot.report(edit state, :incident(:fell), point(450))
+  expect lead_up(state) == way
+}

@@ -1,6 +1,6 @@
 // Applies a datagram to the State. That's a draft, which is discarded if the datagram is refused.
 import ./approach { Approach, Waypoint }
-import ./crossings { Crossings }
+import ./crossings { Crossing, Crossings }
 import ./datagram { Build, Header, IncidentKind, PlayerName, Refusal, Report }
 import ./grid { Cell }
 import ./player { Player, resume }
@@ -135,9 +135,23 @@ fn follow(edit state: State, name: PlayerName, edit player: Player, report: Repo
   }
 }
 
+spec fn got_through(player: Player, crossing: Crossing, radius: Int) -> Bool {
+  player.latest is some(last) and last.point.z + radius >= crossing.center.z
+}
+
 // Counts the crossings that a spawn cuts short. A player that's taken from under a spot may have
 // fallen there, and then the incident that it has yet to report is its crossing.
 fn record_spawn(edit state: State, player: Player) {
+  // Just those are counted whose spot is at most a radius above the player, in the player's build.
+  claim Spots.add_cut_short_crossing.calls.size == player.crossings.unfinished.count(
+    crossing => got_through(player, crossing, old state.radius)
+  )
+  claim before Spots.add_cut_short_crossing(_, id, build) {
+    build == player.run.build and any crossing in player.crossings.unfinished {
+      crossing.spot == id and got_through(player, crossing, old state.radius)
+    }
+  }
+
   claim keeps_counts(state, old state)
 
   last = player.latest else return
@@ -190,6 +204,10 @@ fn record_incident(
 // Newer builds may have been played before a spot was found, and its rate will come from one of
 // them if it has an incident too.
 fn add_newer_traffic(edit state: State, id: SpotId, cell: Cell, found_in: Build) {
+  claim before Spots.add_earlier_crossings(_, spot, build, count) {
+    spot == id and build > found_in and count == (old state).traffic.crossings(cell, build)
+  }
+
   claim keeps_counts(state, old state)
 
   for build in state.traffic.builds_near(cell) {

@@ -74,6 +74,8 @@ test "from the build that found a spot on, every walk is one crossing, in any or
     walks.first_where(it => it.1 is :falls_there | :falls_and_is_respawned) else return
   spots = state.spots.places.all().to_list()
   (spot, _) = spots.first_where(((_, place)) => place.center == point(0)) else panic("no spot")
+  for build in 1..found_in { expect playtest.tally(state, spot, build).earlier == 0 }
+
   for build in found_in..=3 {
     // As README.md says, the estimate keeps the finder's own walk if it was respawned first.
     extra = if build == found_in and found_by is :falls_and_is_respawned { 1 } else { 0 }
