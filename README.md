@@ -88,6 +88,20 @@ A spot's **crossings before its first incident** are estimated from a grid, and 
 
 The walk that ended in the incident is taken out of the estimate. If the incident is reported from well past the place, or after a respawn, that can leave it one too high or too low.
 
+## Limits
+The reports can't settle the first four of these, and there's no command for the last two.
+
+| Case | What happens | What a player can do |
+|-|-|-|
+| A very high jump | Until the player has been seen to jump, an incident or a restart over two radii above or below its trouble is taken for another floor, so it can count twice. | Report incidents, and begin runs, on the ground. |
+| A first incident in mid-air | Ground that's over a radius below is another floor. The player can count again there, and no walk on it can fix the spot in the air. | Land first, or report the point on the ground. |
+| A second mishap within five seconds | It's part of the first for as long as it's repeated at gaps of under five seconds, so its own spot can be called fixed. | Wait five quiet seconds before reporting it, or send `spawn` there first. |
+| A slow sink | Under five meters a second isn't falling, so each `fell` after five quiet seconds and two radii is a new incident. | Repeat `fell` at gaps of under five seconds, or respawn. |
+| A spot that begins between two floors | If it's within a radius of both, as on stairs or in mid-jump, walks on both cross it until an incident on one joins it. The wrong floor alone can have it called fixed. | Report the height of the floor that the incident belongs to. |
+| A fall that's reported late, or after the respawn | The way down counts as travel, and marks a cave below as tested. After the respawn, the approach shows where the player was respawned. | Send `fell` before the positions on the way down, and before `spawn`. |
+| A spot that nobody can enter | One that's walled off, or at a spawn point that players only leave, stays in `WORST`. | Walk back through a spawn point from outside. Nothing helps behind a wall. |
+| A wrong build number | It can't be taken back. Clean crossings that name build 420 for 42 keep a spot fixed despite incidents in 42, and their squares stay tested. Three such numbers in one place push out the real builds' earlier crossings. | Read the number from the build itself. |
+
 ## What's proved
 The rules are numbered as in NOTES.md. The proofs are about calls that return, and take the store's word for what its tables do. That nothing panics is only tested.
 
@@ -99,12 +113,13 @@ The rules are numbered as in NOTES.md. The proofs are about calls that return, a
 - A path is unknown exactly after over two seconds or ten radii, or at over 360 km/h.
 - No clean crossing is counted at such a gap, an incident, a spawn or the start of a run, or on a stride that begins or ends in trouble. Those under way then are never counted as clean.
 - One is counted only if it was under way, and the player is over two radii off and was last noted nearer at least five seconds before. It adds one to that spot's count in the player's build, and to no other.
+- A crossing that a spawn cuts short is counted only if the player was at most a radius below the spot's center.
 - That every clean crossing is found and counted, and that a fall which is reported late isn't one, are only tested.
 
 **3. One incident**
 - A player in trouble adds no incident while it stays within two radii of where that began, however long it jumps about, if it's always back within a radius of that height in under five seconds and isn't spawned beyond that. An hour of jumps of over two radii, or with restarts in mid-jump, is only tested.
 - Nor does it add one while it falls, or travels on and reports trouble at gaps of under five seconds, unless it's spawned on another floor or over two radii away. That holds through a restart only if the player had already been seen in trouble over two radii away.
-- On up to four floors, none is counted within two radii, and one in height, of an earlier one, until the player is fine, or has a new incident, over two radii from all of them. That holds through the player's restarts in the same build. The server's restarts, and which floor a fifth pushes out, are only tested.
+- On up to four floors, none is counted within two radii, and one in height, of an earlier one, until the player is over two radii from all of them, and there has a new incident or its trouble ends. That holds through the player's restarts in the same build. The server's restarts, and which floor a fifth pushes out, are only tested.
 - Its trouble ends once it's over two radii to the side of all its incidents, and has gone five seconds without an incident, falling, a spawn or a restart. A spawn over two radii from all of them ends it at once. So a player that walks off from its first incident without falling never loses one that's five seconds later and that far to the side.
 - A player that was fine always has its incident recognized. So does one that was spawned on the next floor and has stayed there, or has been reporting from there and quiet for five seconds without falling, unless it has already been counted there.
 - Each incident that's recognized adds one to one spot's count, in the player's build.
@@ -128,11 +143,11 @@ The rules are numbered as in NOTES.md. The proofs are about calls that return, a
 
 **8. Earlier crossings**
 - The grid's cells near a point include that of any incident within half a radius of it, and not that of one over a radius above or below it, or over three radii away.
-- Finding the points along a path, counting each walk once, and giving a new spot the walks of newer builds, are only tested.
+- Finding the points along a path, counting each walk once, and giving a new spot the walks of just its own build and newer ones, are only tested.
 
 The rest is only tested, including approaches, both protocols, and which crossings go into the rate that a fix depends on. Clustering and clean crossings are compared with the plain model in src/model.tests, on random runs.
 
-test/night.py plays 300 players through the built server. slow/full-nights.sh does so for eight hours a night. With a position each second in a world 8 km square, a night took about a minute, and the server held about 140 MB after two.
+test/night.py plays 300 players through the built server. slow/full-nights.sh does so for eight hours a night. With a position each second in a world 8 km square, a night took two to two and a half minutes, with the players on the same four cores, and the server held about 140 MB after two.
 
 ## How it's built
 - **main** starts **intake** (UDP) and **talk** (TCP). **datagram** and **queries** are their formats.
