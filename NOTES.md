@@ -1,10 +1,10 @@
 # Notes
 
 ## Open questions about the spec
-- **Has a player on a ledge over two radii up got away?** We say so, by the usual rule, once it's quiet and over two radii from all of its incidents. So one that's trapped between a floor and a single ledge 5 m up still counts at each climb, with the default radius. Counting it once would lose the next incident of a player that really left by a lift or a ladder.
+- **Can a stride from before a crossing make it a replay?** We say not. A crossing's strides run from the one that enters the spot to the one that shows it to be clean. This matters only if the approach's incident is over half a radius from the spot's center, so that a stride can pass it outside the spot. A player that keeps to the final leg's direction through the incident always makes a replay.
 
 ## Rules that must always hold
-1. A spot is called fixed only after enough clean crossings in a build that's newer than every build in which it had an incident. The newer builds together must have enough for both rates, its newest bad build's and the pooled one, to have given three incidents.
+1. A spot is called fixed only after enough clean crossings in a build that's newer than every build in which it had an incident. The newer builds together must have enough for both rates, its newest bad build's and the pooled one, to have given three incidents, and `--min-replays` of them must be replays of its approach.
 2. A crossing isn't clean unless we saw all of it, and the player had no trouble during it or just after.
 3. One player stuck in one place for an hour counts as one incident, however it jumps about. A trapped player counts once on each floor, however often it climbs between them, for up to four floors. Once it has got away, its next incident is a new one.
 4. Floors that are further apart than the clustering radius share no incidents. Nor do they share crossings, except at a spot that begins between them, within a radius of both. Walks on both cross that spot until an incident on one of them joins it, and it keeps those crossings.
@@ -12,6 +12,8 @@
 6. A spot keeps its number and its history from one build to the next. None of its counts ever goes down.
 7. A square of ground is listed as untested exactly when nobody has been seen there.
 8. A spot's rate, and so what it needs to be fixed, doesn't hang on which side of some line its first incident fell. README.md has the bounds on its earlier crossings.
+9. Giving a job never takes a spot's `booked` above its `wanted`, however many players ask at once.
+10. Asking for jobs changes no spot's counts or status.
 
 ## Other rules
 - A spot's center is its first incident. A later one, of any kind, joins the nearest spot that can take it, or the older of two that are as near. Spots never merge.
@@ -22,9 +24,13 @@
 - A player that comes back to a spot within five seconds is still on the same crossing. The five seconds run from its last report within two radii, or from the end of the stride that left the spot if that's later.
 - The grid from which earlier crossings are estimated keeps the three newest builds in each of its parts. Traffic in the first saved format still counts, but only in the cells that a path entered, so it can miss a route that's close to an incident.
 - Spots are ranked by incidents / (crossings + 10), and then by number, so that one unlucky crossing doesn't top the list.
-- A spot's status is worked out when it's asked for, so a new `--min-clean`, or late reports from its bad build, can change it.
+- A spot's status is worked out when it's asked for, so a new `--min-clean` or `--min-replays`, or late reports from its bad build, can change it.
 - An approach is up to 32 waypoints since the last spawn, at least half a radius and 250 ms apart. That to a fall leaves out the way down, and any walk on a lower floor after it. A spot keeps the longest from the newest build that has any.
+- A stride that goes nowhere has no direction, so it can't follow a final leg.
+- A replay counts, and comes off a job, when its crossing becomes clean, even if it began before the job was given.
+- A job's deadline is set when it's given, so a new `--job-seconds` applies only to later jobs.
+- A job stays until it's done, lapses or its player asks again, even if its spot is fixed, blocked or no longer due. So other players' walks can leave `booked` above `wanted`, and `misses` can pass three.
 - Untested areas are made of squares about twelve radii wide (24 m by default), cut to the region asked for. One visit anywhere in a square tests it, and visits less than a radius apart in height may be taken together.
 - Builds are on one line of development, and a server holds one world. Branches and separate worlds each need their own server.
-- Spots, their histories and players' names are kept forever.
+- Spots, their histories, misses and players' names are kept forever.
 - A datagram that doesn't begin with `REPORT ` gets no reply. A designer's connection closes after 30 idle minutes.

@@ -89,7 +89,7 @@ A spot's **crossings before its first incident** are estimated from a grid, and 
 The walk that ended in the incident is taken out of the estimate. If the incident is reported from well past the place, or after a respawn, that can leave it one too high or too low.
 
 ## Limits
-The reports can't settle the first four of these, and there's no command for the last two.
+The reports can't settle the first five of these, and there's no command for the last two.
 
 | Case | What happens | What a player can do |
 |-|-|-|
@@ -97,6 +97,7 @@ The reports can't settle the first four of these, and there's no command for the
 | A first incident in mid-air | Ground that's over a radius below is another floor. The player can count again there, and no walk on it can fix the spot in the air. | Land first, or report the point on the ground. |
 | A second mishap within five seconds | It's part of the first for as long as it's repeated at gaps of under five seconds, so its own spot can be called fixed. | Wait five quiet seconds before reporting it, or send `spawn` there first. |
 | A slow sink | Under five meters a second isn't falling, so each `fell` after five quiet seconds and two radii is a new incident. | Repeat `fell` at gaps of under five seconds, or respawn. |
+| A ledge over two radii up | A player that's quiet there, and over two radii from all of its incidents, has got away, as it would by a lift or a ladder. So one that's trapped between a floor and a single ledge 5 m up counts at each climb, with the default radius. | Stay on one floor, or respawn elsewhere. |
 | A spot that begins between two floors | If it's within a radius of both, as on stairs or in mid-jump, walks on both cross it until an incident on one joins it. The wrong floor alone can have it called fixed. | Report the height of the floor that the incident belongs to. |
 | A fall that's reported late, or after the respawn | The way down counts as travel, and marks a cave below as tested. After the respawn, the approach shows where the player was respawned. | Send `fell` before the positions on the way down, and before `spawn`. |
 | A spot that nobody can enter | One that's walled off, or at a spawn point that players only leave, stays in `WORST`. | Walk back through a spawn point from outside. Nothing helps behind a wall. |
