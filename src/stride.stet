@@ -54,13 +54,18 @@ pub fn Stride.points(self, spacing: Int) -> List<Point> {
   List.filled_by(count, i => @point_at(i + 1, count))
 }
 
+// Returns the dot product of the two displacements.
+pub fn Stride.dot(self, other: Stride) -> Int {
+  (@to.x - @from.x) * (other.to.x - other.from.x)
+    + (@to.y - @from.y) * (other.to.y - other.from.y)
+    + (@to.z - @from.z) * (other.to.z - other.from.z)
+}
+
 pub fn Stride.nearest_to(self, target: Point) -> Point {
   claim min(@from.z, @to.z) <= result.z <= max(@from.z, @to.z)
 
   whole = space.squared_distance(@from, @to)
-  part = (target.x - @from.x) * (@to.x - @from.x)
-    + (target.y - @from.y) * (@to.y - @from.y)
-    + (target.z - @from.z) * (@to.z - @from.z)
+  part = @dot(Stride { from: @from, to: target })
   if part <= 0 { @from } else if part >= whole { @to } else { @point_at(part, whole) }
 }
 
