@@ -2,10 +2,16 @@
 // clean once the player has been away for the settling time, since a fall is noticed late.
 import ./datagram { GameTime, Report }
 import ./space { Point, Radius }
-import ./spots { SpotId }
+import ./spots { SpotId, Spots }
+import ./stride { Stride }
 import ./trouble { is_away, settle_time }
 
-pub data Crossing { spot: SpotId, center: Point, last_near: GameTime }
+pub data Crossing {
+  spot: SpotId,
+  center: Point,
+  last_near: GameTime,
+  is_replay: Bool = false,  // whether a stride so far has repeated the spot's approach
+}
 
 // The stride ended within two radii, or began within one.
 spec fn Crossing.is_near(self, from: Point, report: Report, radius: Radius) -> Bool {
@@ -34,8 +40,16 @@ pub fn Crossings.enter(edit self, spot: SpotId, center: Point, time: GameTime) {
     }
   }
 
+  is_replay = @unfinished.any(crossing => crossing.spot == spot and crossing.is_replay)
   @unfinished.retain(crossing => crossing.spot != spot)
-  @unfinished.push(Crossing { spot, center, last_near: time })
+  @unfinished.push(Crossing { spot, center, last_near: time, is_replay })
+}
+
+// A stride is judged as it's made, since the spot may have another approach by the crossing's end.
+pub fn Crossings.note_replays(edit self, path: Stride, spots: Spots, radius: Radius) {
+  for edit crossing in @unfinished {
+    crossing.is_replay = crossing.is_replay or spots.is_replayed_by(crossing.spot, path, radius)
+  }
 }
 
 // Returns the crossings that the stride to this report shows to have been clean.

@@ -152,3 +152,71 @@ test "a walk down a ramp crosses a spot that it enters past the center" {
 
   expect clean(state) == 1
 }
+
+// Gives the spot an approach that ends with a stride between these points.
+fn fall(edit state: State, build: Int, from: Point, at: Point = point(0)) {
+  var bot = Bot { name: "faller-{build}", build }
+  bot.report(edit state, :spawn, from)
+  bot.report(edit state, :incident(:fell), at)
+}
+
+fn replays(state: State) -> Int { tally(state, spot: 1, build: 2).replays }
+
+test "a crossing is one replay if any of its strides repeats the approach, once it's clean" {
+  var (state, bot) = setting()
+  fall(edit state, build: 1, from: point(-450))
+  ways: List<(List<Int>, Int)> = [
+    ([-500, 500], 1),
+    ([-500, -50, 0, 50, 500], 1),
+    ([500, -500, 500, -500, 500], 1),
+    ([-500, 500, 150, 500], 1),  // It comes back in, and goes nowhere near the incident.
+    ([500, 150, 500], 0),
+  ]
+
+  (way, expected) = ways[each(0..5)]
+  bot.walk(edit state, way)
+  expect replays(state) == 0
+  for _ in 0..2 { bot.walk(edit state, onward) }
+
+  expect clean(state) == 1 and replays(state) == expected
+}
+
+test "a crossing that's spoiled or cut short is no replay, and nor is the next for its sake" {
+  var (state, bot) = setting()
+  fall(edit state, build: 1, from: point(-450))
+  bot.walk(edit state, [-500, 500])
+  bot.report(edit state, each(:at, :spawn), point(500), after: 2_001)
+  bot.walk(edit state, [150, 500])
+  bot.walk(edit state, onward)
+  expect clean(state) == 1 and replays(state) == 0
+}
+
+test "a stride is judged by the approach of its own time, and a replay stays counted" {
+  var (state, bot) = setting()
+  (first, second, expected) = each((-450, 450, 1), (450, -450, 0))
+  fall(edit state, build: 0, from: point(first))
+  bot.walk(edit state, [-500, 500])
+  bot.walk(edit state, onward[..each(0, 5)])
+  fall(edit state, build: 1, from: point(second))
+  bot.walk(edit state, onward)
+  expect clean(state) == 1 and replays(state) == expected
+}
+
+test "a replay passes the approach's incident, which needn't be the spot's center" {
+  var (state, bot) = setting()
+  fall(edit state, build: 1, from: point(-450, 190), at: point(0, 190))
+  (y, crossings, expected) = each((0, 1, 0), (90, 1, 1), (200, 1, 1), (201, 0, 0))
+  bot.walk(edit state, [-500, 500], y)
+  bot.walk(edit state, onward, y)
+  expect clean(state) == crossings and replays(state) == expected
+}
+
+test "a stride outside the spot makes a replay only once the crossing has begun" {
+  var (state, bot) = setting()
+  fall(edit state, build: 1, from: point(-450, 190), at: point(0, 190))
+  (ys, expected) = each(([0, 250], 1), ([250, 0], 0))
+  for y in ys { bot.walk(edit state, [-500, 500, -500], y) }
+
+  bot.walk(edit state, onward.map(x => -x))
+  expect clean(state) == 1 and replays(state) == expected
+}

@@ -16,6 +16,7 @@ pub type MinClean = Int where 1 <= it <= 1_000_000
 pub data Tally {
   incidents: Size = 0,
   clean: Size = 0,
+  replays: Size = 0,  // of those clean crossings
 
   // These crossings give a rate, but never a fix.
   earlier: Size = 0,    // before the spot was found
@@ -27,6 +28,7 @@ pub fn Tally.crossings(self) -> Int { @incidents + @clean + @earlier + @cut_shor
 pub fn Tally.is_at_least(self, other: Tally) -> Bool {
   @incidents >= other.incidents
     and @clean >= other.clean
+    and @replays >= other.replays
     and @earlier >= other.earlier
     and @cut_short >= other.cut_short
 }
@@ -66,15 +68,18 @@ pub fn History.add_incident(edit self, build: Build) {
   @bad_build = max(@bad_build, build)
 }
 
-pub fn History.add_clean_crossing(edit self, build: Build) {
+pub fn History.add_clean_crossing(edit self, build: Build, is_replay: Bool = false) {
   spec before = (old self).in_build(build)
+  spec replays = before.replays + if is_replay { 1 } else { 0 }
 
-  claim @in_build(build) == Tally { ..before, clean: before.clean + 1 }
+  claim @in_build(build) == Tally { ..before, clean: before.clean + 1, replays }
   claim every other: Build {
     other == build or @in_build(other) == (old self).in_build(other)
   }
 
-  @tallies.get_or_insert(build, Tally {}).clean += 1
+  edit tally = @tallies.get_or_insert(build, Tally {})
+  tally.clean += 1
+  if is_replay { tally.replays += 1 }
 }
 
 pub fn History.add_earlier_crossings(edit self, build: Build, count: Size) {

@@ -148,3 +148,11 @@ test "under a sixth of rare bugs that nobody has mended look fixed by luck" {
 
   expect fixed < 200
 }
+
+test "a replay is a clean crossing too, and is never taken back" {
+  var plain = History(7, earlier: 0), replayed = History(7, earlier: 0)
+  plain.add_clean_crossing(8)
+  replayed.add_clean_crossing(8, is_replay: true)
+  expect replayed.in_build(8) == Tally { clean: 1, replays: 1 }
+  expect replayed.keeps_counts_of(plain) and not plain.keeps_counts_of(replayed)
+}

@@ -228,7 +228,7 @@ fn record_travel(edit state: State, edit player: Player, path: Stride) {
 
 fn record_crossings(edit state: State, edit player: Player, path: Stride, report: Report) {
   // A crossing is counted only if it was under way and has settled, and only in the player's build.
-  claim before Spots.add_clean_crossing(_, id, build) {
+  claim before Spots.add_clean_crossing(_, id, build, _) {
     build == old player.run.build and any crossing in old player.crossings.unfinished {
       crossing.spot == id and crossing.has_settled(path.from, report, old state.radius)
     }
@@ -252,10 +252,11 @@ fn record_crossings(edit state: State, edit player: Player, path: Stride, report
     player.crossings.enter(id, place.center, report.time)
   }
 
+  player.crossings.note_replays(path, state.spots, state.radius)
   for crossing in player.crossings.finish(path.from, report, state.radius) {
     invariant keeps_counts(state, old state)
 
-    state.spots.add_clean_crossing(crossing.spot, player.run.build)
+    state.spots.add_clean_crossing(crossing.spot, player.run.build, crossing.is_replay)
   }
 }
 

@@ -73,6 +73,9 @@ fn send_one(edit state: State, header: Header, report: Report) -> Sighting {
     report,
     is_in_trouble: state.players.get(header.player)?.condition.trouble is not none,
     is_new_incident: playtest.incidents(state).sum() > counted,
+    approaches: state.spots.symptoms.all().values().map(symptoms => {
+      (symptoms.approach.lead_up + [symptoms.approach.incident]).map(step => step.point)
+    }),
   }
 }
 
@@ -96,6 +99,7 @@ test "spots and their counts agree with a plain model" (seed: u64) {
       tally = playtest.tally(state, spot: at + 1, build)
       expect tally.incidents == spot.incidents.count(incident => incident.build == build)
       expect tally.clean == spot.clean.count(each => each == build)
+      expect tally.replays == spot.replays.count(each => each == build)
     }
   }
 }

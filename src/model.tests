@@ -1,6 +1,6 @@
-// A slow, plain version of clustering and clean crossings, written from README.md. It keeps every
-// report and looks back over them, and shares no code with the server. Whether a player is in
-// trouble is given to it. It only knows paths that run along an axis.
+// A slow, plain version of clustering, clean crossings and replays, written from README.md. It
+// keeps every report and looks back over them, and shares no code with the server. It's given the
+// spots' approaches, and whether a player is in trouble. It only knows paths along an axis.
 import ./datagram { Build, Report }
 import ./space { Point }
 
@@ -11,9 +11,10 @@ pub data Sighting {
   report: Report,
   is_in_trouble: Bool,
   is_new_incident: Bool,
+  approaches: List<List<Point>>,  // each spot's steps, which end at the incident
 }
 
-pub data Spot { incidents: List<Sighting>, clean: List<Build> = [] }
+pub data Spot { incidents: List<Sighting>, clean: List<Build> = [], replays: List<Build> = [] }
 
 // A sighting, and the spots that the player entered on its way there.
 data Entry { sighting: Sighting, entered: List<Int> }
@@ -39,14 +40,29 @@ fn Spot.covers(self, point: Point, radius: Int) -> Bool {
     and @incidents.all(incident => (incident.report.point.z - point.z).abs() <= radius)
 }
 
-fn Spot.is_entered(self, from: Point, to: Point, radius: Int) -> Bool {
-  nearest = Point {
-    x: @center().x.clamp(min(from.x, to.x), max(from.x, to.x)),
-    y: @center().y.clamp(min(from.y, to.y), max(from.y, to.y)),
-    z: @center().z.clamp(min(from.z, to.z), max(from.z, to.z)),
+fn nearest_point(from: Point, to: Point, target: Point) -> Point {
+  Point {
+    x: target.x.clamp(min(from.x, to.x), max(from.x, to.x)),
+    y: target.y.clamp(min(from.y, to.y), max(from.y, to.y)),
+    z: target.z.clamp(min(from.z, to.z), max(from.z, to.z)),
   }
+}
 
-  not @covers(from, radius) and @covers(nearest, radius)
+fn Spot.is_entered(self, from: Point, to: Point, radius: Int) -> Bool {
+  not @covers(from, radius) and @covers(nearest_point(from, to, @center()), radius)
+}
+
+fn repeats(from: Point, to: Point, steps: [Point], radius: Int) -> Bool {
+  (incident, half) = (steps[steps.size - 1], F64(radius) / 2.0)
+  if distance(nearest_point(from, to, incident), incident) > half { return false }
+  at = steps.find_last_where(step => distance(step, incident) > half) else return true
+
+  // The leg has to go the stride's way by at least as much as it goes across it.
+  (a, b) = (steps[at], steps[at + 1])
+  ahead = (b.x - a.x) * (to.x - from.x).sign()
+    + (b.y - a.y) * (to.y - from.y).sign()
+    + (b.z - a.z) * (to.z - from.z).sign()
+  F64(ahead) >= (distance(a, b).powi(2) - F64(ahead * ahead)).sqrt() - 0.000_001
 }
 
 fn carries_on(last: Sighting, next: Sighting, radius: Int) -> Bool {
@@ -68,6 +84,18 @@ fn Model.has_crossed(self, walk: [Entry], spot: Int) -> Bool {
     if distance(point, center) <= F64(2 * @radius) { last_near = time }
     if distance(walk[at - 1].sighting.report.point, center) <= F64(@radius) { last_near = time }
     if time - last_near >= 5_000 { return true }
+  }
+
+  false
+}
+
+// Returns whether the crossing that ends this walk had a stride that repeated the spot's approach.
+fn Model.is_replay(self, walk: [Entry], spot: Int) -> Bool {
+  for at in reverse 1..walk.size {
+    if at < walk.size - 1 and @has_crossed(walk[..at + 1], spot) { return false }
+    if not walk[..at + 1].any(entry => entry.entered.has(spot)) { return false }
+    (last, next) = (walk[at - 1].sighting, walk[at].sighting)
+    if repeats(last.report.point, next.report.point, next.approaches[spot], @radius) { return true }
   }
 
   false
@@ -101,6 +129,7 @@ pub fn Model.add(edit self, sighting: Sighting) {
   for at in 0..@spots.size {
     if @has_crossed(after, at) and not @has_crossed(before, at) {
       @spots[at].clean.push(sighting.build)
+      if @is_replay(after, at) { @spots[at].replays.push(sighting.build) }
     }
   }
 

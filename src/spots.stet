@@ -4,6 +4,7 @@ import ./approach { Approach, Symptoms }
 import ./datagram { Build }
 import ./history { History, Tally }
 import ./place { Place }
+import ./replay
 import ./space { Point, Radius }
 import ./stride { Stride }
 
@@ -158,13 +159,19 @@ fn reaches(stride: Stride, place: Place) -> Bool {
   stride.at_height(height) is some(point) and place.covers(point)
 }
 
-pub fn Spots.add_clean_crossing(edit self, id: SpotId, build: Build) {
-  spec before = (old self).tally(id, build)
+pub fn Spots.is_replayed_by(self, id: SpotId, path: Stride, radius: Radius) -> Bool {
+  @symptoms.read(id, symptoms => replay.repeats(path, symptoms.approach, radius))
+    else panic("every spot has symptoms")
+}
 
-  claim @tally(id, build) == Tally { ..before, clean: before.clean + 1 }
+pub fn Spots.add_clean_crossing(edit self, id: SpotId, build: Build, is_replay: Bool = false) {
+  spec before = (old self).tally(id, build)
+  spec replays = before.replays + if is_replay { 1 } else { 0 }
+
+  claim @tally(id, build) == Tally { ..before, clean: before.clean + 1, replays }
     and @has_same_other_tallies(old self, id, build)
 
-  @edit_history(id, history => history.add_clean_crossing(build))
+  @edit_history(id, history => history.add_clean_crossing(build, is_replay))
 }
 
 pub fn Spots.add_earlier_crossings(edit self, id: SpotId, build: Build, count: Size) {
