@@ -13,6 +13,11 @@ const benefit_of_doubt = 10
 // The fewest clean crossings in one newer build that can show a fix.
 pub type MinClean = Int where 1 <= it <= 1_000_000
 
+// The fewest replays, in all the newer builds together.
+pub type MinReplays = Int where 0 <= it <= 1_000_000
+
+pub data Minimums { clean: MinClean, replays: MinReplays }
+
 pub data Tally {
   incidents: Size = 0,
   clean: Size = 0,
@@ -132,6 +137,20 @@ pub fn History.clean_since(self) -> Int {
   @tallies.entry_list().sum(entry => if entry.key > @bad_build { entry.value.clean } else { 0 })
 }
 
+// Counts the replays in those builds.
+pub fn History.replays_since(self) -> Int {
+  spec newer = @tallies.entry_list().filter(entry => entry.key > @bad_build)
+
+  claim result == newer.sum(entry => entry.value.replays)
+
+  var replays = 0
+  for build, tally in @tallies {
+    if build > @bad_build { replays += tally.replays }
+  }
+
+  replays
+}
+
 fn History.most_clean_in_a_newer_build(self) -> Size {
   claim every build, tally in @tallies { build <= @bad_build or tally.clean <= result }
   claim result == 0 or any build, tally in @tallies { build > @bad_build and tally.clean == result }
@@ -190,29 +209,32 @@ fn crossings_for_rate(incidents: Int, crossings: Int) -> Int {
 }
 
 // Returns the fewest further clean crossings that could show a fix.
-pub fn History.clean_needed(self, min_clean: MinClean) -> Int {
+pub fn History.clean_needed(self, minimums: Minimums) -> Int {
   spec bad = @in_build(@bad_build)
 
   claim (result == 0)
-    == (@most_clean_in_a_newer_build() >= min_clean
+    == (@most_clean_in_a_newer_build() >= minimums.clean
       and @clean_since() * bad.incidents >= 3 * bad.crossings()
-      and @clean_since() * @pooled_counts().0 >= 3 * @pooled_counts().1)
+      and @clean_since() * @pooled_counts().0 >= 3 * @pooled_counts().1
+      and @replays_since() >= minimums.replays)
 
   newest = @bad_tally()
   (incidents, crossings) = @pooled_counts()
   at_newest_rate = crossings_for_rate(newest.incidents, newest.crossings())
   at_pooled_rate = crossings_for_rate(incidents, crossings)
   for_rates = max(at_newest_rate, at_pooled_rate) - @clean_since()
-  for_minimum = min_clean - @most_clean_in_a_newer_build()
-  max(max(for_rates, for_minimum), 0)
+  for_minimum = minimums.clean - @most_clean_in_a_newer_build()
+  for_replays = minimums.replays - @replays_since()
+  max(max(for_rates, for_minimum), max(for_replays, 0))
 }
 
-pub fn History.status(self, min_clean: MinClean) -> Status {
+pub fn History.status(self, minimums: Minimums) -> Status {
   // **Fixes.** A spot is fixed exactly when a newer build has the minimum of clean crossings, and
-  // all the newer builds together have enough for both rates to have given three incidents.
+  // all the newer builds together have enough for both rates to have given three incidents, and
+  // the minimum of replays.
   spec bad = @in_build(@bad_build)
   spec has_minimum = any build, tally in @tallies {
-    build > @bad_build and tally.clean >= min_clean
+    build > @bad_build and tally.clean >= minimums.clean
   }
 
   spec beats_rate =
@@ -222,7 +244,9 @@ pub fn History.status(self, min_clean: MinClean) -> Status {
   spec beats_pooled_rate = @clean_since() * pool.sum(entry => entry.value.incidents)
     >= 3 * pool.sum(entry => entry.value.crossings())
 
-  claim (result is :fixed) == (has_minimum and beats_rate and beats_pooled_rate)
+  spec has_replays = @replays_since() >= minimums.replays
+
+  claim (result is :fixed) == (has_minimum and beats_rate and beats_pooled_rate and has_replays)
 
   // It's open exactly when no newer build has a clean crossing.
   claim (result is :open)
@@ -232,11 +256,11 @@ pub fn History.status(self, min_clean: MinClean) -> Status {
   claim if result is :fixed {
     every troubled, tally in @tallies {
       if tally.incidents > 0 {
-        any build, later in @tallies { build > troubled and later.clean >= min_clean }
+        any build, later in @tallies { build > troubled and later.clean >= minimums.clean }
       }
     }
   }
 
-  if @clean_needed(min_clean) == 0 { return :fixed }
+  if @clean_needed(minimums) == 0 { return :fixed }
   if @clean_since() > 0 { :checking } else { :open }
 }

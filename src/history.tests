@@ -1,4 +1,5 @@
 import random
+import ./playtest { at_least }
 
 fn History.cross(edit self, build: Build, times: Int) {
   for _ in 0..times { @add_clean_crossing(build) }
@@ -6,24 +7,24 @@ fn History.cross(edit self, build: Build, times: Int) {
 
 test "a spot is fixed by the minimum of clean crossings in a newer build, and no sooner" {
   var history = History(7, earlier: 0)
-  expect history.status(20) == :open and history.clean_needed(20) == 20
+  expect history.status(at_least(20)) == :open and history.clean_needed(at_least(20)) == 20
   history.cross(8, times: 19)
-  expect history.status(20) == :checking and history.clean_needed(20) == 1
+  expect history.status(at_least(20)) == :checking and history.clean_needed(at_least(20)) == 1
   history.cross(8, times: 1)
-  expect history.status(20) == :fixed and history.clean_needed(20) == 0
+  expect history.status(at_least(20)) == :fixed and history.clean_needed(at_least(20)) == 0
 }
 
 test "clean crossings in the same build or an older one show nothing" {
   var history = History(7, earlier: 0)
   history.cross(each(6, 7), times: 1_000)
-  expect history.status(20) == :open
+  expect history.status(at_least(20)) == :open
 }
 
 test "the minimum has to be met within one build" {
   var history = History(7, earlier: 0)
   for build in 8..20 { history.cross(build, times: 19) }
 
-  expect history.status(20) == :checking
+  expect history.status(at_least(20)) == :checking
 }
 
 test "a rare bug takes more crossings, which add up over builds" {
@@ -33,11 +34,11 @@ test "a rare bug takes more crossings, which add up over builds" {
   history.cross(8, times: 100)
 
   // Three incidents would take 151.5 crossings, at 2 in 101.
-  expect history.clean_needed(20) == 52
+  expect history.clean_needed(at_least(20)) == 52
   history.cross(9, times: 51)
-  expect history.status(20) == :checking
+  expect history.status(at_least(20)) == :checking
   history.cross(10, times: 1)
-  expect history.status(20) == :fixed
+  expect history.status(at_least(20)) == :fixed
 }
 
 test "an incident reopens a spot, unless it's from a build before the fix" {
@@ -45,11 +46,11 @@ test "an incident reopens a spot, unless it's from a build before the fix" {
   history.cross(8, times: 20)
   for build in [4, 5, 7] {
     history.add_incident(build)
-    expect history.status(20) == :fixed
+    expect history.status(at_least(20)) == :fixed
   }
 
   history.add_incident(each(8, 9, Int.max_value()))
-  expect history.status(20) == :open
+  expect history.status(at_least(20)) == :open
 }
 
 test "one incident in one crossing ranks between a frequent bug and a rare one" {
@@ -66,7 +67,7 @@ test "a crossing that was cut short lowers a rate, shows no fix and is never tak
   var history = History(7, earlier: 8)
   for build in [7, 8] { history.add_cut_short_crossing(build) }
 
-  expect history.status(1) == :open and history.clean_needed(1) == 30
+  expect history.status(at_least(1)) == :open and history.clean_needed(at_least(1)) == 30
   expect not History(7, earlier: 8).keeps_counts_of(history)
 }
 
@@ -74,8 +75,8 @@ type FewBuilds = Int where 0 <= it <= 3
 
 test "the order in which builds report doesn't matter" (news: List<(FewBuilds, Bool)>) {
   (forward, backward) = (after(news), after(news.reversed()))
-  expect forward.status(2) == backward.status(2)
-  expect forward.clean_needed(2) == backward.clean_needed(2)
+  expect forward.status(at_least(2)) == backward.status(at_least(2))
+  expect forward.clean_needed(at_least(2)) == backward.clean_needed(at_least(2))
 }
 
 fn after(news: [(FewBuilds, Bool)]) -> History {
@@ -120,7 +121,8 @@ test "a spot needs just enough clean crossings for both of its rates" (seed: u64
   }
 
   for left in reverse 0..=needs {
-    expect history.clean_needed(1) == left and (history.status(1) is :fixed) == (left == 0)
+    expect history.clean_needed(at_least(1)) == left
+      and (history.status(at_least(1)) is :fixed) == (left == 0)
     history.cross(6, times: 1)
   }
 }
@@ -143,7 +145,7 @@ fn unmended_hole(edit rng: random.Rng) -> History? {
 test "under a sixth of rare bugs that nobody has mended look fixed by luck" {
   var rng = random.new(1), fixed = 0
   for _ in 0..1_200 {
-    if unmended_hole(edit rng)?.status(20) == :fixed { fixed += 1 }
+    if unmended_hole(edit rng)?.status(at_least(20)) == :fixed { fixed += 1 }
   }
 
   expect fixed < 200
@@ -155,4 +157,23 @@ test "a replay is a clean crossing too, and is never taken back" {
   replayed.add_clean_crossing(8, is_replay: true)
   expect replayed.in_build(8) == Tally { clean: 1, replays: 1 }
   expect replayed.keeps_counts_of(plain) and not plain.keeps_counts_of(replayed)
+}
+
+test "a fix needs its replays in the newer builds together, and those in others show nothing" {
+  var history = History(7, earlier: 0)
+  minimums = Minimums { clean: 20, replays: 5 }
+  for build in [6, 7, 7, 7, 7] { history.add_clean_crossing(build, is_replay: true) }
+
+  history.cross(8, times: 20)
+  for left in reverse 1..=5 {
+    expect history.status(minimums) == :checking and history.clean_needed(minimums) == left
+    history.add_clean_crossing(8 + left, is_replay: true)
+  }
+
+  expect history.status(minimums) == :fixed
+
+  // The replay in build 9 is no longer in a newer build. The pooled rate takes 41 crossings.
+  history.add_incident(9)
+  history.cross(10, times: 41)
+  expect history.status(minimums) == :checking and history.clean_needed(minimums) == 1
 }

@@ -2,7 +2,6 @@ import random
 import ./datagram { Event }
 import ./model { Model, Sighting }
 import ./playtest { Bot, point }
-import ./queries
 
 // Besides the middle of the world, try its corner.
 type Offset = Int where -700 <= it <= 700
@@ -30,10 +29,9 @@ test "whatever players report, every query answers, and no incident is made up" 
   counted = playtest.incidents(state)
   expect counted.sum() <= reported and counted.is_empty() == (reported == 0)
 
-  listed =
-    queries.answer(state, :worst(1_000), 1).size + queries.answer(state, :fixed(1_000), 1).size
+  listed = playtest.ask(state, :worst(1_000), 1).size + playtest.ask(state, :fixed(1_000), 1).size
   expect listed == counted.size
-  for id in 1..=listed { expect queries.answer(state, :spot(id), 1).size >= 4 }
+  for id in 1..=listed { expect playtest.ask(state, :spot(id), 1).size >= 4 }
 }
 
 // Returns a run in a small yard. Its steps are quarters of a radius, so that they often end exactly
@@ -105,7 +103,7 @@ test "spots and their counts agree with a plain model" (seed: u64) {
 }
 
 fn all_spots(state: State) -> List<List<Text>> {
-  state.spots.places.all().keys().map(id => queries.answer(state, :spot(id), 1))
+  state.spots.places.all().keys().map(id => playtest.ask(state, :spot(id), 1))
 }
 
 test "a run gives the same spots however it's split up, repeated and reordered" (seed: u64) {

@@ -10,7 +10,8 @@ const players_port: net.Port = 8091
 const addresses: List<Text> = ["--players", "127.0.0.1:8091", "--designers", "127.0.0.1:8090"]
 
 fn with_server(scenario: fn()) {
-  scenarios.run(main, settings: addresses + ["--min-clean", "3", "--radius", "100"], scenario)
+  options: List<Text> = ["--min-clean", "3", "--min-replays", "0", "--radius", "100"]
+  scenarios.run(main, settings: addresses + options, scenario)
 }
 
 // Sends a query on a new connection, and returns the reply.
@@ -228,5 +229,62 @@ test "a player that's trapped in a pit counts once on each floor, through a powe
     out_and_back = "3601000 spawn 5000 0 0\n3602000 spawn 0 0 0\n3603000 stuck 0 0 0"
     expect send("cy", "REPORT cy 1 1 3\n{out_and_back}") == "ACK 1 3"
     expect ask("WORST 1").starts_with("OK 1\nspot 1 open stuck at=0,0,0 build=1 incidents=2 ")
+  })
+}
+
+// Sends a run of reports a second apart, from a spawn by equal strides. The last has this event.
+fn play(player: Str, build: Int, from: (Int, Int), stride: (Int, Int), count: Int, last: Str) {
+  var lines = ""
+  for i in 0..count {
+    event = if i == 0 { "spawn" } else if i == count - 1 { last } else { "at" }
+    lines.add("\n{i * 1_000} {event} {from.0 + i * stride.0} {from.1 + i * stride.1} 0")
+  }
+
+  run = checkpoint().at + 1
+  expect send(player, "REPORT {player} {build} {run} 1{lines}") == "ACK {run} 1"
+}
+
+// A walk passes over 100,y,0 from the west in build 2, and a fall ends there.
+fn walk(player: Str, times: Int, y: Int = 100) {
+  for _ in 0..times {
+    play(player, build: 2, from: (-800, y), stride: (450, 0), count: 10, "at")
+  }
+}
+
+fn fall(player: Str, build: Int, y: Int = 100) {
+  play(player, build, from: (-800, y), stride: (450, 0), count: 3, "fell")
+}
+
+// Runs a server with these options, which has had one fall in build 1.
+fn after_a_fall(options: List<Text>, scenario: fn()) {
+  scenarios.run(main, settings: addresses + options, () => {
+    fall("finder", build: 1)
+    scenario()
+  })
+}
+
+const first_fall = "fell at=100,100,0 build=1 incidents=1 crossings=1 rate=100.00%"
+
+test "a spot isn't fixed until five walks have come its approach's way" {
+  after_a_fall([], () => {
+    walk("ann", times: 20, y: 290)
+    expect ask("WORST") == "OK 1\nspot 1 checking {first_fall} clean_since=20 needs=5"
+    for _ in 0..5 {
+      play("ann", build: 2, from: (1_000, 100), stride: (-450, 0), count: 10, "at")
+    }
+
+    walk("ann", times: 1, y: 201)
+    expect ask("WORST") == "OK 1\nspot 1 checking {first_fall} clean_since=26 needs=5"
+    walk("ann", times: 4, y: 200)
+    expect ask("WORST") == "OK 1\nspot 1 checking {first_fall} clean_since=30 needs=1"
+    walk("ann", times: 1, y: 200)
+    expect ask("FIXED") == "OK 1\nspot 1 fixed {first_fall} clean_since=31 needs=0"
+  })
+}
+
+test "with no replays asked for, any twenty clean crossings fix a spot" {
+  after_a_fall(["--min-replays", "0"], () => {
+    walk("ann", times: 20, y: 290)
+    expect ask("FIXED") == "OK 1\nspot 1 fixed {first_fall} clean_since=20 needs=0"
   })
 }

@@ -1,7 +1,8 @@
 // Helpers that play through a State with no server. Its radius is 200 cm.
 import ./datagram { Build, Event, GameTime, Header, PlayerName, Report }
-import ./history { Tally }
+import ./history { MinClean, Minimums, Tally }
 import ./ingest
+import ./queries { Query }
 import ./space { Point }
 import ./state { State }
 
@@ -36,6 +37,13 @@ pub fn Bot.restart(edit self, build: Build) { self = Bot { name: @name, build, r
 
 pub fn tally(state: State, spot: Int, build: Build) -> Tally {
   (state.spots.histories.get(spot) else panic("no such spot")).in_build(build)
+}
+
+// Asks for no replays, so that any clean crossings can show a fix.
+pub fn at_least(clean: MinClean) -> Minimums { Minimums { clean, replays: 0 } }
+
+pub fn ask(state: State, query: Query, min_clean: MinClean) -> List<Text> {
+  queries.answer(state, query, at_least(min_clean))
 }
 
 // Returns each spot's count of incidents, in all builds.

@@ -2,7 +2,7 @@
 import ./approach { Approach, Symptoms }
 import ./coverage { Area, Region }
 import ./datagram { Build, parse_positive }
-import ./history { History, MinClean }
+import ./history { History, Minimums }
 import ./ranking
 import ./space { Point }
 import ./spots { SpotId }
@@ -51,33 +51,33 @@ fn parse_corner(word: Str) -> Point? {
   space.parse_point(x, y, z)
 }
 
-pub fn answer(state: State, query: Query, min_clean: MinClean) -> List<Text> fails Rejection {
+pub fn answer(state: State, query: Query, minimums: Minimums) -> List<Text> fails Rejection {
   // WORST and FIXED have a line for each spot at the top of their ranking, in its order.
   claim if query is :worst(count) | :fixed(count) {
-    spec ranks = ranking.worst_first(state.spots, min_clean, is_fixed: query is :fixed(_))
+    spec ranks = ranking.worst_first(state.spots, minimums, is_fixed: query is :fixed(_))
     succeeds
       and result.size == min(count, ranks.size)
       and every i, line in result { line.starts_with("spot {ranks[i].id} ") }
   }
 
   match query {
-    :worst(count) => summaries(state, count, min_clean, is_fixed: false)
-    :fixed(count) => summaries(state, count, min_clean, is_fixed: true)
-    :spot(id) => details(state, id, min_clean)
+    :worst(count) => summaries(state, count, minimums, is_fixed: false)
+    :fixed(count) => summaries(state, count, minimums, is_fixed: true)
+    :spot(id) => details(state, id, minimums)
     :untested(region, since) => state.coverage.untested(region, since, state.radius).map(area_line)
   }
 }
 
-fn summaries(state: State, count: Int, min_clean: MinClean, is_fixed: Bool) -> List<Text> {
-  ranking.worst_first(state.spots, min_clean, is_fixed).first_items(count).map(rank => {
+fn summaries(state: State, count: Int, minimums: Minimums, is_fixed: Bool) -> List<Text> {
+  ranking.worst_first(state.spots, minimums, is_fixed).first_items(count).map(rank => {
     history = state.spots.histories.get(rank.id) else panic("it was just ranked")
-    summary(state, rank.id, history, min_clean)
+    summary(state, rank.id, history, minimums)
   })
 }
 
-fn details(state: State, id: SpotId, min_clean: MinClean) -> List<Text> fails Rejection {
+fn details(state: State, id: SpotId, minimums: Minimums) -> List<Text> fails Rejection {
   history = state.spots.histories.get(id) else fail :missing
-  var lines: List<Text> = [summary(state, id, history, min_clean)]
+  var lines: List<Text> = [summary(state, id, history, minimums)]
   lines.append(approach_lines(symptoms_of(state, id).approach))
   for build in history.tallies.keys().sorted() {
     tally = history.in_build(build)
@@ -100,14 +100,14 @@ fn approach_lines(approach: Approach) -> List<Text> {
   ["approach {kind.name} build={build} player={player}"] + steps
 }
 
-fn summary(state: State, id: SpotId, history: History, min_clean: MinClean) -> Text {
+fn summary(state: State, id: SpotId, history: History, minimums: Minimums) -> Text {
   place = state.spots.places.get(id) else panic("every spot has a place")
   tally = history.bad_tally()
   kinds = symptoms_of(state, id).kinds.map(kind => kind.name).sorted().join(",")
   percent = 100.0 * F64(tally.incidents) / F64(tally.crossings())
-  "spot {id} {history.status(min_clean).name} {kinds} at={commas(place.center)}"
+  "spot {id} {history.status(minimums).name} {kinds} at={commas(place.center)}"
     + " build={history.bad_build} incidents={tally.incidents} crossings={tally.crossings()}"
-    + " rate={percent.to_fixed(2)}% clean_since={history.clean_since()} needs={history.clean_needed(min_clean)}"
+    + " rate={percent.to_fixed(2)}% clean_since={history.clean_since()} needs={history.clean_needed(minimums)}"
 }
 
 fn area_line(area: Area) -> Text {

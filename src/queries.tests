@@ -15,7 +15,7 @@ fn add_spot(edit state: State, incidents: Int, clean: Int, is_fixed: Bool) {
 }
 
 fn listed(state: State, line: Str) -> Text {
-  lines = answer(state, parse(line), min_clean: 3)
+  lines = playtest.ask(state, parse(line), min_clean: 3)
   lines.map(each => "{each.words().list()[1]}").join(" ")
 }
 
@@ -47,7 +47,7 @@ test "a spot's builds are listed from the oldest, whichever reported first" {
   var state = State {}
   add_spot(edit state, incidents: 2, clean: 1, is_fixed: false)
   state.spots.add_clean_crossing(1, 0)
-  expect answer(state, :spot(1), min_clean: 3).last_items(3) == [
+  expect playtest.ask(state, :spot(1), min_clean: 3).last_items(3) == [
     "build 0 incidents=0 crossings=1 clean=1",
     "build 1 incidents=2 crossings=3 clean=1",
     "build 2 incidents=0 crossings=1 clean=1",
@@ -55,6 +55,6 @@ test "a spot's builds are listed from the oldest, whichever reported first" {
 }
 
 test "an area's size is rounded up to whole square meters" {
-  expect answer(State {}, parse("UNTESTED 100,700,0 250,1000,0"), min_clean: 3)
+  expect playtest.ask(State {}, parse("UNTESTED 100,700,0 250,1000,0"), min_clean: 3)
     == ["area from=100,700 to=250,1000 square_meters=5"]
 }

@@ -1,21 +1,21 @@
 // Which spots WORST and FIXED list, and in what order.
-import ./history { MinClean }
+import ./history { Minimums }
 import ./spots { SpotId, Spots }
 
 pub data Rank { id: SpotId, severity: F64 }
 
 // Lists the spots that are fixed, or those that aren't, from the worst down.
-pub fn worst_first(spots: Spots, min_clean: MinClean, is_fixed: Bool) -> List<Rank> {
+pub fn worst_first(spots: Spots, minimums: Minimums, is_fixed: Bool) -> List<Rank> {
   // **WORST and FIXED.** Each has only the spots with its status, and has all of them.
   claim every rank in result {
     spots.histories.row(rank.id) is some(history)
-      and (history.status(min_clean) is :fixed) == is_fixed
+      and (history.status(minimums) is :fixed) == is_fixed
       and rank.severity == history.severity()
   }
 
   claim every id: SpotId {
     if spots.histories.row(id) is some(history)
-        and (history.status(min_clean) is :fixed) == is_fixed {
+        and (history.status(minimums) is :fixed) == is_fixed {
       any rank in result { rank.id == id }
     }
   }
@@ -37,7 +37,7 @@ pub fn worst_first(spots: Spots, min_clean: MinClean, is_fixed: Bool) -> List<Ra
     invariant every id: SpotId {
       if spots.histories.row(id) is some(seen)
           and not _rest.rows_left().has(id)
-          and (seen.status(min_clean) is :fixed) == is_fixed {
+          and (seen.status(minimums) is :fixed) == is_fixed {
         any rank in ranks { rank.id == id }
       }
     }
@@ -47,7 +47,7 @@ pub fn worst_first(spots: Spots, min_clean: MinClean, is_fixed: Bool) -> List<Ra
     }
 
     history = row.value()
-    if (history.status(min_clean) is :fixed) == is_fixed {
+    if (history.status(minimums) is :fixed) == is_fixed {
       ranks.push(Rank { id: row.key(), severity: history.severity() })
     }
   }

@@ -2,7 +2,6 @@
 // fix. Each of these tests walks one route, through a spot at or near the origin.
 import ./datagram { Build }
 import ./playtest { Bot, fall_in_hole, point, walk_over_hole }
-import ./queries
 import ./state { State }
 
 type Outcome = walks_on | is_stuck_further_on | is_teleported | falls_there | falls_and_is_respawned
@@ -36,7 +35,7 @@ fn walk(edit state: State, build: Build, outcome: Outcome, times: Int = 1) {
   }
 }
 
-fn summary(state: State) -> Text { queries.answer(state, :spot(1), min_clean: 20)[0] }
+fn summary(state: State) -> Text { playtest.ask(state, :spot(1), min_clean: 20)[0] }
 
 test "a rare fall isn't fixed by twenty walks because an older build found it" {
   var state = State {}
@@ -118,7 +117,7 @@ test "a fall that has become rare needs enough walks for its newest rate" {
 }
 
 fn build_lines(state: State) -> List<Text> {
-  queries.answer(state, :spot(1), min_clean: 20).filter(line => line.starts_with("build "))
+  playtest.ask(state, :spot(1), min_clean: 20).filter(line => line.starts_with("build "))
 }
 
 test "a crossing that a spawn cuts short counts, unless the player was over a radius below" {

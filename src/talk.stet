@@ -2,7 +2,7 @@
 import cores
 import net
 import server/listener
-import ./history { MinClean }
+import ./history { Minimums }
 import ./queries
 import ./state { database }
 
@@ -11,11 +11,11 @@ const max_line_size = 1_024
 // Designers may type their queries by hand.
 pub const options: listener.Options = listener.Options { idle_timeout: 30m, shutdown_timeout: 4s }
 
-pub fn handle_connection(edit connection: listener.Connection, min_clean: MinClean) {
+pub fn handle_connection(edit connection: listener.Connection, minimums: Minimums) {
   loop {
     connection.mark_idle()  // A shutdown doesn't wait for a connection that is between requests.
     line = connection.read_line(max_line_size)
-    answer = look_up(line, min_clean) catch rejection {
+    answer = look_up(line, minimums) catch rejection {
       connection.send("ERR {rejection.name}\n")
       if rejection is :unknown { return }  // The client may be speaking another protocol.
       continue
@@ -27,10 +27,10 @@ pub fn handle_connection(edit connection: listener.Connection, min_clean: MinCle
 }
 
 // Players' datagrams go on being taken meanwhile. Returns none if it was canceled.
-fn look_up(line: [u8], min_clean: MinClean) -> List<Text>? {
+fn look_up(line: [u8], minimums: Minimums) -> List<Text>? {
   query = queries.parse(line)
   state = database.state()
-  cores.compute(() => queries.answer(state, query, min_clean))
+  cores.compute(() => queries.answer(state, query, minimums))
 }
 
 pub fn send_goodbye(socket: net.Conn, reason: listener.EndReason) {

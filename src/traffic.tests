@@ -1,7 +1,6 @@
 import random
 import ./history { Tally }
 import ./playtest { Bot, point, tally }
-import ./queries
 import ./space { Point }
 import ./state { State }
 
@@ -61,13 +60,13 @@ test "a rare fall just under or beside a busy route isn't fixed by twenty walks"
   walk_route(edit state, edit bot, times: 100, route_y, z: 0, by)
   spawn_and_fall(edit state, point(by.x + 100, by.y + y, by.z + z))
   counts = "incidents=1 crossings=101 rate=0.99%"
-  expect queries.answer(state, :worst(20), 20)[0].ends_with("{counts} clean_since=0 needs=303")
+  expect playtest.ask(state, :worst(20), 20)[0].ends_with("{counts} clean_since=0 needs=303")
 
   bot.restart(build: 2)
   walk_route(edit state, edit bot, times: 20, route_y, z: 0, by)
-  line = queries.answer(state, :worst(20), 20)[0]
+  line = playtest.ask(state, :worst(20), 20)[0]
   expect line.starts_with("spot 1 checking") and line.ends_with("{counts} clean_since=20 needs=283")
-  expect queries.answer(state, :fixed(20), 20).is_empty()
+  expect playtest.ask(state, :fixed(20), 20).is_empty()
 }
 
 test "a busy route on the next floor, or over three radii away, isn't counted" {
