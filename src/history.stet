@@ -228,6 +228,14 @@ pub fn History.clean_needed(self, minimums: Minimums) -> Int {
   max(max(for_rates, for_minimum), max(for_replays, 0))
 }
 
+// Returns the fewest further replays in this build that would fix the spot, if it's due there.
+pub fn History.wanted(self, build: Build, minimums: Minimums) -> Int? {
+  needed = @clean_needed(minimums)
+  if build <= @bad_build or needed == 0 { return none }
+  if @most_clean_in_a_newer_build() >= minimums.clean { return needed }
+  max(needed, minimums.clean - @in_build(build).clean)
+}
+
 pub fn History.status(self, minimums: Minimums) -> Status {
   // **Fixes.** A spot is fixed exactly when a newer build has the minimum of clean crossings, and
   // all the newer builds together have enough for both rates to have given three incidents, and

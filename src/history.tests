@@ -177,3 +177,24 @@ test "a fix needs its replays in the newer builds together, and those in others 
   history.cross(10, times: 41)
   expect history.status(minimums) == :checking and history.clean_needed(minimums) == 1
 }
+
+test "a spot is due until it's fixed, and wants just the replays that would fix it" (seed: u64) {
+  var history = draw_history(seed), rng = random.new(seed)
+  for _ in 0..rng.below(10) { history.add_clean_crossing(rng.below(6), is_replay: true) }
+
+  minimums = Minimums { clean: 1 + rng.below(60), replays: rng.below(2) * rng.below(60) }
+  for build in 0..=6 {
+    if any later in build..=6 { history.in_build(later).incidents > 0 } {
+      expect history.wanted(build, minimums) is none
+      continue
+    }
+
+    var retested = copy history, replays = 0
+    while retested.status(minimums) is not :fixed {
+      retested.add_clean_crossing(build, is_replay: true)
+      replays += 1
+    }
+
+    expect history.wanted(build, minimums) == if replays == 0 { none } else { replays }
+  }
+}
