@@ -106,7 +106,7 @@ fn follow(edit state: State, name: PlayerName, edit player: Player, report: Repo
   }
 
   // Crossings are found on the way from the last report, and the next way begins at this one.
-  claim before record_crossings(_, _, way, end) {
+  claim before record_crossings(_, _, _, way, end) {
     (old player.latest)?.point == way.from and way.to == report.point and end == report
   }
 
@@ -129,7 +129,7 @@ fn follow(edit state: State, name: PlayerName, edit player: Player, report: Repo
 
   // The stride that ends the trouble began in it, so nothing that it crosses is clean.
   if path is some(seen) and not was_in_trouble {
-    record_crossings(edit state, edit player, seen, report)
+    record_crossings(edit state, name, edit player, seen, report)
   } else {
     player.crossings.spoil()
   }
@@ -226,7 +226,13 @@ fn record_travel(edit state: State, edit player: Player, path: Stride) {
   state.traffic.add_crossings(player.footprints.follow(path, state.radius), player.run.build)
 }
 
-fn record_crossings(edit state: State, edit player: Player, path: Stride, report: Report) {
+fn record_crossings(
+  edit state: State,
+  name: PlayerName,
+  edit player: Player,
+  path: Stride,
+  report: Report,
+) {
   // A crossing is counted only if it was under way and has settled, and only in the player's build.
   claim before Spots.add_clean_crossing(_, id, build, _) {
     build == old player.run.build and any crossing in old player.crossings.unfinished {
@@ -257,6 +263,9 @@ fn record_crossings(edit state: State, edit player: Player, path: Stride, report
     invariant keeps_counts(state, old state)
 
     state.spots.add_clean_crossing(crossing.spot, player.run.build, crossing.is_replay)
+    if crossing.is_replay {
+      state.jobs.count_replay(name, crossing.spot, player.run.build)
+    }
   }
 }
 

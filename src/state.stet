@@ -3,6 +3,7 @@ import server/saved_state
 import server/store
 import ./coverage { Coverage }
 import ./datagram { PlayerName }
+import ./jobs { Jobs }
 import ./player { Player }
 import ./space { Radius }
 import ./spots { Spots }
@@ -14,6 +15,7 @@ pub data State {
   spots: Spots = Spots(),
   traffic: Traffic = Traffic(),
   coverage: Coverage = Coverage(),
+  jobs: Jobs = Jobs(),
 }
 
 pub State is store.Tables

@@ -1,0 +1,54 @@
+// Which spots are due to be retested in a build, and which of them a player is sent to.
+import ./datagram { Build, PlayerName }
+import ./history { Minimums }
+import ./jobs { Job, Jobs }
+import ./ranking
+import ./replay
+import ./spots { SpotId }
+import ./state { State }
+
+const max_walks = 10
+
+// The server's options that decide what's fixed, and how long a job lasts.
+pub data Policy { minimums: Minimums, job_time: Duration }
+
+pub type Readiness = no_approach | ready
+
+pub data Retest { spot: SpotId, readiness: Readiness, wanted: Int, booked: Int }
+
+// Returns none unless the spot is due in this build.
+fn retest_of(state: State, spot: SpotId, build: Build, minimums: Minimums, now: Moment) -> Retest? {
+  history = state.spots.histories.get(spot) else panic("it was just ranked")
+  wanted = try history.wanted(build, minimums)
+  symptoms = state.spots.symptoms.get(spot) else panic("every spot has symptoms")
+  has_leg = replay.final_leg(symptoms.approach, state.radius) is not none
+  readiness: Readiness = if not has_leg { :no_approach } else { :ready }
+  Retest { spot, readiness, wanted, booked: state.jobs.booked(spot, build, now) }
+}
+
+fn next_job(state: State, build: Build, policy: Policy, now: Moment) -> Job? {
+  for rank in ranking.worst_first(state.spots, policy.minimums, is_fixed: false) {
+    retest = retest_of(state, rank.id, build, policy.minimums, now) else continue
+    if retest.readiness is :ready and retest.wanted > retest.booked {
+      walks = min(retest.wanted - retest.booked, max_walks)
+      return Job { spot: rank.id, build, walks, deadline: now + policy.job_time }
+    }
+  }
+
+  none
+}
+
+// Ends any job that the player has, and gives it the next. That's one change to the store, so two
+// players that ask at once can't be given the same walks.
+pub fn give_job(
+  edit state: State,
+  player: PlayerName,
+  build: Build,
+  policy: Policy,
+  now: Moment,
+) -> Job? {
+  state.jobs.end(player)
+  job = try next_job(state, build, policy, now)
+  state.jobs.begin(player, job)
+  job
+}

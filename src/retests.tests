@@ -1,0 +1,90 @@
+import ./playtest { Bot, fall_in_hole, point }
+
+const policy: Policy = Policy { minimums: Minimums { clean: 20, replays: 5 }, job_time: 900s }
+
+fn at(ms: Int) -> Moment { Moment.from_ms(ms) }
+
+// Returns the spot and the walks of the job that's given.
+fn ask(edit state: State, player: PlayerName, build: Build = 2, ms: Int = 0) -> (SpotId, Int)? {
+  give_job(edit state, player, build, policy, at(ms)).map(job => (job.spot, job.walks))
+}
+
+// Walks from the west over 100,y,0, as a new run. It ends there if the player falls.
+fn walk(edit state: State, name: PlayerName, build: Build, y: Int = 100, falls: Bool = false) {
+  var bot = Bot { name, build, run: (state.players.get(name)?.run.id else 0) + 1 }
+  bot.report(edit state, :spawn, point(-800, y))
+  bot.walk(edit state, [-350], y)
+  if falls {
+    return bot.report(edit state, :incident(:fell), point(100, y))
+  }
+
+  bot.walk(edit state, List.filled_by(8, i => 100 + i * 450), y)
+}
+
+// Returns spots 1 and 2, from one fall each in build 1, at y=100 and y=5100.
+fn two_holes() -> State {
+  var state = State {}
+  for y in [100, 5_100] { walk(edit state, "finder-{y}", build: 1, y, falls: true) }
+
+  state
+}
+
+test "jobs go to the worst spot until it's fully booked, and then to the next" {
+  var state = two_holes()
+  walk(edit state, "unlucky", build: 1, y: 5_100, falls: true)
+  for _ in 0..3 { walk(edit state, "roamer", build: 2, y: 5_100) }
+
+  for (player, job) in [("ann", (2, 10)), ("bo", (2, 7)), ("cy", (1, 10)), ("di", (1, 10))] {
+    expect ask(edit state, player) == job
+  }
+
+  expect ask(edit state, "ed") is none
+  expect ask(edit state, "ed", build: 3) == (2, 10)
+}
+
+test "a spot gets no job without a final leg, or in a build that isn't newer than its incidents" {
+  var state = State {}, bot = Bot {}
+  bot.report(edit state, :incident(:stuck), point(9_000))
+  fall_in_hole(edit state, build: 2)
+  for build in [1, 2] { expect ask(edit state, "ann", build) is none }
+
+  expect ask(edit state, "ann", build: 3) == (2, 10)
+}
+
+test "only a replay of its spot, by its player and in its build, takes a walk off a job" {
+  var state = two_holes()
+  expect ask(edit state, "ann") == (1, 10)
+  (player, build, y, booked) = each(
+    ("ann", 2, 100, 9),
+    ("bo", 2, 100, 10),
+    ("ann", 3, 100, 10),
+    ("ann", 2, 5_100, 10),
+    ("ann", 2, 290, 10),
+  )
+
+  walk(edit state, player, build, y)
+  expect state.jobs.booked(1, 2, at(0)) == booked
+}
+
+test "a job ends at its last walk, or when its player asks again, even for nothing" {
+  var state = two_holes()
+  expect ask(edit state, "ann") == (1, 10)
+  for _ in 0..9 { walk(edit state, "ann", build: 2) }
+
+  expect state.jobs.booked(1, 2, at(0)) == 1
+  if each(true, false) {
+    walk(edit state, "ann", build: 2)
+  } else {
+    expect ask(edit state, "ann", build: 1) is none
+  }
+
+  expect state.jobs.held.size() == 0
+}
+
+test "a job lapses at its deadline, whatever walks were made" {
+  var state = two_holes()
+  expect ask(edit state, "ann", ms: 1_000) == (1, 10)
+  walk(edit state, "ann", build: 2)
+  expect state.jobs.booked(1, 2, at(900_999)) == 9
+  expect state.jobs.booked(1, 2, at(901_000)) == 0
+}
