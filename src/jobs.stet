@@ -1,4 +1,5 @@
-// The jobs that players hold. A job is a number of replays of one spot in one build.
+// The jobs that players hold, and those that they've missed. A job is a number of replays of one
+// spot in one build.
 import server/store
 import ./datagram { Build, PlayerName }
 import ./spots { SpotId }
@@ -8,7 +9,11 @@ pub data Job {
   build: Build,
   walks: Size,  // that are left
   deadline: Moment,
+  has_replay: Bool = false,
 }
+
+// A job that its player gave up with no replay made. Its key says all that there is to know.
+pub data Miss {}
 
 fn Job.has_lapsed(self, now: Moment) -> Bool { now >= @deadline }
 
@@ -21,6 +26,7 @@ JobIndexes is store.Indexes<PlayerName, Job> {
 pub type Jobs {
   // A job that has lapsed stays here, and counts for nothing, until its player asks again.
   pub readonly held: store.Table<PlayerName, Job, store.InMemory, JobIndexes> = store.Table(),
+  pub readonly missed: store.Table<(SpotId, Build, PlayerName), Miss> = store.Table(),
 }
 
 pub Jobs is store.Tables
@@ -33,10 +39,22 @@ pub fn Jobs.booked(self, spot: SpotId, build: Build, now: Moment) -> Int {
   jobs.sum(job => if job.has_lapsed(now) { 0 } else { job.walks })
 }
 
+// A player isn't sent back to a spot that it has missed in a build, so these are by as many
+// players.
+pub fn Jobs.misses(self, spot: SpotId, build: Build) -> Int { @missed.count_under((spot, build)) }
+
+pub fn Jobs.has_missed(self, player: PlayerName, spot: SpotId, build: Build) -> Bool {
+  @missed.has((spot, build, player))
+}
+
 pub fn Jobs.begin(edit self, player: PlayerName, job: Job) { @held.insert(player, job) }
 
-pub fn Jobs.end(edit self, player: PlayerName) {
-  if @held.has(player) { @held.remove(player) }
+pub fn Jobs.end(edit self, player: PlayerName, now: Moment) {
+  job = @held.get(player) else return
+  @held.remove(player)
+  if not job.has_replay and not job.has_lapsed(now) {
+    @missed.put((job.spot, job.build, player), Miss {})
+  }
 }
 
 pub fn Jobs.count_replay(edit self, player: PlayerName, spot: SpotId, build: Build) {
@@ -45,6 +63,6 @@ pub fn Jobs.count_replay(edit self, player: PlayerName, spot: SpotId, build: Bui
   if job.walks <= 1 {
     @held.remove(player)
   } else {
-    @held.put(player, Job { ..job, walks: job.walks - 1 })
+    @held.put(player, Job { ..job, walks: job.walks - 1, has_replay: true })
   }
 }

@@ -8,13 +8,24 @@ import ./spots { SpotId }
 import ./state { State }
 
 const max_walks = 10
+const misses_to_block = 3
 
 // The server's options that decide what's fixed, and how long a job lasts.
 pub data Policy { minimums: Minimums, job_time: Duration }
 
-pub type Readiness = no_approach | ready
+pub type Readiness = no_approach | blocked | ready
 
-pub data Retest { spot: SpotId, readiness: Readiness, wanted: Int, booked: Int }
+fn readiness(has_final_leg: Bool, misses: Int) -> Readiness {
+  if not has_final_leg {
+    :no_approach
+  } else if misses >= misses_to_block {
+    :blocked
+  } else {
+    :ready
+  }
+}
+
+pub data Retest { spot: SpotId, readiness: Readiness, wanted: Int, booked: Int, misses: Int }
 
 // Returns none unless the spot is due in this build.
 fn retest_of(state: State, spot: SpotId, build: Build, minimums: Minimums, now: Moment) -> Retest? {
@@ -22,14 +33,16 @@ fn retest_of(state: State, spot: SpotId, build: Build, minimums: Minimums, now: 
   wanted = try history.wanted(build, minimums)
   symptoms = state.spots.symptoms.get(spot) else panic("every spot has symptoms")
   has_leg = replay.final_leg(symptoms.approach, state.radius) is not none
-  readiness: Readiness = if not has_leg { :no_approach } else { :ready }
-  Retest { spot, readiness, wanted, booked: state.jobs.booked(spot, build, now) }
+  booked = state.jobs.booked(spot, build, now)
+  misses = state.jobs.misses(spot, build)
+  Retest { spot, readiness: readiness(has_leg, misses), wanted, booked, misses }
 }
 
-fn next_job(state: State, build: Build, policy: Policy, now: Moment) -> Job? {
+fn next_job(state: State, player: PlayerName, build: Build, policy: Policy, now: Moment) -> Job? {
   for rank in ranking.worst_first(state.spots, policy.minimums, is_fixed: false) {
     retest = retest_of(state, rank.id, build, policy.minimums, now) else continue
-    if retest.readiness is :ready and retest.wanted > retest.booked {
+    has_room = retest.readiness is :ready and retest.wanted > retest.booked
+    if has_room and not state.jobs.has_missed(player, rank.id, build) {
       walks = min(retest.wanted - retest.booked, max_walks)
       return Job { spot: rank.id, build, walks, deadline: now + policy.job_time }
     }
@@ -47,8 +60,8 @@ pub fn give_job(
   policy: Policy,
   now: Moment,
 ) -> Job? {
-  state.jobs.end(player)
-  job = try next_job(state, build, policy, now)
+  state.jobs.end(player, now)
+  job = try next_job(state, player, build, policy, now)
   state.jobs.begin(player, job)
   job
 }

@@ -88,3 +88,29 @@ test "a job lapses at its deadline, whatever walks were made" {
   expect state.jobs.booked(1, 2, at(900_999)) == 9
   expect state.jobs.booked(1, 2, at(901_000)) == 0
 }
+
+test "a job is missed, in its own build, if its player asks again in time with no replay made" {
+  var state = two_holes()
+  expect ask(edit state, "ann") == (1, 10)
+  (y, ms, misses) = each((290, 0, 1), (290, 899_999, 1), (290, 900_000, 0), (100, 0, 0))
+  walk(edit state, "ann", build: 2, y)
+  expect ask(edit state, "ann", build: 3, ms) == (1, 10)
+  expect state.jobs.misses(1, 2) == misses and state.jobs.misses(1, 3) == 0
+  expect ask(edit state, "ann", build: 2, ms) == (if misses == 1 { 2 } else { 1 }, 10)
+}
+
+test "three misses block a spot, but not the jobs that are out or the replays that fix it" {
+  var state = two_holes()
+  expect ask(edit state, "holder") == (1, 10)
+  for player in ["ann", "bo", "cy"] {
+    expect ask(edit state, player) == (1, 10)
+    expect ask(edit state, player, build: 1) is none
+  }
+
+  expect ask(edit state, "di") == (2, 10)
+  expect state.jobs.booked(1, 2, at(0)) == 10
+  for _ in 0..20 { walk(edit state, "holder", build: 2) }
+
+  expect state.jobs.booked(1, 2, at(0)) == 0
+  expect state.spots.histories.get(1)?.status(policy.minimums) == :fixed
+}
