@@ -288,3 +288,29 @@ test "with no replays asked for, any twenty clean crossings fix a spot" {
     expect ask("FIXED") == "OK 1\nspot 1 fixed {first_fall} clean_since=20 needs=0"
   })
 }
+
+test "a walk at 45 degrees is a replay, and one that's wider or ends in trouble isn't" {
+  after_a_fall([], () => {
+    play("ann", build: 2, from: (-500, -500), stride: (300, 300), count: 10, "at")
+    play("bo", build: 2, from: (-500, -502), stride: (300, 301), count: 10, "at")
+    play("cy", build: 2, from: (-800, 100), stride: (450, 0), count: 5, "stuck")
+    expect ask("RETESTS 2") == "OK 1\nretest 1 ready wanted=18 booked=0 replays=1 misses=0"
+  })
+}
+
+test "a spot wants the whole minimum again in another build" {
+  after_a_fall([], () => {
+    walk("ann", times: 15)
+    expect ask("WORST").ends_with(" needs=5")
+    expect ask("RETESTS 2") == "OK 1\nretest 1 ready wanted=5 booked=0 replays=15 misses=0"
+    expect ask("RETESTS 3") == "OK 1\nretest 1 ready wanted=20 booked=0 replays=15 misses=0"
+  })
+}
+
+test "a spot with no final leg is listed as having no approach" {
+  scenarios.run(main, settings: addresses, () => {
+    play("ann", build: 1, from: (0, 0), stride: (0, 0), count: 2, "stuck")
+    expect ask("RETESTS 2") == "OK 1\nretest 1 no-approach wanted=20 booked=0 replays=0 misses=0"
+    for args in ["", "2 0", "-1", "x", "2 1 1"] { expect ask("RETESTS {args}") == "ERR args" }
+  })
+}

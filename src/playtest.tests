@@ -43,7 +43,7 @@ pub fn tally(state: State, spot: Int, build: Build) -> Tally {
 pub fn at_least(clean: MinClean) -> Minimums { Minimums { clean, replays: 0 } }
 
 pub fn ask(state: State, query: Query, min_clean: MinClean) -> List<Text> {
-  queries.answer(state, query, at_least(min_clean))
+  queries.answer(state, query, at_least(min_clean), Moment.epoch())
 }
 
 // Returns each spot's count of incidents, in all builds.

@@ -1,9 +1,10 @@
 // What designers ask, and the lines that answer them. README.md has the format.
 import ./approach { Approach, Symptoms }
 import ./coverage { Area, Region }
-import ./datagram { Build, parse_positive }
+import ./datagram { Build, parse_build, parse_positive }
 import ./history { History, Minimums }
 import ./ranking
+import ./retests { Retest }
 import ./space { Point }
 import ./spots { SpotId }
 import ./state { State }
@@ -15,6 +16,7 @@ pub type Query =
   | fixed(count: Int)
   | spot(SpotId)
   | untested(Region, since: Build)
+  | retests(Build, count: Int)
 
 // Why a query has no answer. The designer is sent "ERR" and the case's name.
 pub type Rejection =
@@ -32,12 +34,13 @@ pub fn parse(line: [u8]) -> Query fails Rejection {
     ["SPOT", id] => :spot(parse_positive(id) else fail :args)
     ["UNTESTED", a, b] => :untested(parse_region(a, b) else fail :args, since: 0)
     ["UNTESTED", a, b, build] => {
-      :untested(
-        parse_region(a, b) else fail :args,
-        since: datagram.parse_build(build) else fail :args,
-      )
+      :untested(parse_region(a, b) else fail :args, since: parse_build(build) else fail :args)
     }
-    ["WORST" | "FIXED" | "SPOT" | "UNTESTED", ..] => fail :args
+    ["RETESTS", build] => :retests(parse_build(build) else fail :args, default_count)
+    ["RETESTS", build, count] => {
+      :retests(parse_build(build) else fail :args, parse_positive(count) else fail :args)
+    }
+    ["WORST" | "FIXED" | "SPOT" | "UNTESTED" | "RETESTS", ..] => fail :args
     else => fail :unknown
   }
 }
@@ -51,7 +54,8 @@ fn parse_corner(word: Str) -> Point? {
   space.parse_point(x, y, z)
 }
 
-pub fn answer(state: State, query: Query, minimums: Minimums) -> List<Text> fails Rejection {
+pub fn answer(state: State, query: Query, minimums: Minimums, now: Moment) -> List<Text>
+    fails Rejection {
   // WORST and FIXED have a line for each spot at the top of their ranking, in its order.
   claim if query is :worst(count) | :fixed(count) {
     spec ranks = ranking.worst_first(state.spots, minimums, is_fixed: query is :fixed(_))
@@ -65,6 +69,7 @@ pub fn answer(state: State, query: Query, minimums: Minimums) -> List<Text> fail
     :fixed(count) => summaries(state, count, minimums, is_fixed: true)
     :spot(id) => details(state, id, minimums)
     :untested(region, since) => state.coverage.untested(region, since, state.radius).map(area_line)
+    :retests(build, count) => retests.due(state, build, count, minimums, now).map(retest_line)
   }
 }
 
@@ -108,6 +113,11 @@ fn summary(state: State, id: SpotId, history: History, minimums: Minimums) -> Te
   "spot {id} {history.status(minimums).name} {kinds} at={commas(place.center)}"
     + " build={history.bad_build} incidents={tally.incidents} crossings={tally.crossings()}"
     + " rate={percent.to_fixed(2)}% clean_since={history.clean_since()} needs={history.clean_needed(minimums)}"
+}
+
+fn retest_line(retest: Retest) -> Text {
+  "retest {retest.spot} {retest.readiness.word} wanted={retest.wanted} booked={retest.booked}"
+    + " replays={retest.replays} misses={retest.misses}"
 }
 
 fn area_line(area: Area) -> Text {

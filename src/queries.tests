@@ -43,6 +43,21 @@ test "twenty spots are listed unless a count is given" {
   expect listed(state, "{query} 30") == List.filled_by(25, i => "{i + 1}").join(" ")
 }
 
+test "twenty due spots are listed, in WORST's order, unless a count is given" {
+  var state = State {}, bot = Bot { build: 2 }
+  for _ in 0..25 {
+    add_spot(edit state, incidents: 1, clean: 0, is_fixed: false)
+  }
+
+  for is_fixed in [false, true] { add_spot(edit state, incidents: 2, clean: 0, is_fixed) }
+
+  bot.report(edit state, :incident(:fell), point(1_000))
+  expect listed(state, "RETESTS 2") == "26 " + List.filled_by(19, i => "{i + 2}").join(" ")
+  expect listed(state, "RETESTS 2 3") == "26 2 3"
+  expect listed(state, "RETESTS 2 30") == "26 " + List.filled_by(24, i => "{i + 2}").join(" ")
+  expect listed(state, "RETESTS 1") == ""
+}
+
 test "a spot's builds are listed from the oldest, whichever reported first" {
   var state = State {}
   add_spot(edit state, incidents: 2, clean: 1, is_fixed: false)

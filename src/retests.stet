@@ -13,7 +13,11 @@ const misses_to_block = 3
 // The server's options that decide what's fixed, and how long a job lasts.
 pub data Policy { minimums: Minimums, job_time: Duration }
 
-pub type Readiness = no_approach | blocked | ready
+pub table Readiness | word: Str {
+  no_approach       | "no-approach"
+  blocked           | "blocked"
+  ready             | "ready"
+}
 
 fn readiness(has_final_leg: Bool, misses: Int) -> Readiness {
   if not has_final_leg {
@@ -25,7 +29,14 @@ fn readiness(has_final_leg: Bool, misses: Int) -> Readiness {
   }
 }
 
-pub data Retest { spot: SpotId, readiness: Readiness, wanted: Int, booked: Int, misses: Int }
+pub data Retest {
+  spot: SpotId,
+  readiness: Readiness,
+  wanted: Int,
+  booked: Int,
+  replays: Int,  // in all of the spot's newer builds
+  misses: Int,
+}
 
 // Returns none unless the spot is due in this build.
 fn retest_of(state: State, spot: SpotId, build: Build, minimums: Minimums, now: Moment) -> Retest? {
@@ -35,7 +46,25 @@ fn retest_of(state: State, spot: SpotId, build: Build, minimums: Minimums, now: 
   has_leg = replay.final_leg(symptoms.approach, state.radius) is not none
   booked = state.jobs.booked(spot, build, now)
   misses = state.jobs.misses(spot, build)
-  Retest { spot, readiness: readiness(has_leg, misses), wanted, booked, misses }
+  replays = history.replays_since()
+  Retest { spot, readiness: readiness(has_leg, misses), wanted, booked, replays, misses }
+}
+
+// Lists the first spots that are due in a build, in WORST's order.
+pub fn due(
+  state: State,
+  build: Build,
+  count: Int,
+  minimums: Minimums,
+  now: Moment,
+) -> List<Retest> {
+  var retests = List<Retest>()
+  for rank in ranking.worst_first(state.spots, minimums, is_fixed: false) {
+    if retests.size >= count { break }
+    if retest_of(state, rank.id, build, minimums, now) is some(retest) { retests.push(retest) }
+  }
+
+  retests
 }
 
 fn next_job(state: State, player: PlayerName, build: Build, policy: Policy, now: Moment) -> Job? {

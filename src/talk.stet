@@ -30,7 +30,8 @@ pub fn handle_connection(edit connection: listener.Connection, minimums: Minimum
 fn look_up(line: [u8], minimums: Minimums) -> List<Text>? {
   query = queries.parse(line)
   state = database.state()
-  cores.compute(() => queries.answer(state, query, minimums))
+  now = Clock.now()
+  cores.compute(() => queries.answer(state, query, minimums, now))
 }
 
 pub fn send_goodbye(socket: net.Conn, reason: listener.EndReason) {
