@@ -1,8 +1,9 @@
 // What designers ask, and the lines that answer them. README.md has the format.
 import ./approach { Approach, Symptoms }
 import ./coverage { Area, Region }
-import ./datagram { Build, parse_build, parse_positive }
+import ./datagram { Build, PlayerName, parse_build, parse_positive }
 import ./history { History, Minimums }
+import ./jobs { Job }
 import ./ranking
 import ./retests { Retest }
 import ./space { Point }
@@ -18,11 +19,25 @@ pub type Query =
   | untested(Region, since: Build)
   | retests(Build, count: Int)
 
-// Why a query has no answer. The designer is sent "ERR" and the case's name.
+// A query only reads, and JOB changes what's saved.
+pub type Request = query(Query) | job(PlayerName, Build)
+
+// Why a request has no answer. The designer is sent "ERR" and the case's name.
 pub type Rejection =
   | unknown  // There's no such command.
   | args     // Its arguments are wrong.
   | missing  // There's no such spot.
+  | unsaved  // The disk or memory is full or failing.
+
+pub fn parse_request(line: [u8]) -> Request fails Rejection {
+  match line.utf8_lossy().words().list() {
+    ["JOB", player, build] => {
+      :job(PlayerName.of(player) else fail :args, parse_build(build) else fail :args)
+    }
+    ["JOB", ..] => fail :args
+    else => :query(parse(line))
+  }
+}
 
 pub fn parse(line: [u8]) -> Query fails Rejection {
   text = line.utf8() else fail :unknown
@@ -99,10 +114,17 @@ fn symptoms_of(state: State, id: SpotId) -> Symptoms {
 }
 
 fn approach_lines(approach: Approach) -> List<Text> {
-  Approach { player, build, kind, lead_up, incident } = approach
-  steps =
-    (lead_up + [incident]).map(step => "step {step.time - incident.time}ms {commas(step.point)}")
-  ["approach {kind.name} build={build} player={player}"] + steps
+  Approach { player, build, kind, .. } = approach
+  ["approach {kind.name} build={build} player={player}"] + step_lines(approach)
+}
+
+fn step_lines(approach: Approach) -> List<Text> {
+  Approach { lead_up, incident, .. } = approach
+  (lead_up + [incident]).map(step => "step {step.time - incident.time}ms {commas(step.point)}")
+}
+
+pub fn job_lines(state: State, job: Job) -> List<Text> {
+  ["job {job.spot} walks={job.walks}"] + step_lines(symptoms_of(state, job.spot).approach)
 }
 
 fn summary(state: State, id: SpotId, history: History, minimums: Minimums) -> Text {
