@@ -1,3 +1,4 @@
+import random
 import ./playtest { Bot, fall_in_hole, point }
 
 const policy: Policy = Policy { minimums: Minimums { clean: 20, replays: 5 }, job_time: 900s }
@@ -113,4 +114,58 @@ test "three misses block a spot, but not the jobs that are out or the replays th
 
   expect state.jobs.booked(1, 2, at(0)) == 0
   expect state.spots.histories.get(1)?.status(policy.minimums) == :fixed
+}
+
+// What a plain model knows of a job. It keeps them all, and looks back over them.
+data Given { player: Text, spot: Int, build: Int, ms: Int, walks: Int, made: Int = 0, ended: Int? }
+
+fn Given.left(self, ms: Int) -> Int {
+  if @ended is none and ms - @ms < 900_000 { max(@walks - @made, 0) } else { 0 }
+}
+
+fn Given.is_miss(self) -> Bool { @made == 0 and @ended is some(ms) and ms - @ms < 900_000 }
+
+test "jobs agree with a plain model, whatever players ask, walk and leave to lapse" (seed: u64) {
+  var rng = random.new(seed), state = two_holes(), given = List<Given>(), ms = 0
+  for step in 0..80 {
+    (player, build, spot) = ("bot-{rng.below(4)}", 2 + rng.below(2), 1 + rng.below(2))
+    match rng.below(40) {
+      0 => walk(edit state, "faller-{step}", build - 1, y: spot * 5_000 - 4_900, falls: true)
+      1..=4 => ms += 450_000
+      5..=19 => {
+        walk(edit state, player, build, y: spot * 5_000 - 4_900)
+        for edit job in given {
+          if (job.player, job.spot, job.build) == (player, spot, build) and job.left(ms) > 0 {
+            job.made += 1
+          }
+        }
+      }
+      else => {
+        for edit job in given {
+          if job.player == player { job.ended = job.ended else ms }
+        }
+
+        var expected: (SpotId, Int)? = none
+        for retest in reverse due(state, build, count: 2, policy.minimums, at(ms)) {
+          jobs = given.filter(job => job.spot == retest.spot and job.build == build)
+          missed_by = jobs.filter(job => job.is_miss()).map(job => job.player)
+          room = retest.wanted - jobs.sum(job => job.left(ms))
+          if room > 0 and missed_by.size < 3 and not missed_by.has(player) {
+            expected = (retest.spot, min(room, 10))
+          }
+        }
+
+        expect ask(edit state, player, build, ms) == expected
+        if expected is some((id, walks)) {
+          given.push(Given { player, spot: id, build, ms, walks, ended: none })
+        }
+      }
+    }
+
+    for retest in due(state, build, count: 2, policy.minimums, at(ms)) {
+      jobs = given.filter(job => job.spot == retest.spot and job.build == build)
+      expect retest.booked == jobs.sum(job => job.left(ms))
+      expect retest.misses == jobs.count(job => job.is_miss())
+    }
+  }
 }

@@ -1,5 +1,6 @@
 #!/usr/bin/env python3
 """Plays two nights of 300 players against the built server, over a bad network and through a kill.
+Then they all ask for jobs at once, and retest what's left.
 
 The test runner sets PROGRAM and PORT. An argument sets the minutes that each player roams a night.
 """
@@ -12,6 +13,7 @@ import subprocess
 import sys
 import time
 from collections import Counter
+from concurrent.futures import ThreadPoolExecutor
 
 PROGRAM, PORT = os.environ["PROGRAM"], int(os.environ["PORT"])
 ROAMING_SECONDS = 60 * int(sys.argv[1] if sys.argv[1:] else 5)
@@ -106,6 +108,11 @@ class Player:
 
 def play_night(build, incidents, clean, interruption):
     players = [Player(f"bot-{i}", build, events(build, incidents, clean)) for i in range(PLAYERS)]
+    play(players, interruption)
+
+
+def play(players, interruption=None):
+    """Returns once all of the players' datagrams have been acknowledged."""
     selector = selectors.DefaultSelector()
     for player in players:
         selector.register(player.socket, selectors.EVENT_READ, player)
@@ -121,6 +128,20 @@ def play_night(build, incidents, clean, interruption):
             key.data.receive()
     for player in players:
         player.socket.close()
+
+
+def job_events(job):
+    """Yields the walks of a reply to JOB. Each goes straight on until its crossing is clean."""
+    steps = [tuple(map(int, line[2].split(","))) for line in job[1:]]
+    incident = steps[-1]
+    last_far = max(i for i, step in enumerate(steps) if math.dist(step, incident) > 100)
+    start, end = steps[last_far : last_far + 2]
+    stride = [500 * (b - a) / math.dist(start, end) for a, b in zip(start, end)]
+    onward = [[round(a + d * second) for a, d in zip(incident, stride)] for second in range(1, 8)]
+    for _ in range(int(fields(job[0])["walks"])):
+        yield "spawn", *steps[0]
+        for point in steps[1:] + onward:
+            yield "at", *point
 
 
 def kill_and_restart():
@@ -174,6 +195,24 @@ def check_largest_requests():
     assert len(ask(f"{everywhere} 3")) == 4  # the four sides of the giant's path
 
 
+def check_retests(build):
+    wanted = {line[1]: int(fields(line)["wanted"]) for line in ask(f"RETESTS {build}")}
+    assert list(wanted) == [spot[1] for spot in ask("WORST")], wanted
+    names = [f"bot-{i}" for i in range(PLAYERS)]
+    with ThreadPoolExecutor(PLAYERS) as pool:
+        replies = pool.map(ask, [f"JOB {name} {build}" for name in names])
+        jobs = {name: job for name, job in zip(names, replies) if job}
+    given = Counter()
+    for heading, *_ in jobs.values():
+        given[heading[1]] += int(fields(heading)["walks"])
+    assert given == wanted, (given, wanted)
+
+    kill_and_restart()
+    assert {line[1]: int(fields(line)["booked"]) for line in ask(f"RETESTS {build}")} == wanted
+    play([Player(name, build, job_events(job)) for name, job in jobs.items()])
+    assert ask("WORST") == ask(f"RETESTS {build}") == []
+
+
 server = start_server("--radius", "200")
 try:
     incidents, clean = Counter(), Counter()
@@ -183,6 +222,7 @@ try:
     check_spots(incidents, clean)
     check_untested()
     check_largest_requests()
+    check_retests(build=4)
 
     server.terminate()
     assert server.wait(30) == 0
