@@ -208,6 +208,17 @@ fn crossings_for_rate(incidents: Int, crossings: Int) -> Int {
   (missed_strikes * crossings).ceil_div(incidents)
 }
 
+// The rule for a fix, after `more` replays that leave `most` clean crossings in the best newer
+// build.
+spec fn History.is_fixed_by(self, more: Int, most: Int, minimums: Minimums) -> Bool {
+  bad = @in_build(@bad_build)
+  clean = @clean_since() + more
+  most >= minimums.clean
+    and clean * bad.incidents >= 3 * bad.crossings()
+    and clean * @pooled_counts().0 >= 3 * @pooled_counts().1
+    and @replays_since() + more >= minimums.replays
+}
+
 // Returns the fewest further clean crossings that could show a fix.
 pub fn History.clean_needed(self, minimums: Minimums) -> Int {
   spec bad = @in_build(@bad_build)
@@ -218,6 +229,11 @@ pub fn History.clean_needed(self, minimums: Minimums) -> Int {
       and @clean_since() * @pooled_counts().0 >= 3 * @pooled_counts().1
       and @replays_since() >= minimums.replays)
 
+  // Replays would do, in the newer build that has the most clean crossings, and no fewer.
+  claim result >= 0 and @is_fixed_by(result, @most_clean_in_a_newer_build() + result, minimums)
+  claim result == 0
+    or not @is_fixed_by(result - 1, @most_clean_in_a_newer_build() + result - 1, minimums)
+
   newest = @bad_tally()
   (incidents, crossings) = @pooled_counts()
   at_newest_rate = crossings_for_rate(newest.incidents, newest.crossings())
@@ -225,11 +241,21 @@ pub fn History.clean_needed(self, minimums: Minimums) -> Int {
   for_rates = max(at_newest_rate, at_pooled_rate) - @clean_since()
   for_minimum = minimums.clean - @most_clean_in_a_newer_build()
   for_replays = minimums.replays - @replays_since()
-  max(max(for_rates, for_minimum), max(for_replays, 0))
+  needed = max(max(for_rates, for_minimum), max(for_replays, 0))
+  prove (@clean_since() + needed) * incidents >= at_pooled_rate * incidents
+  prove (@clean_since() + needed) * newest.incidents >= at_newest_rate * newest.incidents
+  needed
 }
 
 // Returns the fewest further replays in this build that would fix the spot, if it's due there.
 pub fn History.wanted(self, build: Build, minimums: Minimums) -> Int? {
+  claim (result is not none) == (build > @bad_build and @status(minimums) is not :fixed)
+  claim if result is some(fewest) {
+    spec (most, here) = (@most_clean_in_a_newer_build(), @in_build(build).clean)
+    @is_fixed_by(fewest, max(most, here + fewest), minimums)
+      and not @is_fixed_by(fewest - 1, max(most, here + fewest - 1), minimums)
+  }
+
   needed = @clean_needed(minimums)
   if build <= @bad_build or needed == 0 { return none }
   if @most_clean_in_a_newer_build() >= minimums.clean { return needed }
@@ -265,6 +291,17 @@ pub fn History.status(self, minimums: Minimums) -> Status {
     every troubled, tally in @tallies {
       if tally.incidents > 0 {
         any build, later in @tallies { build > troubled and later.clean >= minimums.clean }
+      }
+    }
+  }
+
+  // Nor while the builds after any of its incidents are short of replays.
+  claim if result is :fixed {
+    every troubled, tally in @tallies {
+      if tally.incidents > 0 {
+        @tallies.entry_list()
+            .sum(entry => if entry.key > troubled { entry.value.replays } else { 0 })
+          >= minimums.replays
       }
     }
   }

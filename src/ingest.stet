@@ -240,6 +240,15 @@ fn record_crossings(
     }
   }
 
+  // It's a replay exactly if this stride or an earlier one of it repeated the spot's approach.
+  claim before Spots.add_clean_crossing(_, id, _, is_replay) {
+    any crossing in old player.crossings.unfinished {
+      crossing.spot == id
+        and is_replay
+          == (crossing.is_replay or (old state).spots.is_replayed_by(id, path, old state.radius))
+    }
+  }
+
   // One begins only at a spot that this path enters.
   claim before Crossings.enter(_, id, center, time) {
     time == report.time

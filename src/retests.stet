@@ -40,6 +40,9 @@ pub data Retest {
 
 // Returns none unless the spot is due in this build.
 fn retest_of(state: State, spot: SpotId, build: Build, minimums: Minimums, now: Moment) -> Retest? {
+  claim result?.wanted == state.spots.histories.row(spot)?.wanted(build, minimums)
+  claim if result is some(retest) { retest.booked == state.jobs.walks_left(spot, build, now) }
+
   history = state.spots.histories.get(spot) else panic("it was just ranked")
   wanted = try history.wanted(build, minimums)
   symptoms = state.spots.symptoms.get(spot) else panic("every spot has symptoms")
@@ -68,6 +71,13 @@ pub fn due(
 }
 
 fn next_job(state: State, player: PlayerName, build: Build, policy: Policy, now: Moment) -> Job? {
+  // A job is for a spot that's due, and has the walks that are wanted and not booked, up to ten.
+  claim if result is some(job) {
+    job.build == build
+      and state.spots.histories.row(job.spot)?.wanted(build, policy.minimums) is some(wanted)
+      and 0 < job.walks == min(wanted - state.jobs.walks_left(job.spot, build, now), 10)
+  }
+
   for rank in ranking.worst_first(state.spots, policy.minimums, is_fixed: false) {
     retest = retest_of(state, rank.id, build, policy.minimums, now) else continue
     has_room = retest.readiness is :ready and retest.wanted > retest.booked
@@ -89,6 +99,19 @@ pub fn give_job(
   policy: Policy,
   now: Moment,
 ) -> Job? {
+  // **Asking** changes nothing but jobs and misses, and so no spot's counts or status.
+  claim identical(state, State { ..old state, jobs: state.jobs })
+
+  // **No overbooking.** If a spot's booked walks go up in any build, they stay within its wanted.
+  claim every spot: SpotId {
+    every other: Build {
+      spec booked = state.jobs.walks_left(spot, other, now)
+      booked <= (old state).jobs.walks_left(spot, other, now)
+        or (state.spots.histories.row(spot)?.wanted(other, policy.minimums) is some(wanted)
+          and booked <= wanted)
+    }
+  }
+
   state.jobs.end(player, now)
   job = try next_job(state, player, build, policy, now)
   state.jobs.begin(player, job)
