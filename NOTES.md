@@ -2,6 +2,7 @@
 
 ## Open questions about the spec
 - **Can a stride from before a crossing make it a replay?** We say not. A crossing's strides run from the one that enters the spot to the one that shows it to be clean. This matters only if the approach's incident is over half a radius from the spot's center, so that a stride can pass it outside the spot. A player that keeps to the final leg's direction through the incident always makes a replay.
+- **What should `JOB` say when a sync fails?** It says `ERR unsaved`, and the store takes the change back out of its journal. If the disk refuses that too, and the server then dies, the job can still turn up after a restart. It lapses like any other.
 
 ## Rules that must always hold
 1. A spot is called fixed only after enough clean crossings in a build that's newer than every build in which it had an incident. The newer builds together must have enough for both rates, its newest bad build's and the pooled one, to have given three incidents, and `--min-replays` of them must be replays of its approach.
@@ -28,6 +29,7 @@
 - An approach is up to 32 waypoints since the last spawn, at least half a radius and 250 ms apart. That to a fall leaves out the way down, and any walk on a lower floor after it. A spot keeps the longest from the newest build that has any.
 - A stride that goes nowhere has no direction, so it can't follow a final leg.
 - A replay counts, and comes off a job, when its crossing becomes clean, even if it began before the job was given.
+- If a shutdown stops waiting for a job to be saved, the connection closes with no reply, since it may yet be.
 - A job's deadline is set when it's given, so a new `--job-seconds` applies only to later jobs.
 - A job stays until it's done, lapses or its player asks again, even if its spot is fixed, blocked or no longer due. So other players' walks can leave `booked` above `wanted`, and `misses` can pass three.
 - Untested areas are made of squares about twelve radii wide (24 m by default), cut to the region asked for. One visit anywhere in a square tests it, and visits less than a radius apart in height may be taken together.

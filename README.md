@@ -1,5 +1,5 @@
 # Open World Trouble Spots
-A server that collects positions and incidents from automated playtesters, clusters the places where they get stuck or fall, and checks whether later builds have fixed them. Players send to it over UDP, and level designers query it over TCP.
+A server that collects positions and incidents from automated playtesters, clusters the places where they get stuck or fall, and checks whether later builds have fixed them. Players send to it over UDP, and level designers query it over TCP, where players also ask for spots to retest.
 
 ## Running it
     stet build
@@ -10,8 +10,12 @@ A server that collects positions and incidents from automated playtesters, clust
 | `--data DIR` | `data` | Where everything is saved. |
 | `--radius CM` | 200 | The clustering radius, from 10 to 10,000. Keep it under the height of a floor. It's saved, and can't change once reports have arrived. |
 | `--min-clean N` | 20 | The fewest clean crossings in one newer build that can show a fix. |
+| `--min-replays N` | 5 | The fewest replays in all newer builds together that can show a fix, from 0 to 1,000,000. |
+| `--job-seconds N` | 900 | How long a job lasts, from 1 to 86,400. |
 
 There's no sign-in, so listen only on a network that you trust.
+
+Data from before replays were counted still loads, but its crossings aren't replays, so its fixed spots go back to `checking`. An earlier release refuses data that this one has written, so back up first.
 
 In bash, be a player that falls through the ground, and then a designer:
 
@@ -57,7 +61,7 @@ Send a position at least every two seconds and every ten radii. Across a longer 
 The class Player in test/night.py is a whole client.
 
 ## What designers ask
-A query is one line. The reply is `OK n` and then n lines, or `ERR` and one of `args`, `missing`, `busy` or `unknown`. The last two close the connection.
+A query is one line. The reply is `OK n` and then n lines, or `ERR` and one of `args`, `missing`, `unsaved`, `busy` or `unknown`. The last two close the connection.
 
 | Query | Lists |
 |-|-|
@@ -65,6 +69,7 @@ A query is one line. The reply is `OK n` and then n lines, or `ERR` and one of `
 | `FIXED [count]` | The spots that are. |
 | `SPOT id` | One spot, an approach that triggered it, and its counts in each build. |
 | `UNTESTED x,y,z x,y,z [build]` | The rectangles between two corners where nobody has been, largest first. With a build, only visits in that build or a newer one count. Give one floor's heights to ask about that floor. |
+| `RETESTS build [count]` | The spots that are due in a build, in `WORST`'s order and 20 by default. See [Retesting](#retesting). |
 
 In a spot's line, `build` is the newest build with an incident, and `incidents`, `crossings` and `rate` are from that build. `clean_since` counts the clean crossings in newer builds, and `needs` is the fewest more that could show a fix. A spot is `open` until it has any, then `checking`, and then `fixed`.
 
@@ -76,7 +81,9 @@ A **trapped player** counts once on each floor. An incident on the next floor do
 
 A **clean crossing** is a path that enters a spot from outside, after which the player stays over two radii from its center for five seconds, all with no incident, spawn or gap.
 
-A spot is **fixed** when one newer build has `--min-clean` clean crossings, and all newer builds together have enough for each of two rates to have given three incidents. One is the `rate` in its line. The other is its **pooled rate**: its incidents over its crossings in every build from the oldest with an incident to the newest, including those between that had none. So a bug that struck one crossing in 100 takes 300. A rare bug can still look fixed by luck, and an incident in a later build reopens it.
+An approach's **final leg** runs from its last step that's over half a radius from its incident to the next step. A **replay** is a clean crossing with a stride that passes within half a radius of that incident, at 45 degrees or less to the final leg, in three dimensions. Without a final leg, any direction will do. Any player can make one, with or without a job. A crossing is at most one replay, judged by the approach that the spot has at that stride, and it stays counted.
+
+A spot is **fixed** when one newer build has `--min-clean` clean crossings, and all newer builds together have `--min-replays` replays, and enough clean crossings for each of two rates to have given three incidents. One is the `rate` in its line. The other is its **pooled rate**: its incidents over its crossings in every build from the oldest with an incident to the newest, including those between that had none. So a bug that struck one crossing in 100 takes 300. A rare bug can still look fixed by luck, and an incident in a later build reopens it.
 
 A spot's **crossings** are its incidents, its clean crossings, and those that were cut short by a spawn or by an incident at another spot. One that a gap or a restart broke off isn't counted, nor is one whose player was respawned from over a radius below the spot, since it may have been a fall.
 
@@ -88,8 +95,60 @@ A spot's **crossings before its first incident** are estimated from a grid, and 
 
 The walk that ended in the incident is taken out of the estimate. If the incident is reported from well past the place, or after a respawn, that can leave it one too high or too low.
 
+## Retesting
+Roaming seldom comes back the way that a bug struck, so players ask to be sent there. A spot is **due** in a build if it isn't fixed and all its incidents are in older builds. `RETESTS` has a line for each:
+
+    retest 1 ready wanted=17 booked=10 replays=3 misses=0
+
+The third word is `no-approach` without a final leg, or else `blocked` or `ready`. `wanted` is the fewest more replays in that build that would fix it, and `booked` is the walks left in that build's jobs for it. `replays` is over all its newer builds, and `misses` is for this one.
+
+`JOB player build`, on the designers' port, first ends any job that the player has. It then takes the first spot in that list that's `ready`, has `wanted` above `booked`, and hasn't been missed by this player in that build. The job has `wanted` less `booked` walks, and at most 10. With no such spot, the reply is `OK 0`.
+
+- Each replay of that spot by that player in that build takes one walk off the job, which ends at zero.
+- A job lapses `--job-seconds` after it was given, by the server's clock.
+- A job that its player ends by asking again, with no replay made, is a **miss**. A lapse isn't. Three misses **block** the spot in that job's build.
+- Jobs and misses are saved before the reply. After `ERR unsaved` nothing has changed, so ask again later. If no reply comes, the job may have been given, and asking again before it lapses is then a miss.
+
+To carry out a job, a player does this for each walk, and reports as usual, under the same name and build:
+
+1. `spawn` at the first step. If that's within a radius of the spot's center, begin further back, since a crossing has to enter from outside.
+2. Walk the steps, at any pace that leaves no gap, and pass the last one in the final leg's direction. If the bug strikes, report it and drop the job.
+3. **Walk on until the crossing is clean,** which takes five seconds at over two radii from the spot's center. Three radii from the last step is always far enough. A `spawn` any sooner cuts the crossing short, and it's no replay.
+
+After the last walk, **wait until every datagram has been acknowledged before asking again.** Otherwise `JOB` can overtake them, and count a miss or hand out the same walks again.
+
+To go on from the example at the top, ask for a job in build 42, make its first walk, and wait for the `ACK`:
+
+    echo "JOB bo 42" >&3; head -5 <&3
+    exec 4<> /dev/udp/127.0.0.1/7700
+    cat >&4 <<END
+    REPORT bo 42 1 1
+    0 spawn -900 0 0
+    1000 at -450 0 0
+    2000 at 0 0 0
+    3000 at 450 0 0
+    5000 at 1350 0 0
+    7000 at 2250 0 0
+    8000 at 2700 0 0
+    END
+    head -1 <&4
+    echo "RETESTS 42" >&3; head -2 <&3
+
+That prints:
+
+    OK 4
+    job 1 walks=10
+    step -2000ms -900,0,0
+    step -1000ms -450,0,0
+    step 0ms 0,0,0
+    ACK 1 1
+    OK 1
+    retest 1 ready wanted=19 booked=9 replays=1 misses=0
+
+In test/night.py, job_events turns a reply into a whole job's reports.
+
 ## Limits
-The reports can't settle the first five of these, and there's no command for the last two.
+The reports can't settle the first five of these, and there's no command for the last three.
 
 | Case | What happens | What a player can do |
 |-|-|-|
@@ -99,23 +158,25 @@ The reports can't settle the first five of these, and there's no command for the
 | A slow sink | Under five meters a second isn't falling, so each `fell` after five quiet seconds and two radii is a new incident. | Repeat `fell` at gaps of under five seconds, or respawn. |
 | A ledge over two radii up | A player that's quiet there, and over two radii from all of its incidents, has got away, as it would by a lift or a ladder. So one that's trapped between a floor and a single ledge 5 m up counts at each climb, with the default radius. | Stay on one floor, or respawn elsewhere. |
 | A spot that begins between two floors | If it's within a radius of both, as on stairs or in mid-jump, walks on both cross it until an incident on one joins it. The wrong floor alone can have it called fixed. | Report the height of the floor that the incident belongs to. |
-| A fall that's reported late, or after the respawn | The way down counts as travel, and marks a cave below as tested. After the respawn, the approach shows where the player was respawned. | Send `fell` before the positions on the way down, and before `spawn`. |
+| A fall that's reported late, or after the respawn | The way down counts as travel, and marks a cave below as tested. After the respawn, the approach shows where the player was respawned, and replays have to come from that direction. | Send `fell` before the positions on the way down, and before `spawn`. |
 | A spot that nobody can enter | One that's walled off, or at a spawn point that players only leave, stays in `WORST`. | Walk back through a spawn point from outside. Nothing helps behind a wall. |
+| An approach that can no longer be walked | If a mend closes that way in, misses block the spot in each build. It stays in `WORST` until it has its replays, however often it's crossed from other sides. | Spawn just outside the spot, on the final leg's line, if there's room. |
 | A wrong build number | It can't be taken back. Clean crossings that name build 420 for 42 keep a spot fixed despite incidents in 42, and their squares stay tested. Three such numbers in one place push out the real builds' earlier crossings. | Read the number from the build itself. |
 
 ## What's proved
 The rules are numbered as in NOTES.md. The proofs are about calls that return, and take the store's word for what its tables do. That nothing panics is only tested.
 
 **1. Fixes**
-- Given a spot's counts, it's called fixed exactly under the rule above, with both rates, and so never without enough clean crossings in a build that's newer than all its incidents. `clean_since` is the sum over just those builds, and a spot is open exactly when they have no clean crossing.
-- The ranking for `FIXED` has just the fixed spots, and that for `WORST` all the others. Each is there once, in order of incidents / (crossings + 10), as a 64-bit float, and then of number. An answer's lines name the first `count` of them. The rest of a line, including `needs`, is only tested.
+- Given a spot's counts, it's called fixed exactly under the rule above, with both rates and the replays, and so never without enough clean crossings and replays in builds that are newer than all its incidents. `clean_since` is the sum over just those builds, and a spot is open exactly when they have no clean crossing.
+- The ranking for `FIXED` has just the fixed spots, and that for `WORST` all the others. Each is there once, in order of incidents / (crossings + 10), as a 64-bit float, and then of number. An answer's lines name the first `count` of them. The number that's worked out for `needs` is the fewest more replays that would meet the rule. Putting it in the line, and the rest of a line, are only tested.
 
 **2. Clean crossings**
 - A path is unknown exactly after over two seconds or ten radii, or at over 360 km/h.
 - No clean crossing is counted at such a gap, an incident, a spawn or the start of a run, or on a stride that begins or ends in trouble. Those under way then are never counted as clean.
 - One is counted only if it was under way, and the player is over two radii off and was last noted nearer at least five seconds before. It adds one to that spot's count in the player's build, and to no other.
 - A crossing that a spawn cuts short is counted only if the player was at most a radius below the spot's center.
-- That every clean crossing is found and counted, and that a fall which is reported late isn't one, are only tested.
+- A replay is only ever counted along with a clean crossing, one for one.
+- That every clean crossing is found and counted, which of them are replays, and that a fall which is reported late isn't one, are only tested.
 
 **3. One incident**
 - A player in trouble adds no incident while it stays within two radii of where that began, however long it jumps about, if it's always back within a radius of that height in under five seconds and isn't spawned beyond that. An hour of jumps of over two radii, or with restarts in mid-jump, is only tested.
@@ -146,13 +207,20 @@ The rules are numbered as in NOTES.md. The proofs are about calls that return, a
 - The grid's cells near a point include that of any incident within half a radius of it, and not that of one over a radius above or below it, or over three radii away.
 - Finding the points along a path, counting each walk once, and giving a new spot the walks of just its own build and newer ones, are only tested.
 
-The rest is only tested, including approaches, both protocols, and which crossings go into the rate that a fix depends on. Clustering and clean crossings are compared with the plain model in src/model.tests, on random runs.
+**9 and 10. Jobs**
+- Given a spot's counts, it has a `wanted` exactly when it's due, and that's the fewest more replays in that build that would meet the rule for a fix. Its `booked` is the walks left in all of that build's jobs for it that haven't lapsed.
+- If asking for a job raises any spot's `booked`, in any build, that stays within its `wanted`. A job that's given is for a spot that's due, and has `wanted` less `booked` walks, up to ten.
+- Asking changes nothing but jobs and misses, and so no spot's counts or status.
+- That players who ask at once are served in turn, that a job is given when there is one, which spot it's for, taking walks off it, its deadline, misses, saving, and the lines of `JOB` and `RETESTS` are only tested.
 
-test/night.py plays 300 players through the built server. slow/full-nights.sh does so for eight hours a night. With a position each second in a world 8 km square, a night took two to two and a half minutes, with the players on the same four cores, and the server held about 140 MB after two.
+The rest is only tested, including approaches, both protocols, and which crossings go into the rate that a fix depends on. Clustering, clean crossings and replays are compared with the plain model in src/model.tests, on random runs, and jobs with one in src/retests.tests.
+
+test/night.py plays 300 players through the built server, and then has them all ask for jobs at once. slow/full-nights.sh does so for eight hours a night. With a position each second in a world 8 km square, a night took two to two and a half minutes, with the players on the same four cores, and the server held about 140 MB after two. Each `JOB` ranks every spot, and datagrams wait for it. With 120,000 spots of ten builds each, that took 30 to 75 ms.
 
 ## How it's built
 - **main** starts **intake** (UDP) and **talk** (TCP). **datagram** and **queries** are their formats.
 - **ingest** applies a datagram to the **state** as one change to the store.
 - A **player** is followed by **runs**, **trouble**, **stride**, **crossings** and **approach**.
 - **spots** holds each spot's **place** and **history**, and **ranking** puts them in order.
+- **replay** compares a stride with an approach. **retests** finds the spots that are due, and hands out **jobs**.
 - **traffic** and **coverage** record all travel on a **grid**, whose points are in **space**.
