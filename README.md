@@ -113,7 +113,7 @@ To carry out a job, a player does this for each walk, and reports as usual, unde
 
 1. `spawn` at the first step. If that's within a radius of the spot's center, begin further back, since a crossing has to enter from outside.
 2. Walk the steps, at any pace that leaves no gap, and pass the last one in the final leg's direction. If the bug strikes, report it and drop the job.
-3. **Walk on until the crossing is clean,** which takes five seconds at over two radii from the spot's center. Three radii from the last step is always far enough. A `spawn` any sooner cuts the crossing short, and it's no replay.
+3. **Walk on until the crossing is clean,** which takes five seconds at over two radii from the spot's center. Over three radii from the last step is always far enough. A `spawn` any sooner cuts the crossing short, and it's no replay.
 
 After the last walk, **wait until every datagram has been acknowledged before asking again.** Otherwise `JOB` can overtake them, and count a miss or hand out the same walks again.
 

@@ -103,6 +103,7 @@ pub fn Spots.add_incident(
   // One spot gains one incident, in this build.
   claim @tally(result, build).incidents == before.incidents + 1
     and @tally(result, build).clean == before.clean
+    and @tally(result, build).replays == before.replays
     and @has_same_other_tallies(old self, result, build)
 
   // **Floors.** That spot is near it, and the heights that the claim on Place limits now span it.
