@@ -1,8 +1,7 @@
 # Notes
 
 ## Open questions about the spec
-- **Can a stride from before a crossing make it a replay?** We say not. A crossing's strides run from the one that enters the spot to the one that shows it to be clean. This matters only if the approach's incident is over half a radius from the spot's center, so that a stride can pass it outside the spot. A player that keeps to the final leg's direction through the incident always makes a replay.
-- **What should `JOB` say when a sync fails?** It says `ERR unsaved`, and the store takes the change back out of its journal. If the disk refuses that too, and the server then dies, the job can still turn up after a restart. It lapses like any other.
+None.
 
 ## Rules that must always hold
 1. A spot is called fixed only after enough clean crossings in a build that's newer than every build in which it had an incident. The newer builds together must have enough for both rates, its newest bad build's and the pooled one, to have given three incidents, and `--min-replays` of them must be replays of its approach.
@@ -15,6 +14,8 @@
 8. A spot's rate, and so what it needs to be fixed, doesn't hang on which side of some line its first incident fell. README.md has the bounds on its earlier crossings.
 9. Giving a job never takes a spot's `booked` above its `wanted`, however many players ask at once.
 10. Asking for jobs changes no spot's counts or status.
+11. A spot is never closed while it has an incident in the build that it was closed as of, or in a newer one.
+12. A `CLOSE` or `REOPEN` that got `OK 0` survives a crash.
 
 ## Other rules
 - A spot's center is its first incident. A later one, of any kind, joins the nearest spot that can take it, or the older of two that are as near. Spots never merge.
@@ -27,11 +28,14 @@
 - Spots are ranked by incidents / (crossings + 10), and then by number, so that one unlucky crossing doesn't top the list.
 - A spot's status is worked out when it's asked for, so a new `--min-clean` or `--min-replays`, or late reports from its bad build, can change it.
 - An approach is up to 32 waypoints since the last spawn, at least half a radius and 250 ms apart. That to a fall leaves out the way down, and any walk on a lower floor after it. A spot keeps the longest from the newest build that has any.
+- A stride from before a crossing can't make it a replay. A crossing's strides run from the one that enters the spot to the one that shows it to be clean. This matters only if the approach's incident is over half a radius from the spot's center, so that a stride can pass it outside the spot.
 - A stride that goes nowhere has no direction, so it can't follow a final leg.
 - A replay counts, and comes off a job, when its crossing becomes clean, even if it began before the job was given.
-- If a shutdown stops waiting for a job to be saved, the connection closes with no reply, since it may yet be.
+- If a shutdown stops waiting for a `JOB`, `CLOSE` or `REOPEN` to be saved, the connection closes with no reply, since it may yet be.
 - A job's deadline is set when it's given, so a new `--job-seconds` applies only to later jobs.
-- A job stays until it's done, lapses or its player asks again, even if its spot is fixed, blocked or no longer due. So other players' walks can leave `booked` above `wanted`, and `misses` can pass three.
+- A job stays until it's done, lapses or its player asks again, even if its spot is fixed, closed, blocked or no longer due. So other players' walks can leave `booked` above `wanted`, and `misses` can pass three.
+- Closing a spot changes neither its counts nor its status, and its crossings go on being counted. So `FIXED` lists a closed spot just when it has earned that, and a fixed spot can be closed.
+- An incident that reopens a spot ends its closure for good. The spot is then judged by its counts, like any other.
 - Untested areas are made of squares about twelve radii wide (24 m by default), cut to the region asked for. One visit anywhere in a square tests it, and visits less than a radius apart in height may be taken together.
 - Builds are on one line of development, and a server holds one world. Branches and separate worlds each need their own server.
 - Spots, their histories, misses and players' names are kept forever.

@@ -163,6 +163,8 @@ The reports can't settle the first five of these, and there's no command for the
 | An approach that can no longer be walked | If a mend closes that way in, misses block the spot in each build. It stays in `WORST` until it has its replays, however often it's crossed from other sides. | Spawn just outside the spot, on the final leg's line, if there's room. |
 | A wrong build number | It can't be taken back. Clean crossings that name build 420 for 42 keep a spot fixed despite incidents in 42, and their squares stay tested. Three such numbers in one place push out the real builds' earlier crossings. | Read the number from the build itself. |
 
+**A failed sync** gets `ERR unsaved`, and the store takes the change back out of its journal. If the disk refuses that too, and the server then dies, the change can still turn up after a restart. A job that does so lapses like any other.
+
 ## What's proved
 The rules are numbered as in NOTES.md. The proofs are about calls that return, and take the store's word for what its tables do. That nothing panics is only tested.
 
