@@ -1,4 +1,5 @@
-// What happened at one spot in each build, and whether that shows it to be fixed.
+// What happened at one spot in each build, whether that shows it to be fixed, and whether a
+// designer has closed it.
 import server/store
 import ./datagram { Build }
 
@@ -46,9 +47,15 @@ pub type Status =
 pub type History {
   pub readonly bad_build: Build,  // the newest build with an incident
   pub readonly tallies: Map<Build, Tally>,
+  pub readonly closed_as_of: Build? = none,
 }
   claim @tallies.get(@bad_build) is some(tally) and tally.incidents > 0
   claim every build, tally in @tallies { tally.incidents == 0 or build <= @bad_build }
+
+  // **Closed spots.** None has an incident in the build that it was closed as of, or a newer one.
+  claim if @closed_as_of is some(closed) {
+    every build, tally in @tallies { tally.incidents == 0 or build < closed }
+  }
 
 pub History is store.Row
 
@@ -71,6 +78,7 @@ pub fn History.add_incident(edit self, build: Build) {
 
   @tallies.get_or_insert(build, Tally {}).incidents += 1
   @bad_build = max(@bad_build, build)
+  if @closed_as_of is some(closed) and build >= closed { @closed_as_of = none }
 }
 
 pub fn History.add_clean_crossing(edit self, build: Build, is_replay: Bool = false) {
@@ -108,6 +116,17 @@ pub fn History.add_cut_short_crossing(edit self, build: Build) {
 
   @tallies.get_or_insert(build, Tally {}).cut_short += 1
 }
+
+// Returns false, and changes nothing, unless the build is newer than all of the spot's incidents.
+pub fn History.close(edit self, build: Build) -> Bool {
+  if build <= @bad_build { return false }
+  @closed_as_of = build
+  true
+}
+
+pub fn History.reopen(edit self) { @closed_as_of = none }
+
+pub fn History.is_closed(self) -> Bool { @closed_as_of is not none }
 
 // Returns whether no count in any build is lower than it was.
 pub fn History.keeps_counts_of(self, before: History) -> Bool {
