@@ -268,7 +268,8 @@ pub fn History.clean_needed(self, minimums: Minimums) -> Int {
 
 // Returns the fewest further replays in this build that would fix the spot, if it's due there.
 pub fn History.wanted(self, build: Build, minimums: Minimums) -> Int? {
-  claim (result is not none) == (build > @bad_build and @status(minimums) is not :fixed)
+  claim (result is not none)
+    == (build > @bad_build and @status(minimums) is not :fixed and @closed_as_of is none)
   claim if result is some(fewest) {
     spec (most, here) = (@most_clean_in_a_newer_build(), @in_build(build).clean)
     @is_fixed_by(fewest, max(most, here + fewest), minimums)
@@ -276,7 +277,7 @@ pub fn History.wanted(self, build: Build, minimums: Minimums) -> Int? {
   }
 
   needed = @clean_needed(minimums)
-  if build <= @bad_build or needed == 0 { return none }
+  if build <= @bad_build or needed == 0 or @is_closed() { return none }
   if @most_clean_in_a_newer_build() >= minimums.clean { return needed }
   max(needed, minimums.clean - @in_build(build).clean)
 }

@@ -58,6 +58,23 @@ test "twenty due spots are listed, in WORST's order, unless a count is given" {
   expect listed(state, "RETESTS 1") == ""
 }
 
+test "closed spots make room in WORST and RETESTS, and are in FIXED only if they're fixed" {
+  var state = State {}
+  for id in 1..=25 {
+    add_spot(edit state, incidents: 1, clean: 0, is_fixed: id == 7)
+    if id <= 20 { expect state.spots.close(id, 5) }
+  }
+
+  for query in ["WORST", "RETESTS 2", "RETESTS 5", "RETESTS 6"] {
+    expect listed(state, query) == "21 22 23 24 25"
+  }
+
+  expect listed(state, "FIXED") == "7"
+  for id in [3, 7] { state.spots.reopen(id) }
+
+  expect listed(state, "WORST 2") == "3 21" and listed(state, "FIXED") == "7"
+}
+
 test "a spot's builds are listed from the oldest, whichever reported first" {
   var state = State {}
   add_spot(edit state, incidents: 2, clean: 1, is_fixed: false)

@@ -1,21 +1,25 @@
 // Which spots WORST and FIXED list, and in what order.
-import ./history { Minimums }
+import ./history { History, Minimums }
 import ./spots { SpotId, Spots }
 
 pub data Rank { id: SpotId, severity: F64 }
 
-// Lists the spots that are fixed, or those that aren't, from the worst down.
+// FIXED has the spots that are fixed, even if they're closed. WORST has those that are neither.
+spec fn belongs(history: History, minimums: Minimums, is_fixed: Bool) -> Bool {
+  (history.status(minimums) is :fixed) == is_fixed and (is_fixed or history.closed_as_of is none)
+}
+
+// Lists the spots that are fixed, or those that are neither fixed nor closed, from the worst down.
 pub fn worst_first(spots: Spots, minimums: Minimums, is_fixed: Bool) -> List<Rank> {
-  // **WORST and FIXED.** Each has only the spots with its status, and has all of them.
+  // **WORST and FIXED.** Each has only the spots that belong in it, and has all of them.
   claim every rank in result {
     spots.histories.row(rank.id) is some(history)
-      and (history.status(minimums) is :fixed) == is_fixed
+      and belongs(history, minimums, is_fixed)
       and rank.severity == history.severity()
   }
 
   claim every id: SpotId {
-    if spots.histories.row(id) is some(history)
-        and (history.status(minimums) is :fixed) == is_fixed {
+    if spots.histories.row(id) is some(history) and belongs(history, minimums, is_fixed) {
       any rank in result { rank.id == id }
     }
   }
@@ -37,7 +41,7 @@ pub fn worst_first(spots: Spots, minimums: Minimums, is_fixed: Bool) -> List<Ran
     invariant every id: SpotId {
       if spots.histories.row(id) is some(seen)
           and not _rest.rows_left().has(id)
-          and (seen.status(minimums) is :fixed) == is_fixed {
+          and belongs(seen, minimums, is_fixed) {
         any rank in ranks { rank.id == id }
       }
     }
@@ -47,6 +51,7 @@ pub fn worst_first(spots: Spots, minimums: Minimums, is_fixed: Bool) -> List<Ran
     }
 
     history = row.value()
+    if history.is_closed() and not is_fixed { continue }
     if (history.status(minimums) is :fixed) == is_fixed {
       ranks.push(Rank { id: row.key(), severity: history.severity() })
     }

@@ -116,6 +116,16 @@ test "three misses block a spot, but not the jobs that are out or the replays th
   expect state.spots.histories.get(1)?.status(policy.minimums) == :fixed
 }
 
+test "a closed spot gets no job in any build, and one that's out can still be walked or missed" {
+  var state = two_holes()
+  for player in ["ann", "bo"] { expect ask(edit state, player) == (1, 10) }
+
+  expect state.spots.close(1, 3)
+  walk(edit state, "ann", build: 2)
+  expect ask(edit state, "bo", build: each(2, 3, 4)) == (2, 10)
+  expect state.jobs.booked(1, 2, at(0)) == 9 and state.jobs.misses(1, 2) == 1
+}
+
 // What a plain model knows of a job. It keeps them all, and looks back over them.
 data Given { player: Text, spot: Int, build: Int, ms: Int, walks: Int, made: Int = 0, ended: Int? }
 
@@ -125,12 +135,19 @@ fn Given.left(self, ms: Int) -> Int {
 
 fn Given.is_miss(self) -> Bool { @made == 0 and @ended is some(ms) and ms - @ms < 900_000 }
 
-test "jobs agree with a plain model, whatever players ask, walk and leave to lapse" (seed: u64) {
+test "jobs agree with a plain model, whatever is asked, walked, closed or left to lapse" (
+  seed: u64,
+) {
   var rng = random.new(seed), state = two_holes(), given = List<Given>(), ms = 0
-  for step in 0..80 {
+  var falls: List<(Int, Int)> = [(1, 1), (2, 1)], closed = Map<Int, Int>()
+  for step in 0..90 {
     (player, build, spot) = ("bot-{rng.below(4)}", 2 + rng.below(2), 1 + rng.below(2))
-    match rng.below(40) {
-      0 => walk(edit state, "faller-{step}", build - 1, y: spot * 5_000 - 4_900, falls: true)
+    match rng.below(45) {
+      0 => {
+        walk(edit state, "faller-{step}", build - 1, y: spot * 5_000 - 4_900, falls: true)
+        falls.push((spot, build - 1))
+        closed.retain((id, as_of) => id != spot or as_of > build - 1)
+      }
       1..=4 => ms += 450_000
       5..=19 => {
         walk(edit state, player, build, y: spot * 5_000 - 4_900)
@@ -139,6 +156,15 @@ test "jobs agree with a plain model, whatever players ask, walk and leave to lap
             job.made += 1
           }
         }
+      }
+      20..=21 => {
+        is_newer = falls.all(((id, fell_in)) => id != spot or fell_in < build)
+        expect state.spots.close(spot, build) == is_newer
+        if is_newer { closed[spot] = build }
+      }
+      22..=24 => {
+        state.spots.reopen(spot)
+        closed.swap_remove(spot)
       }
       else => {
         for edit job in given {
@@ -162,7 +188,12 @@ test "jobs agree with a plain model, whatever players ask, walk and leave to lap
       }
     }
 
+    for id in [1, 2] {
+      expect state.spots.histories.get(id)?.closed_as_of == closed.get(id)
+    }
+
     for retest in due(state, build, count: 2, policy.minimums, at(ms)) {
+      expect not closed.has(retest.spot)
       jobs = given.filter(job => job.spot == retest.spot and job.build == build)
       expect retest.booked == jobs.sum(job => job.left(ms))
       expect retest.misses == jobs.count(job => job.is_miss())
