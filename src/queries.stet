@@ -18,6 +18,7 @@ pub type Query =
   | spot(SpotId)
   | untested(Region, since: Build)
   | retests(Build, count: Int)
+  | closed
 
 // A query only reads, and JOB changes what's saved.
 pub type Request = query(Query) | job(PlayerName, Build)
@@ -34,7 +35,8 @@ pub fn parse_request(line: [u8]) -> Request fails Rejection {
     ["JOB", player, build] => {
       :job(PlayerName.of(player) else fail :args, parse_build(build) else fail :args)
     }
-    ["JOB", ..] => fail :args
+    ["CLOSED"] => :query(:closed)
+    ["JOB" | "CLOSED", ..] => fail :args
     else => :query(parse(line))
   }
 }
@@ -85,6 +87,7 @@ pub fn answer(state: State, query: Query, minimums: Minimums, now: Moment) -> Li
     :spot(id) => details(state, id, minimums)
     :untested(region, since) => state.coverage.untested(region, since, state.radius).map(area_line)
     :retests(build, count) => retests.due(state, build, count, minimums, now).map(retest_line)
+    :closed => closed_lines(state)
   }
 }
 
@@ -106,8 +109,20 @@ fn details(state: State, id: SpotId, minimums: Minimums) -> List<Text> fails Rej
     )
   }
 
+  if history.closed_as_of is some(build) { lines.push(closed_line(id, build)) }
   lines
 }
+
+fn closed_lines(state: State) -> List<Text> {
+  var lines = List<Text>()
+  for row in state.spots.histories.all() {
+    if row.value().closed_as_of is some(build) { lines.push(closed_line(row.key(), build)) }
+  }
+
+  lines
+}
+
+fn closed_line(id: SpotId, build: Build) -> Text { "closed {id} build={build}" }
 
 fn symptoms_of(state: State, id: SpotId) -> Symptoms {
   state.spots.symptoms.get(id) else panic("every spot has symptoms")

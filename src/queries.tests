@@ -75,6 +75,21 @@ test "closed spots make room in WORST and RETESTS, and are in FIXED only if they
   expect listed(state, "WORST 2") == "3 21" and listed(state, "FIXED") == "7"
 }
 
+test "every closed spot is listed by number, and its own reply gains just that line" {
+  var state = State {}
+  for id in 1..=30 {
+    add_spot(edit state, incidents: id, clean: 0, is_fixed: id == 7)
+  }
+
+  before = [1, 7].map(id => playtest.ask(state, :spot(id), min_clean: 3))
+  for id in reverse 2..=30 { expect state.spots.close(id, 100 - id) }
+
+  expect playtest.ask(state, :closed, min_clean: 3)
+    == List.filled_by(29, i => "closed {i + 2} build={98 - i}")
+  expect playtest.ask(state, :spot(1), min_clean: 3) == before[0]
+  expect playtest.ask(state, :spot(7), min_clean: 3) == before[1] + ["closed 7 build=93"]
+}
+
 test "a spot's builds are listed from the oldest, whichever reported first" {
   var state = State {}
   add_spot(edit state, incidents: 2, clean: 1, is_fixed: false)
