@@ -468,3 +468,84 @@ test "a job that's saved slowly, even during a shutdown, is never said to be uns
     expect ask("RETESTS 2") == ready("wanted=20 booked=10 replays=0 misses=0")
   })
 }
+
+// These are the replies to WORST when it lists just one of the two first falls.
+const only_spot_1: Text = "OK 1\nspot 1 open {first_fall} clean_since=0 needs=20"
+const only_spot_2: Text = only_spot_1.replace("spot 1", "spot 2").replace("100,100", "100,5100")
+
+test "a closed spot stays out of WORST, RETESTS and JOB, through a restart" {
+  after_a_fall([], () => {
+    fall("other", build: 1, y: 5_100)
+    expect ask("CLOSE 1 2") == "OK 0"
+    power_loss()
+    start([])
+    for query in ["WORST", "WORST 1"] { expect ask(query) == only_spot_2 }
+
+    expect ask("RETESTS 2") == "OK 1\nretest 2 ready wanted=20 booked=0 replays=0 misses=0"
+    expect ask("JOB ann 2") == job(2, walks: 10)
+    expect ask("CLOSED") == "OK 1\nclosed 1 build=2"
+    expect ask("SPOT 1").ends_with("\nclosed 1 build=2")
+    expect ask("FIXED") == "OK 0"
+  })
+}
+
+test "a fall in the build that closed a spot reopens it, and a late one from before doesn't" {
+  after_a_fall([], () => {
+    expect ask("CLOSE 1 3") == "OK 0"
+    fall("late", build: 2)
+    expect ask("WORST") == "OK 0"
+    fall("again", build: 3)
+    expect ask("CLOSED") == "OK 0"
+    expect ask("WORST")
+      == "OK 1\nspot 1 open fell at=100,100,0 build=3 incidents=1 crossings=1 rate=100.00% clean_since=0 needs=20"
+  })
+}
+
+test "closing again replaces the build, and reopening again does nothing" {
+  after_a_fall([], () => {
+    fall("other", build: 1, y: 5_100)
+    for args in ["2 9", "1 9", "1 2"] { expect ask("CLOSE {args}") == "OK 0" }
+
+    expect ask("CLOSED") == "OK 2\nclosed 1 build=2\nclosed 2 build=9"
+    for _ in 0..2 { expect ask("REOPEN 1") == "OK 0" }
+
+    expect ask("WORST") == only_spot_1
+    expect ask("CLOSED") == "OK 1\nclosed 2 build=9"
+  })
+}
+
+test "a job carries on while its spot is closed" {
+  after_a_fall([], () => {
+    expect ask("JOB ann 2") == job(1, walks: 10)
+    expect ask("CLOSE 1 2") == "OK 0"
+    walk("ann", times: 4)
+    expect ask("JOB bo 2") == "OK 0"
+    expect ask("REOPEN 1") == "OK 0"
+    expect ask("RETESTS 2") == ready("wanted=16 booked=6 replays=4 misses=0")
+  })
+}
+
+// Sends a line, and returns the reply. The connection stays open for the next.
+fn say(line: [u8]) -> Text {
+  write_bytes("same-designer", concat([line, "\n"]), 10s).bytes().utf8_lossy().trim_end()
+}
+
+test "a CLOSE or REOPEN that's refused is told the first reason, and keeps its connection" {
+  after_a_fall([], () => {
+    for line in ["CLOSE 1 1", "CLOSE 1 0"] { expect say(line) == "ERR build" }
+
+    for line in ["CLOSE 9 2", "REOPEN 9", "CLOSE 9 0"] { expect say(line) == "ERR missing" }
+
+    for line in ["CLOSE 1", "CLOSE 1 -1", "REOPEN", "CLOSED 1"] { expect say(line) == "ERR args" }
+
+    for line in ["CLOSE", "CLOSE 9 -1", "CLOSE 0 2", "CLOSE 1 2 3", "REOPEN 0", "REOPEN 1 2"] {
+      expect say(line) == "ERR args"
+    }
+
+    for word in ["CLOSE 1 ", "REOPEN ", "CLOSED "] {
+      expect say(concat([word, [0xeb]])) == "ERR args"
+    }
+
+    expect say("CLOSED") == "OK 0"
+  })
+}

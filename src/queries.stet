@@ -5,7 +5,7 @@ import ./datagram { Build, PlayerName, parse_build, parse_positive }
 import ./history { History, Minimums }
 import ./jobs { Job }
 import ./ranking
-import ./retests { Retest }
+import ./retests { Policy, Retest }
 import ./space { Point }
 import ./spots { SpotId }
 import ./state { State }
@@ -20,23 +20,30 @@ pub type Query =
   | retests(Build, count: Int)
   | closed
 
-// A query only reads, and JOB changes what's saved.
-pub type Request = query(Query) | job(PlayerName, Build)
+pub type Command = job(PlayerName, Build) | close(SpotId, Build) | reopen(SpotId)
+
+// A query only reads, and a command changes what's saved.
+pub type Request = query(Query) | command(Command)
 
 // Why a request has no answer. The designer is sent "ERR" and the case's name.
 pub type Rejection =
   | unknown  // There's no such command.
   | args     // Its arguments are wrong.
   | missing  // There's no such spot.
+  | build    // The spot has an incident in that build or a newer one.
   | unsaved  // The disk or memory is full or failing.
 
 pub fn parse_request(line: [u8]) -> Request fails Rejection {
   match line.utf8_lossy().words().list() {
     ["JOB", player, build] => {
-      :job(PlayerName.of(player) else fail :args, parse_build(build) else fail :args)
+      :command(:job(PlayerName.of(player) else fail :args, parse_build(build) else fail :args))
     }
+    ["CLOSE", id, build] => {
+      :command(:close(parse_positive(id) else fail :args, parse_build(build) else fail :args))
+    }
+    ["REOPEN", id] => :command(:reopen(parse_positive(id) else fail :args))
     ["CLOSED"] => :query(:closed)
-    ["JOB" | "CLOSED", ..] => fail :args
+    ["JOB" | "CLOSE" | "REOPEN" | "CLOSED", ..] => fail :args
     else => :query(parse(line))
   }
 }
@@ -91,6 +98,27 @@ pub fn answer(state: State, query: Query, minimums: Minimums, now: Moment) -> Li
   }
 }
 
+pub fn carry_out(edit state: State, command: Command, policy: Policy, now: Moment) -> List<Text>
+    fails Rejection {
+  match command {
+    :job(player, build) => {
+      if retests.give_job(edit state, player, build, policy, now) is some(job) {
+        return job_lines(state, job)
+      }
+    }
+    :close(id, build) => {
+      if not state.spots.histories.has(id) { fail :missing }
+      if not state.spots.close(id, build) { fail :build }
+    }
+    :reopen(id) => {
+      if not state.spots.histories.has(id) { fail :missing }
+      state.spots.reopen(id)
+    }
+  }
+
+  []
+}
+
 fn summaries(state: State, count: Int, minimums: Minimums, is_fixed: Bool) -> List<Text> {
   ranking.worst_first(state.spots, minimums, is_fixed).first_items(count).map(rank => {
     history = state.spots.histories.get(rank.id) else panic("it was just ranked")
@@ -138,7 +166,7 @@ fn step_lines(approach: Approach) -> List<Text> {
   (lead_up + [incident]).map(step => "step {step.time - incident.time}ms {commas(step.point)}")
 }
 
-pub fn job_lines(state: State, job: Job) -> List<Text> {
+fn job_lines(state: State, job: Job) -> List<Text> {
   ["job {job.spot} walks={job.walks}"] + step_lines(symptoms_of(state, job.spot).approach)
 }
 

@@ -1,13 +1,13 @@
 // Handles one connection to the designers' port. Each answer to a query comes from one snapshot of
-// what's on disk, and a job is on disk before its reply is sent.
+// what's on disk, and a command's change is on disk before its reply is sent.
 import cores
+import error
 import net
 import tasks
 import server/listener
 import server/rules
-import ./datagram { Build, PlayerName }
 import ./history { Minimums }
-import ./queries { Query, Rejection }
+import ./queries { Command, Query, Rejection }
 import ./retests { Policy }
 import ./state { database }
 
@@ -34,18 +34,17 @@ pub fn handle_connection(edit connection: listener.Connection, policy: Policy) {
 fn respond(line: [u8], policy: Policy) -> List<Text>? {
   match queries.parse_request(line) {
     :query(query) => look_up(query, policy.minimums)
-    :job(player, build) => give_job(player, build, policy)
+    :command(command) => save(command, policy)
   }
 }
 
-// Returns none if a shutdown ended the wait, since the job may yet be saved.
-fn give_job(player: PlayerName, build: Build, policy: Policy) -> List<Text>? {
+// Returns none if a shutdown ended the wait, since the change may yet be saved.
+fn save(command: Command, policy: Policy) -> List<Text>? {
   database.change(rules.no_caller(), (state, tx) => {
-    job = retests.give_job(edit state, player, build, policy, tx.now) else return List<Text>()
-    queries.job_lines(state, job)
-  }) catch failure {
+    queries.carry_out(edit state, command, policy, tx.now)
+  }) catch error.Error(failure) {
     if tasks.is_canceled() { return none }
-    Log.line("can't save a job: {failure}")
+    Log.line("can't save a command: {failure}")
     fail Rejection.unsaved
   }
 }
