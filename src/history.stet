@@ -117,11 +117,12 @@ pub fn History.add_cut_short_crossing(edit self, build: Build) {
   @tallies.get_or_insert(build, Tally {}).cut_short += 1
 }
 
-// Returns false, and changes nothing, unless the build is newer than all of the spot's incidents.
-pub fn History.close(edit self, build: Build) -> Bool {
-  if build <= @bad_build { return false }
+pub fn History.can_close(self, build: Build) -> Bool { build > @bad_build }
+
+pub fn History.close(edit self, build: Build) {
+  require @can_close(build)
+
   @closed_as_of = build
-  true
 }
 
 pub fn History.reopen(edit self) { @closed_as_of = none }

@@ -202,20 +202,22 @@ test "a spot is due until it's fixed, and wants just the replays that would fix 
 test "a spot closes only as of a build that's newer than all its incidents" {
   var history = History(7, earlier: 0)
   history.add_incident(5)
-  for build in [0, 6, 7] { expect not history.close(build) and not history.is_closed() }
+  for build in [0, 6, 7] { expect not history.can_close(build) }
 
   for build in [Int.max_value(), 8, 9] {
-    expect history.close(build) and history.closed_as_of == build
+    expect history.can_close(build)
+    history.close(build)
+    expect history.closed_as_of == build
   }
 
-  expect not history.close(7) and history.closed_as_of == 9
+  expect not history.can_close(7)
   history.reopen()
   expect not history.is_closed()
 }
 
 test "an incident reopens a spot, unless it's from a build before the one that closed it" {
   var history = History(7, earlier: 0)
-  expect history.close(9)
+  history.close(9)
   build = each(6..=10)
   history.add_incident(build)
   expect history.closed_as_of == if build < 9 { 9 } else { none }
@@ -223,7 +225,8 @@ test "an incident reopens a spot, unless it's from a build before the one that c
 
 test "crossings of every kind leave a spot closed, and can still fix it" {
   var history = History(7, earlier: 0)
-  expect history.close(8) and history.status(at_least(20)) == :open
+  history.close(8)
+  expect history.status(at_least(20)) == :open
   history.add_earlier_crossings(8, 3)
   history.add_cut_short_crossing(8)
   history.cross(8, times: 20)

@@ -549,3 +549,75 @@ test "a CLOSE or REOPEN that's refused is told the first reason, and keeps its c
     expect say("CLOSED") == "OK 0"
   })
 }
+
+const closed_as_of_2: Text = "OK 1\nclosed 1 build=2"
+
+// Returns a command for a spot that's closed as of build 2, and what CLOSED lists after it.
+fn each_command() -> (Text, Text) {
+  each(("CLOSE 1 3", "OK 1\nclosed 1 build=3"), ("REOPEN 1", "OK 0"))
+}
+
+test "a CLOSE or REOPEN that can't be saved changes nothing, and other reasons come first" {
+  after_a_fall([], () => {
+    expect say("CLOSE 1 2") == "OK 0"
+    set_disk_fault(each(:full, :error))
+    for line in ["CLOSE 1 3", "REOPEN 1"] { expect say(line) == "ERR unsaved" }
+
+    expect say("CLOSE 1") == "ERR args" and say("CLOSE 1 1") == "ERR build"
+    for line in ["CLOSE 9 2", "REOPEN 9"] { expect say(line) == "ERR missing" }
+
+    expect say("CLOSED") == closed_as_of_2
+    set_disk_fault(:ok)
+    scenarios.kill()
+    start([])
+    expect ask("CLOSED") == closed_as_of_2
+  })
+}
+
+test "whatever fails, a CLOSE or REOPEN is saved as its reply says" {
+  after_a_fall([], () => {
+    expect ask("CLOSE 1 2") == "OK 0"
+    (command, after) = each_command()
+    reply = simulate(() => ask(command))
+    if each(true, false) { power_loss() } else { scenarios.kill() }
+    start([])
+
+    saved = ask("CLOSED")
+    if reply == "" {
+      expect saved == closed_as_of_2 or saved == after
+    } else if reply == "ERR unsaved" {
+      expect saved == closed_as_of_2
+    } else {
+      expect reply == "OK 0" and saved == after
+    }
+  })
+}
+
+test "whatever fails, a repeated CLOSE or REOPEN gets no OK before the first is on disk" {
+  after_a_fall([], () => {
+    expect ask("CLOSE 1 2") == "OK 0"
+    (command, after) = each_command()
+    replies = simulate(() => {
+      tasks.map_index(2, i => write_bytes("copy-{i}", "{command}\n", 10s).bytes().utf8_lossy())
+    })
+
+    power_loss()
+    start([])
+    if replies.has("OK 0\n") { expect ask("CLOSED") == after }
+  })
+}
+
+test "a spot that's closed just as a player falls there in that build ends up open" {
+  after_a_fall([], () => {
+    closer = each(0, 1)
+    replies = simulate(only: [], () => {
+      tasks.map_index(2, i => {
+        if i == closer { ask("CLOSE 1 2") } else { send("bo", "REPORT bo 2 1 1\n0 fell 100 100 0") }
+      })
+    })
+
+    expect replies[closer] is "OK 0" | "ERR build" and replies[1 - closer] == "ACK 1 1"
+    expect ask("CLOSED") == "OK 0"
+    expect ask("WORST") == only_spot_1.replace("build=1", "build=2")
+  })
+}

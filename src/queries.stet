@@ -98,22 +98,28 @@ pub fn answer(state: State, query: Query, minimums: Minimums, now: Moment) -> Li
   }
 }
 
+pub fn check(state: State, command: Command) fails Rejection {
+  match command {
+    :job(_, _) => {}
+    :close(id, build) => {
+      history = state.spots.histories.get(id) else fail :missing
+      if not history.can_close(build) { fail :build }
+    }
+    :reopen(id) => if not state.spots.histories.has(id) { fail :missing }
+  }
+}
+
 pub fn carry_out(edit state: State, command: Command, policy: Policy, now: Moment) -> List<Text>
     fails Rejection {
+  check(state, command)
   match command {
     :job(player, build) => {
       if retests.give_job(edit state, player, build, policy, now) is some(job) {
         return job_lines(state, job)
       }
     }
-    :close(id, build) => {
-      if not state.spots.histories.has(id) { fail :missing }
-      if not state.spots.close(id, build) { fail :build }
-    }
-    :reopen(id) => {
-      if not state.spots.histories.has(id) { fail :missing }
-      state.spots.reopen(id)
-    }
+    :close(id, build) => state.spots.close(id, build)
+    :reopen(id) => state.spots.reopen(id)
   }
 
   []

@@ -62,7 +62,7 @@ test "closed spots make room in WORST and RETESTS, and are in FIXED only if they
   var state = State {}
   for id in 1..=25 {
     add_spot(edit state, incidents: 1, clean: 0, is_fixed: id == 7)
-    if id <= 20 { expect state.spots.close(id, 5) }
+    if id <= 20 { state.spots.close(id, 5) }
   }
 
   for query in ["WORST", "RETESTS 2", "RETESTS 5", "RETESTS 6"] {
@@ -82,7 +82,7 @@ test "every closed spot is listed by number, and its own reply gains just that l
   }
 
   before = [1, 7].map(id => playtest.ask(state, :spot(id), min_clean: 3))
-  for id in reverse 2..=30 { expect state.spots.close(id, 100 - id) }
+  for id in reverse 2..=30 { state.spots.close(id, 100 - id) }
 
   expect playtest.ask(state, :closed, min_clean: 3)
     == List.filled_by(29, i => "closed {i + 2} build={98 - i}")

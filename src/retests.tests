@@ -120,7 +120,7 @@ test "a closed spot gets no job in any build, and one that's out can still be wa
   var state = two_holes()
   for player in ["ann", "bo"] { expect ask(edit state, player) == (1, 10) }
 
-  expect state.spots.close(1, 3)
+  state.spots.close(1, 3)
   walk(edit state, "ann", build: 2)
   expect ask(edit state, "bo", build: each(2, 3, 4)) == (2, 10)
   expect state.jobs.booked(1, 2, at(0)) == 9 and state.jobs.misses(1, 2) == 1
@@ -159,8 +159,11 @@ test "jobs agree with a plain model, whatever is asked, walked, closed or left t
       }
       20..=21 => {
         is_newer = falls.all(((id, fell_in)) => id != spot or fell_in < build)
-        expect state.spots.close(spot, build) == is_newer
-        if is_newer { closed[spot] = build }
+        expect state.spots.histories.get(spot)?.can_close(build) == is_newer
+        if is_newer {
+          state.spots.close(spot, build)
+          closed[spot] = build
+        }
       }
       22..=24 => {
         state.spots.reopen(spot)

@@ -193,11 +193,8 @@ pub fn Spots.add_cut_short_crossing(edit self, id: SpotId, build: Build) {
   @edit_history(id, history => history.add_cut_short_crossing(build))
 }
 
-// Returns false, and changes nothing, unless the build is newer than all of the spot's incidents.
-pub fn Spots.close(edit self, id: SpotId, build: Build) -> Bool {
-  var is_closed = false
-  @edit_history(id, history => is_closed = history.close(build))
-  is_closed
+pub fn Spots.close(edit self, id: SpotId, build: Build) {
+  @edit_history(id, history => history.close(build))
 }
 
 pub fn Spots.reopen(edit self, id: SpotId) { @edit_history(id, history => history.reopen()) }

@@ -40,6 +40,9 @@ fn respond(line: [u8], policy: Policy) -> List<Text>? {
 
 // Returns none if a shutdown ended the wait, since the change may yet be saved.
 fn save(command: Command, policy: Policy) -> List<Text>? {
+  // A store whose disk has failed runs no change, and a bad command still has to be told why.
+  queries.check(database.state(), command)
+
   database.change(rules.no_caller(), (state, tx) => {
     queries.carry_out(edit state, command, policy, tx.now)
   }) catch error.Error(failure) {
