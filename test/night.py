@@ -1,6 +1,6 @@
 #!/usr/bin/env python3
 """Plays two nights of 300 players against the built server, over a bad network and through a kill.
-Then they all ask for jobs at once, and retest what's left.
+Then they all ask for jobs at once, and retest what's left. Last, designers close many new spots.
 
 The test runner sets PROGRAM and PORT. An argument sets the minutes that each player roams a night.
 """
@@ -14,6 +14,7 @@ import sys
 import time
 from collections import Counter
 from concurrent.futures import ThreadPoolExecutor
+from itertools import chain
 
 PROGRAM, PORT = os.environ["PROGRAM"], int(os.environ["PORT"])
 ROAMING_SECONDS = 60 * int(sys.argv[1] if sys.argv[1:] else 5)
@@ -213,6 +214,31 @@ def check_retests(build):
     assert ask("WORST") == ask(f"RETESTS {build}") == []
 
 
+def check_closing(build, count):
+    """Finds this many new spots, and has fifty designers close all but the last five at once."""
+    known = len(ask("FIXED"))
+    points = [(i % 400 * 1000, -100_000 - i // 400 * 1000, 0) for i in range(count)]
+    falls = [[("spawn", *at), ("fell", *at)] for at in points]
+    play([Player(f"bot-{i}", build, chain(*falls[i::PLAYERS])) for i in range(PLAYERS)])
+    ids = [str(known + 1 + i) for i in range(count)]
+    closed, newest = ids[:-5], 2**63 - 1
+
+    def close(share):
+        with socket.create_connection(("127.0.0.1", PORT), timeout=60) as connection:
+            replies = connection.makefile()
+            for spot in share:
+                connection.sendall(f"CLOSE {spot} {newest}\n".encode())
+                assert replies.readline() == "OK 0\n"
+
+    with ThreadPoolExecutor(50) as pool:
+        list(pool.map(close, [closed[i::50] for i in range(50)]))
+    assert ask(f"REOPEN {closed[0]}") == []
+    kill_and_restart()
+    assert ask("CLOSED") == [["closed", spot, f"build={newest}"] for spot in closed[1:]]
+    for query in ["WORST", f"RETESTS {build + 1}"]:
+        assert [line[1] for line in ask(query)] == ids[:1] + ids[-5:], query
+
+
 server = start_server("--radius", "200")
 try:
     incidents, clean = Counter(), Counter()
@@ -223,6 +249,7 @@ try:
     check_untested()
     check_largest_requests()
     check_retests(build=4)
+    check_closing(build=5, count=120_000)
 
     server.terminate()
     assert server.wait(30) == 0
