@@ -76,6 +76,10 @@ pub fn History.add_incident(edit self, build: Build) {
     other == build or @in_build(other) == (old self).in_build(other)
   }
 
+  // It stays closed exactly if this incident is from an older build than it was closed as of.
+  claim @closed_as_of
+    == if old @closed_as_of is some(closed) and build < closed { closed } else { none }
+
   @tallies.get_or_insert(build, Tally {}).incidents += 1
   @bad_build = max(@bad_build, build)
   if @closed_as_of is some(closed) and build >= closed { @closed_as_of = none }
@@ -117,7 +121,11 @@ pub fn History.add_cut_short_crossing(edit self, build: Build) {
   @tallies.get_or_insert(build, Tally {}).cut_short += 1
 }
 
-pub fn History.can_close(self, build: Build) -> Bool { build > @bad_build }
+pub fn History.can_close(self, build: Build) -> Bool {
+  claim result == every troubled, tally in @tallies { tally.incidents == 0 or troubled < build }
+
+  build > @bad_build
+}
 
 pub fn History.close(edit self, build: Build) {
   require @can_close(build)

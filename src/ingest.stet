@@ -30,6 +30,18 @@ spec fn keeps_counts(state: State, before: State) -> Bool {
   }
 }
 
+// No spot has been closed, and one has been reopened only if it has an incident in the build that
+// it was closed as of, or a newer one.
+spec fn keeps_closures(state: State, before: State) -> Bool {
+  every id: SpotId {
+    if state.spots.histories.row(id) is some(history) {
+      was = before.spots.histories.row(id)?.closed_as_of
+      history.closed_as_of == was
+        or (history.closed_as_of is none and was is some(closed) and history.bad_build >= closed)
+    }
+  }
+}
+
 // Returns how many of the run's datagrams have now been taken.
 pub fn apply(edit state: State, header: Header, reports: [Report]) -> Int fails Refusal {
   spec run = run_of(old state, header)
@@ -63,14 +75,14 @@ pub fn apply(edit state: State, header: Header, reports: [Report]) -> Int fails 
   }
 
   claim state.players.differs_only_at(old state.players, header.player)
-  claim keeps_counts(state, old state)
+  claim keeps_counts(state, old state) and keeps_closures(state, old state)
 
   var player = resume(state.players.get(header.player), header)
   if not player.run.take_next(header.number, reports) { return player.run.taken }
 
   for at, report in reports {
     invariant at == 0 or player.latest == reports[at - 1]
-    invariant keeps_counts(state, old state)
+    invariant keeps_counts(state, old state) and keeps_closures(state, old state)
 
     follow(edit state, header.player, edit player, report)
   }
@@ -111,7 +123,7 @@ fn follow(edit state: State, name: PlayerName, edit player: Player, report: Repo
   }
 
   claim player.latest == report
-  claim keeps_counts(state, old state)
+  claim keeps_counts(state, old state) and keeps_closures(state, old state)
 
   was_in_trouble = player.condition.trouble is not none
   if report.event is :spawn { record_spawn(edit state, player) }
@@ -152,11 +164,11 @@ fn record_spawn(edit state: State, player: Player) {
     }
   }
 
-  claim keeps_counts(state, old state)
+  claim keeps_counts(state, old state) and keeps_closures(state, old state)
 
   last = player.latest else return
   for crossing in player.crossings.unfinished {
-    invariant keeps_counts(state, old state)
+    invariant keeps_counts(state, old state) and keeps_closures(state, old state)
 
     if crossing.center.z - last.point.z <= state.radius {
       state.spots.add_cut_short_crossing(crossing.spot, player.run.build)
@@ -172,7 +184,7 @@ fn record_incident(
   report: Report,
   was_in_trouble: Bool,
 ) {
-  claim keeps_counts(state, old state)
+  claim keeps_counts(state, old state) and keeps_closures(state, old state)
 
   build = player.run.build
   state.coverage.add_visit(report.point, build, state.radius)
@@ -195,7 +207,7 @@ fn record_incident(
 
   // The player got through any other spots that it was crossing.
   for crossing in player.crossings.unfinished {
-    invariant keeps_counts(state, old state)
+    invariant keeps_counts(state, old state) and keeps_closures(state, old state)
 
     if crossing.spot != id { state.spots.add_cut_short_crossing(crossing.spot, build) }
   }
@@ -208,10 +220,10 @@ fn add_newer_traffic(edit state: State, id: SpotId, cell: Cell, found_in: Build)
     spot == id and build > found_in and count == (old state).traffic.crossings(cell, build)
   }
 
-  claim keeps_counts(state, old state)
+  claim keeps_counts(state, old state) and keeps_closures(state, old state)
 
   for build in state.traffic.builds_near(cell) {
-    invariant keeps_counts(state, old state)
+    invariant keeps_counts(state, old state) and keeps_closures(state, old state)
 
     count = state.traffic.crossings(cell, build)
     if build > found_in and count > 0 { state.spots.add_earlier_crossings(id, build, count) }
@@ -257,7 +269,7 @@ fn record_crossings(
       }
   }
 
-  claim keeps_counts(state, old state)
+  claim keeps_counts(state, old state) and keeps_closures(state, old state)
 
   for (id, place) in state.spots.entered_by(path, state.radius) {
     invariant every crossing in player.crossings.unfinished {
@@ -269,7 +281,7 @@ fn record_crossings(
 
   player.crossings.note_replays(path, state.spots, state.radius)
   for crossing in player.crossings.finish(path.from, report, state.radius) {
-    invariant keeps_counts(state, old state)
+    invariant keeps_counts(state, old state) and keeps_closures(state, old state)
 
     state.spots.add_clean_crossing(crossing.spot, player.run.build, crossing.is_replay)
     if crossing.is_replay {

@@ -112,6 +112,9 @@ pub fn give_job(
     }
   }
 
+  // Nobody is sent to a closed spot.
+  claim if result is some(job) { state.spots.histories.row(job.spot)?.closed_as_of is none }
+
   state.jobs.end(player, now)
   job = try next_job(state, player, build, policy, now)
   state.jobs.begin(player, job)
