@@ -15,7 +15,7 @@ A server that collects positions and incidents from automated playtesters, clust
 
 There's no sign-in, so listen only on a network that you trust.
 
-Data from before replays were counted still loads, but its crossings aren't replays, so its fixed spots go back to `checking`. An earlier release refuses data that this one has written, so back up first.
+Data from before replays were counted still loads, but its crossings aren't replays, so its fixed spots go back to `checking`. An earlier release can refuse data that this one has written, as it does once a spot has been closed, so back up first.
 
 In bash, be a player that falls through the ground, and then a designer:
 
@@ -61,15 +61,16 @@ Send a position at least every two seconds and every ten radii. Across a longer 
 The class Player in test/night.py is a whole client.
 
 ## What designers ask
-A query is one line. The reply is `OK n` and then n lines, or `ERR` and one of `args`, `missing`, `unsaved`, `busy` or `unknown`. The last two close the connection.
+A query is one line. The reply is `OK n` and then n lines, or `ERR` and one of `args`, `missing`, `build`, `unsaved`, `busy` or `unknown`. The last two close the connection.
 
 | Query | Lists |
 |-|-|
-| `WORST [count]` | The spots that aren't fixed, worst first. The count is 20 by default. |
-| `FIXED [count]` | The spots that are. |
-| `SPOT id` | One spot, an approach that triggered it, and its counts in each build. |
+| `WORST [count]` | The spots that are neither fixed nor closed, worst first. The count is 20 by default. |
+| `FIXED [count]` | The spots that are fixed, closed or not. |
+| `SPOT id` | One spot, an approach that triggered it, and its counts in each build. If it's closed, its line from `CLOSED` comes last. |
 | `UNTESTED x,y,z x,y,z [build]` | The rectangles between two corners where nobody has been, largest first. With a build, only visits in that build or a newer one count. Give one floor's heights to ask about that floor. |
 | `RETESTS build [count]` | The spots that are due in a build, in `WORST`'s order and 20 by default. See [Retesting](#retesting). |
+| `CLOSED` | All the closed spots, by number, as in `closed 1 build=2`. See [Closing a spot](#closing-a-spot). |
 
 In a spot's line, `build` is the newest build with an incident, and `incidents`, `crossings` and `rate` are from that build. `clean_since` counts the clean crossings in newer builds, and `needs` is the fewest more that could show a fix. A spot is `open` until it has any, then `checking`, and then `fixed`.
 
@@ -95,8 +96,31 @@ A spot's **crossings before its first incident** are estimated from a grid, and 
 
 The walk that ended in the incident is taken out of the estimate. If the incident is reported from well past the place, or after a respawn, that can leave it one too high or too low.
 
+## Closing a spot
+A spot that has been walled off can't be crossed, so it's never fixed. A designer can say that it's dealt with.
+
+| Command | |
+|-|-|
+| `CLOSE id build` | Closes the spot as of that build, such as the first with the wall. Closing it again replaces the build. |
+| `REOPEN id` | Reopens it, and does nothing to a spot that isn't closed. |
+
+`WORST`, `RETESTS` and `JOB` leave a closed spot out, whichever build they're asked about. Jobs that were already given carry on. Closing isn't fixing: the spot keeps its status, and its crossings are still counted.
+
+An incident there in that build or a newer one reopens it. A late one from an older build is counted, and leaves it closed.
+
+Both commands reply `OK 0` once they're saved. Otherwise nothing changes, the connection stays open, and the reply is the first of these that applies:
+
+| Reply | Meaning |
+|-|-|
+| `ERR args` | The arguments are bad. |
+| `ERR missing` | There's no such spot. |
+| `ERR build` | `CLOSE` names a build that isn't newer than all the spot's incidents. |
+| `ERR unsaved` | Saving failed. Try again later. |
+
+If no reply comes, the command may have been saved, and `CLOSED` will show whether it was.
+
 ## Retesting
-Roaming seldom comes back the way that a bug struck, so players ask to be sent there. A spot is **due** in a build if it isn't fixed and all its incidents are in older builds. `RETESTS` has a line for each:
+Roaming seldom comes back the way that a bug struck, so players ask to be sent there. A spot is **due** in a build if it's neither fixed nor closed, and all its incidents are in older builds. `RETESTS` has a line for each:
 
     retest 1 ready wanted=17 booked=10 replays=3 misses=0
 
@@ -148,29 +172,30 @@ That prints:
 In test/night.py, job_events turns a reply into a whole job's reports.
 
 ## Limits
-The reports can't settle the first five of these, and there's no command for the last three.
+The reports can't settle the first five of these, and there's no command for the last.
 
-| Case | What happens | What a player can do |
+| Case | What happens | What to do |
 |-|-|-|
 | A very high jump | Until the player has been seen to jump, an incident or a restart over two radii above or below its trouble is taken for another floor, so it can count twice. | Report incidents, and begin runs, on the ground. |
 | A first incident in mid-air | Ground that's over a radius below is another floor. The player can count again there, and no walk on it can fix the spot in the air. | Land first, or report the point on the ground. |
-| A second mishap within five seconds | It's part of the first for as long as it's repeated at gaps of under five seconds, so its own spot can be called fixed. | Wait five quiet seconds before reporting it, or send `spawn` there first. |
+| A second mishap within five seconds | It's part of the first for as long as it's repeated at gaps of under five seconds, so its own spot can be called fixed, or stay closed. | Wait five quiet seconds before reporting it, or send `spawn` there first. |
 | A slow sink | Under five meters a second isn't falling, so each `fell` after five quiet seconds and two radii is a new incident. | Repeat `fell` at gaps of under five seconds, or respawn. |
 | A ledge over two radii up | A player that's quiet there, and over two radii from all of its incidents, has got away, as it would by a lift or a ladder. So one that's trapped between a floor and a single ledge 5 m up counts at each climb, with the default radius. | Stay on one floor, or respawn elsewhere. |
 | A spot that begins between two floors | If it's within a radius of both, as on stairs or in mid-jump, walks on both cross it until an incident on one joins it. The wrong floor alone can have it called fixed. | Report the height of the floor that the incident belongs to. |
 | A fall that's reported late, or after the respawn | The way down counts as travel, and marks a cave below as tested. After the respawn, the approach shows where the player was respawned, and replays have to come from that direction. | Send `fell` before the positions on the way down, and before `spawn`. |
-| A spot that nobody can enter | One that's walled off, or at a spawn point that players only leave, stays in `WORST`. | Walk back through a spawn point from outside. Nothing helps behind a wall. |
-| An approach that can no longer be walked | If a mend closes that way in, misses block the spot in each build. It stays in `WORST` until it has its replays, however often it's crossed from other sides. | Spawn just outside the spot, on the final leg's line, if there's room. |
-| A wrong build number | It can't be taken back. Clean crossings that name build 420 for 42 keep a spot fixed despite incidents in 42, and their squares stay tested. Three such numbers in one place push out the real builds' earlier crossings. | Read the number from the build itself. |
+| A spot that nobody can enter | One that's walled off, or at a spawn point that players only leave, is never fixed, and stays in `WORST` until it's closed. | Walk back through a spawn point from outside. `CLOSE` one that's behind a wall. |
+| An approach that can no longer be walked | If a mend closes that way in, misses block the spot in each build. It stays in `WORST` until it has its replays or is closed, however often it's crossed from other sides. | Spawn just outside the spot, on the final leg's line, if there's room. Otherwise `CLOSE` it. |
+| A spot that's closed by mistake | Nothing checks the mend, or that the build exists. One that's closed as of 420 for 42 stays hidden despite incidents in 42. | Look over `CLOSED`, and `CLOSE` it again or `REOPEN` it. |
+| A wrong build number | It can't be taken back. Clean crossings that name build 420 for 42 keep a spot fixed despite incidents in 42, and their squares stay tested. After an incident that names 420, its spot can be closed only as of 421 or later. Three such numbers in one place push out the real builds' earlier crossings. | Read the number from the build itself. |
 
-**A failed sync** gets `ERR unsaved`, and the store takes the change back out of its journal. If the disk refuses that too, and the server then dies, the change can still turn up after a restart. A job that does so lapses like any other.
+**A failed sync** gets `ERR unsaved`, and the store takes the change back out of its journal. If the disk refuses that too, and the server then dies, the change can still turn up after a restart. A job that does so lapses like any other, and `CLOSED` shows whether a `CLOSE` or `REOPEN` did.
 
 ## What's proved
 The rules are numbered as in NOTES.md. The proofs are about calls that return, and take the store's word for what its tables do. That nothing panics is only tested.
 
 **1. Fixes**
 - Given a spot's counts, it's called fixed exactly under the rule above, with both rates and the replays, and so never without enough clean crossings and replays in builds that are newer than all its incidents. `clean_since` is the sum over just those builds, and a spot is open exactly when they have no clean crossing.
-- The ranking for `FIXED` has just the fixed spots, and that for `WORST` all the others. Each is there once, in order of incidents / (crossings + 10), as a 64-bit float, and then of number. An answer's lines name the first `count` of them. The number that's worked out for `needs` is the fewest more replays that would meet the rule. Putting it in the line, and the rest of a line, are only tested.
+- The ranking for `FIXED` has just the fixed spots, and that for `WORST` all the others that aren't closed. Each is there once, in order of incidents / (crossings + 10), as a 64-bit float, and then of number. An answer's lines name the first `count` of them. The number that's worked out for `needs` is the fewest more replays that would meet the rule. Putting it in the line, and the rest of a line, are only tested.
 
 **2. Clean crossings**
 - A path is unknown exactly after over two seconds or ten radii, or at over 360 km/h.
@@ -215,9 +240,16 @@ The rules are numbered as in NOTES.md. The proofs are about calls that return, a
 - Asking changes nothing but jobs and misses, and so no spot's counts or status.
 - That players who ask at once are served in turn, that a job is given when there is one, which spot it's for, taking walks off it, its deadline, misses, saving, and the lines of `JOB` and `RETESTS` are only tested.
 
-The rest is only tested, including approaches, both protocols, and which crossings go into the rate that a fix depends on. Clustering, clean crossings and replays are compared with the plain model in src/model.tests, on random runs, and jobs with one in src/retests.tests.
+**11 and 12. Closed spots**
+- No spot is ever closed while it has an incident in the build that it was closed as of, or in a newer one.
+- A datagram never closes a spot or changes the build that it's closed as of, and reopens it only if it then has such an incident.
+- A closed spot isn't in the ranking for `WORST`, isn't due in any build, and is given in no new job.
+- Once it has been read, `CLOSE` is carried out exactly when the spot exists and the build is newer than all its incidents, and `REOPEN` exactly when the spot exists. They close it as of that build or reopen it, and change no other spot's history, no count and no job. One that's refused changes nothing.
+- Reading them, their replies, surviving a crash, and the lines of `CLOSED` and `SPOT` are only tested.
 
-test/night.py plays 300 players through the built server, and then has them all ask for jobs at once. slow/full-nights.sh does so for eight hours a night. With a position each second in a world 8 km square, a night took two to two and a half minutes, with the players on the same four cores, and the server held about 140 MB after two. Each `JOB` ranks every spot, and datagrams wait for it. With 120,000 spots of ten builds each, that took 30 to 75 ms.
+The rest is only tested, including approaches, both protocols, and which crossings go into the rate that a fix depends on. Clustering, clean crossings and replays are compared with the plain model in src/model.tests, on random runs, and jobs and closing with one in src/retests.tests.
+
+test/night.py plays 300 players through the built server, has them all ask for jobs at once, and then closes 120,000 spots. slow/full-nights.sh does so for eight hours a night. With a position each second in a world 8 km square, a night took two to two and a half minutes, with the players on the same four cores, and the server held about 140 MB after two. Each `JOB` ranks every spot, and datagrams wait for it. With 120,000 spots of ten builds each, that took 30 to 75 ms. `CLOSED` lists 120,000 spots in about 10 ms.
 
 ## How it's built
 - **main** starts **intake** (UDP) and **talk** (TCP). **datagram** and **queries** are their formats.
