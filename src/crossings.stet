@@ -47,6 +47,11 @@ pub fn Crossings.enter(edit self, spot: SpotId, center: Point, time: GameTime) {
 
 // A stride is judged as it's made, since the spot may have another approach by the crossing's end.
 pub fn Crossings.note_replays(edit self, path: Stride, spots: Spots, radius: Radius) {
+  claim @unfinished.size == (old @unfinished).size and every at, was in old @unfinished {
+    spec is_replay = was.is_replay or spots.has_approach_along(was.spot, path, radius)
+    @unfinished[at] == Crossing { ..was, is_replay }
+  }
+
   for edit crossing in @unfinished {
     crossing.is_replay = crossing.is_replay or spots.is_replayed_by(crossing.spot, path, radius)
   }

@@ -257,7 +257,8 @@ fn record_crossings(
     any crossing in old player.crossings.unfinished {
       crossing.spot == id
         and is_replay
-          == (crossing.is_replay or (old state).spots.is_replayed_by(id, path, old state.radius))
+          == (crossing.is_replay
+            or (old state).spots.has_approach_along(id, path, old state.radius))
     }
   }
 

@@ -160,7 +160,14 @@ fn reaches(stride: Stride, place: Place) -> Bool {
   stride.at_height(height) is some(point) and place.covers(point)
 }
 
+// Claims use this in place of is_replayed_by, whose panic a proof would have to rule out.
+pub spec fn Spots.has_approach_along(self, id: SpotId, path: Stride, radius: Radius) -> Bool {
+  @symptoms.row(id) is some(symptoms) and replay.repeats(path, symptoms.approach, radius)
+}
+
 pub fn Spots.is_replayed_by(self, id: SpotId, path: Stride, radius: Radius) -> Bool {
+  claim result == @has_approach_along(id, path, radius)
+
   @symptoms.read(id, symptoms => replay.repeats(path, symptoms.approach, radius))
     else panic("every spot has symptoms")
 }
