@@ -191,63 +191,70 @@ The reports can't settle the first five of these, and there's no command for the
 **A failed sync** gets `ERR unsaved`, and the store takes the change back out of its journal. If the disk refuses that too, and the server then dies, the change can still turn up after a restart. A job that does so lapses like any other, and `CLOSED` shows whether a `CLOSE` or `REOPEN` did.
 
 ## What's proved
-The rules are numbered as in NOTES.md. The proofs are about calls that return, and take the store's word for what its tables do. That nothing panics is only tested.
+The rules are numbered as in NOTES.md. The proofs trust the store. They also rest on these, which are only tested:
+
+- Nothing panics.
+- Datagrams and commands are read correctly, and replies say what was worked out.
+- A change is on disk before its reply is sent, and survives a crash or a power failure.
+- A player's trouble, and the crossings that it has under way, are remembered from one datagram to the next. Rules 2 and 3 depend on that.
 
 **1. Fixes**
-- Given a spot's counts, it's called fixed exactly under the rule above, with both rates and the replays, and so never without enough clean crossings and replays in builds that are newer than all its incidents. `clean_since` is the sum over just those builds, and a spot is open exactly when they have no clean crossing.
-- The ranking for `FIXED` has just the fixed spots, and that for `WORST` all the others that aren't closed. Each is there once, in order of incidents / (crossings + 10), as a 64-bit float, and then of number. An answer's lines name the first `count` of them. The number that's worked out for `needs` is the fewest more replays that would meet the rule. Putting it in the line, and the rest of a line, are only tested.
+- Given a spot's counts, it's called fixed exactly as [What designers ask](#what-designers-ask) says, with both rates and the replays. So it's never fixed without enough clean crossings and replays in builds that are newer than all its incidents. `clean_since` is the sum over just those builds, and a spot is open exactly when they have no clean crossing.
+- `FIXED` ranks just the fixed spots, and `WORST` all the others that aren't closed. Each is there once, in order of incidents / (crossings + 10), as a 64-bit float, and then of number. The answer names the first `count` of them.
+- `needs` is the fewest more replays that would meet the rule.
+- Which crossings go into a spot's counts, and so its rates, is only tested, apart from what rule 2 says.
 
 **2. Clean crossings**
 - A path is unknown exactly after over two seconds or ten radii, or at over 360 km/h.
 - No clean crossing is counted at such a gap, an incident, a spawn or the start of a run, or on a stride that begins or ends in trouble. Those under way then are never counted as clean.
-- One is counted only if it was under way, and the player is over two radii off and was last noted nearer at least five seconds before. It adds one to that spot's count in the player's build, and to no other.
+- A crossing is counted as clean only once the player is over two radii away, and at least five seconds after it was last noted nearer. It adds one to that spot's count in the player's build, and to no other.
 - A crossing that a spawn cuts short is counted only if the player was at most a radius below the spot's center.
-- A replay is only ever counted along with a clean crossing, one for one.
+- A replay is only ever counted along with a clean crossing, which adds at most one.
 - That every clean crossing is found and counted, which of them are replays, and that a fall which is reported late isn't one, are only tested.
 
 **3. One incident**
 - A player in trouble adds no incident while it stays within two radii of where that began, however long it jumps about, if it's always back within a radius of that height in under five seconds and isn't spawned beyond that. An hour of jumps of over two radii, or with restarts in mid-jump, is only tested.
 - Nor does it add one while it falls, or travels on and reports trouble at gaps of under five seconds, unless it's spawned on another floor or over two radii away. That holds through a restart only if the player had already been seen in trouble over two radii away.
-- On up to four floors, none is counted within two radii, and one in height, of an earlier one, until the player is over two radii from all of them, and there has a new incident or its trouble ends. That holds through the player's restarts in the same build. The server's restarts, and which floor a fifth pushes out, are only tested.
-- Its trouble ends once it's over two radii to the side of all its incidents, and has gone five seconds without an incident, falling, a spawn or a restart. A spawn over two radii from all of them ends it at once. So a player that walks off from its first incident without falling never loses one that's five seconds later and that far to the side.
+- A trapped player counts once on each of up to four floors: nothing is counted within two radii, and one radius in height, of an incident that it has had. That holds through its restarts in the same build. It lasts until the player is over two radii from all of those incidents, and has a new one there or its trouble ends. Which floor a fifth pushes out is only tested.
+- Its trouble ends once it's over two radii to the side of all its incidents, and has gone five seconds without an incident, falling, a spawn or a restart. A spawn over two radii from all of them ends it at once. So a player that walks off from its first incident without falling never loses one that's five seconds later and that far to the side. Coming down from an ordinary jump can count as falling, so that doesn't cover a player that keeps jumping as it goes.
 - A player that was fine always has its incident recognized. So does one that was spawned on the next floor and has stayed there, or has been reporting from there and quiet for five seconds without falling, unless it has already been counted there.
 - Each incident that's recognized adds one to one spot's count, in the player's build.
 
 **4. Floors**
-- An incident goes to a spot whose center is within the radius of it, and a spot's incidents are within the radius of each other in height. That the spot covers it is checked each time one is admitted.
+- An incident goes to a spot whose center is within the radius of it, and a spot's incidents are within the radius of each other in height. That's also checked each time that an incident joins a spot.
 - A crossing begins only on a stride from outside the spot, and never on one that stays over a radius above or below any of the spot's incidents so far.
 - Finding the nearest spot, and just which paths on its floor enter it, are only tested.
 
 **5. Counting once**
 - A datagram that's repeated, early or refused changes nothing. Once one has been acknowledged, a copy changes nothing, whatever has arrived in between.
-- One that has been read is refused just when its run is `stale`, its `build` is wrong, or it's the next and its `time` goes back. Otherwise the next one is taken, each of its reports is followed once and in order, and the number to acknowledge is the one that's saved.
-- Reading it, sending the reply only after the save, and keeping it through crashes and power failures are only tested.
+- Unless it's `malformed` or `unsaved`, a datagram is refused just when its run is `stale`, its `build` is wrong, or it's the next and its `time` goes back. Otherwise the next one is taken, each of its reports is handled once and in order, and the number to acknowledge is the one that's saved.
 
 **6. History**
 - No change to the store moves or removes a spot, lowers any of its counts in any build, sets a player's run back, or alters the radius once reports have arrived. These are also checked on every change as the server runs.
 
 **7. Untested areas**
 - A visit is recorded in just one square, whose heights and newest build grow just enough to include it. No change forgets one, which is also checked as the server runs.
-- Which points a path visits, and turning the other squares into areas, are only tested.
+- Which points a path visits, which square and floor a point is in, and turning the other squares into areas, are only tested.
 
 **8. Earlier crossings**
-- The grid's cells near a point include that of any incident within half a radius of it, and not that of one over a radius above or below it, or over three radii away.
+- Wherever the grid's lines fall, a point of a walk is taken to be near any incident within half a radius of it. It's never taken to be near one that's over a radius above or below it, or over three radii away.
 - Finding the points along a path, counting each walk once, and giving a new spot the walks of just its own build and newer ones, are only tested.
 
 **9 and 10. Jobs**
 - Given a spot's counts, it has a `wanted` exactly when it's due, and that's the fewest more replays in that build that would meet the rule for a fix. Its `booked` is the walks left in all of that build's jobs for it that haven't lapsed.
-- If asking for a job raises any spot's `booked`, in any build, that stays within its `wanted`. A job that's given is for a spot that's due, and has `wanted` less `booked` walks, up to ten.
+- If asking for a job raises any spot's `booked`, in any build, that stays within its `wanted`. The job that's chosen is for a spot that's due, and has `wanted` less `booked` walks, up to ten.
 - Asking changes nothing but jobs and misses, and so no spot's counts or status.
-- That players who ask at once are served in turn, that a job is given when there is one, which spot it's for, taking walks off it, its deadline, misses, saving, and the lines of `JOB` and `RETESTS` are only tested.
+- It's only tested that a job which is handed out is booked, and that players who ask at once are served in turn. So it isn't proved that two players never get the same walks.
+- That a job is given when there is one, which spot it's for, taking walks off it, its deadline, misses, and which spots `RETESTS` lists are also only tested.
 
 **11 and 12. Closed spots**
-- No spot is ever closed while it has an incident in the build that it was closed as of, or in a newer one.
+- No spot is ever closed while it has an incident in the build that it was closed as of, or in a newer one. That means one that was counted, so a report that's taken for part of the player's earlier trouble reopens nothing.
 - A datagram never closes a spot or changes the build that it's closed as of, and reopens it only if it then has such an incident.
 - A closed spot isn't in the ranking for `WORST`, isn't due in any build, and is given in no new job.
-- Once it has been read, `CLOSE` is carried out exactly when the spot exists and the build is newer than all its incidents, and `REOPEN` exactly when the spot exists. They close it as of that build or reopen it, and change no other spot's history, no count and no job. One that's refused changes nothing.
-- Reading them, their replies, surviving a crash, and the lines of `CLOSED` and `SPOT` are only tested.
+- Unless its arguments are bad or saving fails, `CLOSE` is carried out exactly when the spot exists and the build is newer than all its incidents, and `REOPEN` exactly when the spot exists. They close it as of that build or reopen it, and change no other spot's history, no count and no job. One that gets `ERR missing` or `ERR build` changes nothing.
+- Rule 12, that they survive a crash, and which spots `CLOSED` lists are only tested.
 
-The rest is only tested, including approaches, both protocols, and which crossings go into the rate that a fix depends on. Clustering, clean crossings and replays are compared with the plain model in src/model.tests, on random runs, and jobs and closing with one in src/retests.tests.
+The rest is only tested, including approaches. Clustering, clean crossings and replays are compared with the plain model in src/model.tests, on random runs, and jobs and closing with one in src/retests.tests.
 
 test/night.py plays 300 players through the built server, has them all ask for jobs at once, and then closes 120,000 spots. slow/full-nights.sh does so for eight hours a night. With a position each second in a world 8 km square, a night took two to two and a half minutes, with the players on the same four cores, and the server held about 140 MB after two. Each `JOB` ranks every spot, and datagrams wait for it. With 120,000 spots of ten builds each, that took 30 to 75 ms. `CLOSED` lists 120,000 spots in about 10 ms.
 
