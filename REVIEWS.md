@@ -55,3 +55,51 @@ These are already in README.md's limits, and happen as it says:
 - A kill while forty designers were closing spots, a journal that couldn't grow, a second server on the same data, data behind a link, and each data file cut short. Nothing that was acknowledged was lost, and a damaged journal was refused.
 
 I didn't try a failed sync or a power cut.
+
+## 2027-01-08, a second review, at 3432e53
+The code is the same as for the review above, so its three bugs are still open. I looked where it didn't, and found three more. The options, a *walk*, a *walk back* and a *fall* are as above.
+
+### Bugs
+**4. A crossing is lost if its stride ends in an incident at another spot, and a rare fall is called fixed too soon.**
+- Input, in build 1: a fall, and 99 new players that each pass through its center and fall 4.5 m further on. Then 20 walks in build 2.
+
+      0 spawn -800 100 0
+      1000 at -350 100 0
+      3000 fell 550 100 0
+
+- Right: the spot at 100,100,0 is `checking`, with `crossings=100 rate=1.00%` and `needs=280`. That stride is no gap, and a spot's crossings include "those that were cut short … by an incident at another spot" (README.md). The program says just that if each player also sends `3000 at 550 100 0` before its `fell`.
+- Seen: `WORST` is empty, and `FIXED` lists the spot with `crossings=1 rate=100.00% clean_since=20 needs=0`.
+- It's the same if the 99 come before the fall, though earlier crossings "include every walk … that passed within half a radius of the incident".
+
+**5. A fall just after a step up loses a gentle descent before it, however long, so that walks the way it struck aren't replays.**
+- Input, in build 1: a player goes down a road at under 1%, turns a corner, steps 60 cm up, and falls there. For i from 0 to 10, it reports -1250, 4600 − 450·i, 48 − 4·i at time 1000·i, first as `spawn` and then as `at`. Then it sends:
+
+      11000 at -800 100 4
+      12000 at -350 100 0
+      13000 fell 100 100 60
+
+- Right: the approach has all 14 steps, and its final leg heads toward larger x. The approach to a fall leaves out only "the way down, and any walk on a lower floor after it" (NOTES.md), and all of this came before the fall. Twenty players in build 2 that go the same way, and on to 3250,100,60, fix the spot. The program does all that if the last report is `stuck`, or if the fall and the way on are at z=0.
+- Seen: `SPOT 1` and `JOB` have only `step -13000ms -1250,4600,48` and `step 0ms 100,100,60`, a line of 47 m that nobody walked. Those twenty players leave the spot `checking`, with `replays=0`. Five more that cross it at right angles, along x=100 and z=60 from y=1000 to -3050, then have it `fixed`.
+
+**6. Players that are stuck in a new spot at the same time are counted as crossing it twice, which halves its rate.**
+- Input, in build 1: each of 300 players sends the first three reports of a walk, and `3000 at 100 100 0`. Once all have, each sends `4000 stuck 100 100 0`. At y=5100 there are then 60 falls and 40 walks.
+- Right: 300 walks ended in 300 incidents, so spot 1 has `crossings=300 rate=100.00%`, and is first in `WORST`. The program says that if each player sends its `stuck` before the next sets out. Players that leave one spawn together, and take a while to notice that they're stuck, would give the first order.
+- Seen: spot 1 has `incidents=300 crossings=599 rate=50.08%`, and `WORST` lists it below the spot with 60%. README.md allows the estimate to be off by the grid's lines, or by one for the walk that ended in the incident, and neither explains this.
+
+### For the owner to decide
+I saw each of these, and each follows the written rules.
+- **A player that lies in a hole for an hour can count 361 times.** After a fall it lands 5 m down, sends `at` from there each second, and repeats `fell` at 100,100,0 every ten seconds. Each repeat is a new incident. README.md asks for gaps of under five seconds, but warns only of "a new incident every two radii", and this player never moves.
+- **Only one way in is ever retested.** After 50 falls, one player is `stuck` at the same point from the other side, with one more step behind it. Its approach replaces theirs, and twenty walks back fix the spot. Nobody has gone the way of the 50.
+- **A replay needn't reach the bug.** After a fall, twenty players walk to 0,100,0, a meter short of it, and turn back. The spot is fixed.
+- **A rare fall at a spawn point gets a rate of 100%.** Of 1,000 players that spawn at 100,100,0, the first and every hundredth after it fall, and the rest walk off. The spot has `incidents=10 crossings=10`, and twenty walks through it fix it, with no spawn there.
+- **A job that's carried out exactly can be a miss.** Two players get jobs for a fall. A late fall in build 1, with a longer approach from the other side, then arrives. Their twenty walks make no replay, and asking again gives `misses=2`. Three would block the spot.
+- **A server whose memory is full can't be asked for its worst spots.** With `STET_MEMORY=64M` and 55,740 spots, `WORST 1` and `JOB` have their connections reset with no reply, even after a restart. `SPOT` and `CLOSE` still work. A small datagram gets `ERR … unsaved`, but one of 400 reports got no reply. That's the server library's limit, and the log says so, but README.md's limits don't.
+
+### What else I tried, and found no bug in
+- Data from the built programs at eaec1c4, 1dc99f8, 6e66980 and 9a81882, loaded directly and through each in turn, after a kill and after a shutdown. Spots, areas, a crossing under way and players' trouble all carried over.
+- 360 `UNTESTED` queries against a separate model, with slanting paths on three floors, in three builds, at radii from 10 to 10,000 and near the world's edges. Then 360,000 random reports, with the largest times and builds, and nothing panicked.
+- A year of nightly builds over 3,000 spots. Queries took 60 ms or less, 300 `JOB`s at once took 8 s, and a restart took 0.4 s.
+- Three shutdowns while 100 players sent 60,000 incidents. Each counted once. A designer that never reads held up nobody, and a last command with no line ending wasn't carried out.
+- A flipped bit in each data file, which was refused or harmless. A data folder that was deleted in use got `unsaved` at once. One that was moved or replaced got it within three seconds, and a datagram and a `CLOSE` sent before then were still acknowledged.
+
+I didn't try a failed sync or a power cut either.
