@@ -621,3 +621,60 @@ test "a spot that's closed just as a player falls there in that build ends up op
     expect ask("WORST") == only_spot_1.replace("build=1", "build=2")
   })
 }
+
+// Sends these reports as a new player's run.
+fn send_run(player: Str, build: Int, reports: [Text]) {
+  for at, lines in reports.chunks(1_000).list() {
+    datagram = "REPORT {player} {build} 1 {at + 1}\n{lines.join("\n")}"
+    expect send(player, datagram) == "ACK 1 {at + 1}"
+  }
+}
+
+// Returns the incidents of each spot in WORST.
+fn worst_counts() -> List<Text> {
+  ask("WORST").words().filter_map(word => word.strip_prefix("incidents=")).map(count => copy count)
+}
+
+// A player is stuck, runs for ten minutes with a hop every four seconds, and falls.
+fn hopping_run(drop_per_stride: Int) -> List<Text> {
+  var reports: List<Text> = ["0 stuck 0 0 0"]
+  for i in 1..=2_400 {
+    hop = if i % 16 == 8 { 150 } else { 0 }
+    reports.push("{250 * i} at {100 * i} 0 {hop - drop_per_stride * i}")
+  }
+
+  reports + ["600250 fell 240100 0 {-2_400 * drop_per_stride}"]
+}
+
+test "a player that hops away from an incident tests its route, and reopens a spot at the end" {
+  scenarios.run(main, settings: addresses, () => {
+    send_run("finder", build: 1, ["0 fell 240100 0 0"])
+    expect ask("CLOSE 1 2") == "OK 0"
+    send_run("ann", build: 2, hopping_run(drop_per_stride: 0))
+    expect worst_counts() == ["1", "1"]
+    expect ask("CLOSED") == "OK 0"
+    expect ask("UNTESTED 0,0,0 240000,100,0 2") == "OK 0"
+  })
+}
+
+test "a player that hops away downhill has its next incident counted" {
+  scenarios.run(main, settings: addresses, () => {
+    send_run("ann", build: 1, hopping_run(drop_per_stride: 5))
+    expect worst_counts() == ["1", "1"]
+  })
+}
+
+const way_in: List<Text> = ["0 spawn -800 100 0", "1000 at -350 100 0"]
+
+test "a player that falls on under the ground for a minute is one incident" {
+  scenarios.run(main, settings: addresses, () => {
+    var reports = way_in + ["2000 fell 100 100 0"]
+    for i in 1..=60 {
+      event = if i % 10 == 0 { "fell" } else { "at" }
+      reports.push("{2_000 + 1_000 * i} {event} 100 100 {-2_000 * i}")
+    }
+
+    send_run("ann", build: 1, reports)
+    expect worst_counts() == ["1"]
+  })
+}
