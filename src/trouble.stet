@@ -401,6 +401,38 @@ pub fn next_incident_is_counted(
   is_falling(previous, next) or condition.observe(previous, next, radius)
 }
 
+// **Jumping away.** Only a proof calls this. Nor does a player that jumps as it goes, however often
+// it reports, if it stays within 3 m of ground that drops by four meters a second at most. Each
+// report comes with the player's height above that ground, on which it had its first incident.
+pub fn jumps_lose_no_incident(first: Report, way: [(Report, Int)], radius: Radius) -> Bool {
+  require first.event is :incident(_)
+  claim result
+
+  var condition = Condition {}, previous = first, ground: Int = first.point.z
+  _ = condition.observe(none, first, radius)
+  for (report, height) in way {
+    invariant if condition.trouble is some(trouble) {
+      trouble.origin == first.point
+        and trouble.last_sign == first.time
+        and trouble.other_floors.is_empty()
+    }
+
+    if report.event is :spawn or report.time < previous.time or not (0 <= height <= 300) { break }
+    if 5 * (ground - (report.point.z - height)) > 2 * (report.time - previous.time) { break }
+
+    is_new = condition.observe(previous, report, radius)
+    if report.event is :incident(_) {
+      is_to_the_side = is_away(Point { ..report.point, z: first.point.z }, first.point, radius)
+      return is_new or not is_to_the_side or report.time - first.time < 5_000
+    }
+
+    previous = report
+    ground = report.point.z - height
+  }
+
+  true
+}
+
 // **Trapped.** Only a proof calls this. On up to four floors, no incident is counted within two
 // radii, and one in height, of an earlier one, whatever the player reports and whenever it
 // restarts. That lasts until it's fine, or has a new incident, over two radii from all of them.
