@@ -6,7 +6,7 @@ None.
 ## Rules that must always hold
 1. A spot is called fixed only after enough clean crossings in a build that's newer than every build in which it had an incident. The newer builds together must have enough for both rates, its newest bad build's and the pooled one, to have given three incidents, and `--min-replays` of them must be replays of its approach.
 2. A crossing isn't clean unless we saw all of it, and the player had no trouble during it or just after.
-3. One player stuck in one place for an hour counts as one incident, however it jumps about. A trapped player counts once on each floor, however often it climbs between them, for up to four floors. Once it has got away, its next incident is a new one.
+3. One player stuck in one place for an hour counts as one incident, however it jumps about. A trapped player counts once on each floor, however often it climbs between them, for up to four floors. Once it has got away, its next incident is a new one, and ordinary jumps don't keep it from getting away.
 4. Floors that are further apart than the clustering radius share no incidents. Nor do they share crossings, except at a spot that begins between them, within a radius of both. Walks on both cross that spot until an incident on one of them joins it, and it keeps those crossings.
 5. A report that was acknowledged counts exactly once, even if datagrams are lost, repeated or reordered, or the server crashes.
 6. A spot keeps its number and its history from one build to the next. None of its counts ever goes down.

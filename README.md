@@ -78,7 +78,7 @@ An **incident** puts a player in trouble until it's over two radii from there, a
 
 A **trapped player** counts once on each floor. An incident on the next floor doesn't end its trouble, and it then has to get away from both. Until it does, an incident within two radii, and one radius in height, of one that was counted is that one again, even if the player or the server has restarted. Only its last four floors are remembered.
 
-**Falling** is losing height at five meters a second or more, from one report to the next. It keeps an incident going, but never begins one. A player that goes downhill more slowly gets away like any other.
+**Falling** is losing height at five meters a second or more, from one report to the next, by more than a jump would. That's once the player has kept it up for over three seconds, or has got over 3 m ahead of that speed. A `fell` counts as those 3 m. Falling keeps an incident going, but never begins one. A player that goes downhill more slowly, or makes ordinary jumps, gets away like any other.
 
 A **clean crossing** is a path that enters a spot from outside, after which the player stays over two radii from its center for five seconds, all with no incident, spawn or gap.
 
@@ -172,7 +172,7 @@ That prints:
 In test/night.py, job_events turns a reply into a whole job's reports.
 
 ## Limits
-The reports can't settle the first five of these, and there's no command for the last.
+The reports can't settle the first six of these, and there's no command for the last.
 
 | Case | What happens | What to do |
 |-|-|-|
@@ -180,6 +180,7 @@ The reports can't settle the first five of these, and there's no command for the
 | A first incident in mid-air | Ground that's over a radius below is another floor. The player can count again there, and no walk on it can fix the spot in the air. | Land first, or report the point on the ground. |
 | A second mishap within five seconds | It's part of the first for as long as it's repeated at gaps of under five seconds, so its own spot can be called fixed, or stay closed. | Wait five quiet seconds before reporting it, or send `spawn` there first. |
 | A slow sink | Under five meters a second isn't falling, so each `fell` after five quiet seconds and two radii is a new incident. | Repeat `fell` at gaps of under five seconds, or respawn. |
+| A long jump down, or a short fall | A drop of over about 8 m is falling, even if it's a jump. A shorter one isn't, unless it follows a `fell`. On ground that itself drops by over four meters a second, a smaller jump can be falling. | Send `fell` when the player falls, and go five seconds without such a jump after an incident. |
 | A ledge over two radii up | A player that's quiet there, and over two radii from all of its incidents, has got away, as it would by a lift or a ladder. So one that's trapped between a floor and a single ledge 5 m up counts at each climb, with the default radius. | Stay on one floor, or respawn elsewhere. |
 | A spot that begins between two floors | If it's within a radius of both, as on stairs or in mid-jump, walks on both cross it until an incident on one joins it. The wrong floor alone can have it called fixed. | Report the height of the floor that the incident belongs to. |
 | A fall that's reported late, or after the respawn | The way down counts as travel, and marks a cave below as tested. After the respawn, the approach shows where the player was respawned, and replays have to come from that direction. | Send `fell` before the positions on the way down, and before `spawn`. |

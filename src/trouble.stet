@@ -1,13 +1,12 @@
 // Tells a new incident from more news of the same one. A player is in trouble from an incident
 // until it has got away, and meanwhile it adds at most one incident on each other floor.
 import ./datagram { GameTime, Report }
+import ./descent { Descent, is_fast_drop }
 import ./space { Point, Radius }
 import ./stride
 
 // How long a player has to go without trouble, in milliseconds, before we believe that it's fine.
 pub const settle_time = 5_000
-
-const falling_speed = 500  // centimeters a second
 
 const floors_kept = 4
 
@@ -39,7 +38,7 @@ spec fn Trouble.seen_from(self, report: Report, radius: Radius) -> Trouble {
   Trouble { ..self, origin: @other_floors[at], stay: none, has_jumped: true }
 }
 
-pub data Condition { trouble: Trouble? = none }
+pub data Condition { trouble: Trouble? = none, descent: Descent = Descent {} }
 
 // This is further than the radius, so that jitter at the edge of a spot doesn't leave and return.
 pub fn is_away(point: Point, from: Point, radius: Radius) -> Bool {
@@ -58,6 +57,19 @@ spec fn is_off_to_the_side(point: Point, from: Point, radius: Radius) -> Bool {
 
 // Returns whether the report is a new incident. `previous` is none after a spawn or a restart.
 pub fn Condition.observe(edit self, previous: Report?, report: Report, radius: Radius) -> Bool {
+  is_falling = @descent.follow(previous, report)
+  @follow_trouble(previous, report, is_falling, radius)
+}
+
+fn Condition.follow_trouble(
+  edit self,
+  previous: Report?,
+  report: Report,
+  is_falling: Bool,
+  radius: Radius,
+) -> Bool {
+  require previous is not none or not is_falling
+
   spec is_incident = report.event is :incident(_)
 
   // A player who was fine has its incident counted, and only an incident is ever counted.
@@ -94,7 +106,7 @@ pub fn Condition.observe(edit self, previous: Report?, report: Report, radius: R
       report.time - before.last_sign < 5_000
     }
 
-    spec is_quiet = not is_recent and not is_falling(previous, report)
+    spec is_quiet = not is_recent and not is_falling
     spec is_near = space.squared_distance(report.point, before.origin) <= 4 * radius * radius
     spec is_far_from_all = every floor in was.other_floors + [was.origin] {
       space.squared_distance(report.point, floor) > 4 * radius * radius
@@ -164,7 +176,7 @@ pub fn Condition.observe(edit self, previous: Report?, report: Report, radius: R
   // whether the player has been carried off.
   claim if old @trouble is some(was) and @trouble is some(after) {
     spec before = was.seen_from(report, radius)
-    spec is_sign = is_incident or previous is none or is_falling(previous, report)
+    spec is_sign = is_incident or previous is none or is_falling
     spec is_far = space.squared_distance(report.point, before.origin) > 4 * radius * radius
     spec shows_where = is_sign and (is_far or report.event is not :incident(:fell))
 
@@ -196,15 +208,16 @@ pub fn Condition.observe(edit self, previous: Report?, report: Report, radius: R
   if edit @trouble is some(trouble) {
     trouble.follow_floor(report, radius)
     trouble.follow_height(previous, report, radius)
-    has_left = has_left_origin(trouble, previous, report, radius)
-    if has_left and has_got_away(trouble, previous, report, radius) {
+    is_quiet = has_gone_quiet(trouble, previous, report, is_falling)
+    has_left = has_left_origin(trouble, previous, report, is_quiet, radius)
+    if has_left and is_quiet and trouble.is_away_from_all(report.point, radius) {
       @trouble = none
     } else if has_left and report.event is :incident(_) {
       trouble.add_floor(report)
       return true
     } else {
       // A new run has a new clock, so a player who was put here has to start its wait again.
-      if report.event is :incident(_) or previous is none or is_falling(previous, report) {
+      if report.event is :incident(_) or previous is none or is_falling {
         trouble.note_sign(report, radius)
       }
 
@@ -296,7 +309,13 @@ fn may_be_jumping(trouble: Trouble, previous: Report?, report: Report, radius: R
   is_in_line and (trouble.has_jumped or (report.event is :at and previous is not none))
 }
 
-fn has_left_origin(trouble: Trouble, previous: Report?, report: Report, radius: Radius) -> Bool {
+fn has_left_origin(
+  trouble: Trouble,
+  previous: Report?,
+  report: Report,
+  is_quiet: Bool,
+  radius: Radius,
+) -> Bool {
   if may_be_jumping(trouble, previous, report, radius) { return false }
 
   // The next floor can be nearer than two radii. Only an incident moves the trouble there.
@@ -306,33 +325,19 @@ fn has_left_origin(trouble: Trouble, previous: Report?, report: Report, radius: 
     return false
   }
 
-  has_gone_quiet(trouble, previous, report)
+  is_quiet
 }
 
-fn has_got_away(trouble: Trouble, previous: Report?, report: Report, radius: Radius) -> Bool {
-  is_away(report.point, trouble.origin, radius)
-    and trouble.other_floors.all(floor => is_away(report.point, floor, radius))
-    and has_gone_quiet(trouble, previous, report)
-}
-
-fn has_gone_quiet(trouble: Trouble, previous: Report?, report: Report) -> Bool {
-  // A new run that begins far away shows that the player was moved, unless its trouble took it
-  // there.
-  if previous is none { return report.event is :spawn or not trouble.is_carried_off }
-  report.time - trouble.last_sign >= settle_time and not is_falling(previous, report)
+fn Trouble.is_away_from_all(self, point: Point, radius: Radius) -> Bool {
+  is_away(point, @origin, radius) and @other_floors.all(floor => is_away(point, floor, radius))
 }
 
 // A player under the ground gets ever further from its incident, and may not report it again.
-fn is_falling(previous: Report?, report: Report) -> Bool {
-  // **Falling** is losing height at five meters a second or more, from one report to the next.
-  claim result
-    == (previous is some(last)
-      and last.point.z > report.point.z
-      and 1_000 * (last.point.z - report.point.z) >= 500 * (report.time - last.time))
-
-  before = previous else return false
-  drop = before.point.z - report.point.z
-  drop > 0 and drop * 1_000 / falling_speed >= report.time - before.time
+fn has_gone_quiet(trouble: Trouble, previous: Report?, report: Report, is_falling: Bool) -> Bool {
+  // A new run that begins far away shows that the player was moved, unless its trouble took it
+  // there.
+  if previous is none { return report.event is :spawn or not trouble.is_carried_off }
+  report.time - trouble.last_sign >= settle_time and not is_falling
 }
 
 // **Jumping for an hour.** Only a proof calls this. A player that stays within two radii of its
@@ -372,8 +377,8 @@ pub fn jumping_adds_no_incident(incident: Report, later: [Report], radius: Radiu
 }
 
 // **Walking away.** Only a proof calls this. A player that goes on from an incident, by any way on
-// which it doesn't fall, never loses its next one, if that's five seconds later and over two radii
-// to the side.
+// which it never drops fast, doesn't lose its next one, if that's five seconds later and over two
+// radii to the side.
 pub fn next_incident_is_counted(
   first: Report,
   way: [Report],
@@ -393,12 +398,12 @@ pub fn next_incident_is_counted(
         and trouble.other_floors.is_empty()
     }
 
-    if report.event is not :at or is_falling(previous, report) { return true }
+    if report.event is not :at or is_fast_drop(previous, report) { return true }
     _ = condition.observe(previous, report, radius)
     previous = report
   }
 
-  is_falling(previous, next) or condition.observe(previous, next, radius)
+  is_fast_drop(previous, next) or condition.observe(previous, next, radius)
 }
 
 // **Jumping away.** Only a proof calls this. Nor does a player that jumps as it goes, however often
@@ -416,6 +421,11 @@ pub fn jumps_lose_no_incident(first: Report, way: [(Report, Int)], radius: Radiu
         and trouble.last_sign == first.time
         and trouble.other_floors.is_empty()
     }
+
+    // The descent so far is no more than the top of a jump would account for.
+    invariant 0 <= previous.point.z - ground <= 300
+      and condition.descent.lead <= 2 * (300 - (previous.point.z - ground))
+      and condition.descent.time <= 10 * (300 - (previous.point.z - ground))
 
     if report.event is :spawn or report.time < previous.time or not (0 <= height <= 300) { break }
     if 5 * (ground - (report.point.z - height)) > 2 * (report.time - previous.time) { break }
