@@ -678,3 +678,25 @@ test "a player that falls on under the ground for a minute is one incident" {
     expect worst_counts() == ["1"]
   })
 }
+
+// Returns these seconds of a player that lies 5 m down, and repeats its fall every ten.
+fn in_hole(first: Int, last: Int) -> List<Text> {
+  List.filled_by(last - first + 1, at => {
+    i = first + at
+    "{2_000 + 1_000 * i} {if i % 10 == 0 { "fell 100 100 0" } else { "at 100 100 -500" }}"
+  })
+}
+
+test "a player that lies in a hole for an hour is one incident, through a power loss" {
+  scenarios.run(main, settings: addresses, () => {
+    send_run("ann", build: 1, way_in + ["2000 fell 100 100 0"] + in_hole(1, 1_808))
+    power_loss()
+    start([])
+    expect send("ann", "REPORT ann 1 1 3\n{in_hole(1_809, 3_600).join("\n")}") == "ACK 1 3"
+    expect ask("WORST") == only_spot_1
+
+    again = "3603000 spawn -800 100 0\n3604000 at -350 100 0\n3605000 fell 100 100 0"
+    expect send("ann", "REPORT ann 1 1 4\n{again}") == "ACK 1 4"
+    expect worst_counts() == ["2"]
+  })
+}
