@@ -443,6 +443,26 @@ pub fn jumps_lose_no_incident(first: Report, way: [(Report, Int)], radius: Radiu
   true
 }
 
+// **In a hole.** Only a proof calls this. A fall is never counted again within a radius of where it
+// began, whatever the player reports and whenever it restarts, while it stays over half a radius
+// below there, isn't spawned and has no fall anywhere else.
+pub fn fall_counts_once(fall: Report, moves: [(Report?, Report)], radius: Radius) -> Bool {
+  require fall.event is :incident(:fell)
+  claim result
+
+  var condition = Condition {}
+  _ = condition.observe(none, fall, radius)
+  for (previous, report) in moves {
+    is_fall = report.event is :incident(:fell)
+    if is_fall and not report.point.is_within(radius, fall.point) { break }
+    if report.event is :spawn { break }
+    if not is_fall and 2 * (fall.point.z - report.point.z) <= radius { break }
+    if condition.observe(previous, report, radius) and is_fall { return false }
+  }
+
+  true
+}
+
 // **Trapped.** Only a proof calls this. On up to four floors, no incident is counted within two
 // radii, and one in height, of an earlier one, whatever the player reports and whenever it
 // restarts. That lasts until it's fine, or has a new incident, over two radii from all of them.
