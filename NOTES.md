@@ -1,12 +1,12 @@
 # Notes
 
 ## Open questions about the spec
-None.
+- A player falls 5 m, and over five seconds later reports `stuck` at the bottom. Is that one incident or two? It's taken for one on each floor, however long it repeats both, as for any trapped player.
 
 ## Rules that must always hold
 1. A spot is called fixed only after enough clean crossings in a build that's newer than every build in which it had an incident. The newer builds together must have enough for both rates, its newest bad build's and the pooled one, to have given three incidents, and `--min-replays` of them must be replays of its approach.
 2. A crossing isn't clean unless we saw all of it, and the player had no trouble during it or just after.
-3. One player stuck in one place for an hour counts as one incident, however it jumps about. A trapped player counts once on each floor, however often it climbs between them, for up to four floors. Once it has got away, its next incident is a new one, and ordinary jumps don't keep it from getting away.
+3. One player stuck in one place for an hour counts as one incident, however it jumps about, and also at the bottom of a hole. A player can't fall at the same place again until it has come back up or been spawned. A trapped player counts once on each floor, however often it climbs between them, for up to four floors. Once it has got away, its next incident is a new one, and ordinary jumps don't keep it from getting away.
 4. Floors that are further apart than the clustering radius share no incidents. Nor do they share crossings, except at a spot that begins between them, within a radius of both. Walks on both cross that spot until an incident on one of them joins it, and it keeps those crossings.
 5. A report that was acknowledged counts exactly once, even if datagrams are lost, repeated or reordered, or the server crashes.
 6. A spot keeps its number and its history from one build to the next. None of its counts ever goes down.
@@ -22,6 +22,7 @@ None.
 - A player with incidents on several floors has got away only when it's over two radii from all that are remembered. Its jumps, its time on the next floor and whether it's carried off are measured from the one on whose floor it last was. A fifth floor pushes out the one that it left longest ago.
 - A spawn over two radii away, or a new build, ends a player's trouble at once. So does a restart that far away, unless the player had already been seen to fall or be carried over two radii. Then, as after a restart in the same place, its five quiet seconds begin again.
 - A gap of over two seconds, or a restart, begins a player's five seconds on the next floor again. A restart isn't a spawn. After a spawn there, its next incident is new at once, unless it has left that floor.
+- A player that's down a hole gets away like any other, and then crosses spots and tests squares down there. A repeat of its fall puts it back in trouble, or keeps up the trouble that it's in, and the crossings that it had under way aren't counted. Only the last four falls that it hasn't come back up from are remembered, and a new build forgets them.
 - A player in trouble crosses nothing and tests nothing, apart from the places where its incidents were counted. The stride that ends its trouble counts as travel, but begins no clean crossing.
 - A player that comes back to a spot within five seconds is still on the same crossing. The five seconds run from its last report within two radii, or from the end of the stride that left the spot if that's later.
 - The grid from which earlier crossings are estimated keeps the three newest builds in each of its parts. Traffic in the first saved format still counts, but only in the cells that a path entered, so it can miss a route that's close to an incident.

@@ -46,7 +46,7 @@ A datagram is `REPORT player build run number`, followed by one or more lines of
 - **run** is positive, and larger each time that the player starts or changes build. Its start time will do.
 - **number** counts the run's datagrams from 1.
 - **time** is in milliseconds, and never goes back within a run.
-- **event** is `at` for a position, `spawn` for a spawn or a teleport (also when it begins a run), or an incident: `stuck`, `fell` or `other`. Report a fall within five seconds, at the point where it began, and if possible before the respawn. Repeating an incident does no harm while the player stays on that floor and within two radii of it. One that's carried further, however slowly, has to repeat it at gaps of under five seconds, or it has a new incident every two radii.
+- **event** is `at` for a position, `spawn` for a spawn or a teleport (also when it begins a run), or an incident: `stuck`, `fell` or `other`. Report a fall within five seconds, at the point where it began, and if possible before the respawn. Repeating an incident does no harm while the player stays on that floor and within two radii of it. One that's carried further, however slowly, has to repeat it at gaps of under five seconds, or it has a new incident every two radii. A `fell` can be repeated at any pace, with the point where it began, until the player has come back up or been spawned.
 - **x y z** are whole centimeters within 1,000 km of the origin, and z is up.
 
 Send a position at least every two seconds and every ten radii. Across a longer gap, or at over 360 km/h, the path is unknown and crosses nothing.
@@ -77,6 +77,8 @@ In a spot's line, `build` is the newest build with an incident, and `incidents`,
 An **incident** puts a player in trouble until it's over two radii from there, and has gone five seconds without an incident or falling, or is spawned that far away. Within two radii, an incident that's more than a radius above or below is new only if the player was spawned on that floor, or has been reporting from there for five seconds on end and has had those five quiet seconds. So a stuck player that jumps is one incident.
 
 A **trapped player** counts once on each floor. An incident on the next floor doesn't end its trouble, and it then has to get away from both. Until it does, an incident within two radii, and one radius in height, of one that was counted is that one again, even if the player or the server has restarted. Only its last four floors are remembered.
+
+A **player in a hole** can't fall at the same place again. A `fell` within a radius of one that it has had is that one again, even after a restart, until it's spawned or has come back up. It has come back up once it reports from no more than half a radius below that fall, anywhere, and that fall's trouble is over.
 
 **Falling** is losing height at five meters a second or more, from one report to the next, by more than a jump would. That's once the player has kept it up for over three seconds, or has got over 3 m ahead of that speed. A `fell` counts as those 3 m. Falling keeps an incident going, but never begins one. A player that goes downhill more slowly, or makes ordinary jumps, gets away like any other.
 
@@ -172,7 +174,7 @@ That prints:
 In test/night.py, job_events turns a reply into a whole job's reports.
 
 ## Limits
-The reports can't settle the first six of these, and there's no command for the last.
+The reports can't settle the first seven of these, and there's no command for the last.
 
 | Case | What happens | What to do |
 |-|-|-|
@@ -181,6 +183,7 @@ The reports can't settle the first six of these, and there's no command for the 
 | A second mishap within five seconds | It's part of the first for as long as it's repeated at gaps of under five seconds, so its own spot can be called fixed, or stay closed. | Wait five quiet seconds before reporting it, or send `spawn` there first. |
 | A slow sink | Under five meters a second isn't falling, so each `fell` after five quiet seconds and two radii is a new incident. | Repeat `fell` at gaps of under five seconds, or respawn. |
 | A long jump down, or a short fall | A drop of over about 8 m is falling, even if it's a jump. A shorter one isn't, unless it follows a `fell`. On ground that itself drops by over four meters a second, a smaller jump can be falling. | Send `fell` when the player falls, and go five seconds without such a jump after an incident. |
+| Coming back up from a fall | It goes by height alone. A player that lands over two radii away, and is ever within half a radius of the fall's height, counts again at each repeat. One that comes back up a steep slope, with no report from that near the top, has its second fall there taken for the first. | Stop repeating `fell` once it's acknowledged, and `spawn` after a fall. |
 | A ledge over two radii up | A player that's quiet there, and over two radii from all of its incidents, has got away, as it would by a lift or a ladder. So one that's trapped between a floor and a single ledge 5 m up counts at each climb, with the default radius. | Stay on one floor, or respawn elsewhere. |
 | A spot that begins between two floors | If it's within a radius of both, as on stairs or in mid-jump, walks on both cross it until an incident on one joins it. The wrong floor alone can have it called fixed. | Report the height of the floor that the incident belongs to. |
 | A fall that's reported late, or after the respawn | The way down counts as travel, and marks a cave below as tested. After the respawn, the approach shows where the player was respawned, and replays have to come from that direction. | Send `fell` before the positions on the way down, and before `spawn`. |

@@ -2,6 +2,7 @@
 // until it has got away, and meanwhile it adds at most one incident on each other floor.
 import ./datagram { GameTime, Report }
 import ./descent { Descent, is_fast_drop }
+import ./holes { Holes }
 import ./space { Point, Radius }
 import ./stride
 
@@ -38,7 +39,11 @@ spec fn Trouble.seen_from(self, report: Report, radius: Radius) -> Trouble {
   Trouble { ..self, origin: @other_floors[at], stay: none, has_jumped: true }
 }
 
-pub data Condition { trouble: Trouble? = none, descent: Descent = Descent {} }
+pub data Condition {
+  trouble: Trouble? = none,
+  descent: Descent = Descent {},
+  holes: Holes = Holes {},
+}
 
 // This is further than the radius, so that jitter at the edge of a spot doesn't leave and return.
 pub fn is_away(point: Point, from: Point, radius: Radius) -> Bool {
@@ -49,6 +54,11 @@ fn is_on_floor(point: Point, incident: Point, radius: Radius) -> Bool {
   not is_away(point, incident, radius) and (point.z - incident.z).abs() <= radius
 }
 
+pub fn Trouble.has_floor_at(self, point: Point, radius: Radius) -> Bool {
+  is_on_floor(point, @origin, radius)
+    or @other_floors.any(floor => is_on_floor(point, floor, radius))
+}
+
 spec fn is_off_to_the_side(point: Point, from: Point, radius: Radius) -> Bool {
   dx = point.x - from.x
   dy = point.y - from.y
@@ -57,10 +67,30 @@ spec fn is_off_to_the_side(point: Point, from: Point, radius: Radius) -> Bool {
 
 // Returns whether the report is a new incident. `previous` is none after a spawn or a restart.
 pub fn Condition.observe(edit self, previous: Report?, report: Report, radius: Radius) -> Bool {
+  // Only an incident is ever counted. A player who was fine has it counted, unless it's a fall
+  // that it hasn't come back up from, and is in trouble either way.
+  claim if report.event is :incident(_) { @trouble is not none } else { not result }
+  claim if old @trouble is none and report.event is :incident(kind) {
+    result
+      == (kind is not :fell or every fall in old @holes.falls {
+        space.squared_distance(report.point, fall) > radius * radius
+      })
+  }
+
   is_falling = @descent.follow(previous, report)
-  @follow_trouble(previous, report, is_falling, radius)
+  if @holes.is_repeat(report, radius) {
+    // The player isn't where it fell, so this keeps up any trouble that it has had down there.
+    news = Report { ..report, point: @trouble?.origin else report.point }
+    _ = @follow_trouble(previous, news, is_falling, radius)
+    return false
+  }
+
+  is_new = @follow_trouble(previous, report, is_falling, radius)
+  @holes.follow(report, @trouble, radius)
+  is_new
 }
 
+// Returns whether the report begins trouble, or takes it to another floor.
 fn Condition.follow_trouble(
   edit self,
   previous: Report?,
@@ -72,7 +102,7 @@ fn Condition.follow_trouble(
 
   spec is_incident = report.event is :incident(_)
 
-  // A player who was fine has its incident counted, and only an incident is ever counted.
+  // An incident puts a player who was fine in trouble, and nothing else does.
   claim if old @trouble is none { result == is_incident }
   claim if old @trouble is none and @trouble is some(after) {
     result and after.other_floors.is_empty()
@@ -398,6 +428,8 @@ pub fn next_incident_is_counted(
         and trouble.other_floors.is_empty()
     }
 
+    invariant every fall in condition.holes.falls { fall == first.point }
+
     if report.event is not :at or is_fast_drop(previous, report) { return true }
     _ = condition.observe(previous, report, radius)
     previous = report
@@ -421,6 +453,8 @@ pub fn jumps_lose_no_incident(first: Report, way: [(Report, Int)], radius: Radiu
         and trouble.last_sign == first.time
         and trouble.other_floors.is_empty()
     }
+
+    invariant every fall in condition.holes.falls { fall == first.point }
 
     // The descent so far is no more than the top of a jump would account for.
     invariant 0 <= previous.point.z - ground <= 300
@@ -453,6 +487,8 @@ pub fn fall_counts_once(fall: Report, moves: [(Report?, Report)], radius: Radius
   var condition = Condition {}
   _ = condition.observe(none, fall, radius)
   for (previous, report) in moves {
+    invariant condition.holes.falls.has(fall.point)
+
     is_fall = report.event is :incident(:fell)
     if is_fall and not report.point.is_within(radius, fall.point) { break }
     if report.event is :spawn { break }
@@ -476,7 +512,7 @@ pub fn each_floor_counts_once(moves: [(Report?, Report)], radius: Radius) -> Boo
         and counted.size <= 4
         and every point in counted { trouble.has_counted(point) }
     } else {
-      counted.is_empty()
+      counted.is_empty() and condition.holes.falls.is_empty()
     }
 
     here = report.point
