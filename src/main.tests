@@ -700,3 +700,47 @@ test "a player that lies in a hole for an hour is one incident, through a power 
     expect worst_counts() == ["2"]
   })
 }
+
+// Returns the points of spot 1's approach.
+fn steps() -> List<Text> {
+  ask("SPOT 1")
+    .lines()
+    .filter(line => line.starts_with("step "))
+    .map(line => copy line.cut_last(' ').1 else "")
+}
+
+// Twenty walks fix spot 1, and twenty walks back replay nothing.
+fn expect_only_walks_fix_it() {
+  for _ in 0..20 {
+    play("bo", build: 2, from: (1_000, 100), stride: (-450, 0), count: 10, "at")
+  }
+
+  expect ask("RETESTS 2") == ready("wanted=5 booked=0 replays=0 misses=0")
+  for _ in 0..20 {
+    play("bo", build: 3, from: (-800, 100), stride: (450, 0), count: 10, "at")
+  }
+
+  expect ask("WORST") == "OK 0" and ask("FIXED").starts_with("OK 1\nspot 1 fixed ")
+}
+
+const way_to_spot: List<Text> = way_in + ["2000 at 100 100 0"]
+
+test "a fall that's shallow, or begins on the way up, has no step from after it" {
+  scenarios.run(main, settings: addresses, () => {
+    shallow: List<Text> = ["2500 at 325 100 -120", "3000 at 550 100 -150", "4000 at 1000 100 -150"]
+    rising: List<Text> = ["2300 at 235 100 15", "3000 at 550 100 -290", "4000 at 1000 100 -1560"]
+    send_run("ann", build: 1, way_to_spot + each(shallow, rising) + ["4100 fell 100 100 0"])
+    expect steps() == ["-800,100,0", "-350,100,0", "100,100,0", "100,100,0"]
+    expect_only_walks_fix_it()
+  })
+}
+
+test "a fall just after a step up keeps the gentle descent before it" {
+  scenarios.run(main, settings: addresses, () => {
+    road = List.filled_by(11, i => "{1_000 * i} at -1250 {4_600 - 450 * i} {48 - 4 * i}")
+    end: List<Text> = ["11000 at -800 100 4", "12000 at -350 100 0", "13000 fell 100 100 60"]
+    send_run("ann", build: 1, road + end)
+    expect steps().size == 14
+    expect_only_walks_fix_it()
+  })
+}
