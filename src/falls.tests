@@ -112,3 +112,76 @@ test "the approach to a fall keeps all of a way there on its own floor, however 
   bot.report(edit state, :incident(:fell), point(450))
   expect lead_up(state) == way
 }
+
+fn pick(edit rng: random.Rng, choices: [Int]) -> Int { choices[rng.below(choices.size)] }
+
+// Returns where a player is at each report of a way that ends at the origin, at time 0, or just
+// before. The ground slopes and rolls, and the way turns a corner.
+fn draw_way(edit rng: random.Rng, period: Int, speed: Int) -> List<(Int, Point)> {
+  (slope, swell) = (pick(edit rng, [0, rng.below(51) - 25]), F64(pick(edit rng, [0, 60])))
+  (corner, side) = (-speed * (2 + rng.below(3)), pick(edit rng, [-1, 0, 1]))
+  last = -pick(edit rng, [0, 40 + rng.below(period - 79)])
+  count = 2 + rng.below(60)
+  List.filled_by(count, i => {
+    time = last - (count - 1 - i) * period
+    along = time * speed / 1_000
+    z = along * slope / 100 + (swell * (F64(along) / 500.0).sin()).to_int_clamped(-60, 60)
+    before_corner = if side == 0 { 0 } else { min(along - corner, 0) }
+    (time, point(along - before_corner, side * before_corner, z))
+  })
+}
+
+test "the approach to a fall that's reported in time is what it was when the fall began" (
+  seed: u64,
+) {
+  var rng = random.new(seed), state = State {}, bot = Bot {}
+  (period, speed) = (pick(edit rng, [100, 250, 500, 1_000, 2_000]), 300 + rng.below(400))
+  way = draw_way(edit rng, period, speed)
+  for (_, at) in way { bot.report(edit state, :at, at, after: period) }
+
+  var time = way[way.size - 1].0, if_stuck = copy state, twin = copy bot
+  twin.report(edit if_stuck, :incident(:stuck), point(0), after: -time)
+
+  // It may begin on the way up. Once it has been seen to land, it stays, goes on or comes back.
+  (rise, depth) = (pick(edit rng, [0, rng.below(500)]), pick(edit rng, [120, 200, 500, 100_000]))
+  (delay, onward) = (pick(edit rng, [0, 5_000, rng.below(5_000)]), pick(edit rng, [-1, 0, 1]))
+  var here = point(0)
+  while time + period <= delay {
+    time += period
+    here = if here.z == -depth {
+      point(here.x + onward * period * speed / 1_000, 0, -depth)
+    } else {
+      point(time * speed / 1_000, 0, max(rise * time / 1_000 - time * time / 2_040, -depth))
+    }
+
+    bot.report(edit state, :at, here, after: period)
+  }
+
+  bot.report(edit state, :incident(:fell), point(0), after: delay - time)
+  expect lead_up(state) == lead_up(if_stuck)
+}
+
+test "a player that passes a place, turns back and falls there keeps both ways" {
+  var state = State {}, bot = Bot {}
+  way = [-900, -450, 0, 450, 900, 450]
+  bot.walk(edit state, way, y: each(0, 50))
+  if each(false, true) { bot.walk(edit state, [-100], z: -150) }
+  bot.report(edit state, :incident(:fell), point(0), after: 500)
+  expect lead_up(state).map(step => step.x) == way
+}
+
+test "a fall from the top of a ladder keeps the climb" {
+  var state = State {}, bot = Bot {}
+  bot.walk(edit state, [-450])
+  for z in [0, 150, 300, 450, 600, 110, -900] { bot.walk(edit state, [0], z: z) }
+  bot.report(edit state, :incident(:fell), point(0, 0, 600))
+  expect lead_up(state).map(step => step.z) == [0, 0, 150, 300, 450, 600]
+}
+
+test "a fall that's reported too late still leaves out a way that has only gone down" {
+  var state = State {}, bot = Bot {}
+  bot.walk(edit state, [-900, -450])
+  for second in 1..10 { bot.walk(edit state, [50], z: -second * 1_000) }
+  bot.report(edit state, :incident(:fell), point(0))
+  expect lead_up(state) == [point(-900), point(-450)]
+}
