@@ -174,7 +174,7 @@ That prints:
 In test/night.py, job_events turns a reply into a whole job's reports.
 
 ## Limits
-The reports can't settle the first seven of these, and there's no command for the last.
+The reports can't settle the first eight of these, and there's no command for the last.
 
 | Case | What happens | What to do |
 |-|-|-|
@@ -184,6 +184,7 @@ The reports can't settle the first seven of these, and there's no command for th
 | A slow sink | Under five meters a second isn't falling, so each `fell` after five quiet seconds and two radii is a new incident. | Repeat `fell` at gaps of under five seconds, or respawn. |
 | A long jump down, or a short fall | A drop of over about 8 m is falling, even if it's a jump. A shorter one isn't, unless it follows a `fell`. On ground that itself drops by over four meters a second, a smaller jump can be falling. | Send `fell` when the player falls, and go five seconds without such a jump after an incident. |
 | Coming back up from a fall | It goes by height alone. A player that lands over two radii away, and is ever within half a radius of the fall's height, counts again at each repeat. One that comes back up a steep slope, with no report from that near the top, has its second fall there taken for the first. | Stop repeating `fell` once it's acknowledged, and `spawn` after a fall. |
+| Where a fall began | It's put in the stride of the last five seconds that its point fits best. A player that doubles back just before it falls can lose its last steps, and one that doubles back just after can keep a step too many. | Send `fell` before the positions on the way down, or `at` from the point where it began. |
 | A ledge over two radii up | A player that's quiet there, and over two radii from all of its incidents, has got away, as it would by a lift or a ladder. So one that's trapped between a floor and a single ledge 5 m up counts at each climb, with the default radius. | Stay on one floor, or respawn elsewhere. |
 | A spot that begins between two floors | If it's within a radius of both, as on stairs or in mid-jump, walks on both cross it until an incident on one joins it. The wrong floor alone can have it called fixed. | Report the height of the floor that the incident belongs to. |
 | A fall that's reported late, or after the respawn | The way down counts as travel, and marks a cave below as tested. After the respawn, the approach shows where the player was respawned, and replays have to come from that direction. | Send `fell` before the positions on the way down, and before `spawn`. |

@@ -5,13 +5,14 @@ import ./stride { Stride }
 import ./trouble { settle_time }
 
 // Waypoints are spaced in distance, so that standing still doesn't push out the way there, and in
-// time, so that a trail outlasts a fall that's reported late.
+// time, so that there are few in the five seconds that a fall may take to be reported.
 const max_waypoints = 32
 const min_interval = 250  // milliseconds
 
 pub data Waypoint { time: GameTime, point: Point }
 
-// Where a player has lately been, since its last spawn.
+// Where a player has lately been, since its last spawn. That's enough for an approach, besides the
+// last five seconds, which may turn out to have been a fall.
 pub data Trail { waypoints: List<Waypoint> = [] }
 
 pub data Approach {
@@ -33,8 +34,9 @@ pub fn Trail.add(edit self, report: Report, radius: Radius) {
     }
   }
 
-  if @waypoints.size >= max_waypoints { _ = @waypoints.remove(0) }
   @waypoints.push(Waypoint { time: report.time, point: report.point })
+  settled = @waypoints.partition_point(waypoint => report.time - waypoint.time > settle_time)
+  if settled > max_waypoints { @waypoints.remove_range(0, settled - max_waypoints) }
 }
 
 // Returns the known paths between waypoints that ended at this time or later.
@@ -52,36 +54,53 @@ pub fn Trail.strides_since(self, time: Int, radius: Radius) -> List<Stride> {
   strides
 }
 
-// A fall is reported at the point where it began, so the way down from there is left out.
-pub fn Trail.lead_up_to(self, incident: Report, radius: Radius) -> List<Waypoint> {
-  if incident.event is not :incident(:fell) { return @waypoints }
-
-  var end = @first_drop_below(incident, radius) else @waypoints.size
-  while end >= 2 {
-    height = @waypoints[end - 1].point.z
-    if height >= incident.point.z or height >= @waypoints[end - 2].point.z { break }
-    end -= 1
-  }
-
-  copy @waypoints[..end]
+pub fn Trail.lead_up_to(self, incident: Report) -> List<Waypoint> {
+  copy @waypoints[..@count_before(incident)].last_items(max_waypoints)
 }
 
-// A player may land and walk on before it reports a fall. If it's still on a lower floor, this
-// returns the waypoint at which it came down there, unless that was too long ago to be the fall.
-fn Trail.first_drop_below(self, fall: Report, radius: Radius) -> Size? {
-  // No waypoint from that one on is on the fall's own floor.
-  claim if result is some(drop) {
-    every i in drop..@waypoints.size { @waypoints[i].point.z < fall.point.z - radius }
+// Returns how many of the waypoints came before an incident. A fall is reported at the point where
+// it began, perhaps seconds later, so it's put where that point best fits into the way.
+fn Trail.count_before(self, incident: Report) -> Size {
+  // Only a fall leaves any out, and never the first.
+  claim min(@waypoints.size, 1) <= result <= @waypoints.size
+  claim incident.event is :incident(:fell) or result == @waypoints.size
+
+  // What's left out is from the last five seconds, or is on the way down and below the fall.
+  claim every at in result..@waypoints.size {
+    incident.time - @waypoints[at].time <= 5_000
+      or @waypoints[at].point.z < min(@waypoints[at - 1].point.z, incident.point.z)
   }
 
-  var first: Size? = none
+  if incident.event is not :incident(:fell) { return @waypoints.size }
+
+  fall = incident.point
+  last = @waypoints.last()?.point else return 0
+  var count = @waypoints.size, least = space.distance(last, fall) + max(fall.z - last.z, 0)
   for at in reverse 1..@waypoints.size {
-    Waypoint { time, point } = @waypoints[at]
-    if fall.point.z - point.z <= radius or fall.time - time > settle_time { break }
-    if point.z < @waypoints[at - 1].point.z { first = at }
+    (from, to) = (@waypoints[at - 1].point, @waypoints[at].point)
+    is_way_down = to.z < min(from.z, fall.z)
+    if incident.time - @waypoints[at].time > settle_time and not is_way_down { break }
+
+    here = misfit(Stride { from, to }, fall)
+    if here <= least {
+      least = here
+      count = if to == fall { at + 1 } else { at }
+    }
+
+    // A player that heads for the place, and isn't below it, hadn't already fallen there.
+    if to.z >= fall.z and space.flat_distance(to, fall) < space.flat_distance(from, fall) { break }
   }
 
-  first
+  count
+}
+
+// Returns how badly it fits that a fall began during a stride. That's the detour by way of the
+// fall, plus how far the stride is to the side of it, and how far all of the stride is below it.
+fn misfit(path: Stride, fall: Point) -> Int {
+  Stride { from, to } = path
+  detour = space.distance(from, fall) + space.distance(fall, to) - space.distance(from, to)
+  level = Stride { from: Point { ..from, z: fall.z }, to: Point { ..to, z: fall.z } }
+  detour + space.distance(level.nearest_to(fall), fall) + max(fall.z - max(from.z, to.z), 0)
 }
 
 // An approach has to show a way there, and then the newest build's is the likeliest to still work.

@@ -62,11 +62,12 @@ test "waypoints are over half a radius and at least 250 ms apart" {
   expect lead_up(state).size == expected
 }
 
-test "the way to a fall loses only a descent below where the fall began" {
+test "the way to a fall loses a descent only if it has reached where the fall began" {
   var state = State {}, bot = Bot {}
-  (first, second, expected) = each((0, -100, 1), (100, 0, 2), (-100, -100, 2))
+  (first, x, second, expected) =
+    each((0, -300, -100, 2), (100, -300, 0, 2), (-100, -300, -100, 2), (0, 0, -100, 1))
   bot.report(edit state, :spawn, point(-600, 0, first))
-  bot.report(edit state, :at, point(-300, 0, second))
+  bot.report(edit state, :at, point(x, 0, second))
   bot.report(edit state, :incident(:fell), point(0))
   expect lead_up(state).size == expected
 }

@@ -70,8 +70,9 @@ test "the approach to a fall that's reported in time is just the way there" (see
   trail = state.players.get("ann")?.trail else panic("no player")
   way = trail.waypoints.map(waypoint => waypoint.point)
   expect not lead_up(state).is_empty()
-  if way.find_where(step => step.z < 0) is some(first_below) {
-    expect lead_up(state) == way[..first_below]
+  edge = state.spots.places.get(1)?.center else panic("no spot")
+  if way.find_where(step => step.z < 0 or step.x > edge.x) is some(first_after) {
+    expect lead_up(state) == way[..first_after]
   }
 }
 
@@ -83,15 +84,15 @@ test "a climb to a fall is kept, and so is a descent that was too long ago to be
   expect lead_up(state).map(step => step.z) == heights
 }
 
-test "the approach to a fall keeps a dip in its own floor, and leaves out a lower floor" {
+test "the approach to a fall keeps a dip on the way there, however deep" {
   var state = State {}, bot = Bot { name: "bo" }
-  (first, second, kept) = each((-100, -50, 3), (-200, -200, 3), (-201, -201, 1))
+  (first, second) = each((-100, -50), (-200, -200), (-201, -201), (-400, -400))
   way = [point(-1_250, 100), point(-800, 100, first), point(-350, 100, second)]
   bot.report(edit state, :spawn, way[0])
   for step in way[1..] { bot.report(edit state, :at, step) }
 
   bot.report(edit state, :incident(:fell), point(100, 100))
-  expect lead_up(state) == way[..kept]
+  expect lead_up(state) == way
 }
 
 type OnFloor = Int where -200 <= it <= 200
@@ -101,12 +102,7 @@ test "the approach to a fall keeps all of a way there on its own floor, however 
   bumps: Bumps,
 ) {
   var state = State {}, bot = Bot {}
-
-  // The last stride is level, since a descent there is taken for the start of the fall.
-  way = List.filled_by(
-    bumps.size + 1,
-    i => point((i - bumps.size) * 450, 0, bumps[min(i, bumps.size - 1)]),
-  )
+  way = List.filled_by(bumps.size, i => point((i + 1 - bumps.size) * 450, 0, bumps[i]))
   for step in way { bot.report(edit state, :at, step) }
 
   bot.report(edit state, :incident(:fell), point(450))
@@ -145,6 +141,10 @@ test "the approach to a fall that's reported in time is what it was when the fal
   // It may begin on the way up. Once it has been seen to land, it stays, goes on or comes back.
   (rise, depth) = (pick(edit rng, [0, rng.below(500)]), pick(edit rng, [120, 200, 500, 100_000]))
   (delay, onward) = (pick(edit rng, [0, 5_000, rng.below(5_000)]), pick(edit rng, [-1, 0, 1]))
+
+  // Coming back at about the height of the way in, it could as well have fallen on the way back.
+  if onward == -1 and way[way.size - 1].1.z < 100 - depth { return }
+
   var here = point(0)
   while time + period <= delay {
     time += period
@@ -184,4 +184,12 @@ test "a fall that's reported too late still leaves out a way that has only gone 
   for second in 1..10 { bot.walk(edit state, [50], z: -second * 1_000) }
   bot.report(edit state, :incident(:fell), point(0))
   expect lead_up(state) == [point(-900), point(-450)]
+}
+
+test "a player that passes under its fall both ways, at one height, fell where that fits best" {
+  var state = State {}, bot = Bot {}
+  way = [point(-1_489, 0, -312), point(-601, 0, -126), point(286, 0, -120), point(-602, 0, -120)]
+  for at in way { bot.report(edit state, :at, at, after: 2_000) }
+  bot.report(edit state, :incident(:fell), point(0))
+  expect lead_up(state) == way[..3]
 }

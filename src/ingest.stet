@@ -201,7 +201,7 @@ fn record_incident(
     player: name,
     build,
     kind,
-    lead_up: player.trail.lead_up_to(report, state.radius),
+    lead_up: player.trail.lead_up_to(report),
     incident: Waypoint { time: report.time, point: report.point },
   })
 

@@ -18,6 +18,11 @@ pub fn squared_distance(a: Point, b: Point) -> Int {
   dx * dx + dy * dy + dz * dz
 }
 
+// These two round down.
+pub fn distance(a: Point, b: Point) -> Int { squared_distance(a, b).isqrt() }
+
+pub fn flat_distance(a: Point, b: Point) -> Int { distance(a, Point { ..b, z: a.z }) }
+
 pub fn Point.is_within(self, distance: Int, other: Point) -> Bool {
   squared_distance(self, other) <= distance * distance
 }
