@@ -744,3 +744,27 @@ test "a fall just after a step up keeps the gentle descent before it" {
     expect_only_walks_fix_it()
   })
 }
+
+test "a player that jumps before it says that it's stuck keeps its way there" {
+  scenarios.run(main, settings: addresses, () => {
+    var reports = copy way_to_spot
+    jumps = each(1, 20)
+    for i in 0..jumps {
+      reports.push("{2_500 + 1_000 * i} at 100 100 120")
+      reports.push("{3_000 + 1_000 * i} at 100 100 0")
+    }
+
+    send_run("ann", build: 1, reports + ["{3_000 + 1_000 * jumps} stuck 100 100 0"])
+    expect steps() == ["-800,100,0", "-350,100,0", "100,100,0", "100,100,0"]
+    expect_only_walks_fix_it()
+  })
+}
+
+test "a climb shows in an approach" {
+  scenarios.run(main, settings: addresses, () => {
+    climb = List.filled_by(4, i => "{3_000 + 1_000 * i} at 100 100 {150 + 150 * i}")
+    send_run("ann", build: 1, way_to_spot + climb + ["7000 stuck 100 100 600"])
+    expect steps().map(step => copy step.cut_last(',').1 else "")
+      == ["0", "0", "0", "150", "300", "450", "600", "600"]
+  })
+}
