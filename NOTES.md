@@ -28,7 +28,9 @@
 - The grid from which earlier crossings are estimated keeps the three newest builds in each of its parts. Traffic in the first saved format still counts, but only in the cells that a path entered, so it can miss a route that's close to an incident.
 - Spots are ranked by incidents / (crossings + 10), and then by number, so that one unlucky crossing doesn't top the list.
 - A spot's status is worked out when it's asked for, so a new `--min-clean` or `--min-replays`, or late reports from its bad build, can change it.
-- An approach is up to 32 waypoints since the last spawn, at least half a radius and 250 ms apart. That to a fall has the way up to where the fall began, and nothing from after it. The fall is put after the last step, or in a stride of the last five seconds, whichever its point fits best: with the least detour, and the least to the side of that stride or above it. It's never put before a stride that heads for that point and ends at its height or higher. A way that has only gone down is searched further back. A spot keeps the longest from the newest build that has any.
+- An approach is up to 32 waypoints since the last spawn, at least half a radius and 250 ms apart. A spot keeps the longest from the newest build that has any.
+- An approach leaves out jumps on the spot: steps that the player went straight up to and came straight down from, by over a quarter of a radius and with under half a radius to the side. If it took off between two reports, the slope that it was on tells a jump from the top of a drop.
+- The approach to a fall has the way up to where the fall began, and nothing from after it. The fall is put after the last step, or in a stride of the last five seconds, whichever its point fits best: with the least detour, and the least to the side of that stride or above it. It's never put before a stride that heads for that point and ends at its height or higher. A way that has only gone down is searched further back.
 - A stride from before a crossing can't make it a replay. A crossing's strides run from the one that enters the spot to the one that shows it to be clean. This matters only if the approach's incident is over half a radius from the spot's center, so that a stride can pass it outside the spot.
 - A stride that goes nowhere has no direction, so it can't follow a final leg.
 - A replay counts, and comes off a job, when its crossing becomes clean, even if it began before the job was given.

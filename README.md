@@ -84,7 +84,7 @@ A **player in a hole** can't fall at the same place again. A `fell` within a rad
 
 A **clean crossing** is a path that enters a spot from outside, after which the player stays over two radii from its center for five seconds, all with no incident, spawn or gap.
 
-An approach's **final leg** runs from its last step that's over half a radius from its incident to the next step. A **replay** is a clean crossing with a stride that passes within half a radius of that incident, at 45 degrees or less to the final leg, in three dimensions. Without a final leg, any direction will do. Any player can make one, with or without a job. A crossing is at most one replay, judged by the approach that the spot has at that stride, and it stays counted.
+An **approach** is the way that a player came, up to its incident or to where its fall began. It leaves out jumps on the spot, and keeps a climb. Its **final leg** runs from its last step that's over half a radius from its incident to the next step. A **replay** is a clean crossing with a stride that passes within half a radius of that incident, at 45 degrees or less to the final leg, in three dimensions. Without a final leg, any direction will do. Any player can make one, with or without a job. A crossing is at most one replay, judged by the approach that the spot has at that stride, and it stays counted.
 
 A spot is **fixed** when one newer build has `--min-clean` clean crossings, and all newer builds together have `--min-replays` replays, and enough clean crossings for each of two rates to have given three incidents. One is the `rate` in its line. The other is its **pooled rate**: its incidents over its crossings in every build from the oldest with an incident to the newest, including those between that had none. So a bug that struck one crossing in 100 takes 300. A rare bug can still look fixed by luck, and an incident in a later build reopens it.
 
@@ -174,17 +174,18 @@ That prints:
 In test/night.py, job_events turns a reply into a whole job's reports.
 
 ## Limits
-The reports can't settle the first eight of these, and there's no command for the last.
+The reports can't settle the first nine of these, and there's no command for the last.
 
 | Case | What happens | What to do |
 |-|-|-|
 | A very high jump | Until the player has been seen to jump, an incident or a restart over two radii above or below its trouble is taken for another floor, so it can count twice. | Report incidents, and begin runs, on the ground. |
-| A first incident in mid-air | Ground that's over a radius below is another floor. The player can count again there, and no walk on it can fix the spot in the air. | Land first, or report the point on the ground. |
+| A first incident in mid-air | Ground that's over a radius below is another floor. The player can count again there, and no walk on it can fix the spot in the air. A lower jump that hasn't come down is taken for a climb, so the final leg can point up. | Land first, or report the point on the ground. |
 | A second mishap within five seconds | It's part of the first for as long as it's repeated at gaps of under five seconds, so its own spot can be called fixed, or stay closed. | Wait five quiet seconds before reporting it, or send `spawn` there first. |
 | A slow sink | Under five meters a second isn't falling, so each `fell` after five quiet seconds and two radii is a new incident. | Repeat `fell` at gaps of under five seconds, or respawn. |
 | A long jump down, or a short fall | A drop of over about 8 m is falling, even if it's a jump. A shorter one isn't, unless it follows a `fell`. On ground that itself drops by over four meters a second, a smaller jump can be falling. | Send `fell` when the player falls, and go five seconds without such a jump after an incident. |
 | Coming back up from a fall | It goes by height alone. A player that lands over two radii away, and is ever within half a radius of the fall's height, counts again at each repeat. One that comes back up a steep slope, with no report from that near the top, has its second fall there taken for the first. | Stop repeating `fell` once it's acknowledged, and `spawn` after a fall. |
 | Where a fall began | It's put in the stride of the last five seconds that its point fits best. A player that doubles back just before it falls can lose its last steps, and one that doubles back just after can keep a step too many. | Send `fell` before the positions on the way down, or `at` from the point where it began. |
+| A climb and straight back down | It's taken for a jump, however high or slow, so the part that the player came back down is left out of the approach. | Step half a radius aside at the top. |
 | A ledge over two radii up | A player that's quiet there, and over two radii from all of its incidents, has got away, as it would by a lift or a ladder. So one that's trapped between a floor and a single ledge 5 m up counts at each climb, with the default radius. | Stay on one floor, or respawn elsewhere. |
 | A spot that begins between two floors | If it's within a radius of both, as on stairs or in mid-jump, walks on both cross it until an incident on one joins it. The wrong floor alone can have it called fixed. | Report the height of the floor that the incident belongs to. |
 | A fall that's reported late, or after the respawn | The way down counts as travel, and marks a cave below as tested. After the respawn, the approach shows where the player was respawned, and replays have to come from that direction. | Send `fell` before the positions on the way down, and before `spawn`. |

@@ -36,7 +36,10 @@ pub fn Trail.add(edit self, report: Report, radius: Radius) {
 
   @waypoints.push(Waypoint { time: report.time, point: report.point })
   settled = @waypoints.partition_point(waypoint => report.time - waypoint.time > settle_time)
-  if settled > max_waypoints { @waypoints.remove_range(0, settled - max_waypoints) }
+  if settled > max_waypoints {
+    way = without_jumps(@waypoints[..settled], radius)
+    @waypoints = way.last_items(max_waypoints) + @waypoints[settled..]
+  }
 }
 
 // Returns the known paths between waypoints that ended at this time or later.
@@ -54,8 +57,10 @@ pub fn Trail.strides_since(self, time: Int, radius: Radius) -> List<Stride> {
   strides
 }
 
-pub fn Trail.lead_up_to(self, incident: Report) -> List<Waypoint> {
-  copy @waypoints[..@count_before(incident)].last_items(max_waypoints)
+pub fn Trail.lead_up_to(self, incident: Report, radius: Radius) -> List<Waypoint> {
+  var way = without_jumps(@waypoints[..@count_before(incident)], radius)
+  take_back_jump(edit way, incident.point, radius)
+  copy way.last_items(max_waypoints)
 }
 
 // Returns how many of the waypoints came before an incident. A fall is reported at the point where
@@ -101,6 +106,48 @@ fn misfit(path: Stride, fall: Point) -> Int {
   detour = space.distance(from, fall) + space.distance(fall, to) - space.distance(from, to)
   level = Stride { from: Point { ..from, z: fall.z }, to: Point { ..to, z: fall.z } }
   detour + space.distance(level.nearest_to(fall), fall) + max(fall.z - max(from.z, to.z), 0)
+}
+
+fn without_jumps(waypoints: [Waypoint], radius: Radius) -> List<Waypoint> {
+  var way = List<Waypoint>()
+  for waypoint in waypoints {
+    take_back_jump(edit way, waypoint.point, radius)
+    if way.last()?.point.is_within(radius / 2, waypoint.point) != true { way.push(waypoint) }
+  }
+
+  way
+}
+
+// Removes the end of a way, as far as the player went straight up and has now come straight down.
+fn take_back_jump(edit way: List<Waypoint>, landing: Point, radius: Radius) {
+  while way.size >= 2 {
+    (before, top) = (way[way.size - 2].point, way[way.size - 1].point)
+    if not is_over(top, landing, radius) { return }
+
+    // A player can take off between two reports. But it may be at the top of a drop, if that's
+    // nearer than the landing to where the ground was heading.
+    if not is_over(top, before, radius) {
+      ground = height_ahead(way[..way.size - 1], top, radius)
+      if top.z - ground <= ground - landing.z { return }
+    }
+
+    _ = way.pop()
+  }
+}
+
+fn is_over(top: Point, bottom: Point, radius: Radius) -> Bool {
+  height = top.z - bottom.z
+  height > radius / 4 and space.flat_distance(top, bottom) < min(height, radius / 2)
+}
+
+// Returns the height that a way would have at a point, if it kept the slope of its last stride. A
+// stride that's on the spot says nothing about the slope.
+fn height_ahead(way: [Waypoint], point: Point, radius: Radius) -> Int {
+  last = way[way.size - 1].point
+  before = way.get(way.size - 2)?.point else return last.z
+  run = space.flat_distance(before, last)
+  if run < radius / 2 { return last.z }
+  last.z + (last.z - before.z) * space.flat_distance(last, point) / run
 }
 
 // An approach has to show a way there, and then the newest build's is the likeliest to still work.

@@ -201,7 +201,7 @@ fn record_incident(
     player: name,
     build,
     kind,
-    lead_up: player.trail.lead_up_to(report),
+    lead_up: player.trail.lead_up_to(report, state.radius),
     incident: Waypoint { time: report.time, point: report.point },
   })
 
