@@ -768,3 +768,19 @@ test "a climb shows in an approach" {
       == ["0", "0", "0", "150", "300", "450", "600", "600"]
   })
 }
+
+test "a rare fall isn't fixed by twenty walks because the next stride ended in another fall" {
+  scenarios.run(main, settings: addresses, () => {
+    is_found_first = each(true, false)
+    if is_found_first { fall("finder", build: 1) }
+    for i in 0..99 {
+      send_run("bot-{i}", build: 1, way_in + ["3000 fell 550 100 0"])
+    }
+
+    if not is_found_first { fall("finder", build: 1) }
+    walk("ann", times: 20)
+    spot = "spot {if is_found_first { 1 } else { 2 }} checking fell at=100,100,0 build=1"
+    expect ask("WORST")
+      == "OK 1\n{spot} incidents=1 crossings=100 rate=1.00% clean_since=20 needs=280"
+  })
+}
