@@ -1,7 +1,9 @@
 // A spot's rate decides how many clean crossings show a fix, so one that's too high ends in a false
 // fix. Each of these tests walks one route, through a spot at or near the origin.
-import ./datagram { Build }
+import random
+import ./datagram { Build, Event, IncidentKind }
 import ./playtest { Bot, fall_in_hole, point, walk_over_hole }
+import ./space { Point }
 import ./state { State }
 
 type Outcome = walks_on | is_stuck_further_on | is_teleported | falls_there | falls_and_is_respawned
@@ -135,4 +137,80 @@ test "a new spot has no earlier crossings from an older build" {
   walk_over_hole(edit state, build: 1, times: 10)
   fall_in_hole(edit state, build: 2)
   expect build_lines(state) == ["build 2 incidents=1 crossings=1 clean=0"]
+}
+
+fn draw_point(edit rng: random.Rng) -> Point {
+  point(rng.below(1_601) - 800, rng.below(601) - 300, rng.below(201) - 100)
+}
+
+// Returns each spot's incidents, crossings and clean crossings.
+fn counts(state: State) -> List<(Int, Int, Int)> {
+  state.spots.places.all().keys().map(id => {
+    tally = playtest.tally(state, id, build: 1)
+    (tally.incidents, tally.crossings(), tally.clean)
+  })
+}
+
+test "the stride to an incident crosses what it would if the player first reported from there" (
+  seed: u64,
+) {
+  var rng = random.new(seed), state = State {}, twin = State {}
+  for i in 0..20 {
+    var bot = Bot { name: "bot-{i}" }, other = Bot { name: "bot-{i}" }
+    var way: List<(Event, Point)> = [(:spawn, draw_point(edit rng))]
+    kind = IncidentKind.all[rng.below(3)]
+
+    // It may come straight from other trouble. A fall after one stride can't have begun earlier.
+    if kind is not :fell {
+      if rng.below(4) == 0 {
+        way = [(:incident(:other), point(0, 900))]
+        for _ in 0..4 { way.push((:at, point(0, 600))) }
+      } else {
+        for _ in 0..rng.below(3) { way.push((:at, draw_point(edit rng))) }
+      }
+    }
+
+    for (event, at) in way {
+      bot.report(edit state, event, at)
+      other.report(edit twin, event, at)
+    }
+
+    end = draw_point(edit rng)
+    bot.report(edit state, :incident(kind), end)
+    other.report(edit twin, :at, end)
+    other.report(edit twin, :incident(kind), end, after: 0)
+  }
+
+  expect counts(state) == counts(twin)
+}
+
+test "the stride to an incident makes no crossing clean, and counts one that was under way once" {
+  var state = State {}
+  fall_in_hole(edit state, build: 1)
+  reports = each(2..=8)
+  var bot = playtest.begin_walk(edit state, build: 1, reports)
+  bot.report(edit state, :incident(:stuck), point(reports * 450 - 500, 100))
+  expect build_lines(state) == ["build 1 incidents=1 crossings=2 clean=0"]
+}
+
+test "nothing is crossed over a gap to an incident, or on the way back to where a fall began" {
+  var state = State {}, bot = Bot {}, finder = Bot { name: "finder" }
+  (is_found_first, is_late_fall) = (each(true, false), each(true, false))
+  between = point(450, 450, -250)
+  if is_found_first { finder.report(edit state, :incident(:stuck), between) }
+  if is_late_fall {
+    for at in [point(-450), point(0), point(450, 0, -500), point(900, 0, -500)] {
+      bot.report(edit state, :at, at)
+    }
+  }
+
+  bot.report(edit state, :at, point(900, 900, -500))
+  bot.report(
+    edit state,
+    :incident(:fell),
+    point(0),
+    after: if is_late_fall { 1_000 } else { 2_001 },
+  )
+  if not is_found_first { finder.report(edit state, :incident(:stuck), between) }
+  expect counts(state)[if is_found_first { 0 } else { 1 }] == (1, 1, 0)
 }
