@@ -23,7 +23,7 @@
 - A spawn over two radii away, or a new build, ends a player's trouble at once. So does a restart that far away, unless the player had already been seen to fall or be carried over two radii. Then, as after a restart in the same place, its five quiet seconds begin again.
 - A gap of over two seconds, or a restart, begins a player's five seconds on the next floor again. A restart isn't a spawn. After a spawn there, its next incident is new at once, unless it has left that floor.
 - A player that's down a hole gets away like any other, and then crosses spots and tests squares down there. A repeat of its fall puts it back in trouble, or keeps up the trouble that it's in, and the crossings that it had under way aren't counted. Only the last four falls that it hasn't come back up from are remembered, and a new build forgets them.
-- A player in trouble crosses nothing and tests nothing, apart from the places where its incidents were counted. The stride that ends its trouble counts as travel, but begins no clean crossing.
+- A player in trouble crosses nothing and tests nothing, apart from the places where its incidents were counted. The stride that ends its trouble counts as travel, but begins no clean crossing. The stride to a new incident crosses spots, never cleanly, but tests only the square where it ends.
 - A player that comes back to a spot within five seconds is still on the same crossing. The five seconds run from its last report within two radii, or from the end of the stride that left the spot if that's later.
 - The grid from which earlier crossings are estimated keeps the three newest builds in each of its parts. Traffic in the first saved format still counts, but only in the cells that a path entered, so it can miss a route that's close to an incident.
 - Spots are ranked by incidents / (crossings + 10), and then by number, so that one unlucky crossing doesn't top the list.

@@ -88,7 +88,7 @@ An **approach** is the way that a player came, up to its incident or to where it
 
 A spot is **fixed** when one newer build has `--min-clean` clean crossings, and all newer builds together have `--min-replays` replays, and enough clean crossings for each of two rates to have given three incidents. One is the `rate` in its line. The other is its **pooled rate**: its incidents over its crossings in every build from the oldest with an incident to the newest, including those between that had none. So a bug that struck one crossing in 100 takes 300. A rare bug can still look fixed by luck, and an incident in a later build reopens it.
 
-A spot's **crossings** are its incidents, its clean crossings, and those that were cut short by a spawn or by an incident at another spot. One that a gap or a restart broke off isn't counted, nor is one whose player was respawned from over a radius below the spot, since it may have been a fall.
+A spot's **crossings** are its incidents, its clean crossings, and those that were cut short by a spawn or by an incident at another spot. The stride to that incident counts like any other, unless it's a fall that had begun before the player's last position. A crossing that a gap, a restart or a repeated fall broke off isn't counted, nor is one whose player was respawned from over a radius below the spot, since it may have been a fall.
 
 A spot's **crossings before its first incident** are estimated from a grid, and are never clean. Wherever the spot is, they include every walk, in that build or a newer one, that passed within half a radius of the incident. They include none that stayed more than a radius above or below it, or more than three radii from it. Between those bounds the estimate can be off, by where the grid's lines fall:
 

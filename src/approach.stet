@@ -63,6 +63,10 @@ pub fn Trail.lead_up_to(self, incident: Report, radius: Radius) -> List<Waypoint
   copy way.last_items(max_waypoints)
 }
 
+pub fn Trail.has_gone_past(self, incident: Report) -> Bool {
+  @count_before(incident) < @waypoints.size
+}
+
 // Returns how many of the waypoints came before an incident. A fall is reported at the point where
 // it began, perhaps seconds later, so it's put where that point best fits into the way.
 fn Trail.count_before(self, incident: Report) -> Size {

@@ -129,14 +129,18 @@ fn follow(edit state: State, name: PlayerName, edit player: Player, report: Repo
   if report.event is :spawn { record_spawn(edit state, player) }
   previous = player.move(report)
   is_new = player.condition.observe(previous, report, state.radius)
+  path = stride.between(previous, report, state.radius)
   if is_new and report.event is :incident(kind) {
+    if path is some(seen) {
+      record_last_stride(edit state, edit player, seen, report, was_in_trouble)
+    }
+
     record_incident(edit state, name, player, kind, report, was_in_trouble)
   }
 
   player.trail.add(report, state.radius)
   if player.condition.trouble is not none { return player.crossings.spoil() }
 
-  path = stride.between(previous, report, state.radius)
   record_travel(edit state, edit player, path else Stride { from: report.point, to: report.point })
 
   // The stride that ends the trouble began in it, so nothing that it crosses is clean.
@@ -173,6 +177,33 @@ fn record_spawn(edit state: State, player: Player) {
     if crossing.center.z - last.point.z <= state.radius {
       state.spots.add_cut_short_crossing(crossing.spot, player.run.build)
     }
+  }
+}
+
+// The stride to a new incident passes spots like any other, though it can't cross them cleanly.
+fn record_last_stride(
+  edit state: State,
+  edit player: Player,
+  path: Stride,
+  incident: Report,
+  was_in_trouble: Bool,
+) {
+  claim before Crossings.enter(_, id, center, _) {
+    not was_in_trouble
+      and any (entered, place) in (old state).spots.entered_by(path, old state.radius) {
+        entered == id and place.center == center
+      }
+  }
+
+  // Nobody goes back to where a fall began, and a climb to the next floor is made in trouble.
+  is_trapped = player.condition.trouble?.other_floors.is_empty() == false
+  if is_trapped or player.trail.has_gone_past(incident) { return }
+
+  record_traffic(edit state, edit player, path)
+  if was_in_trouble { return }
+
+  for (id, place) in state.spots.entered_by(path, state.radius) {
+    player.crossings.enter(id, place.center, incident.time)
   }
 }
 
@@ -235,6 +266,10 @@ fn record_travel(edit state: State, edit player: Player, path: Stride) {
     state.coverage.add_visit(point, player.run.build, state.radius)
   }
 
+  record_traffic(edit state, edit player, path)
+}
+
+fn record_traffic(edit state: State, edit player: Player, path: Stride) {
   state.traffic.add_crossings(player.footprints.follow(path, state.radius), player.run.build)
 }
 
