@@ -140,8 +140,7 @@ fn take_back_jump(edit way: List<Waypoint>, landing: Point, radius: Radius) {
 }
 
 fn is_over(top: Point, bottom: Point, radius: Radius) -> Bool {
-  height = top.z - bottom.z
-  height > radius / 4 and space.flat_distance(top, bottom) < min(height, radius / 2)
+  top.z - bottom.z > radius / 4 and space.flat_distance(top, bottom) < radius / 2
 }
 
 // Returns the height that a way would have at a point, if it kept the slope of its last stride. A

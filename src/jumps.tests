@@ -144,3 +144,14 @@ test "jumps on the spot before a fall are left out, and jumps on the run aren't"
   bot.report(edit state, :incident(:fell), point(0))
   expect lead_up(state) == way
 }
+
+test "a jump is left out even if the player sways on the way down" {
+  var state = State {}, bot = Bot {}
+  way: List<Point> = [point(-450), point(-19, 42)]
+  for step in way + [point(32, 33, 169), point(-12, -31, 105), point(35, -11)] {
+    bot.report(edit state, :at, step, after: 400)
+  }
+
+  bot.report(edit state, :incident(:stuck), point(0))
+  expect lead_up(state) == way
+}
