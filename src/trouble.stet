@@ -67,15 +67,29 @@ spec fn is_off_to_the_side(point: Point, from: Point, radius: Radius) -> Bool {
 
 // Returns whether the report is a new incident. `previous` is none after a spawn or a restart.
 pub fn Condition.observe(edit self, previous: Report?, report: Report, radius: Radius) -> Bool {
+  spec is_repeat = report.event is :incident(:fell) and any fall in old @holes.falls {
+    space.squared_distance(report.point, fall) <= radius * radius
+  }
+
   // Only an incident is ever counted. A player who was fine has it counted, unless it's a fall
   // that it hasn't come back up from, and is in trouble either way.
   claim if report.event is :incident(_) { @trouble is not none } else { not result }
-  claim if old @trouble is none and report.event is :incident(kind) {
-    result
-      == (kind is not :fell or every fall in old @holes.falls {
-        space.squared_distance(report.point, fall) > radius * radius
-      })
+  claim if old @trouble is none and report.event is :incident(_) { result == not is_repeat }
+
+  // Any other report is judged as it stands, so the claims on follow_trouble hold of it.
+  claim Descent.follow.calls.size == 1 and Condition.follow_trouble.calls.size == 1
+  claim before Descent.follow(descent, from, seen) {
+    descent == old @descent and from == previous and seen == report
   }
+
+  claim before Condition.follow_trouble(condition, from, seen, falling, scale) {
+    condition.trouble == old @trouble
+      and (from, scale) == (previous, radius)
+      and (is_repeat or seen == report)
+      and falling == (Descent.follow returned true)
+  }
+
+  claim result == (not is_repeat and Condition.follow_trouble returned true)
 
   is_falling = @descent.follow(previous, report)
   if @holes.is_repeat(report, radius) {
