@@ -6,8 +6,8 @@
 ## Rules that must always hold
 1. A spot is called fixed only after enough clean crossings in a build that's newer than every build in which it had an incident. The newer builds together must have enough for both rates, its newest bad build's and the pooled one, to have given three incidents, and `--min-replays` of them must be replays of its approach.
 2. A crossing isn't clean unless we saw all of it, and the player had no trouble during it or just after.
-3. One player stuck in one place for an hour counts as one incident, however it jumps about, and also at the bottom of a hole. A player can't fall at the same place again until it has come back up or been spawned. A trapped player counts once on each floor, however often it climbs between them, for up to four floors. Once it has got away, its next incident is a new one, and ordinary jumps don't keep it from getting away.
-4. Floors that are further apart than the clustering radius share no incidents. Nor do they share crossings, except at a spot that begins between them, within a radius of both. Walks on both cross that spot until an incident on one of them joins it, and it keeps those crossings.
+3. One player stuck in one place for an hour counts as one incident, however it jumps about, and also at the bottom of a hole. A trapped player counts once on each floor, however often it climbs between them, for up to four floors. One that runs off has got away five seconds later and over two radii to the side, even if it makes ordinary jumps. Once it has got away, its next incident is a new one, except that it can't fall at the same place again until it has come back up or been spawned.
+4. Floors that are further apart than the clustering radius share no incidents. Nor do they share crossings, except where a player jumps to within the radius of a spot above it, or at a spot that begins between them, within a radius of both. Walks on both cross that spot until an incident on one of them joins it, and it keeps those crossings.
 5. A report that was acknowledged counts exactly once, even if datagrams are lost, repeated or reordered, or the server crashes.
 6. A spot keeps its number and its history from one build to the next. None of its counts ever goes down.
 7. A square of ground is listed as untested exactly when nobody has been seen there.
@@ -16,6 +16,7 @@
 10. Asking for jobs changes no spot's counts or status.
 11. A spot is never closed while it has an incident in the build that it was closed as of, or in a newer one.
 12. A `CLOSE` or `REOPEN` that got `OK 0` survives a crash.
+13. The final leg of an approach is the way that the player came in, whether it then jumped on the spot or fell and reported that in time. README.md's limits have the cases that the reports can't settle.
 
 ## Other rules
 - A spot's center is its first incident. A later one, of any kind, joins the nearest spot that can take it, or the older of two that are as near. Spots never merge.

@@ -86,17 +86,17 @@ A **clean crossing** is a path that enters a spot from outside, after which the 
 
 An **approach** is the way that a player came, up to its incident or to where its fall began. It leaves out jumps on the spot, and keeps a climb. Its **final leg** runs from its last step that's over half a radius from its incident to the next step. A **replay** is a clean crossing with a stride that passes within half a radius of that incident, at 45 degrees or less to the final leg, in three dimensions. Without a final leg, any direction will do. Any player can make one, with or without a job. A crossing is at most one replay, judged by the approach that the spot has at that stride, and it stays counted.
 
-A spot is **fixed** when one newer build has `--min-clean` clean crossings, and all newer builds together have `--min-replays` replays, and enough clean crossings for each of two rates to have given three incidents. One is the `rate` in its line. The other is its **pooled rate**: its incidents over its crossings in every build from the oldest with an incident to the newest, including those between that had none. So a bug that struck one crossing in 100 takes 300. A rare bug can still look fixed by luck, and an incident in a later build reopens it.
+A spot is **fixed** when one newer build has `--min-clean` clean crossings, and all newer builds together have `--min-replays` replays, and enough clean crossings for each of two rates to have given three incidents. One is the `rate` in its line. The other is its **pooled rate**: its incidents over its crossings in every build from the oldest with an incident to the newest, including those between that had none. A build from before the one that found the spot has no earlier crossings to add. So a bug that struck one crossing in 100 takes 300. A rare bug can still look fixed by luck, and an incident in a later build reopens it.
 
 A spot's **crossings** are its incidents, its clean crossings, and those that were cut short by a spawn or by an incident at another spot. The stride to that incident counts like any other, unless it's a fall that had begun before the player's last position. A crossing that a gap, a restart or a repeated fall broke off isn't counted, nor is one whose player was respawned from over a radius below the spot, since it may have been a fall.
 
-A spot's **crossings before its first incident** are estimated from a grid, and are never clean. Wherever the spot is, they include every walk, in that build or a newer one, that passed within half a radius of the incident. They include none that stayed more than a radius above or below it, or more than three radii from it. Between those bounds the estimate can be off, by where the grid's lines fall:
+A spot's **crossings before its first incident** are estimated from a grid, and are never clean. Wherever the spot is, they include every walk that passed within half a radius of the incident, in that build or a newer one, if it's among the three newest that were played there. They include none that stayed more than a radius above or below it, or more than three radii from it. Between those bounds the estimate can be off, by where the grid's lines fall:
 
 - A route counts in full or not at all. One that's a radius to the side counts for about 9 spots in 10, and one that's two radii to the side for 1 in 6. Above or below, the chance falls evenly from half a radius to a whole one.
 - Routes that are scattered evenly over the spot's floor give about 1.6 times the true number, or from 1.25 to 1.8 times if they're parallel. Such a spot's rate is too low, and it needs more clean crossings.
 - A player that comes back without a spawn is on the same crossing if it stayed within one and a half radii, and on a new one if it went over three along x or y. Between those, a patrol may count once or at every pass.
 
-The walk that ended in the incident is taken out of the estimate. If the incident is reported from well past the place, or after a respawn, that can leave it one too high or too low.
+The walk that ended in the incident is taken out of the estimate. If the incident is reported from well past the place, or after a respawn, that can leave it one too high or too low. The walks of other players that are stuck there, and have yet to say so, stay in it.
 
 ## Closing a spot
 A spot that has been walled off can't be crossed, so it's never fixed. A designer can say that it's dealt with.
@@ -174,25 +174,40 @@ That prints:
 In test/night.py, job_events turns a reply into a whole job's reports.
 
 ## Limits
-The reports can't settle the first nine of these, and there's no command for the last.
+The reports can't settle many of these. [What designers ask](#what-designers-ask) and [Retesting](#retesting) hold only within them.
 
 | Case | What happens | What to do |
 |-|-|-|
 | A very high jump | Until the player has been seen to jump, an incident or a restart over two radii above or below its trouble is taken for another floor, so it can count twice. | Report incidents, and begin runs, on the ground. |
 | A first incident in mid-air | Ground that's over a radius below is another floor. The player can count again there, and no walk on it can fix the spot in the air. A lower jump that hasn't come down is taken for a climb, so the final leg can point up. | Land first, or report the point on the ground. |
-| A second mishap within five seconds | It's part of the first for as long as it's repeated at gaps of under five seconds, so its own spot can be called fixed, or stay closed. | Wait five quiet seconds before reporting it, or send `spawn` there first. |
+| A second mishap within five seconds | It's part of the first for as long as it's repeated at gaps of under five seconds, so its own spot can be called fixed, or stay closed. | Wait five quiet seconds before reporting it. A `spawn` there first also works, but can cost the spot its approach. |
 | A slow sink | Under five meters a second isn't falling, so each `fell` after five quiet seconds and two radii is a new incident. | Repeat `fell` at gaps of under five seconds, or respawn. |
 | A long jump down, or a short fall | A drop of over about 8 m is falling, even if it's a jump. A shorter one isn't, unless it follows a `fell`. On ground that itself drops by over four meters a second, a smaller jump can be falling. | Send `fell` when the player falls, and go five seconds without such a jump after an incident. |
 | Coming back up from a fall | It goes by height alone. A player that lands over two radii away, and is ever within half a radius of the fall's height, counts again at each repeat. One that comes back up a steep slope, with no report from that near the top, has its second fall there taken for the first. | Stop repeating `fell` once it's acknowledged, and `spawn` after a fall. |
 | Where a fall began | It's put in the stride of the last five seconds that its point fits best. A player that doubles back just before it falls can lose its last steps, and one that doubles back just after can keep a step too many. | Send `fell` before the positions on the way down, or `at` from the point where it began. |
 | A climb and straight back down | It's taken for a jump, however high or slow, so the part that the player came back down is left out of the approach. | Step half a radius aside at the top. |
+| A jump before the first report from a spot | Only the slope that the player came in on tells it from the top of a drop. If that slope has just changed a lot, one can be taken for the other. | Report from the ground before jumping. |
 | A ledge over two radii up | A player that's quiet there, and over two radii from all of its incidents, has got away, as it would by a lift or a ladder. So one that's trapped between a floor and a single ledge 5 m up counts at each climb, with the default radius. | Stay on one floor, or respawn elsewhere. |
 | A spot that begins between two floors | If it's within a radius of both, as on stairs or in mid-jump, walks on both cross it until an incident on one joins it. The wrong floor alone can have it called fixed. | Report the height of the floor that the incident belongs to. |
-| A fall that's reported late, or after the respawn | The way down counts as travel, and marks a cave below as tested. After the respawn, the approach shows where the player was respawned, and replays have to come from that direction. | Send `fell` before the positions on the way down, and before `spawn`. |
+| A fall that's reported late, or after the respawn | The way down counts as travel, and marks a cave below as tested. It can miss a spot that the player passed just before it fell. After the respawn, the approach shows where the player was respawned, and replays have to come from that direction. | Send `fell` before the positions on the way down, and before `spawn`. |
 | A spot that nobody can enter | One that's walled off, or at a spawn point that players only leave, is never fixed, and stays in `WORST` until it's closed. | Walk back through a spawn point from outside. `CLOSE` one that's behind a wall. |
 | An approach that can no longer be walked | If a mend closes that way in, misses block the spot in each build. It stays in `WORST` until it has its replays or is closed, however often it's crossed from other sides. | Spawn just outside the spot, on the final leg's line, if there's room. Otherwise `CLOSE` it. |
+| An incident at a spawn | If it's in a newer build, its approach replaces a good one. The spot is then `no-approach`, gets no job, and is fixed by walks from any side. | Spawn a few radii away, and walk in. |
+| A fall at a spawn point | A player that's spawned there and walks off hasn't crossed it. So a rare fall has a rate of 100%, and a few walks through it fix it, with no spawn there. | Test spawning there by hand. |
+| A gap just before an incident | The final leg spans it, though the path was unknown, and replays have to come from that direction. | Send positions often enough, and `spawn` for a teleport. |
+| Several ways into a spot | Only one approach is kept, and only that way is retested, even if most incidents came another way. | Try the other sides by hand. |
+| A replay that stops short | It only has to come within half a radius of the incident, so players that turn back a meter short can fix the spot. | Walk through the last step, or use a smaller radius. |
+| An approach that's replaced during a job | Replays are judged by the new one, so a job that's carried out exactly can be a miss, and three block the spot. | Give out jobs once the older builds' reports are all in. |
+| A jump under the floor above | If it comes within the radius of a spot there, it crosses that spot, and can help to fix it. | Keep the radius under a floor's height less a jump's. |
+| Players that are stuck in a new spot at the same time | The walks of those that have yet to report it are earlier crossings too. So they count twice, and the rate and rank are too low: 300 of 300 shows as 50%. | Read `incidents` as well as `rate`. |
+| A late incident from a build before the one that found the spot | That build enters the pooled rate without its earlier walks, so a rare bug can be called fixed too soon. | Send an older build's reports before a newer one's. |
+| A spot that's found in an old build | Where three newer builds have already been played, it has no earlier crossings. Its rate is too high, and it can be called fixed too soon. | Play at most three builds at a time. |
 | A spot that's closed by mistake | Nothing checks the mend, or that the build exists. One that's closed as of 420 for 42 stays hidden despite incidents in 42. | Look over `CLOSED`, and `CLOSE` it again or `REOPEN` it. |
 | A wrong build number | It can't be taken back. Clean crossings that name build 420 for 42 keep a spot fixed despite incidents in 42, and their squares stay tested. After an incident that names 420, its spot can be closed only as of 421 or later. Three such numbers in one place push out the real builds' earlier crossings. | Read the number from the build itself. |
+
+**With memory full,** `WORST` and `JOB` can have their connections reset with no reply, even after a restart, and a large datagram can go unanswered. The log says so. `SPOT` and `CLOSE` still work. Give the server more memory.
+
+**A data folder that's moved or replaced in use** is noticed within about three seconds. What's sent before then is still acknowledged, so stop the server first.
 
 **A failed sync** gets `ERR unsaved`, and the store takes the change back out of its journal. If the disk refuses that too, and the server then dies, the change can still turn up after a restart. A job that does so lapses like any other, and `CLOSED` shows whether a `CLOSE` or `REOPEN` did.
 
@@ -202,7 +217,7 @@ The rules are numbered as in NOTES.md. The proofs trust the store. They also res
 - Nothing panics.
 - Datagrams and commands are read correctly, and replies say what was worked out.
 - A change is on disk before its reply is sent, and survives a crash or a power failure.
-- A player's trouble, and the crossings that it has under way, are remembered from one datagram to the next. Rules 2 and 3 depend on that.
+- A player's trouble, its falls, its descent and the crossings that it has under way are remembered from one datagram to the next. Rules 2 and 3 depend on that.
 
 **1. Fixes**
 - Given a spot's counts, it's called fixed exactly as [What designers ask](#what-designers-ask) says, with both rates and the replays. So it's never fixed without enough clean crossings and replays in builds that are newer than all its incidents. `clean_since` is the sum over just those builds, and a spot is open exactly when they have no clean crossing.
@@ -222,8 +237,10 @@ The rules are numbered as in NOTES.md. The proofs trust the store. They also res
 - A player in trouble adds no incident while it stays within two radii of where that began, however long it jumps about, if it's always back within a radius of that height in under five seconds and isn't spawned beyond that. An hour of jumps of over two radii, or with restarts in mid-jump, is only tested.
 - Nor does it add one while it falls, or travels on and reports trouble at gaps of under five seconds, unless it's spawned on another floor or over two radii away. That holds through a restart only if the player had already been seen in trouble over two radii away.
 - A trapped player counts once on each of up to four floors: nothing is counted within two radii, and one radius in height, of an incident that it has had. That holds through its restarts in the same build. It lasts until the player is over two radii from all of those incidents, and has a new one there or its trouble ends. Which floor a fifth pushes out is only tested.
-- Its trouble ends once it's over two radii to the side of all its incidents, and has gone five seconds without an incident, falling, a spawn or a restart. A spawn over two radii from all of them ends it at once. So a player that walks off from its first incident without falling never loses one that's five seconds later and that far to the side. Coming down from an ordinary jump can count as falling, so that doesn't cover a player that keeps jumping as it goes.
-- A player that was fine always has its incident recognized. So does one that was spawned on the next floor and has stayed there, or has been reporting from there and quiet for five seconds without falling, unless it has already been counted there.
+- Its trouble ends once it's over two radii to the side of all its incidents, and has gone five seconds without an incident, falling, a spawn or a restart. A spawn over two radii from all of them ends it at once. So a player that walks off from its first incident never loses its next, if that's five seconds later and that far to the side, and it never drops at five meters a second. Nor does one that jumps as it goes, if it stays within 3 m of ground that drops by four meters a second at most. Hops on steeper ground are only tested.
+- Only losing height at five meters a second or more is ever falling. That a real fall is always recognized as one is only tested.
+- A fall that a player had while it was fine isn't counted again within a radius of there, whatever it reports and whenever it restarts, while it stays over half a radius below, isn't spawned and has no fall elsewhere. Several falls at once, and counting again once it's back up, are only tested.
+- A player that was fine always has its incident recognized, unless it's a `fell` within a radius of one that's remembered. With the same exception, so does one that was spawned on the next floor and has stayed there, or has been reporting from there and quiet for five seconds without falling, unless it has already been counted there.
 - Each incident that's recognized adds one to one spot's count, in the player's build.
 
 **4. Floors**
@@ -260,14 +277,14 @@ The rules are numbered as in NOTES.md. The proofs trust the store. They also res
 - Unless its arguments are bad or saving fails, `CLOSE` is carried out exactly when the spot exists and the build is newer than all its incidents, and `REOPEN` exactly when the spot exists. They close it as of that build or reopen it, and change no other spot's history, no count and no job. One that gets `ERR missing` or `ERR build` changes nothing.
 - Rule 12, that they survive a crash, and which spots `CLOSED` lists are only tested.
 
-The rest is only tested, including approaches. Clustering, clean crossings and replays are compared with the plain model in src/model.tests, on random runs, and jobs and closing with one in src/retests.tests.
+The rest is only tested, including approaches and the crossings on the stride to an incident. Clustering, clean crossings and replays are compared with the plain model in src/model.tests, on random runs, and jobs and closing with one in src/retests.tests.
 
 test/night.py plays 300 players through the built server, has them all ask for jobs at once, and then closes 120,000 spots. slow/full-nights.sh does so for eight hours a night. With a position each second in a world 8 km square, a night took two to two and a half minutes, with the players on the same four cores, and the server held about 140 MB after two. Each `JOB` ranks every spot, and datagrams wait for it. With 120,000 spots of ten builds each, that took 30 to 75 ms. `CLOSED` lists 120,000 spots in about 10 ms.
 
 ## How it's built
 - **main** starts **intake** (UDP) and **talk** (TCP). **datagram** and **queries** are their formats.
 - **ingest** applies a datagram to the **state** as one change to the store.
-- A **player** is followed by **runs**, **trouble**, **stride**, **crossings** and **approach**.
+- A **player** is followed by **runs**, **trouble**, **stride**, **crossings** and **approach**. **descent** tells trouble whether it's falling, and **holes** which falls it hasn't come back up from.
 - **spots** holds each spot's **place** and **history**, and **ranking** puts them in order.
 - **replay** compares a stride with an approach. **retests** finds the spots that are due, and hands out **jobs**.
 - **traffic** and **coverage** record all travel on a **grid**, whose points are in **space**.
