@@ -193,3 +193,14 @@ test "a player that passes under its fall both ways, at one height, fell where t
   bot.report(edit state, :incident(:fell), point(0))
   expect lead_up(state) == way[..3]
 }
+
+test "a fall is counted just after a teleport across the world that wasn't reported" {
+  var state = State {}, bot = Bot {}
+  edge = 100_000_000
+  for at in [point(-edge, -edge, edge), point(edge, edge, -edge)] {
+    bot.report(edit state, :at, at)
+  }
+
+  bot.report(edit state, :incident(:fell), point(edge - 450, edge, -edge))
+  expect playtest.incidents(state) == [1]
+}

@@ -2,6 +2,7 @@ import random
 import ./datagram { Event }
 import ./model { Model, Sighting }
 import ./playtest { Bot, point }
+import ./space { Point }
 
 // Besides the middle of the world, try its corner.
 type Offset = Int where -700 <= it <= 700
@@ -120,4 +121,13 @@ test "a run gives the same spots however it's split up, repeated and reordered" 
   }
 
   expect all_spots(state) == all_spots(whole)
+}
+
+test "reports from anywhere in the world, at any time, are all taken" (
+  reports: List<(Event, Point, u32, Bool)>,
+) {
+  var state = State {}, bot = Bot {}
+  for (event, at, pause, is_soon) in reports {
+    bot.report(edit state, event, at, after: if is_soon { 250 } else { Int(pause) * 1_000 })
+  }
 }
