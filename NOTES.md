@@ -1,8 +1,5 @@
 # Notes
 
-## Open questions about the spec
-- A player falls 5 m, and over five seconds later reports `stuck` at the bottom. Is that one incident or two? It's taken for one on each floor, however long it repeats both, as for any trapped player.
-
 ## Rules that must always hold
 1. A spot is called fixed only after enough clean crossings in a build that's newer than every build in which it had an incident. The newer builds together must have enough for both rates, its newest bad build's and the pooled one, to have given three incidents, and `--min-replays` of them must be replays of its approach.
 2. A crossing isn't clean unless we saw all of it, and the player had no trouble during it or just after.
@@ -19,6 +16,7 @@
 13. The final leg of an approach is the way that the player came in, whether it then jumped on the spot or fell and reported that in time. README.md's limits have the cases that the reports can't settle.
 
 ## Other rules
+- A player that falls, and later reports `stuck` at the bottom, counts once on each floor, however long it repeats both.
 - A spot's center is its first incident. A later one, of any kind, joins the nearest spot that can take it, or the older of two that are as near. Spots never merge.
 - A player with incidents on several floors has got away only when it's over two radii from all that are remembered. Its jumps, its time on the next floor and whether it's carried off are measured from the one on whose floor it last was. A fifth floor pushes out the one that it left longest ago.
 - A spawn over two radii away, or a new build, ends a player's trouble at once. So does a restart that far away, unless the player had already been seen to fall or be carried over two radii. Then, as after a restart in the same place, its five quiet seconds begin again.
