@@ -95,3 +95,15 @@ test "a player that's down a hole can fall somewhere else, and crosses spots dow
   bot.report(edit state, :incident(:fell), point(x))
   expect incidents(state).sum() == expected
 }
+
+test "only a player's last four falls are remembered" {
+  var state = State {}, bot = Bot {}
+  for i in 0..5 {
+    at = point(5_000 * i, 0, -1_000 * i)
+    bot.report(edit state, :incident(:fell), at, after: if i == 0 { 0 } else { 10_000 })
+  }
+
+  (repeat, first_count) = each((point(5_000, 0, -1_000), 1), (point(0), 2))
+  bot.report(edit state, :incident(:fell), repeat, after: 20_000)
+  expect incidents(state) == [first_count, 1, 1, 1, 1]
+}

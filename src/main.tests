@@ -784,3 +784,64 @@ test "a rare fall isn't fixed by twenty walks because the next stride ended in a
       == "OK 1\n{spot} incidents=1 crossings=100 rate=1.00% clean_since=20 needs=280"
   })
 }
+
+test "a line that isn't text closes the connection, unless it's about jobs or closing" {
+  scenarios.run(main, settings: addresses, () => {
+    for word in ["WORST", "FIXED", "SPOT", "UNTESTED", "RETESTS"] {
+      reply = write_bytes(word, concat([word, " ", [0xeb], "\n"]), 1s)
+      expect reply.bytes() == "ERR unknown\n" and reply.is_closed()
+    }
+
+    expect say(concat(["CLOSED ", [0xeb]])) == "ERR args"
+    expect say("CLOSED") == "OK 0"
+  })
+}
+
+test "an empty line, or one of over 1,024 bytes, closes the connection" {
+  scenarios.run(main, settings: addresses, () => {
+    for line in ["WORST".pad_end(1_024), "WORST\r"] { expect say(line) == "OK 0" }
+
+    reply = write_bytes("designer", "{each("", "WORST".pad_end(1_025))}\n", 1s)
+    expect reply.bytes() == "ERR unknown\n" and reply.is_closed()
+  })
+}
+
+test "a spot's status follows the options that the server was last started with" {
+  after_a_fall([], () => {
+    walk("ann", times: 20)
+    fixed = "OK 1\nspot 1 fixed {first_fall} clean_since=20 needs=0"
+    expect ask("FIXED") == fixed
+    start(addresses + ["--min-clean", "25"])
+    expect ask("WORST") == "OK 1\nspot 1 checking {first_fall} clean_since=20 needs=5"
+    start(addresses + ["--min-replays", "30"])
+    expect ask("WORST") == "OK 1\nspot 1 checking {first_fall} clean_since=20 needs=10"
+    start(addresses)
+    expect ask("FIXED") == fixed and ask("WORST") == "OK 0"
+  })
+}
+
+test "a new --job-seconds applies only to later jobs" {
+  after_a_fall([], () => {
+    expect ask("JOB ann 2") == job(1, walks: 10)
+    start(addresses + ["--job-seconds", "1"])
+    expect ask("JOB bo 2") == job(1, walks: 10)
+    wait(2s)
+    expect ask("RETESTS 2") == ready("wanted=20 booked=10 replays=0 misses=0")
+  })
+}
+
+test "a second server on the same data exits with 3, and the first goes on answering" {
+  after_a_fall([], () => {
+    second = scenarios.run_command("--players 127.0.0.1:8093 --designers 127.0.0.1:8092")
+    expect second.exit_code == 3
+    expect ask("WORST") == only_spot_1
+  })
+}
+
+test "an option that's out of range exits with 2" {
+  scenarios.run(main, autostart: false, () => {
+    for option in ["--radius 9", "--min-clean 0", "--job-seconds 0"] {
+      expect scenarios.run_command("{addresses.join(" ")} {option}").exit_code == 2
+    }
+  })
+}

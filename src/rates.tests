@@ -214,3 +214,12 @@ test "nothing is crossed over a gap to an incident, or on the way back to where 
   if not is_found_first { finder.report(edit state, :incident(:stuck), between) }
   expect counts(state)[if is_found_first { 0 } else { 1 }] == (1, 1, 0)
 }
+
+test "a trapped player's stride to its next incident crosses nothing" {
+  var state = State {}, bot = Bot {}, other = Bot { name: "bo" }
+  bot.report(edit state, :incident(:stuck), point(0), after: 0)
+  bot.walk(edit state, [0; 6], z: 300)
+  bot.report(edit state, :incident(:stuck), point(250, 0, 300))
+  other.report(edit state, :incident(:fell), point(0, 0, 300), after: 0)
+  expect counts(state) == [(1, 1, 0), (1, 1, 0), (1, 1, 0)]
+}
