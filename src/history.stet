@@ -41,7 +41,7 @@ pub fn Tally.is_at_least(self, other: Tally) -> Bool {
 
 pub type Status =
   | open      // It hasn't been crossed cleanly in a newer build.
-  | checking  // It has, but not often enough.
+  | checking  // It has, but is still short of clean crossings or of replays.
   | fixed
 
 pub type History {
@@ -157,26 +157,30 @@ pub fn History.severity(self) -> F64 {
   F64(tally.incidents) / F64(tally.crossings() + benefit_of_doubt)
 }
 
-// Counts the clean crossings in all builds that are newer than the last incident.
-pub fn History.clean_since(self) -> Int {
-  claim result
-    == @tallies.entry_list().filter(entry => entry.key > @bad_build).sum(entry => entry.value.clean)
+// Adds up one count over all the builds that are newer than the last incident.
+fn History.sum_since(self, count: fn(Tally) -> Int) -> Int {
+  var total = 0
+  for build, tally in @tallies {
+    if build > @bad_build { total += count(tally) }
+  }
 
-  @tallies.entry_list().sum(entry => if entry.key > @bad_build { entry.value.clean } else { 0 })
+  total
 }
 
-// Counts the replays in those builds.
+pub fn History.clean_since(self) -> Int {
+  spec newer = @tallies.entry_list().filter(entry => entry.key > @bad_build)
+
+  claim result == newer.sum(entry => entry.value.clean)
+
+  @sum_since(tally => tally.clean)
+}
+
 pub fn History.replays_since(self) -> Int {
   spec newer = @tallies.entry_list().filter(entry => entry.key > @bad_build)
 
   claim result == newer.sum(entry => entry.value.replays)
 
-  var replays = 0
-  for build, tally in @tallies {
-    if build > @bad_build { replays += tally.replays }
-  }
-
-  replays
+  @sum_since(tally => tally.replays)
 }
 
 fn History.most_clean_in_a_newer_build(self) -> Size {
@@ -247,17 +251,10 @@ spec fn History.is_fixed_by(self, more: Int, most: Int, minimums: Minimums) -> B
     and @replays_since() + more >= minimums.replays
 }
 
-// Returns the fewest further clean crossings that could show a fix.
-pub fn History.clean_needed(self, minimums: Minimums) -> Int {
-  spec bad = @in_build(@bad_build)
-
-  claim (result == 0)
-    == (@most_clean_in_a_newer_build() >= minimums.clean
-      and @clean_since() * bad.incidents >= 3 * bad.crossings()
-      and @clean_since() * @pooled_counts().0 >= 3 * @pooled_counts().1
-      and @replays_since() >= minimums.replays)
-
-  // Replays would do, in the newer build that has the most clean crossings, and no fewer.
+// Returns the fewest further replays that could show a fix, which is 0 once it's fixed. Each
+// replay is a clean crossing too.
+pub fn History.needs(self, minimums: Minimums) -> Int {
+  // That many would do, in the newer build that has the most clean crossings, and no fewer.
   claim result >= 0 and @is_fixed_by(result, @most_clean_in_a_newer_build() + result, minimums)
   claim result == 0
     or not @is_fixed_by(result - 1, @most_clean_in_a_newer_build() + result - 1, minimums)
@@ -285,7 +282,7 @@ pub fn History.wanted(self, build: Build, minimums: Minimums) -> Int? {
       and not @is_fixed_by(fewest - 1, max(most, here + fewest - 1), minimums)
   }
 
-  needed = @clean_needed(minimums)
+  needed = @needs(minimums)
   if build <= @bad_build or needed == 0 or @is_closed() { return none }
   if @most_clean_in_a_newer_build() >= minimums.clean { return needed }
   max(needed, minimums.clean - @in_build(build).clean)
@@ -335,6 +332,6 @@ pub fn History.status(self, minimums: Minimums) -> Status {
     }
   }
 
-  if @clean_needed(minimums) == 0 { return :fixed }
+  if @needs(minimums) == 0 { return :fixed }
   if @clean_since() > 0 { :checking } else { :open }
 }

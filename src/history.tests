@@ -7,11 +7,11 @@ fn History.cross(edit self, build: Build, times: Int) {
 
 test "a spot is fixed by the minimum of clean crossings in a newer build, and no sooner" {
   var history = History(7, earlier: 0)
-  expect history.status(at_least(20)) == :open and history.clean_needed(at_least(20)) == 20
+  expect history.status(at_least(20)) == :open and history.needs(at_least(20)) == 20
   history.cross(8, times: 19)
-  expect history.status(at_least(20)) == :checking and history.clean_needed(at_least(20)) == 1
+  expect history.status(at_least(20)) == :checking and history.needs(at_least(20)) == 1
   history.cross(8, times: 1)
-  expect history.status(at_least(20)) == :fixed and history.clean_needed(at_least(20)) == 0
+  expect history.status(at_least(20)) == :fixed and history.needs(at_least(20)) == 0
 }
 
 test "clean crossings in the same build or an older one show nothing" {
@@ -34,7 +34,7 @@ test "a rare bug takes more crossings, which add up over builds" {
   history.cross(8, times: 100)
 
   // Three incidents would take 151.5 crossings, at 2 in 101.
-  expect history.clean_needed(at_least(20)) == 52
+  expect history.needs(at_least(20)) == 52
   history.cross(9, times: 51)
   expect history.status(at_least(20)) == :checking
   history.cross(10, times: 1)
@@ -67,7 +67,7 @@ test "a crossing that was cut short lowers a rate, shows no fix and is never tak
   var history = History(7, earlier: 8)
   for build in [7, 8] { history.add_cut_short_crossing(build) }
 
-  expect history.status(at_least(1)) == :open and history.clean_needed(at_least(1)) == 30
+  expect history.status(at_least(1)) == :open and history.needs(at_least(1)) == 30
   expect not History(7, earlier: 8).keeps_counts_of(history)
 }
 
@@ -76,7 +76,7 @@ type FewBuilds = Int where 0 <= it <= 3
 test "the order in which builds report doesn't matter" (news: List<(FewBuilds, Bool)>) {
   (forward, backward) = (after(news), after(news.reversed()))
   expect forward.status(at_least(2)) == backward.status(at_least(2))
-  expect forward.clean_needed(at_least(2)) == backward.clean_needed(at_least(2))
+  expect forward.needs(at_least(2)) == backward.needs(at_least(2))
 }
 
 fn after(news: [(FewBuilds, Bool)]) -> History {
@@ -121,7 +121,7 @@ test "a spot needs just enough clean crossings for both of its rates" (seed: u64
   }
 
   for left in reverse 0..=needs {
-    expect history.clean_needed(at_least(1)) == left
+    expect history.needs(at_least(1)) == left
       and (history.status(at_least(1)) is :fixed) == (left == 0)
     history.cross(6, times: 1)
   }
@@ -166,7 +166,7 @@ test "a fix needs its replays in the newer builds together, and those in others 
 
   history.cross(8, times: 20)
   for left in reverse 1..=5 {
-    expect history.status(minimums) == :checking and history.clean_needed(minimums) == left
+    expect history.status(minimums) == :checking and history.needs(minimums) == left
     history.add_clean_crossing(8 + left, is_replay: true)
   }
 
@@ -175,7 +175,7 @@ test "a fix needs its replays in the newer builds together, and those in others 
   // The replay in build 9 is no longer in a newer build. The pooled rate takes 41 crossings.
   history.add_incident(9)
   history.cross(10, times: 41)
-  expect history.status(minimums) == :checking and history.clean_needed(minimums) == 1
+  expect history.status(minimums) == :checking and history.needs(minimums) == 1
 }
 
 test "a spot is due until it's fixed, and wants just the replays that would fix it" (seed: u64) {

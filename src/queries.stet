@@ -215,7 +215,7 @@ fn summary(state: State, id: SpotId, history: History, minimums: Minimums) -> Te
   percent = 100.0 * F64(tally.incidents) / F64(tally.crossings())
   "spot {id} {history.status(minimums).name} {kinds} at={commas(place.center)}"
     + " build={history.bad_build} incidents={tally.incidents} crossings={tally.crossings()}"
-    + " rate={percent.to_fixed(2)}% clean_since={history.clean_since()} needs={history.clean_needed(minimums)}"
+    + " rate={percent.to_fixed(2)}% clean_since={history.clean_since()} needs={history.needs(minimums)}"
 }
 
 fn retest_line(retest: Retest) -> Text {
