@@ -4,7 +4,7 @@ import ./coverage { Area, Region }
 import ./datagram { Build, PlayerName, parse_build, parse_positive }
 import ./history { History, Minimums }
 import ./jobs { Job }
-import ./ranking
+import ./ranking { Listing }
 import ./retests { Policy, Retest }
 import ./space { Point }
 import ./spots { SpotId }
@@ -82,15 +82,16 @@ pub fn answer(state: State, query: Query, minimums: Minimums, now: Moment) -> Li
     fails Rejection {
   // WORST and FIXED have a line for each spot at the top of their ranking, in its order.
   claim if query is :worst(count) | :fixed(count) {
-    spec ranks = ranking.worst_first(state.spots, minimums, is_fixed: query is :fixed(_))
+    spec listing: Listing = if query is :fixed(_) { :fixed } else { :worst }
+    spec ranks = ranking.worst_first(state.spots, listing, minimums)
     succeeds
       and result.size == min(count, ranks.size)
       and every i, line in result { line.starts_with("spot {ranks[i].id} ") }
   }
 
   match query {
-    :worst(count) => summaries(state, count, minimums, is_fixed: false)
-    :fixed(count) => summaries(state, count, minimums, is_fixed: true)
+    :worst(count) => summaries(state, :worst, count, minimums)
+    :fixed(count) => summaries(state, :fixed, count, minimums)
     :spot(id) => details(state, id, minimums)
     :untested(region, since) => state.coverage.untested(region, since, state.radius).map(area_line)
     :retests(build, count) => retests.due(state, build, count, minimums, now).map(retest_line)
@@ -157,8 +158,8 @@ pub fn carry_out(edit state: State, command: Command, policy: Policy, now: Momen
   []
 }
 
-fn summaries(state: State, count: Int, minimums: Minimums, is_fixed: Bool) -> List<Text> {
-  ranking.worst_first(state.spots, minimums, is_fixed).first_items(count).map(rank => {
+fn summaries(state: State, listing: Listing, count: Int, minimums: Minimums) -> List<Text> {
+  ranking.worst_first(state.spots, listing, minimums).first_items(count).map(rank => {
     history = state.spots.histories.get(rank.id) else panic("it was just ranked")
     summary(state, rank.id, history, minimums)
   })

@@ -2,24 +2,34 @@
 import ./history { History, Minimums }
 import ./spots { SpotId, Spots }
 
+pub type Listing =
+  | worst  // the spots that are neither fixed nor closed
+  | fixed  // those that are fixed, even if they're closed
+
 pub data Rank { id: SpotId, severity: F64 }
 
-// FIXED has the spots that are fixed, even if they're closed. WORST has those that are neither.
-spec fn belongs(history: History, minimums: Minimums, is_fixed: Bool) -> Bool {
-  (history.status(minimums) is :fixed) == is_fixed and (is_fixed or history.closed_as_of is none)
+spec fn belongs(history: History, minimums: Minimums, listing: Listing) -> Bool {
+  (history.status(minimums) is :fixed) == (listing is :fixed)
+    and (listing is :fixed or history.closed_as_of is none)
 }
 
-// Lists the spots that are fixed, or those that are neither fixed nor closed, from the worst down.
-pub fn worst_first(spots: Spots, minimums: Minimums, is_fixed: Bool) -> List<Rank> {
+fn Listing.has(self, history: History, minimums: Minimums) -> Bool {
+  match self {
+    :worst => not history.is_closed() and history.status(minimums) is not :fixed
+    :fixed => history.status(minimums) is :fixed
+  }
+}
+
+pub fn worst_first(spots: Spots, listing: Listing, minimums: Minimums) -> List<Rank> {
   // **WORST and FIXED.** Each has only the spots that belong in it, and has all of them.
   claim every rank in result {
     spots.histories.row(rank.id) is some(history)
-      and belongs(history, minimums, is_fixed)
+      and belongs(history, minimums, listing)
       and rank.severity == history.severity()
   }
 
   claim every id: SpotId {
-    if spots.histories.row(id) is some(history) and belongs(history, minimums, is_fixed) {
+    if spots.histories.row(id) is some(history) and belongs(history, minimums, listing) {
       any rank in result { rank.id == id }
     }
   }
@@ -41,7 +51,7 @@ pub fn worst_first(spots: Spots, minimums: Minimums, is_fixed: Bool) -> List<Ran
     invariant every id: SpotId {
       if spots.histories.row(id) is some(seen)
           and not _rest.rows_left().has(id)
-          and belongs(seen, minimums, is_fixed) {
+          and belongs(seen, minimums, listing) {
         any rank in ranks { rank.id == id }
       }
     }
@@ -51,8 +61,7 @@ pub fn worst_first(spots: Spots, minimums: Minimums, is_fixed: Bool) -> List<Ran
     }
 
     history = row.value()
-    if history.is_closed() and not is_fixed { continue }
-    if (history.status(minimums) is :fixed) == is_fixed {
+    if listing.has(history, minimums) {
       ranks.push(Rank { id: row.key(), severity: history.severity() })
     }
   }

@@ -62,7 +62,7 @@ pub fn due(
   now: Moment,
 ) -> List<Retest> {
   var retests = List<Retest>()
-  for rank in ranking.worst_first(state.spots, minimums, is_fixed: false) {
+  for rank in ranking.worst_first(state.spots, :worst, minimums) {
     if retests.size >= count { break }
     if retest_of(state, rank.id, build, minimums, now) is some(retest) { retests.push(retest) }
   }
@@ -78,7 +78,7 @@ fn next_job(state: State, player: PlayerName, build: Build, policy: Policy, now:
       and 0 < job.walks == min(wanted - state.jobs.walks_left(job.spot, build, now), 10)
   }
 
-  for rank in ranking.worst_first(state.spots, policy.minimums, is_fixed: false) {
+  for rank in ranking.worst_first(state.spots, :worst, policy.minimums) {
     retest = retest_of(state, rank.id, build, policy.minimums, now) else continue
     has_room = retest.readiness is :ready and retest.wanted > retest.booked
     if has_room and not state.jobs.has_missed(player, rank.id, build) {
