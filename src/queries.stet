@@ -1,7 +1,7 @@
 // What designers ask, and the lines that answer them. README.md has the format.
-import ./approach { Approach, Symptoms }
+import ./approach { Approach }
 import ./coverage { Area, Region }
-import ./datagram { Build, PlayerName, parse_build, parse_positive }
+import ./datagram { Build, IncidentKind, PlayerName, parse_build, parse_positive }
 import ./history { History, Minimums }
 import ./jobs { Job }
 import ./ranking { Listing }
@@ -168,7 +168,7 @@ fn summaries(state: State, listing: Listing, count: Int, minimums: Minimums) -> 
 fn details(state: State, id: SpotId, minimums: Minimums) -> List<Text> fails Rejection {
   history = state.spots.histories.get(id) else fail :missing
   var lines: List<Text> = [summary(state, id, history, minimums)]
-  lines.append(approach_lines(symptoms_of(state, id).approach))
+  lines.append(state.spots.read_symptoms(id, symptoms => approach_lines(symptoms.approach)))
   for build in history.tallies.keys().sorted() {
     tally = history.in_build(build)
     lines.push(
@@ -191,10 +191,6 @@ fn closed_lines(state: State) -> List<Text> {
 
 fn closed_line(id: SpotId, build: Build) -> Text { "closed {id} build={build}" }
 
-fn symptoms_of(state: State, id: SpotId) -> Symptoms {
-  state.spots.symptoms.get(id) else panic("every spot has symptoms")
-}
-
 fn approach_lines(approach: Approach) -> List<Text> {
   Approach { player, build, kind, .. } = approach
   ["approach {kind.name} build={build} player={player}"] + step_lines(approach)
@@ -206,18 +202,21 @@ fn step_lines(approach: Approach) -> List<Text> {
 }
 
 fn job_lines(state: State, job: Job) -> List<Text> {
-  ["job {job.spot} walks={job.walks}"] + step_lines(symptoms_of(state, job.spot).approach)
+  steps = state.spots.read_symptoms(job.spot, symptoms => step_lines(symptoms.approach))
+  ["job {job.spot} walks={job.walks}"] + steps
 }
 
 fn summary(state: State, id: SpotId, history: History, minimums: Minimums) -> Text {
   place = state.spots.places.get(id) else panic("every spot has a place")
   tally = history.bad_tally()
-  kinds = symptoms_of(state, id).kinds.map(kind => kind.name).sorted().join(",")
+  kinds = state.spots.read_symptoms(id, symptoms => kind_names(symptoms.kinds))
   percent = 100.0 * F64(tally.incidents) / F64(tally.crossings())
   "spot {id} {history.status(minimums).name} {kinds} at={commas(place.center)}"
     + " build={history.bad_build} incidents={tally.incidents} crossings={tally.crossings()}"
     + " rate={percent.to_fixed(2)}% clean_since={history.clean_since()} needs={history.needs(minimums)}"
 }
+
+fn kind_names(kinds: [IncidentKind]) -> Text { kinds.map(kind => kind.name).sorted().join(",") }
 
 fn retest_line(retest: Retest) -> Text {
   "retest {retest.spot} {retest.readiness.word} wanted={retest.wanted} booked={retest.booked}"

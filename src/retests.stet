@@ -45,8 +45,10 @@ fn retest_of(state: State, spot: SpotId, build: Build, minimums: Minimums, now: 
 
   history = state.spots.histories.get(spot) else panic("it was just ranked")
   wanted = try history.wanted(build, minimums)
-  symptoms = state.spots.symptoms.get(spot) else panic("every spot has symptoms")
-  has_leg = replay.final_leg(symptoms.approach, state.radius) is not none
+  has_leg = state.spots.read_symptoms(spot, symptoms => {
+    replay.final_leg(symptoms.approach, state.radius) is not none
+  })
+
   booked = state.jobs.booked(spot, build, now)
   misses = state.jobs.misses(spot, build)
   replays = history.replays_since()

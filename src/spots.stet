@@ -131,6 +131,11 @@ pub fn Spots.add_approach(edit self, id: SpotId, approach: Approach) {
   @symptoms.insert(id, Symptoms { kinds: [approach.kind], approach })
 }
 
+// Lends a spot's symptoms, since a copy would have all the steps of its approach.
+pub fn Spots.read_symptoms<R: Owned>(self, id: SpotId, look: fn(Symptoms) -> R) -> R {
+  @symptoms.read(id, look) else panic("every spot has symptoms")
+}
+
 // Returns the spots that a stride enters from outside, even if it also leaves them.
 pub fn Spots.entered_by(self, stride: Stride, radius: Radius) -> List<(SpotId, Place)> {
   // **Floors.** A stride that stays over a radius above or below any of a spot's incidents doesn't
@@ -168,8 +173,7 @@ pub spec fn Spots.has_approach_along(self, id: SpotId, path: Stride, radius: Rad
 pub fn Spots.is_replayed_by(self, id: SpotId, path: Stride, radius: Radius) -> Bool {
   claim result == @has_approach_along(id, path, radius)
 
-  @symptoms.read(id, symptoms => replay.repeats(path, symptoms.approach, radius))
-    else panic("every spot has symptoms")
+  @read_symptoms(id, symptoms => replay.repeats(path, symptoms.approach, radius))
 }
 
 pub fn Spots.add_clean_crossing(edit self, id: SpotId, build: Build, is_replay: Bool = false) {
