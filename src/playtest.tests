@@ -2,7 +2,8 @@
 import ./datagram { Build, Event, GameTime, Header, PlayerName, Report }
 import ./history { MinClean, Minimums, Tally }
 import ./ingest
-import ./queries { Query }
+import ./queries
+import ./request { Query }
 import ./space { Point }
 import ./state { State }
 

@@ -1,82 +1,15 @@
 // What designers ask, and the lines that answer them. README.md has the format.
 import ./approach { Approach }
-import ./coverage { Area, Region }
-import ./datagram { Build, IncidentKind, PlayerName, parse_build, parse_positive }
+import ./coverage { Area }
+import ./datagram { Build, IncidentKind }
 import ./history { History, Minimums }
 import ./jobs { Job }
 import ./ranking { Listing }
+import ./request { Command, Query, Rejection }
 import ./retests { Policy, Retest }
 import ./space { Point }
 import ./spots { SpotId }
 import ./state { State }
-
-const default_count = 20
-
-pub type Query =
-  | worst(count: Int)
-  | fixed(count: Int)
-  | spot(SpotId)
-  | untested(Region, since: Build)
-  | retests(Build, count: Int)
-  | closed
-
-pub type Command = job(PlayerName, Build) | close(SpotId, Build) | reopen(SpotId)
-
-// A query only reads, and a command changes what's saved.
-pub type Request = query(Query) | command(Command)
-
-// Why a request has no answer. The designer is sent "ERR" and the case's name.
-pub type Rejection =
-  | unknown  // There's no such command.
-  | args     // Its arguments are wrong.
-  | missing  // There's no such spot.
-  | build    // The spot has an incident in that build or a newer one.
-  | unsaved  // The disk or memory is full or failing.
-
-pub fn parse_request(line: [u8]) -> Request fails Rejection {
-  match line.utf8_lossy().words().list() {
-    ["JOB", player, build] => {
-      :command(:job(PlayerName.of(player) else fail :args, parse_build(build) else fail :args))
-    }
-    ["CLOSE", id, build] => {
-      :command(:close(parse_positive(id) else fail :args, parse_build(build) else fail :args))
-    }
-    ["REOPEN", id] => :command(:reopen(parse_positive(id) else fail :args))
-    ["CLOSED"] => :query(:closed)
-    ["JOB" | "CLOSE" | "REOPEN" | "CLOSED", ..] => fail :args
-    else => :query(parse(line))
-  }
-}
-
-pub fn parse(line: [u8]) -> Query fails Rejection {
-  text = line.utf8() else fail :unknown
-  match text.words().list() {
-    ["WORST"] => :worst(default_count)
-    ["WORST", count] => :worst(parse_positive(count) else fail :args)
-    ["FIXED"] => :fixed(default_count)
-    ["FIXED", count] => :fixed(parse_positive(count) else fail :args)
-    ["SPOT", id] => :spot(parse_positive(id) else fail :args)
-    ["UNTESTED", a, b] => :untested(parse_region(a, b) else fail :args, since: 0)
-    ["UNTESTED", a, b, build] => {
-      :untested(parse_region(a, b) else fail :args, since: parse_build(build) else fail :args)
-    }
-    ["RETESTS", build] => :retests(parse_build(build) else fail :args, default_count)
-    ["RETESTS", build, count] => {
-      :retests(parse_build(build) else fail :args, parse_positive(count) else fail :args)
-    }
-    ["WORST" | "FIXED" | "SPOT" | "UNTESTED" | "RETESTS", ..] => fail :args
-    else => fail :unknown
-  }
-}
-
-fn parse_region(a: Str, b: Str) -> Region? {
-  coverage.region_between(try parse_corner(a), try parse_corner(b))
-}
-
-fn parse_corner(word: Str) -> Point? {
-  [x, y, z] = word.split(',').list() else return none
-  space.parse_point(x, y, z)
-}
 
 pub fn answer(state: State, query: Query, minimums: Minimums, now: Moment) -> List<Text>
     fails Rejection {

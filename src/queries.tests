@@ -14,6 +14,11 @@ fn add_spot(edit state: State, incidents: Int, clean: Int, is_fixed: Bool) {
   for _ in 0..if is_fixed { enough } else { id % 2 } { state.spots.add_clean_crossing(id, 2) }
 }
 
+fn parse(line: Str) -> Query {
+  :query(query) = request.parse(line) else panic("it's a command")
+  query
+}
+
 fn listed(state: State, line: Str) -> Text {
   lines = playtest.ask(state, parse(line), min_clean: 3)
   lines.map(each => "{each.words().list()[1]}").join(" ")

@@ -7,7 +7,8 @@ import tasks
 import server/listener
 import server/rules
 import ./history { Minimums }
-import ./queries { Command, Query, Rejection }
+import ./queries
+import ./request { Command, Query, Rejection }
 import ./retests { Policy }
 import ./state { database }
 
@@ -32,7 +33,7 @@ pub fn handle_connection(edit connection: listener.Connection, policy: Policy) {
 }
 
 fn respond(line: [u8], policy: Policy) -> List<Text>? {
-  match queries.parse_request(line) {
+  match request.parse(line) {
     :query(query) => look_up(query, policy.minimums)
     :command(command) => save(command, policy)
   }
