@@ -6,6 +6,7 @@ import net
 import tasks
 import server/listener
 import server/rules
+import ./commands
 import ./history { Minimums }
 import ./queries
 import ./request { Command, Query, Rejection }
@@ -42,10 +43,10 @@ fn respond(line: [u8], policy: Policy) -> List<Text>? {
 // Returns none if a shutdown ended the wait, since the change may yet be saved.
 fn save(command: Command, policy: Policy) -> List<Text>? {
   // A store whose disk has failed runs no change, and a bad command still has to be told why.
-  queries.check(database.state(), command)
+  commands.check(database.state(), command)
 
   database.change(rules.no_caller(), (state, tx) => {
-    queries.carry_out(edit state, command, policy, tx.now)
+    commands.carry_out(edit state, command, policy, tx.now)
   }) catch error.Error(failure) {
     if tasks.is_canceled() { return none }
     Log.line("can't save a command: {failure}")
