@@ -108,17 +108,7 @@ fn Trail.count_before(self, incident: Report) -> Size {
 fn misfit(path: Stride, fall: Point) -> Int {
   Stride { from, to } = path
   detour = space.distance(from, fall) + space.distance(fall, to) - space.distance(from, to)
-  detour + distance_aside(path, fall) + max(fall.z - max(from.z, to.z), 0)
-}
-
-// This is as seen from above. The stride may be a gap of any length, which nearest_to can't take.
-fn distance_aside(path: Stride, point: Point) -> Int {
-  Stride { from, to } = path
-  (dx, dy, x, y) = (to.x - from.x, to.y - from.y, point.x - from.x, point.y - from.y)
-  along = x * dx + y * dy
-  if along <= 0 { return space.flat_distance(from, point) }
-  if along >= dx * dx + dy * dy { return space.flat_distance(to, point) }
-  (x * dy - y * dx).abs() / space.flat_distance(from, to)
+  detour + path.flat_distance_to(fall) + max(fall.z - max(from.z, to.z), 0)
 }
 
 fn without_jumps(waypoints: [Waypoint], radius: Radius) -> List<Waypoint> {

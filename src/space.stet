@@ -27,6 +27,11 @@ pub fn Point.is_within(self, distance: Int, other: Point) -> Bool {
   squared_distance(self, other) <= distance * distance
 }
 
+// Half of an odd distance isn't rounded.
+pub fn Point.is_within_half(self, distance: Int, other: Point) -> Bool {
+  4 * squared_distance(self, other) <= distance * distance
+}
+
 pub fn parse_point(x: Str, y: Str, z: Str) -> Point? {
   Point { x: try parse_coordinate(x), y: try parse_coordinate(y), z: try parse_coordinate(z) }
 }

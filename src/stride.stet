@@ -61,6 +61,19 @@ pub fn Stride.dot(self, other: Stride) -> Int {
     + (@to.z - @from.z) * (other.to.z - other.from.z)
 }
 
+// Returns the point at which it climbs or drops through a height.
+pub fn Stride.at_height(self, z: Int) -> Point? {
+  claim if result is some(point) { min(@from.z, @to.z) <= point.z <= max(@from.z, @to.z) }
+
+  if @from.z == @to.z or not (min(@from.z, @to.z) <= z <= max(@from.z, @to.z)) { return none }
+  @point_at((z - @from.z).abs(), (@to.z - @from.z).abs())
+}
+
+// There are three ways to measure from a stride to a point. Each rounds differently, so one can't
+// stand in for another without changing some answers.
+
+// This rounds each coordinate toward the start. It's for entering a spot, and can overflow on a
+// stride that's a gap.
 pub fn Stride.nearest_to(self, target: Point) -> Point {
   claim min(@from.z, @to.z) <= result.z <= max(@from.z, @to.z)
 
@@ -69,10 +82,24 @@ pub fn Stride.nearest_to(self, target: Point) -> Point {
   if part <= 0 { @from } else if part >= whole { @to } else { @point_at(part, whole) }
 }
 
-// Returns the point at which it climbs or drops through a height.
-pub fn Stride.at_height(self, z: Int) -> Point? {
-  claim if result is some(point) { min(@from.z, @to.z) <= point.z <= max(@from.z, @to.z) }
+// This is exact, since a replay may pass at just half a radius.
+pub fn Stride.passes_within_half(self, radius: Radius, target: Point) -> Bool {
+  whole = space.squared_distance(@from, @to)
+  part = @dot(Stride { from: @from, to: target })
+  if part <= 0 { return @from.is_within_half(radius, target) }
+  if part >= whole { return @to.is_within_half(radius, target) }
 
-  if @from.z == @to.z or not (min(@from.z, @to.z) <= z <= max(@from.z, @to.z)) { return none }
-  @point_at((z - @from.z).abs(), (@to.z - @from.z).abs())
+  // This is the squared distance from the stride's line, times `whole`.
+  off_line = i128(space.squared_distance(@from, target)) * whole - i128(part) * part
+  4 * off_line <= i128(radius * radius) * whole
+}
+
+// This is as seen from above, in whole centimeters. It's for finding where a fall began, so the
+// stride may be a gap of any length.
+pub fn Stride.flat_distance_to(self, target: Point) -> Int {
+  (dx, dy, x, y) = (@to.x - @from.x, @to.y - @from.y, target.x - @from.x, target.y - @from.y)
+  along = x * dx + y * dy
+  if along <= 0 { return space.flat_distance(@from, target) }
+  if along >= dx * dx + dy * dy { return space.flat_distance(@to, target) }
+  (x * dy - y * dx).abs() / space.flat_distance(@from, @to)
 }
