@@ -1,8 +1,8 @@
 // How a player got to an incident, for a designer to walk again.
 import ./datagram { Build, GameTime, IncidentKind, PlayerName, Report }
+import ./settling { settle_time }
 import ./space { Point, Radius }
 import ./stride { Stride }
-import ./trouble { settle_time }
 
 // Waypoints are spaced in distance, so that standing still doesn't push out the way there, and in
 // time, so that there are few in the five seconds that a fall may take to be reported.

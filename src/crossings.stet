@@ -1,10 +1,10 @@
 // Finds a player's clean crossings. A crossing begins when the player travels into a spot, and is
 // clean once the player has been away for the settling time, since a fall is noticed late.
 import ./datagram { GameTime, Report }
+import ./settling { is_away, settle_time }
 import ./space { Point, Radius }
 import ./spots { SpotId, Spots }
 import ./stride { Stride }
-import ./trouble { is_away, settle_time }
 
 pub data Crossing {
   spot: SpotId,

@@ -4,9 +4,10 @@ import ./crossings { Crossings }
 import ./datagram { GameTime, Header, Refusal, Report }
 import ./grid { Cell }
 import ./runs { Run }
+import ./settling { settle_time }
 import ./space { Radius }
 import ./traffic { Footprints }
-import ./trouble { Condition, settle_time }
+import ./trouble { Condition }
 
 pub data Player {
   run: Run,

@@ -3,11 +3,9 @@
 import ./datagram { GameTime, Report }
 import ./descent { Descent, is_fast_drop }
 import ./holes { Holes }
+import ./settling { is_away, settle_time }
 import ./space { Point, Radius }
 import ./stride
-
-// How long a player has to go without trouble, in milliseconds, before we believe that it's fine.
-pub const settle_time = 5_000
 
 const floors_kept = 4
 
@@ -43,11 +41,6 @@ pub data Condition {
   trouble: Trouble? = none,
   descent: Descent = Descent {},
   holes: Holes = Holes {},
-}
-
-// This is further than the radius, so that jitter at the edge of a spot doesn't leave and return.
-pub fn is_away(point: Point, from: Point, radius: Radius) -> Bool {
-  not point.is_within(2 * radius, from)
 }
 
 fn is_on_floor(point: Point, incident: Point, radius: Radius) -> Bool {
