@@ -1,15 +1,12 @@
 // How a player got to an incident, for a designer to walk again.
-import ./datagram { Build, GameTime, IncidentKind, PlayerName, Report }
+import ./datagram { Build, IncidentKind, PlayerName, Report }
+import ./jumps { take_back_jump, without_jumps }
 import ./settling { settle_time }
 import ./space { Point, Radius }
 import ./stride { Stride }
+import ./waypoint { Waypoint }
 
-// Waypoints are spaced in distance, so that standing still doesn't push out the way there, and in
-// time, so that there are few in the five seconds that a fall may take to be reported.
 const max_waypoints = 32
-const min_interval = 250  // milliseconds
-
-pub data Waypoint { time: GameTime, point: Point }
 
 // Where a player has lately been, since its last spawn. That's enough for an approach, besides the
 // last five seconds, which may turn out to have been a fall.
@@ -29,9 +26,7 @@ pub data Symptoms { kinds: List<IncidentKind>, approach: Approach }
 pub fn Trail.add(edit self, report: Report, radius: Radius) {
   if report.event is :spawn { @waypoints.clear() }
   if @waypoints.last() is some(last) {
-    if report.time - last.time < min_interval or report.point.is_within(radius / 2, last.point) {
-      return
-    }
+    if last.is_too_recent(report.time) or last.is_too_near(report.point, radius) { return }
   }
 
   @waypoints.push(Waypoint { time: report.time, point: report.point })
@@ -109,47 +104,6 @@ fn misfit(path: Stride, fall: Point) -> Int {
   Stride { from, to } = path
   detour = space.distance(from, fall) + space.distance(fall, to) - space.distance(from, to)
   detour + path.flat_distance_to(fall) + max(fall.z - max(from.z, to.z), 0)
-}
-
-fn without_jumps(waypoints: [Waypoint], radius: Radius) -> List<Waypoint> {
-  var way = List<Waypoint>()
-  for waypoint in waypoints {
-    take_back_jump(edit way, waypoint.point, radius)
-    if way.last()?.point.is_within(radius / 2, waypoint.point) != true { way.push(waypoint) }
-  }
-
-  way
-}
-
-// Removes the end of a way, as far as the player went straight up and has now come straight down.
-fn take_back_jump(edit way: List<Waypoint>, landing: Point, radius: Radius) {
-  while way.size >= 2 {
-    (before, top) = (way[way.size - 2].point, way[way.size - 1].point)
-    if not is_over(top, landing, radius) { return }
-
-    // A player can take off between two reports. But it may be at the top of a drop, if that's
-    // nearer than the landing to where the ground was heading.
-    if not is_over(top, before, radius) {
-      ground = height_ahead(way[..way.size - 1], top, radius)
-      if top.z - ground <= ground - landing.z { return }
-    }
-
-    _ = way.pop()
-  }
-}
-
-fn is_over(top: Point, bottom: Point, radius: Radius) -> Bool {
-  top.z - bottom.z > radius / 4 and space.flat_distance(top, bottom) < radius / 2
-}
-
-// Returns the height that a way would have at a point, if it kept the slope of its last stride. A
-// stride that's on the spot says nothing about the slope.
-fn height_ahead(way: [Waypoint], point: Point, radius: Radius) -> Int {
-  last = way[way.size - 1].point
-  before = way.get(way.size - 2)?.point else return last.z
-  run = space.flat_distance(before, last)
-  if run < radius / 2 { return last.z }
-  last.z + (last.z - before.z) * space.flat_distance(last, point) / run
 }
 
 // An approach has to show a way there, and then the newest build's is the likeliest to still work.

@@ -1,7 +1,7 @@
 import random
-import ./approach { Waypoint }
 import ./playtest { point }
 import ./space { Point, squared_distance }
+import ./waypoint { Waypoint }
 
 // Returns an approach by these steps to an incident at the origin.
 fn by_way_of(steps: [Point]) -> Approach {
