@@ -198,7 +198,7 @@ fn record_last_stride(
 
   // Nobody goes back to where a fall began, and a climb to the next floor is made in trouble.
   is_trapped = player.condition.trouble?.other_floors.is_empty() == false
-  if is_trapped or player.trail.has_gone_past(incident) { return }
+  if is_trapped or player.trail.has_gone_past_fall(incident) { return }
 
   record_traffic(edit state, edit player, path)
   if was_in_trouble { return }

@@ -1,5 +1,4 @@
 // What we remember of a player between datagrams.
-import ./approach { Trail }
 import ./crossings { Crossings }
 import ./datagram { GameTime, Header, Refusal, Report }
 import ./grid { Cell }
@@ -7,6 +6,7 @@ import ./runs { Run }
 import ./settling { settle_time }
 import ./space { Radius }
 import ./traffic { Footprints }
+import ./trail { Trail }
 import ./trouble { Condition }
 
 pub data Player {
