@@ -1,5 +1,6 @@
 // Applies a datagram to the State. That's a draft, which is discarded if the datagram is refused.
 import ./approach { Approach }
+import ./condition { Condition }
 import ./crossings { Crossing, Crossings }
 import ./datagram { Build, Header, IncidentKind, PlayerName, Refusal, Report }
 import ./grid { Cell }
@@ -8,7 +9,6 @@ import ./runs { Run }
 import ./spots { SpotId, Spots }
 import ./state { State }
 import ./stride { Stride }
-import ./trouble { Condition }
 import ./waypoint { Waypoint }
 
 // The run that a datagram names, as far as it has got. One that isn't saved has taken nothing.

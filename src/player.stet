@@ -1,4 +1,5 @@
 // What we remember of a player between datagrams.
+import ./condition { Condition }
 import ./crossings { Crossings }
 import ./datagram { GameTime, Header, Refusal, Report }
 import ./grid { Cell }
@@ -7,7 +8,6 @@ import ./settling { settle_time }
 import ./space { Radius }
 import ./traffic { Footprints }
 import ./trail { Trail }
-import ./trouble { Condition }
 
 pub data Player {
   run: Run,

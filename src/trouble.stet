@@ -1,8 +1,6 @@
 // Tells a new incident from more news of the same one. A player is in trouble from an incident
 // until it has got away, and meanwhile it adds at most one incident on each other floor.
 import ./datagram { GameTime, Report }
-import ./descent { Descent, is_fast_drop }
-import ./holes { Holes }
 import ./settling { is_away, settle_time }
 import ./space { Point, Radius }
 import ./stride
@@ -27,7 +25,7 @@ pub data Trouble {
   other_floors: List<Point> = [],
 }
 
-spec fn Trouble.has_counted(self, point: Point) -> Bool {
+pub spec fn Trouble.has_counted(self, point: Point) -> Bool {
   point == @origin or @other_floors.has(point)
 }
 
@@ -35,12 +33,6 @@ spec fn Trouble.has_counted(self, point: Point) -> Bool {
 spec fn Trouble.seen_from(self, report: Report, radius: Radius) -> Trouble {
   at = @floor_returned_to(report, radius) else return self
   Trouble { ..self, origin: @other_floors[at], stay: none, has_jumped: true }
-}
-
-pub data Condition {
-  trouble: Trouble? = none,
-  descent: Descent = Descent {},
-  holes: Holes = Holes {},
 }
 
 fn is_on_floor(point: Point, incident: Point, radius: Radius) -> Bool {
@@ -52,54 +44,15 @@ pub fn Trouble.has_floor_at(self, point: Point, radius: Radius) -> Bool {
     or @other_floors.any(floor => is_on_floor(point, floor, radius))
 }
 
-spec fn is_off_to_the_side(point: Point, from: Point, radius: Radius) -> Bool {
+pub spec fn is_off_to_the_side(point: Point, from: Point, radius: Radius) -> Bool {
   dx = point.x - from.x
   dy = point.y - from.y
   dx * dx + dy * dy > 4 * radius * radius
 }
 
-// Returns whether the report is a new incident. `previous` is none after a spawn or a restart.
-pub fn Condition.observe(edit self, previous: Report?, report: Report, radius: Radius) -> Bool {
-  spec is_repeat = report.event is :incident(:fell) and any fall in old @holes.falls {
-    space.squared_distance(report.point, fall) <= radius * radius
-  }
-
-  // Only an incident is ever counted. A player who was fine has it counted, unless it's a fall
-  // that it hasn't come back up from, and is in trouble either way.
-  claim if report.event is :incident(_) { @trouble is not none } else { not result }
-  claim if old @trouble is none and report.event is :incident(_) { result == not is_repeat }
-
-  // Any other report is judged as it stands, so the claims on follow_trouble hold of it.
-  claim Descent.follow.calls.size == 1 and Condition.follow_trouble.calls.size == 1
-  claim before Descent.follow(descent, from, seen) {
-    descent == old @descent and from == previous and seen == report
-  }
-
-  claim before Condition.follow_trouble(condition, from, seen, falling, scale) {
-    condition.trouble == old @trouble
-      and (from, scale) == (previous, radius)
-      and (is_repeat or seen == report)
-      and falling == (Descent.follow returned true)
-  }
-
-  claim result == (not is_repeat and Condition.follow_trouble returned true)
-
-  is_falling = @descent.follow(previous, report)
-  if @holes.is_repeat(report, radius) {
-    // The player isn't where it fell, so this keeps up any trouble that it has had down there.
-    news = Report { ..report, point: @trouble?.origin else report.point }
-    _ = @follow_trouble(previous, news, is_falling, radius)
-    return false
-  }
-
-  is_new = @follow_trouble(previous, report, is_falling, radius)
-  @holes.follow(report, @trouble, radius)
-  is_new
-}
-
 // Returns whether the report begins trouble, or takes it to another floor.
-fn Condition.follow_trouble(
-  edit self,
+pub fn follow(
+  edit current: Trouble?,
   previous: Report?,
   report: Report,
   is_falling: Bool,
@@ -110,14 +63,14 @@ fn Condition.follow_trouble(
   spec is_incident = report.event is :incident(_)
 
   // An incident puts a player who was fine in trouble, and nothing else does.
-  claim if old @trouble is none { result == is_incident }
-  claim if old @trouble is none and @trouble is some(after) {
+  claim if old current is none { result == is_incident }
+  claim if old current is none and current is some(after) {
     result and after.other_floors.is_empty()
   }
 
   claim if result {
     is_incident
-      and @trouble is some(after)
+      and current is some(after)
       and after == Trouble {
         origin: report.point,
         last_sign: report.time,
@@ -125,9 +78,9 @@ fn Condition.follow_trouble(
       }
   }
 
-  claim if is_incident { @trouble?.last_sign == report.time }
+  claim if is_incident { current?.last_sign == report.time }
 
-  claim if old @trouble is some(was) {
+  claim if old current is some(was) {
     spec before = was.seen_from(report, radius)
     spec rise = report.point.z - before.origin.z
     spec was_there = rise.abs() > radius and before.stay?.is_above == (rise > 0)
@@ -158,7 +111,7 @@ fn Condition.follow_trouble(
 
     // **Getting away.** The trouble ends once the player is further off from all of its incidents
     // and quiet, unless it may be in the middle of a high jump. Only then are its floors forgotten.
-    spec is_counted = result and @trouble?.other_floors.is_empty() == (is_far_from_all and is_quiet)
+    spec is_counted = result and current?.other_floors.is_empty() == (is_far_from_all and is_quiet)
     spec is_not_jumping = is_on_next_floor
       or report.event is :spawn
       or rise.abs() <= radius
@@ -167,26 +120,26 @@ fn Condition.follow_trouble(
     if is_incident and is_on_next_floor {
       is_counted
     } else if is_near or not is_quiet {
-      not result and @trouble?.origin == before.origin
+      not result and current?.origin == before.origin
     } else if is_not_jumping {
       if is_incident {
         is_counted
       } else if is_far_from_all {
-        @trouble is none
+        current is none
       } else {
-        @trouble?.origin == before.origin
+        current?.origin == before.origin
       }
     } else if before.has_jumped or (report.event is :at and previous is not none) {
-      not result and @trouble?.origin == before.origin
+      not result and current?.origin == before.origin
     }
   }
 
   // **Each floor once.** Within two radii of any of its incidents the trouble goes on, and within a
   // radius of that one's height nothing is counted.
-  claim if old @trouble is some(was) {
+  claim if old current is some(was) {
     every floor: Point {
       if was.has_counted(floor) and report.point.is_within(2 * radius, floor) {
-        @trouble is some(after)
+        current is some(after)
           and (not result
             or ((report.point.z - floor.z).abs() > radius and not after.other_floors.is_empty()))
       }
@@ -194,7 +147,7 @@ fn Condition.follow_trouble(
   }
 
   // The floors that are remembered are just those that were counted, until there's a fifth.
-  claim if old @trouble is some(was) and @trouble is some(after) {
+  claim if old current is some(was) and current is some(after) {
     if not result {
       after.other_floors.size == was.other_floors.size
         and every point: Point { after.has_counted(point) == was.has_counted(point) }
@@ -211,7 +164,7 @@ fn Condition.follow_trouble(
 
   // Only an incident, a fall, a spawn or a restart begins the five quiet seconds again, and shows
   // whether the player has been carried off.
-  claim if old @trouble is some(was) and @trouble is some(after) {
+  claim if old current is some(was) and current is some(after) {
     spec before = was.seen_from(report, radius)
     spec is_sign = is_incident or previous is none or is_falling
     spec is_far = space.squared_distance(report.point, before.origin) > 4 * radius * radius
@@ -224,7 +177,7 @@ fn Condition.follow_trouble(
 
   // A stay is noticed at once, and lasts while the player is on that side. A spawn marks it, and
   // only a silence of over two seconds, a spawn or a restart begins its five seconds again.
-  claim if not result and old @trouble is some(was) and @trouble is some(after) {
+  claim if not result and old current is some(was) and current is some(after) {
     spec before = was.seen_from(report, radius)
     spec rise = report.point.z - before.origin.z
     spec earlier = if before.stay?.is_above == (rise > 0) { before.stay } else { none }
@@ -242,13 +195,13 @@ fn Condition.follow_trouble(
       }
   }
 
-  if edit @trouble is some(trouble) {
+  if edit current is some(trouble) {
     trouble.follow_floor(report, radius)
     trouble.follow_height(previous, report, radius)
     is_quiet = has_gone_quiet(trouble, previous, report, is_falling)
     has_left = has_left_origin(trouble, previous, report, is_quiet, radius)
     if has_left and is_quiet and trouble.is_away_from_all(report.point, radius) {
-      @trouble = none
+      current = none
     } else if has_left and report.event is :incident(_) {
       trouble.add_floor(report)
       return true
@@ -263,7 +216,7 @@ fn Condition.follow_trouble(
   }
 
   if report.event is not :incident(_) { return false }
-  @trouble = Trouble { origin: report.point, last_sign: report.time }
+  current = Trouble { origin: report.point, last_sign: report.time }
   true
 }
 
@@ -375,165 +328,4 @@ fn has_gone_quiet(trouble: Trouble, previous: Report?, report: Report, is_fallin
   // there.
   if previous is none { return report.event is :spawn or not trouble.is_carried_off }
   report.time - trouble.last_sign >= settle_time and not is_falling
-}
-
-// **Jumping for an hour.** Only a proof calls this. A player that stays within two radii of its
-// incident adds no other, whatever it reports and for however long, if it's always back within a
-// radius of that height in under five seconds, and isn't spawned beyond that.
-pub fn jumping_adds_no_incident(incident: Report, later: [Report], radius: Radius) -> Bool {
-  require incident.event is :incident(_)
-  claim result
-
-  var condition = Condition {}, previous = incident, last_on_floor = incident.time
-  _ = condition.observe(none, incident, radius)
-  for report in later {
-    invariant condition.trouble?.origin == incident.point and last_on_floor <= previous.time
-    invariant condition.trouble?.other_floors.size == 0
-    invariant if condition.trouble?.stay is some(stay) {
-      not stay.was_spawned and stay.since >= last_on_floor
-    }
-
-    if (report.point.z - incident.point.z).abs() <= radius {
-      last_on_floor = report.time
-    } else if report.event is :spawn or report.time - last_on_floor >= 5_000 {
-      break
-    }
-
-    if report.time < previous.time or not report.point.is_within(2 * radius, incident.point) {
-      break
-    }
-
-    if condition.observe(if report.event is :spawn { none } else { previous }, report, radius) {
-      return false
-    }
-
-    previous = report
-  }
-
-  true
-}
-
-// **Walking away.** Only a proof calls this. A player that goes on from an incident, by any way on
-// which it never drops fast, doesn't lose its next one, if that's five seconds later and over two
-// radii to the side.
-pub fn next_incident_is_counted(
-  first: Report,
-  way: [Report],
-  next: Report,
-  radius: Radius,
-) -> Bool {
-  require first.event is :incident(_) and next.event is :incident(_)
-  require next.time - first.time >= 5_000
-  claim if is_off_to_the_side(next.point, first.point, radius) { result }
-
-  var condition = Condition {}, previous = first
-  _ = condition.observe(none, first, radius)
-  for report in way {
-    invariant if condition.trouble is some(trouble) {
-      trouble.origin == first.point
-        and trouble.last_sign == first.time
-        and trouble.other_floors.is_empty()
-    }
-
-    invariant every fall in condition.holes.falls { fall == first.point }
-
-    if report.event is not :at or is_fast_drop(previous, report) { return true }
-    _ = condition.observe(previous, report, radius)
-    previous = report
-  }
-
-  is_fast_drop(previous, next) or condition.observe(previous, next, radius)
-}
-
-// **Jumping away.** Only a proof calls this. Nor does a player that jumps as it goes, however often
-// it reports, if it stays within 3 m of ground that drops by four meters a second at most. Each
-// report comes with the player's height above that ground, on which it had its first incident.
-pub fn jumps_lose_no_incident(first: Report, way: [(Report, Int)], radius: Radius) -> Bool {
-  require first.event is :incident(_)
-  claim result
-
-  var condition = Condition {}, previous = first, ground: Int = first.point.z
-  _ = condition.observe(none, first, radius)
-  for (report, height) in way {
-    invariant if condition.trouble is some(trouble) {
-      trouble.origin == first.point
-        and trouble.last_sign == first.time
-        and trouble.other_floors.is_empty()
-    }
-
-    invariant every fall in condition.holes.falls { fall == first.point }
-
-    // The descent so far is no more than the top of a jump would account for.
-    invariant 0 <= previous.point.z - ground <= 300
-      and condition.descent.lead <= 2 * (300 - (previous.point.z - ground))
-      and condition.descent.time <= 10 * (300 - (previous.point.z - ground))
-
-    if report.event is :spawn or report.time < previous.time or not (0 <= height <= 300) { break }
-    if 5 * (ground - (report.point.z - height)) > 2 * (report.time - previous.time) { break }
-
-    is_new = condition.observe(previous, report, radius)
-    if report.event is :incident(_) {
-      is_to_the_side = is_away(Point { ..report.point, z: first.point.z }, first.point, radius)
-      return is_new or not is_to_the_side or report.time - first.time < 5_000
-    }
-
-    previous = report
-    ground = report.point.z - height
-  }
-
-  true
-}
-
-// **In a hole.** Only a proof calls this. A fall is never counted again within a radius of where it
-// began, whatever the player reports and whenever it restarts, while it stays over half a radius
-// below there, isn't spawned and has no fall anywhere else.
-pub fn fall_counts_once(fall: Report, moves: [(Report?, Report)], radius: Radius) -> Bool {
-  require fall.event is :incident(:fell)
-  claim result
-
-  var condition = Condition {}
-  _ = condition.observe(none, fall, radius)
-  for (previous, report) in moves {
-    invariant condition.holes.falls.has(fall.point)
-
-    is_fall = report.event is :incident(:fell)
-    if is_fall and not report.point.is_within(radius, fall.point) { break }
-    if report.event is :spawn { break }
-    if not is_fall and 2 * (fall.point.z - report.point.z) <= radius { break }
-    if condition.observe(previous, report, radius) and is_fall { return false }
-  }
-
-  true
-}
-
-// **Trapped.** Only a proof calls this. On up to four floors, no incident is counted within two
-// radii, and one in height, of an earlier one, whatever the player reports and whenever it
-// restarts. That lasts until it's fine, or has a new incident, over two radii from all of them.
-pub fn each_floor_counts_once(moves: [(Report?, Report)], radius: Radius) -> Bool {
-  claim result
-
-  var condition = Condition {}, counted = List<Point>()
-  for (previous, report) in moves {
-    invariant if condition.trouble is some(trouble) {
-      counted.size == trouble.other_floors.size + 1
-        and counted.size <= 4
-        and every point in counted { trouble.has_counted(point) }
-    } else {
-      counted.is_empty() and condition.holes.falls.is_empty()
-    }
-
-    here = report.point
-    is_far = counted.all(earlier => not here.is_within(2 * radius, earlier))
-    is_repeat = counted.any(earlier => {
-      here.is_within(2 * radius, earlier) and (here.z - earlier.z).abs() <= radius
-    })
-
-    is_new = condition.observe(previous, report, radius)
-    if is_new and is_repeat { return false }
-    if is_new and counted.size == 4 { break }
-    if is_far and not counted.is_empty() and (is_new or condition.trouble is none) { break }
-    if is_new { counted.push(here) }
-  }
-
-  true
 }

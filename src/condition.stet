@@ -1,0 +1,55 @@
+// Decides whether a report is a new incident, from a player's trouble, its descent and the holes
+// that it's in.
+part condition_proofs
+
+import ./datagram { Report }
+import ./descent { Descent, is_fast_drop }
+import ./holes { Holes }
+import ./settling { is_away }
+import ./space { Point, Radius }
+import ./trouble { Trouble, is_off_to_the_side }
+
+pub data Condition {
+  trouble: Trouble? = none,
+  descent: Descent = Descent {},
+  holes: Holes = Holes {},
+}
+
+// Returns whether the report is a new incident. `previous` is none after a spawn or a restart.
+pub fn Condition.observe(edit self, previous: Report?, report: Report, radius: Radius) -> Bool {
+  spec is_repeat = report.event is :incident(:fell) and any fall in old @holes.falls {
+    space.squared_distance(report.point, fall) <= radius * radius
+  }
+
+  // Only an incident is ever counted. A player who was fine has it counted, unless it's a fall
+  // that it hasn't come back up from, and is in trouble either way.
+  claim if report.event is :incident(_) { @trouble is not none } else { not result }
+  claim if old @trouble is none and report.event is :incident(_) { result == not is_repeat }
+
+  // Any other report is judged as it stands, so the claims on trouble.follow hold of it.
+  claim Descent.follow.calls.size == 1 and trouble.follow.calls.size == 1
+  claim before Descent.follow(descent, from, seen) {
+    descent == old @descent and from == previous and seen == report
+  }
+
+  claim before trouble.follow(was, from, seen, falling, scale) {
+    was == old @trouble
+      and (from, scale) == (previous, radius)
+      and (is_repeat or seen == report)
+      and falling == (Descent.follow returned true)
+  }
+
+  claim result == (not is_repeat and trouble.follow returned true)
+
+  is_falling = @descent.follow(previous, report)
+  if @holes.is_repeat(report, radius) {
+    // The player isn't where it fell, so this keeps up any trouble that it has had down there.
+    news = Report { ..report, point: @trouble?.origin else report.point }
+    _ = trouble.follow(edit @trouble, previous, news, is_falling, radius)
+    return false
+  }
+
+  is_new = trouble.follow(edit @trouble, previous, report, is_falling, radius)
+  @holes.follow(report, @trouble, radius)
+  is_new
+}
