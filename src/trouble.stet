@@ -1,5 +1,7 @@
 // Tells a new incident from more news of the same one. A player is in trouble from an incident
 // until it has got away, and meanwhile it adds at most one incident on each other floor.
+part trouble_rules
+
 import ./datagram { GameTime, Report }
 import ./settling { is_away, settle_time }
 import ./space { Point, Radius }
@@ -25,16 +27,6 @@ pub data Trouble {
   other_floors: List<Point> = [],
 }
 
-pub spec fn Trouble.has_counted(self, point: Point) -> Bool {
-  point == @origin or @other_floors.has(point)
-}
-
-// The trouble as a report is measured against it.
-spec fn Trouble.seen_from(self, report: Report, radius: Radius) -> Trouble {
-  at = @floor_returned_to(report, radius) else return self
-  Trouble { ..self, origin: @other_floors[at], stay: none, has_jumped: true }
-}
-
 fn is_on_floor(point: Point, incident: Point, radius: Radius) -> Bool {
   not is_away(point, incident, radius) and (point.z - incident.z).abs() <= radius
 }
@@ -42,12 +34,6 @@ fn is_on_floor(point: Point, incident: Point, radius: Radius) -> Bool {
 pub fn Trouble.has_floor_at(self, point: Point, radius: Radius) -> Bool {
   is_on_floor(point, @origin, radius)
     or @other_floors.any(floor => is_on_floor(point, floor, radius))
-}
-
-pub spec fn is_off_to_the_side(point: Point, from: Point, radius: Radius) -> Bool {
-  dx = point.x - from.x
-  dy = point.y - from.y
-  dx * dx + dy * dy > 4 * radius * radius
 }
 
 // Returns whether the report begins trouble, or takes it to another floor.
@@ -69,130 +55,19 @@ pub fn follow(
   }
 
   claim if result {
-    is_incident
-      and current is some(after)
-      and after == Trouble {
-        origin: report.point,
-        last_sign: report.time,
-        other_floors: after.other_floors,
-      }
+    is_incident and current is some(after) and after.was_just_begun_by(report)
   }
 
   claim if is_incident { current?.last_sign == report.time }
 
+  // The rules for a player who was already in trouble are in trouble_rules.stet.
   claim if old current is some(was) {
-    spec before = was.seen_from(report, radius)
-    spec rise = report.point.z - before.origin.z
-    spec was_there = rise.abs() > radius and before.stay?.is_above == (rise > 0)
-    spec was_spawned_there = was_there and before.stay?.was_spawned == true
-    spec has_stood_there = was_there
-      and before.stay is some(stay)
-      and report.time - stay.since >= 5_000
-      and previous is some(last)
-      and report.time - last.time <= 2_000
-    spec is_recent = if previous is none {
-      before.is_carried_off and report.event is not :spawn
-    } else {
-      report.time - before.last_sign < 5_000
-    }
-
-    spec is_quiet = not is_recent and not is_falling
-    spec is_near = space.squared_distance(report.point, before.origin) <= 4 * radius * radius
-    spec is_far_from_all = every floor in was.other_floors + [was.origin] {
-      space.squared_distance(report.point, floor) > 4 * radius * radius
-    }
-
-    // **The next floor.** An incident there is new if the player was spawned there, or has been
-    // reporting from there for five seconds, and has been quiet for as long and isn't falling.
-    // **Stuck for an hour.** Nothing else is counted while the player stays within two radii of its
-    // incident, however long that takes. Nor is it while the player falls or the reports of trouble
-    // keep coming, even if the player is carried off.
-    spec is_on_next_floor = was_spawned_there or (has_stood_there and is_quiet)
-
-    // **Getting away.** The trouble ends once the player is further off from all of its incidents
-    // and quiet, unless it may be in the middle of a high jump. Only then are its floors forgotten.
-    spec is_counted = result and current?.other_floors.is_empty() == (is_far_from_all and is_quiet)
-    spec is_not_jumping = is_on_next_floor
-      or report.event is :spawn
-      or rise.abs() <= radius
-      or is_off_to_the_side(report.point, before.origin, radius)
-
-    if is_incident and is_on_next_floor {
-      is_counted
-    } else if is_near or not is_quiet {
-      not result and current?.origin == before.origin
-    } else if is_not_jumping {
-      if is_incident {
-        is_counted
-      } else if is_far_from_all {
-        current is none
-      } else {
-        current?.origin == before.origin
-      }
-    } else if before.has_jumped or (report.event is :at and previous is not none) {
-      not result and current?.origin == before.origin
-    }
-  }
-
-  // **Each floor once.** Within two radii of any of its incidents the trouble goes on, and within a
-  // radius of that one's height nothing is counted.
-  claim if old current is some(was) {
-    every floor: Point {
-      if was.has_counted(floor) and report.point.is_within(2 * radius, floor) {
-        current is some(after)
-          and (not result
-            or ((report.point.z - floor.z).abs() > radius and not after.other_floors.is_empty()))
-      }
-    }
-  }
-
-  // The floors that are remembered are just those that were counted, until there's a fifth.
-  claim if old current is some(was) and current is some(after) {
-    if not result {
-      after.other_floors.size == was.other_floors.size
-        and every point: Point { after.has_counted(point) == was.has_counted(point) }
-    } else if not after.other_floors.is_empty() {
-      after.other_floors.size == min(was.other_floors.size + 1, 3) and every point: Point {
-        if after.other_floors.has(point) {
-          was.has_counted(point)
-        } else {
-          was.other_floors.size >= 3 or not was.has_counted(point)
-        }
-      }
-    }
-  }
-
-  // Only an incident, a fall, a spawn or a restart begins the five quiet seconds again, and shows
-  // whether the player has been carried off.
-  claim if old current is some(was) and current is some(after) {
-    spec before = was.seen_from(report, radius)
-    spec is_sign = is_incident or previous is none or is_falling
-    spec is_far = space.squared_distance(report.point, before.origin) > 4 * radius * radius
-    spec shows_where = is_sign and (is_far or report.event is not :incident(:fell))
-
-    after.last_sign == (if is_sign { report.time } else { before.last_sign })
-      and (result
-        or after.is_carried_off == if shows_where { is_far } else { before.is_carried_off })
-  }
-
-  // A stay is noticed at once, and lasts while the player is on that side. A spawn marks it, and
-  // only a silence of over two seconds, a spawn or a restart begins its five seconds again.
-  claim if not result and old current is some(was) and current is some(after) {
-    spec before = was.seen_from(report, radius)
-    spec rise = report.point.z - before.origin.z
-    spec earlier = if before.stay?.is_above == (rise > 0) { before.stay } else { none }
-    spec is_unbroken = previous is some(last) and report.time - last.time <= 2_000
-
-    after.stay
-      == if rise.abs() <= radius {
-        none
-      } else {
-        Stay {
-          is_above: rise > 0,
-          since: if is_unbroken and earlier is some(stay) { stay.since } else { report.time },
-          was_spawned: report.event is :spawn or earlier?.was_spawned == true,
-        }
-      }
+    spec step = Step { was, previous, report, is_falling, radius, is_new: result, after: current }
+    step.moves_or_ends_by_the_rules()
+      and step.counts_each_floor_once()
+      and step.remembers_the_counted_floors()
+      and step.notes_each_sign()
+      and step.times_each_stay()
   }
 
   if edit current is some(trouble) {
