@@ -27,25 +27,24 @@ pub fn Condition.observe(edit self, previous: Report?, report: Report, radius: R
   claim if old @trouble is none and report.event is :incident(_) { result == not is_repeat }
 
   // Any other report is judged as it stands, so the claims on trouble.follow hold of it.
-  claim Descent.follow.calls.size == 1 and trouble.follow.calls.size == 1
+  claim Descent.follow.calls.size == 1
+  claim trouble.note_repeated_fall.calls.size == if is_repeat { 1 } else { 0 }
+  claim trouble.follow.calls.size == if is_repeat { 0 } else { 1 }
   claim before Descent.follow(descent, from, seen) {
     descent == old @descent and from == previous and seen == report
   }
 
   claim before trouble.follow(was, from, seen, falling, scale) {
     was == old @trouble
-      and (from, scale) == (previous, radius)
-      and (is_repeat or seen == report)
+      and (from, seen, scale) == (previous, report, radius)
       and falling == (Descent.follow returned true)
   }
 
-  claim result == (not is_repeat and trouble.follow returned true)
+  claim result == (trouble.follow returned true)
 
   is_falling = @descent.follow(previous, report)
   if @holes.is_repeat(report, radius) {
-    // The player isn't where it fell, so this keeps up any trouble that it has had down there.
-    news = Report { ..report, point: @trouble?.origin else report.point }
-    _ = trouble.follow(edit @trouble, previous, news, is_falling, radius)
+    trouble.note_repeated_fall(edit @trouble, report)
     return false
   }
 

@@ -91,17 +91,40 @@ pub fn follow(
   }
 
   if report.event is not :incident(_) { return false }
-  current = Trouble { origin: report.point, last_sign: report.time }
+  current = begun_by(report)
   true
+}
+
+// A repeated fall is reported where it began, and not where the player is. So it keeps up any
+// trouble that the player has had down there, and has it on that trouble's floor.
+pub fn note_repeated_fall(edit current: Trouble?, fall: Report) {
+  claim current
+    == if old current is some(was) {
+      Trouble {
+        ..was,
+        last_sign: fall.time,
+        stay: none,
+        has_jumped: was.has_jumped or was.stay is not none,
+      }
+    } else {
+      Trouble { origin: fall.point, last_sign: fall.time }
+    }
+
+  if edit current is some(trouble) {
+    trouble.end_stay()
+    trouble.last_sign = fall.time
+  } else {
+    current = begun_by(fall)
+  }
+}
+
+fn begun_by(incident: Report) -> Trouble {
+  Trouble { origin: incident.point, last_sign: incident.time }
 }
 
 fn Trouble.add_floor(edit self, incident: Report) {
   floors = @other_floors + [@origin]
-  self = Trouble {
-    origin: incident.point,
-    last_sign: incident.time,
-    other_floors: floors.last_items(floors_kept - 1),
-  }
+  self = Trouble { ..begun_by(incident), other_floors: floors.last_items(floors_kept - 1) }
 }
 
 // Returns which of the other floors the player has come back to, if it has.
@@ -148,11 +171,7 @@ fn Trouble.note_sign(edit self, report: Report, radius: Radius) {
 fn Trouble.follow_height(edit self, previous: Report?, report: Report, radius: Radius) {
   rise = report.point.z - @origin.z
   is_level = rise.abs() <= radius
-  if @stay is some(stay) and (is_level or stay.is_above != (rise > 0)) {
-    @stay = none
-    @has_jumped = true
-  }
-
+  if is_level or @stay?.is_above != (rise > 0) { @end_stay() }
   if is_level { return }
 
   var stay = @stay else Stay { is_above: rise > 0, since: report.time }
@@ -160,6 +179,11 @@ fn Trouble.follow_height(edit self, previous: Report?, report: Report, radius: R
   if not is_unbroken { stay.since = report.time }
   if report.event is :spawn { stay.was_spawned = true }
   @stay = stay
+}
+
+fn Trouble.end_stay(edit self) {
+  if @stay is not none { @has_jumped = true }
+  @stay = none
 }
 
 // Returns whether the player is above or below its trouble, and may only be in the air.
