@@ -21,28 +21,6 @@ spec fn is_stale(state: State, header: Header) -> Bool {
   state.players.row(header.player) is some(saved) and saved.run.id > header.run
 }
 
-// No spot has lost its history, or any count. The store's rule is proved from this.
-spec fn keeps_counts(state: State, before: State) -> Bool {
-  every id: SpotId {
-    (before.spots.histories.row(id) is none or state.spots.histories.row(id) is not none)
-      and every build: Build {
-        state.spots.tally(id, build).is_at_least(before.spots.tally(id, build))
-      }
-  }
-}
-
-// No spot has been closed, and one has been reopened only if it has an incident in the build that
-// it was closed as of, or a newer one.
-spec fn keeps_closures(state: State, before: State) -> Bool {
-  every id: SpotId {
-    if state.spots.histories.row(id) is some(history) {
-      was = before.spots.histories.row(id)?.closed_as_of
-      history.closed_as_of == was
-        or (history.closed_as_of is none and was is some(closed) and history.bad_build >= closed)
-    }
-  }
-}
-
 // Returns how many of the run's datagrams have now been taken.
 pub fn apply(edit state: State, header: Header, reports: [Report]) -> Int fails Refusal {
   spec run = run_of(old state, header)
@@ -76,14 +54,14 @@ pub fn apply(edit state: State, header: Header, reports: [Report]) -> Int fails 
   }
 
   claim state.players.differs_only_at(old state.players, header.player)
-  claim keeps_counts(state, old state) and keeps_closures(state, old state)
+  claim state.keeps_records_of(old state)
 
   var player = resume(state.players.get(header.player), header)
   if not player.run.take_next(header.number, reports) { return player.run.taken }
 
   for at, report in reports {
     invariant at == 0 or player.latest == reports[at - 1]
-    invariant keeps_counts(state, old state) and keeps_closures(state, old state)
+    invariant state.keeps_records_of(old state)
 
     follow(edit state, header.player, edit player, report)
   }
@@ -124,7 +102,7 @@ fn follow(edit state: State, name: PlayerName, edit player: Player, report: Repo
   }
 
   claim player.latest == report
-  claim keeps_counts(state, old state) and keeps_closures(state, old state)
+  claim state.keeps_records_of(old state)
 
   was_in_trouble = player.condition.trouble is not none
   if report.event is :spawn { record_spawn(edit state, player) }
@@ -169,11 +147,11 @@ fn record_spawn(edit state: State, player: Player) {
     }
   }
 
-  claim keeps_counts(state, old state) and keeps_closures(state, old state)
+  claim state.keeps_records_of(old state)
 
   last = player.latest else return
   for crossing in player.crossings.unfinished {
-    invariant keeps_counts(state, old state) and keeps_closures(state, old state)
+    invariant state.keeps_records_of(old state)
 
     if crossing.center.z - last.point.z <= state.radius {
       state.spots.add_cut_short_crossing(crossing.spot, player.run.build)
@@ -216,7 +194,7 @@ fn record_incident(
   report: Report,
   was_in_trouble: Bool,
 ) {
-  claim keeps_counts(state, old state) and keeps_closures(state, old state)
+  claim state.keeps_records_of(old state)
 
   build = player.run.build
   state.coverage.add_visit(report.point, build, state.radius)
@@ -239,7 +217,7 @@ fn record_incident(
 
   // The player got through any other spots that it was crossing.
   for crossing in player.crossings.unfinished {
-    invariant keeps_counts(state, old state) and keeps_closures(state, old state)
+    invariant state.keeps_records_of(old state)
 
     if crossing.spot != id { state.spots.add_cut_short_crossing(crossing.spot, build) }
   }
@@ -252,10 +230,10 @@ fn add_newer_traffic(edit state: State, id: SpotId, cell: Cell, found_in: Build)
     spot == id and build > found_in and count == (old state).traffic.crossings(cell, build)
   }
 
-  claim keeps_counts(state, old state) and keeps_closures(state, old state)
+  claim state.keeps_records_of(old state)
 
   for build in state.traffic.builds_near(cell) {
-    invariant keeps_counts(state, old state) and keeps_closures(state, old state)
+    invariant state.keeps_records_of(old state)
 
     count = state.traffic.crossings(cell, build)
     if build > found_in and count > 0 { state.spots.add_earlier_crossings(id, build, count) }
@@ -306,7 +284,7 @@ fn record_crossings(
       }
   }
 
-  claim keeps_counts(state, old state) and keeps_closures(state, old state)
+  claim state.keeps_records_of(old state)
 
   for (id, place) in state.spots.entered_by(path, state.radius) {
     invariant every crossing in player.crossings.unfinished {
@@ -318,7 +296,7 @@ fn record_crossings(
 
   player.crossings.note_replays(path, state.spots, state.radius)
   for crossing in player.crossings.finish(path.from, report, state.radius) {
-    invariant keeps_counts(state, old state) and keeps_closures(state, old state)
+    invariant state.keeps_records_of(old state)
 
     state.spots.add_clean_crossing(crossing.spot, player.run.build, crossing.is_replay)
     if crossing.is_replay {

@@ -2,11 +2,11 @@
 import server/saved_state
 import server/store
 import ./coverage { Coverage }
-import ./datagram { PlayerName }
+import ./datagram { Build, PlayerName }
 import ./jobs { Jobs }
 import ./player { Player }
 import ./space { Radius }
-import ./spots { Spots }
+import ./spots { SpotId, Spots }
 import ./traffic { Traffic }
 
 pub data State {
@@ -58,4 +58,31 @@ fn State.keeps_runs_of(self, before: State) -> Bool {
 pub fn State.set_radius(edit self, radius: Radius) -> Bool {
   if @players.size() == 0 { @radius = radius }
   @radius == radius
+}
+
+// What holds of the spots at each stage of taking a datagram.
+pub spec fn State.keeps_records_of(self, before: State) -> Bool {
+  @keeps_counts_of(before) and @keeps_closures_of(before)
+}
+
+// No spot has lost its history, or any count. The store's rule is proved from this.
+spec fn State.keeps_counts_of(self, before: State) -> Bool {
+  every id: SpotId {
+    (before.spots.histories.row(id) is none or @spots.histories.row(id) is not none)
+      and every build: Build {
+        @spots.tally(id, build).is_at_least(before.spots.tally(id, build))
+      }
+  }
+}
+
+// No spot has been closed, and one has been reopened only if it has an incident in the build that
+// it was closed as of, or a newer one.
+spec fn State.keeps_closures_of(self, before: State) -> Bool {
+  every id: SpotId {
+    if @spots.histories.row(id) is some(history) {
+      was = before.spots.histories.row(id)?.closed_as_of
+      history.closed_as_of == was
+        or (history.closed_as_of is none and was is some(closed) and history.bad_build >= closed)
+    }
+  }
 }
