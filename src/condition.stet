@@ -7,7 +7,7 @@ import ./descent { Descent, is_fast_drop }
 import ./holes { Holes }
 import ./settling { is_away }
 import ./space { Point, Radius }
-import ./trouble { Trouble, is_off_to_the_side }
+import ./trouble { Trouble, Verdict, is_off_to_the_side }
 
 pub data Condition {
   trouble: Trouble? = none,
@@ -15,16 +15,16 @@ pub data Condition {
   holes: Holes = Holes {},
 }
 
-// Returns whether the report is a new incident. `previous` is none after a spawn or a restart.
-pub fn Condition.observe(edit self, previous: Report?, report: Report, radius: Radius) -> Bool {
+// `previous` is none after a spawn or a restart.
+pub fn Condition.observe(edit self, previous: Report?, report: Report, radius: Radius) -> Verdict {
   spec is_repeat = report.event is :incident(:fell) and any fall in old @holes.falls {
     space.squared_distance(report.point, fall) <= radius * radius
   }
 
   // Only an incident is ever counted. A player who was fine has it counted, unless it's a fall
   // that it hasn't come back up from, and is in trouble either way.
-  claim if report.event is :incident(_) { @trouble is not none } else { not result }
-  claim if old @trouble is none and report.event is :incident(_) { result == not is_repeat }
+  claim if report.event is :incident(_) { @trouble is not none } else { not result.is_new }
+  claim if old @trouble is none and report.event is :incident(_) { result.is_new == not is_repeat }
 
   // Any other report is judged as it stands, so the claims on trouble.follow hold of it.
   claim Descent.follow.calls.size == 1
@@ -40,15 +40,15 @@ pub fn Condition.observe(edit self, previous: Report?, report: Report, radius: R
       and falling == (Descent.follow returned true)
   }
 
-  claim result == (trouble.follow returned true)
+  claim if is_repeat { result is :in_trouble } else { trouble.follow returned result }
 
   is_falling = @descent.follow(previous, report)
   if @holes.is_repeat(report, radius) {
     trouble.note_repeated_fall(edit @trouble, report)
-    return false
+    return :in_trouble
   }
 
-  is_new = trouble.follow(edit @trouble, previous, report, is_falling, radius)
+  verdict = trouble.follow(edit @trouble, previous, report, is_falling, radius)
   @holes.follow(report, @trouble, radius)
-  is_new
+  verdict
 }

@@ -28,7 +28,11 @@ pub fn jumping_adds_no_incident(incident: Report, later: [Report], radius: Radiu
       break
     }
 
-    if condition.observe(if report.event is :spawn { none } else { previous }, report, radius) {
+    if condition.observe(
+      if report.event is :spawn { none } else { previous },
+      report,
+      radius,
+    ).is_new {
       return false
     }
 
@@ -67,7 +71,7 @@ pub fn next_incident_is_counted(
     previous = report
   }
 
-  is_fast_drop(previous, next) or condition.observe(previous, next, radius)
+  is_fast_drop(previous, next) or condition.observe(previous, next, radius).is_new
 }
 
 // **Jumping away.** Nor does a player that jumps as it goes, however often
@@ -96,7 +100,7 @@ pub fn jumps_lose_no_incident(first: Report, way: [(Report, Int)], radius: Radiu
     if report.event is :spawn or report.time < previous.time or not (0 <= height <= 300) { break }
     if 5 * (ground - (report.point.z - height)) > 2 * (report.time - previous.time) { break }
 
-    is_new = condition.observe(previous, report, radius)
+    is_new = condition.observe(previous, report, radius).is_new
     if report.event is :incident(_) {
       is_to_the_side = is_away(Point { ..report.point, z: first.point.z }, first.point, radius)
       return is_new or not is_to_the_side or report.time - first.time < 5_000
@@ -125,7 +129,7 @@ pub fn fall_counts_once(fall: Report, moves: [(Report?, Report)], radius: Radius
     if is_fall and not report.point.is_within(radius, fall.point) { break }
     if report.event is :spawn { break }
     if not is_fall and 2 * (fall.point.z - report.point.z) <= radius { break }
-    if condition.observe(previous, report, radius) and is_fall { return false }
+    if condition.observe(previous, report, radius).is_new and is_fall { return false }
   }
 
   true
@@ -153,7 +157,7 @@ pub fn each_floor_counts_once(moves: [(Report?, Report)], radius: Radius) -> Boo
       here.is_within(2 * radius, earlier) and (here.z - earlier.z).abs() <= radius
     })
 
-    is_new = condition.observe(previous, report, radius)
+    is_new = condition.observe(previous, report, radius).is_new
     if is_new and is_repeat { return false }
     if is_new and counted.size == 4 { break }
     if is_far and not counted.is_empty() and (is_new or condition.trouble is none) { break }

@@ -91,7 +91,8 @@ fn follow(edit state: State, name: PlayerName, edit player: Player, report: Repo
       and from == if report.event is :spawn { none } else { old player.latest }
   }
 
-  claim Spots.add_incident.calls.size == if Condition.observe returned true { 1 } else { 0 }
+  claim Spots.add_incident.calls.size
+    == if any Condition.observe returned verdict { verdict.is_new } { 1 } else { 0 }
   claim before Spots.add_incident(_, point, build, radius, _) {
     point == report.point and build == old player.run.build and radius == old state.radius
   }
@@ -107,9 +108,9 @@ fn follow(edit state: State, name: PlayerName, edit player: Player, report: Repo
   was_in_trouble = player.condition.trouble is not none
   if report.event is :spawn { record_spawn(edit state, player) }
   previous = player.move(report)
-  is_new = player.condition.observe(previous, report, state.radius)
+  verdict = player.condition.observe(previous, report, state.radius)
   path = stride.between(previous, report, state.radius)
-  if is_new and report.event is :incident(kind) {
+  if verdict.is_new and report.event is :incident(kind) {
     if path is some(seen) {
       record_last_stride(edit state, edit player, seen, report, was_in_trouble)
     }

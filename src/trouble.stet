@@ -27,6 +27,16 @@ pub data Trouble {
   other_floors: List<Point> = [],
 }
 
+// What a report shows, and whether that's a new incident.
+pub table Verdict | is_new: Bool {
+  fine            | false  // The player was fine, and still is.
+  first_incident  | true   // It was fine until now.
+  in_trouble      | false  // Its trouble goes on, or it has repeated a fall.
+  next_floor      | true   // It's trapped, and has reached another floor.
+  got_away        | false  // Its trouble is over.
+  next_incident   | true   // It got away, straight into new trouble.
+}
+
 fn is_on_floor(point: Point, incident: Point, radius: Radius) -> Bool {
   not is_away(point, incident, radius) and (point.z - incident.z).abs() <= radius
 }
@@ -36,33 +46,44 @@ pub fn Trouble.has_floor_at(self, point: Point, radius: Radius) -> Bool {
     or @other_floors.any(floor => is_on_floor(point, floor, radius))
 }
 
-// Returns whether the report begins trouble, or takes it to another floor.
+// Begins, keeps up or ends a player's trouble. `previous` is none after a spawn or a restart.
 pub fn follow(
   edit current: Trouble?,
   previous: Report?,
   report: Report,
   is_falling: Bool,
   radius: Radius,
-) -> Bool {
+) -> Verdict {
   require previous is not none or not is_falling
 
   spec is_incident = report.event is :incident(_)
 
   // An incident puts a player who was fine in trouble, and nothing else does.
-  claim if old current is none { result == is_incident }
+  claim if old current is none { result.is_new == is_incident }
   claim if old current is none and current is some(after) {
-    result and after.other_floors.is_empty()
+    result.is_new and after.other_floors.is_empty()
   }
 
-  claim if result {
+  claim if result.is_new {
     is_incident and current is some(after) and after.was_just_begun_by(report)
   }
 
   claim if is_incident { current?.last_sign == report.time }
 
+  claim result == verdict_on(old current, current, result.is_new)
+
   // The rules for a player who was already in trouble are in trouble_rules.stet.
   claim if old current is some(was) {
-    spec step = Step { was, previous, report, is_falling, radius, is_new: result, after: current }
+    spec step = Step {
+      was,
+      previous,
+      report,
+      is_falling,
+      radius,
+      is_new: result.is_new,
+      after: current,
+    }
+
     step.moves_or_ends_by_the_rules()
       and step.counts_each_floor_once()
       and step.remembers_the_counted_floors()
@@ -76,23 +97,26 @@ pub fn follow(
     is_quiet = has_gone_quiet(trouble, previous, report, is_falling)
     has_left = has_left_origin(trouble, previous, report, is_quiet, radius)
     if has_left and is_quiet and trouble.is_away_from_all(report.point, radius) {
-      current = none
-    } else if has_left and report.event is :incident(_) {
-      trouble.add_floor(report)
-      return true
-    } else {
-      // A new run has a new clock, so a player who was put here has to start its wait again.
-      if report.event is :incident(_) or previous is none or is_falling {
-        trouble.note_sign(report, radius)
-      }
-
-      return false
+      current = if report.event is :incident(_) { begun_by(report) } else { none }
+      return if current is none { :got_away } else { :next_incident }
     }
+
+    if has_left and report.event is :incident(_) {
+      trouble.add_floor(report)
+      return :next_floor
+    }
+
+    // A new run has a new clock, so a player who was put here has to start its wait again.
+    if report.event is :incident(_) or previous is none or is_falling {
+      trouble.note_sign(report, radius)
+    }
+
+    return :in_trouble
   }
 
-  if report.event is not :incident(_) { return false }
+  if report.event is not :incident(_) { return :fine }
   current = begun_by(report)
-  true
+  :first_incident
 }
 
 // A repeated fall is reported where it began, and not where the player is. So it keeps up any

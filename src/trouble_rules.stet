@@ -23,6 +23,14 @@ spec fn Trouble.was_just_begun_by(self, incident: Report) -> Bool {
   self == Trouble { origin: incident.point, last_sign: incident.time, other_floors: @other_floors }
 }
 
+// What each verdict means, in terms of the trouble before and after the report.
+spec fn verdict_on(was: Trouble?, after: Trouble?, is_new: Bool) -> Verdict {
+  trouble = after else return if was is none { :fine } else { :got_away }
+  if not is_new { return :in_trouble }
+  if was is none { return :first_incident }
+  if trouble.other_floors.is_empty() { :next_incident } else { :next_floor }
+}
+
 // One call of `follow` for a player who was in trouble, and what came of it.
 spec data Step {
   was: Trouble,
