@@ -1,7 +1,6 @@
 // Applies a datagram to the State. That's a draft, which is discarded if the datagram is refused.
 import ./approach { Approach }
 import ./condition { Condition }
-import ./crossings { Crossing, Crossings }
 import ./datagram { Build, Header, IncidentKind, PlayerName, Refusal, Report }
 import ./grid { Cell }
 import ./player { Player, resume }
@@ -9,6 +8,8 @@ import ./runs { Run }
 import ./spots { SpotId, Spots }
 import ./state { State }
 import ./stride { Stride }
+import ./travel
+import ./trouble { Verdict }
 import ./waypoint { Waypoint }
 
 // The run that a datagram names, as far as it has got. One that isn't saved has taken nothing.
@@ -97,94 +98,33 @@ fn follow(edit state: State, name: PlayerName, edit player: Player, report: Repo
     point == report.point and build == old player.run.build and radius == old state.radius
   }
 
-  // Crossings are found on the way from the last report, and the next way begins at this one.
-  claim before record_crossings(_, _, _, way, end) {
-    (old player.latest)?.point == way.from and way.to == report.point and end == report
+  // Crossings are found only on the way from the last report, and only if the player was fine
+  // then. The next way begins at this one.
+  claim before travel.record_stride(_, _, _, way, end, role) {
+    way.to == report.point
+      and end == report
+      and if role.enters_spots or role.can_be_clean {
+        (old player.latest)?.point == way.from and old player.condition.trouble is none
+      }
   }
 
   claim player.latest == report
   claim state.keeps_records_of(old state)
 
-  was_in_trouble = player.condition.trouble is not none
-  if report.event is :spawn { record_spawn(edit state, player) }
+  if report.event is :spawn { travel.record_spawn(edit state, player) }
   previous = player.move(report)
   verdict = player.condition.observe(previous, report, state.radius)
   path = stride.between(previous, report, state.radius)
+  role = travel.role_of(path, report, verdict, player.trail)
+
+  known_part = path else Stride { from: report.point, to: report.point }
+  travel.record_stride(edit state, name, edit player, known_part, report, role)
   if verdict.is_new and report.event is :incident(kind) {
-    if path is some(seen) {
-      record_last_stride(edit state, edit player, seen, report, was_in_trouble)
-    }
-
-    record_incident(edit state, name, player, kind, report, was_in_trouble)
+    record_incident(edit state, name, player, kind, report, verdict)
   }
 
+  if not role.can_be_clean { player.crossings.spoil() }
   player.trail.add(report, state.radius)
-  if player.condition.trouble is not none { return player.crossings.spoil() }
-
-  record_travel(edit state, edit player, path else Stride { from: report.point, to: report.point })
-
-  // The stride that ends the trouble began in it, so nothing that it crosses is clean.
-  if path is some(seen) and not was_in_trouble {
-    record_crossings(edit state, name, edit player, seen, report)
-  } else {
-    player.crossings.spoil()
-  }
-}
-
-spec fn got_through(player: Player, crossing: Crossing, radius: Int) -> Bool {
-  player.latest is some(last) and last.point.z + radius >= crossing.center.z
-}
-
-// Counts the crossings that a spawn cuts short. A player that's taken from under a spot may have
-// fallen there, and then the incident that it has yet to report is its crossing.
-fn record_spawn(edit state: State, player: Player) {
-  // Just those are counted whose spot is at most a radius above the player, in the player's build.
-  claim Spots.add_cut_short_crossing.calls.size == player.crossings.unfinished.count(
-    crossing => got_through(player, crossing, old state.radius)
-  )
-  claim before Spots.add_cut_short_crossing(_, id, build) {
-    build == player.run.build and any crossing in player.crossings.unfinished {
-      crossing.spot == id and got_through(player, crossing, old state.radius)
-    }
-  }
-
-  claim state.keeps_records_of(old state)
-
-  last = player.latest else return
-  for crossing in player.crossings.unfinished {
-    invariant state.keeps_records_of(old state)
-
-    if crossing.center.z - last.point.z <= state.radius {
-      state.spots.add_cut_short_crossing(crossing.spot, player.run.build)
-    }
-  }
-}
-
-// The stride to a new incident passes spots like any other, though it can't cross them cleanly.
-fn record_last_stride(
-  edit state: State,
-  edit player: Player,
-  path: Stride,
-  incident: Report,
-  was_in_trouble: Bool,
-) {
-  claim before Crossings.enter(_, id, center, _) {
-    not was_in_trouble
-      and any (entered, place) in (old state).spots.entered_by(path, old state.radius) {
-        entered == id and place.center == center
-      }
-  }
-
-  // Nobody goes back to where a fall began, and a climb to the next floor is made in trouble.
-  is_trapped = player.condition.trouble?.other_floors.is_empty() == false
-  if is_trapped or player.trail.has_gone_past_fall(incident) { return }
-
-  record_traffic(edit state, edit player, path)
-  if was_in_trouble { return }
-
-  for (id, place) in state.spots.entered_by(path, state.radius) {
-    player.crossings.enter(id, place.center, incident.time)
-  }
 }
 
 fn record_incident(
@@ -193,16 +133,19 @@ fn record_incident(
   player: Player,
   kind: IncidentKind,
   report: Report,
-  was_in_trouble: Bool,
+  verdict: Verdict,
 ) {
   claim state.keeps_records_of(old state)
 
   build = player.run.build
   state.coverage.add_visit(report.point, build, state.radius)
 
-  // The crossing that ended in this incident isn't an earlier one.
+  // The crossing that ended in this incident isn't an earlier one. A fall may be reported from well
+  // past the cell, but a way that was traveled in trouble isn't in the traffic.
   cell = grid.cell_of(report.point, state.radius)
-  own = if player.has_just_crossed(cell, report.time, state.radius, was_in_trouble) { 1 } else { 0 }
+  has_own = player.footprints.counted.has(cell)
+    or (verdict is :first_incident and player.has_just_passed(cell, report.time, state.radius))
+  own = if has_own { 1 } else { 0 }
   earlier = max(state.traffic.crossings(cell, build) - own, 0)
   known_spots = state.spots.places.size()
   id = state.spots.add_incident(report.point, build, state.radius, earlier)
@@ -238,71 +181,6 @@ fn add_newer_traffic(edit state: State, id: SpotId, cell: Cell, found_in: Build)
 
     count = state.traffic.crossings(cell, build)
     if build > found_in and count > 0 { state.spots.add_earlier_crossings(id, build, count) }
-  }
-}
-
-fn record_travel(edit state: State, edit player: Player, path: Stride) {
-  for point in path.points(spacing: state.radius / 2) {
-    state.coverage.add_visit(point, player.run.build, state.radius)
-  }
-
-  record_traffic(edit state, edit player, path)
-}
-
-fn record_traffic(edit state: State, edit player: Player, path: Stride) {
-  state.traffic.add_crossings(player.footprints.follow(path, state.radius), player.run.build)
-}
-
-fn record_crossings(
-  edit state: State,
-  name: PlayerName,
-  edit player: Player,
-  path: Stride,
-  report: Report,
-) {
-  // A crossing is counted only if it was under way and has settled, and only in the player's build.
-  claim before Spots.add_clean_crossing(_, id, build, _) {
-    build == old player.run.build and any crossing in old player.crossings.unfinished {
-      crossing.spot == id and crossing.has_settled(path.from, report, old state.radius)
-    }
-  }
-
-  // It's a replay exactly if this stride or an earlier one of it repeated the spot's approach.
-  claim before Spots.add_clean_crossing(_, id, _, is_replay) {
-    any crossing in old player.crossings.unfinished {
-      crossing.spot == id
-        and is_replay
-          == (crossing.is_replay
-            or (old state).spots.has_approach_along(id, path, old state.radius))
-    }
-  }
-
-  // One begins only at a spot that this path enters.
-  claim before Crossings.enter(_, id, center, time) {
-    time == report.time
-      and any (entered, place) in (old state).spots.entered_by(path, old state.radius) {
-        entered == id and place.center == center
-      }
-  }
-
-  claim state.keeps_records_of(old state)
-
-  for (id, place) in state.spots.entered_by(path, state.radius) {
-    invariant every crossing in player.crossings.unfinished {
-      crossing.last_near == report.time or (old player.crossings.unfinished).has(crossing)
-    }
-
-    player.crossings.enter(id, place.center, report.time)
-  }
-
-  player.crossings.note_replays(path, state.spots, state.radius)
-  for crossing in player.crossings.finish(path.from, report, state.radius) {
-    invariant state.keeps_records_of(old state)
-
-    state.spots.add_clean_crossing(crossing.spot, player.run.build, crossing.is_replay)
-    if crossing.is_replay {
-      state.jobs.count_replay(name, crossing.spot, player.run.build)
-    }
   }
 }
 

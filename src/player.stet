@@ -52,17 +52,8 @@ pub fn Player.move(edit self, report: Report) -> Report? {
   none
 }
 
-// Returns whether a cell's traffic already has the crossing that the player is on. A fall may be
-// reported from well past the cell, but a way that was traveled in trouble isn't in the traffic.
-pub fn Player.has_just_crossed(
-  self,
-  cell: Cell,
-  now: GameTime,
-  radius: Radius,
-  was_in_trouble: Bool,
-) -> Bool {
-  if @footprints.counted.has(cell) { return true }
-  not was_in_trouble
-    and @trail.strides_since(now - settle_time, radius)
-      .any(path => traffic.passes_near(path, cell, radius))
+// Returns whether the player has passed near a cell in the time that a fall may take to report.
+pub fn Player.has_just_passed(self, cell: Cell, now: GameTime, radius: Radius) -> Bool {
+  @trail.strides_since(now - settle_time, radius)
+    .any(path => traffic.passes_near(path, cell, radius))
 }
