@@ -1,16 +1,13 @@
 // Applies a datagram to the State. That's a draft, which is discarded if the datagram is refused.
-import ./approach { Approach }
 import ./condition { Condition }
-import ./datagram { Build, Header, IncidentKind, PlayerName, Refusal, Report }
-import ./grid { Cell }
+import ./datagram { Header, PlayerName, Refusal, Report }
+import ./incidents
 import ./player { Player, resume }
 import ./runs { Run }
-import ./spots { SpotId, Spots }
+import ./spots { Spots }
 import ./state { State }
 import ./stride { Stride }
 import ./travel
-import ./trouble { Verdict }
-import ./waypoint { Waypoint }
 
 // The run that a datagram names, as far as it has got. One that isn't saved has taken nothing.
 spec fn run_of(state: State, header: Header) -> Run {
@@ -120,68 +117,11 @@ fn follow(edit state: State, name: PlayerName, edit player: Player, report: Repo
   known_part = path else Stride { from: report.point, to: report.point }
   travel.record_stride(edit state, name, edit player, known_part, report, role)
   if verdict.is_new and report.event is :incident(kind) {
-    record_incident(edit state, name, player, kind, report, verdict)
+    incidents.record(edit state, name, player, kind, report, verdict)
   }
 
   if not role.can_be_clean { player.crossings.spoil() }
   player.trail.add(report, state.radius)
-}
-
-fn record_incident(
-  edit state: State,
-  name: PlayerName,
-  player: Player,
-  kind: IncidentKind,
-  report: Report,
-  verdict: Verdict,
-) {
-  claim state.keeps_records_of(old state)
-
-  build = player.run.build
-  state.coverage.add_visit(report.point, build, state.radius)
-
-  // The crossing that ended in this incident isn't an earlier one. A fall may be reported from well
-  // past the cell, but a way that was traveled in trouble isn't in the traffic.
-  cell = grid.cell_of(report.point, state.radius)
-  has_own = player.footprints.counted.has(cell)
-    or (verdict is :first_incident and player.has_just_passed(cell, report.time, state.radius))
-  own = if has_own { 1 } else { 0 }
-  earlier = max(state.traffic.crossings(cell, build) - own, 0)
-  known_spots = state.spots.places.size()
-  id = state.spots.add_incident(report.point, build, state.radius, earlier)
-  if state.spots.places.size() > known_spots { add_newer_traffic(edit state, id, cell, build) }
-
-  state.spots.add_approach(id, Approach {
-    player: name,
-    build,
-    kind,
-    lead_up: player.trail.lead_up_to(report, state.radius),
-    incident: Waypoint { time: report.time, point: report.point },
-  })
-
-  // The player got through any other spots that it was crossing.
-  for crossing in player.crossings.unfinished {
-    invariant state.keeps_records_of(old state)
-
-    if crossing.spot != id { state.spots.add_cut_short_crossing(crossing.spot, build) }
-  }
-}
-
-// Newer builds may have been played before a spot was found, and its rate will come from one of
-// them if it has an incident too.
-fn add_newer_traffic(edit state: State, id: SpotId, cell: Cell, found_in: Build) {
-  claim before Spots.add_earlier_crossings(_, spot, build, count) {
-    spot == id and build > found_in and count == (old state).traffic.crossings(cell, build)
-  }
-
-  claim state.keeps_records_of(old state)
-
-  for build in state.traffic.builds_near(cell) {
-    invariant state.keeps_records_of(old state)
-
-    count = state.traffic.crossings(cell, build)
-    if build > found_in and count > 0 { state.spots.add_earlier_crossings(id, build, count) }
-  }
 }
 
 // **A late copy.** Only a proof calls this. Once a datagram has been acknowledged, a copy of it

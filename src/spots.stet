@@ -89,6 +89,9 @@ fn Spots.around(self, a: Point, b: Point, radius: Radius) -> List<(SpotId, Place
   found
 }
 
+// The spot that an incident went to, and whether it's the first there.
+pub data Placement { spot: SpotId, is_new: Bool }
+
 // Adds an incident to the nearest spot that covers it, which is the older one in a tie, or else to
 // a new spot. `earlier` is the number of crossings that a new one begins with.
 pub fn Spots.add_incident(
@@ -97,33 +100,35 @@ pub fn Spots.add_incident(
   build: Build,
   radius: Radius,
   earlier: Size = 0,
-) -> SpotId {
-  spec before = (old self).tally(result, build)
+) -> Placement {
+  spec before = (old self).tally(result.spot, build)
 
   // One spot gains one incident, in this build.
-  claim @tally(result, build).incidents == before.incidents + 1
-    and @tally(result, build).clean == before.clean
-    and @tally(result, build).replays == before.replays
-    and @has_same_other_tallies(old self, result, build)
+  claim @tally(result.spot, build).incidents == before.incidents + 1
+    and @tally(result.spot, build).clean == before.clean
+    and @tally(result.spot, build).replays == before.replays
+    and @has_same_other_tallies(old self, result.spot, build)
+
+  claim result.is_new == ((old @places).row(result.spot) is none)
 
   // **Floors.** That spot is near it, and the heights that the claim on Place limits now span it.
-  claim @places.row(result) is some(place)
+  claim @places.row(result.spot) is some(place)
     and place.covers(point)
     and place.lowest <= point.z <= place.highest
-    and place.radius == ((old @places).row(result)?.radius else radius)
+    and place.radius == ((old @places).row(result.spot)?.radius else radius)
 
   covering = @around(point, point, radius).filter(((_, place)) => place.covers(point))
   nearest = covering.min_by(((id, place)) => (space.squared_distance(place.center, point), id))
   if nearest is some((id, _)) {
     _ = @places.update(id, place => place.admit(point))
     @edit_history(id, history => history.add_incident(build))
-    return id
+    return Placement { spot: id, is_new: false }
   }
 
   id = @places.size() + 1
   @places.insert(id, Place(point, radius))
   @histories.insert(id, History(build, earlier))
-  id
+  Placement { spot: id, is_new: true }
 }
 
 pub fn Spots.add_approach(edit self, id: SpotId, approach: Approach) {

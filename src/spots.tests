@@ -3,7 +3,7 @@ import random
 // Returns the spot that each incident joins, with a radius of 200.
 fn cluster(incidents: [Point]) -> List<SpotId> {
   var spots = Spots(), ids = List<SpotId>()
-  for point in incidents { ids.push(spots.add_incident(point, 1, 200)) }
+  for point in incidents { ids.push(spots.add_incident(point, 1, 200).spot) }
 
   ids
 }
@@ -91,7 +91,7 @@ test "the store's rule notices a history that's removed, or any count that goes 
 test "a spot keeps its number and its history in a later build" {
   var spots = Spots()
   for build in [7, 7, 9] {
-    expect spots.add_incident(Point { x: build, y: 0, z: 0 }, build, 200) == 1
+    expect spots.add_incident(Point { x: build, y: 0, z: 0 }, build, 200).spot == 1
   }
 
   history = spots.histories.get(1) else panic("no history")

@@ -108,6 +108,8 @@ fn count_clean_crossings(
   path: Stride,
   report: Report,
 ) {
+  claim state.keeps_records_of(old state)
+
   player.crossings.note_replays(path, state.spots, state.radius)
   for crossing in player.crossings.finish(path.from, report, state.radius) {
     invariant state.keeps_records_of(old state)
