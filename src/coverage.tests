@@ -73,7 +73,7 @@ fn near_a_line(edit rng: random.Rng, step: Int) -> Int {
   (rng.below(6) - 3) * step + [-1, 0, 1, rng.below(step)][rng.below(4)]
 }
 
-fn draw_point(edit rng: random.Rng, width: Int, radius: Int) -> Point {
+fn near_a_corner(edit rng: random.Rng, width: Int, radius: Int) -> Point {
   point(near_a_line(edit rng, width), near_a_line(edit rng, width), near_a_line(edit rng, radius))
 }
 
@@ -81,13 +81,13 @@ test "at any radius, the areas are the ground in a region that nobody has visite
   var rng = random.new(seed), coverage = Coverage(), visits = List<(Point, Build)>()
   (radius, width) = [(10, 120), (11, 128), (200, 2_400), (10_000, 120_000)][rng.below(4)]
   for _ in 0..rng.below(80) {
-    visits.push((draw_point(edit rng, width, radius), rng.below(3)))
+    visits.push((near_a_corner(edit rng, width, radius), rng.below(3)))
   }
 
   for (at, build) in visits { coverage.add_visit(at, build, radius) }
 
-  corner = draw_point(edit rng, width, radius)
-  region = region_between(corner, draw_point(edit rng, width, radius)) else return
+  corner = near_a_corner(edit rng, width, radius)
+  region = region_between(corner, near_a_corner(edit rng, width, radius)) else return
   Region { from, to } = region
   since = rng.below(3)
   areas = coverage.untested(region, since, radius)
@@ -95,7 +95,7 @@ test "at any radius, the areas are the ground in a region that nobody has visite
   expect areas.all(area => area.from_x < area.to_x and area.from_y < area.to_y)
 
   for _ in 0..100 {
-    Point { x, y, .. } = draw_point(edit rng, width, radius)
+    Point { x, y, .. } = near_a_corner(edit rng, width, radius)
     holding = areas.count(area => area.from_x <= x < area.to_x and area.from_y <= y < area.to_y)
     heights = visits.filter_map(((at, build)) => {
       is_here =

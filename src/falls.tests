@@ -1,6 +1,7 @@
 // A fall may be reported five seconds late, and until then the way down looks like any other
 // travel.
 import random
+import ./draw { pick }
 import ./history { Tally }
 import ./playtest { Bot, point, tally }
 import ./space { Point }
@@ -26,10 +27,10 @@ test "a fall that began between two reports isn't also a clean crossing" {
 // and reports the fall in time.
 fn walk_and_fall(edit state: State, seed: u64) {
   var rng = random.new(seed), bot = Bot { build: 2 }
-  period = [100, 500, 1_000, 2_000][rng.below(4)]
+  period = pick(edit rng, [100, 500, 1_000, 2_000])
   speed = 300 + rng.below(700)
   edge = rng.below(401) - 200
-  depth = [201, 300, 1_500, 100_000][rng.below(4)]
+  depth = pick(edit rng, [201, 300, 1_500, 100_000])
   delay = [0, 5_000, rng.below(5_000)][rng.below(3)]
 
   // The fall begins at time 0.
@@ -108,8 +109,6 @@ test "the approach to a fall keeps all of a way there on its own floor, however 
   bot.report(edit state, :incident(:fell), point(450))
   expect lead_up(state) == way
 }
-
-fn pick(edit rng: random.Rng, choices: [Int]) -> Int { choices[rng.below(choices.size)] }
 
 // Returns where a player is at each report of a way that ends at the origin, at time 0, or just
 // before. The ground slopes and rolls, and the way turns a corner.

@@ -1,6 +1,7 @@
 // A player that has fallen may stay down for a long time, and go on reporting its fall.
 import random
 import ./datagram { IncidentKind }
+import ./draw { pick }
 import ./playtest { Bot, incidents, point }
 import ./state { State }
 
@@ -12,7 +13,7 @@ type WayOut = climbs | is_spawned | new_build
 
 test "whatever a player does in a hole, its fall counts once, and again once it's out" (seed: u64) {
   var rng = random.new(seed), state = State {}, bot = Bot {}, x = 0
-  depth = [101, 150, 300, 500, 5_000][rng.below(5)]
+  depth = pick(edit rng, [101, 150, 300, 500, 5_000])
   fall(edit state, edit bot)
   for _ in 0..20 {
     match rng.below(4) {

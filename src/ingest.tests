@@ -1,5 +1,6 @@
 import random
 import ./datagram { Event }
+import ./draw { pick }
 import ./model { Model, Sighting }
 import ./playtest { Bot, point }
 import ./space { Point }
@@ -40,11 +41,11 @@ test "whatever players report, every query answers, and no incident is made up" 
 fn roam(edit rng: random.Rng, radius: Int) -> List<Report> {
   var reports = List<Report>(), time = 0, place = [0; 3]
   for _ in 0..100 {
-    axis = [0, 0, 0, 1, 1, 2][rng.below(6)]
+    axis = pick(edit rng, [0, 0, 0, 1, 1, 2])
     reach = [24, 8, 5][axis]
     place[axis] = (rng.below(2 * reach + 1) - reach) * radius / 4
     time += if rng.below(20) == 0 {
-      [0, 20, 2_001][rng.below(3)]
+      pick(edit rng, [0, 20, 2_001])
     } else {
       1_000 + 500 * rng.below(3)
     }
@@ -80,7 +81,7 @@ fn send_one(edit state: State, header: Header, report: Report) -> Sighting {
 
 test "spots and their counts agree with a plain model" (seed: u64) {
   var rng = random.new(seed)
-  radius = [10, 100, 200, 333][rng.below(4)]
+  radius = pick(edit rng, [10, 100, 200, 333])
   var state = State { radius }, plain = Model(radius)
   for run in 1..=2 {
     players = ["ann", "bo"].map(name => (name, rng.below(3), roam(edit rng, radius)))

@@ -2,13 +2,12 @@
 import random
 import ./approach { Approach }
 import ./datagram { Event, IncidentKind }
+import ./draw { pick }
 import ./playtest { Bot, incidents, point }
 import ./replay
 import ./space { Point }
 import ./state { State }
 import ./stride { Stride }
-
-fn pick(edit rng: random.Rng, choices: [Int]) -> Int { choices[rng.below(choices.size)] }
 
 // Returns the height of a player that takes off at time 0, and again `rest` ms after each landing.
 fn jump_height(time: Int, peak: Int, rest: Int) -> Int {

@@ -1,5 +1,6 @@
 // A trapped player may climb between floors, and has one incident on each.
 import random
+import ./draw { pick }
 import ./playtest { Bot, incidents, point }
 import ./space { Point }
 import ./state { State }
@@ -15,7 +16,7 @@ test "a trapped player counts once on each of four floors, and again once it has
   seed: u64,
 ) {
   var rng = random.new(seed), state = State {}, bot = Bot {}, lowest = 0, highest = 0
-  height = [201, 250, 400][rng.below(3)]
+  height = pick(edit rng, [201, 250, 400])
   wait_and_stick(edit state, edit bot, point(0))
   for _ in 0..12 {
     spare = if highest - lowest < 3 { 1 } else { 0 }
@@ -27,7 +28,7 @@ test "a trapped player counts once on each of four floors, and again once it has
       else => {}
     }
 
-    x = if lowest <= floor <= highest { [0, 250, 400][rng.below(3)] } else { 0 }
+    x = if lowest <= floor <= highest { pick(edit rng, [0, 250, 400]) } else { 0 }
     wait_and_stick(edit state, edit bot, point(x, 0, z))
     lowest = min(lowest, floor)
     highest = max(highest, floor)

@@ -2,6 +2,7 @@
 // fix. Each of these tests walks one route, through a spot at or near the origin.
 import random
 import ./datagram { Build, Event, IncidentKind }
+import ./draw { draw_in_box }
 import ./playtest { Bot, fall_in_hole, point, walk_over_hole }
 import ./space { Point }
 import ./state { State }
@@ -139,10 +140,6 @@ test "a new spot has no earlier crossings from an older build" {
   expect build_lines(state) == ["build 2 incidents=1 crossings=1 clean=0"]
 }
 
-fn draw_point(edit rng: random.Rng) -> Point {
-  point(rng.below(1_601) - 800, rng.below(601) - 300, rng.below(201) - 100)
-}
-
 // Returns each spot's incidents, crossings and clean crossings.
 fn counts(state: State) -> List<(Int, Int, Int)> {
   state.spots.places.all().keys().map(id => {
@@ -155,9 +152,10 @@ test "the stride to an incident crosses what it would if the player first report
   seed: u64,
 ) {
   var rng = random.new(seed), state = State {}, twin = State {}
+  yard = point(800, 300, 100)
   for i in 0..20 {
     var bot = Bot { name: "bot-{i}" }, other = Bot { name: "bot-{i}" }
-    var way: List<(Event, Point)> = [(:spawn, draw_point(edit rng))]
+    var way: List<(Event, Point)> = [(:spawn, draw_in_box(edit rng, yard))]
     kind = IncidentKind.all[rng.below(3)]
 
     // It may come straight from other trouble. A fall after one stride can't have begun earlier.
@@ -166,7 +164,7 @@ test "the stride to an incident crosses what it would if the player first report
         way = [(:incident(:other), point(0, 900))]
         for _ in 0..4 { way.push((:at, point(0, 600))) }
       } else {
-        for _ in 0..rng.below(3) { way.push((:at, draw_point(edit rng))) }
+        for _ in 0..rng.below(3) { way.push((:at, draw_in_box(edit rng, yard))) }
       }
     }
 
@@ -175,7 +173,7 @@ test "the stride to an incident crosses what it would if the player first report
       other.report(edit twin, event, at)
     }
 
-    end = draw_point(edit rng)
+    end = draw_in_box(edit rng, yard)
     bot.report(edit state, :incident(kind), end)
     other.report(edit twin, :at, end)
     other.report(edit twin, :incident(kind), end, after: 0)

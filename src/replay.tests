@@ -1,4 +1,5 @@
 import random
+import ./draw { draw_point }
 import ./playtest { point }
 import ./space { Point, squared_distance }
 import ./waypoint { Waypoint }
@@ -64,16 +65,13 @@ test "a final leg can come from the far corner of the world" {
   expect repeats(way(far, point(100_000_000, 100_000_000, 100_000_000)), by_way_of([far]), 10_000)
 }
 
-fn draw_point(edit rng: random.Rng) -> Point {
-  point(rng.below(601) - 300, rng.below(601) - 300, rng.below(601) - 300)
-}
-
 fn length(path: Stride) -> F64 { F64(squared_distance(path.from, path.to)).sqrt() }
 
 test "a stride at any slant is judged as a walk of small steps and a protractor would" (seed: u64) {
   var rng = random.new(seed)
   for _ in 0..50 {
-    (path, start) = (way(draw_point(edit rng), draw_point(edit rng)), draw_point(edit rng))
+    (path, start) =
+      (way(draw_point(edit rng, 300), draw_point(edit rng, 300)), draw_point(edit rng, 300))
     leg = way(start, point(0))
     if length(leg) <= 100.0 or length(path) == 0.0 { continue }
 

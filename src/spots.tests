@@ -1,4 +1,5 @@
 import random
+import ./draw { draw_point }
 
 // Returns the spot that each incident joins, with a radius of 200.
 fn cluster(incidents: [Point]) -> List<SpotId> {
@@ -96,11 +97,6 @@ test "a spot keeps its number and its history in a later build" {
 
   history = spots.histories.get(1) else panic("no history")
   expect [7, 8, 9].map(build => history.in_build(build).incidents) == [2, 0, 1]
-}
-
-fn draw_point(edit rng: random.Rng, limit: Int) -> Point {
-  width = 2 * limit + 1
-  Point { x: rng.below(width) - limit, y: rng.below(width) - limit, z: rng.below(width) - limit }
 }
 
 test "a stride at any slant enters a spot just when some point of it is inside" (seed: u64) {

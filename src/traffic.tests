@@ -1,4 +1,5 @@
 import random
+import ./draw { draw_point }
 import ./history { Tally }
 import ./playtest { Bot, point, tally }
 import ./space { Point }
@@ -75,12 +76,6 @@ test "a busy route on the next floor, or over three radii away, isn't counted" {
   walk_route(edit state, edit bot, times: 100, y, z)
   spawn_and_fall(edit state, point(100, 100, -2))
   expect tally(state, spot: 1, build: 1).crossings() == 1
-}
-
-fn draw(edit rng: random.Rng, limit: Int) -> Int { rng.below(2 * limit + 1) - limit }
-
-fn draw_point(edit rng: random.Rng, limit: Int) -> Point {
-  point(draw(edit rng, limit), draw(edit rng, limit), draw(edit rng, limit))
 }
 
 fn moved(from: Point, step: Point, times: Int = 1) -> Point {
