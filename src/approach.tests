@@ -1,4 +1,5 @@
-import ./playtest { Bot, point }
+import ./playtest { Bot }
+import ./routes { point }
 import ./state { State }
 
 fn symptoms(state: State) -> Symptoms { state.spots.symptoms.get(1) else panic("no spot") }
@@ -35,7 +36,7 @@ test "a fall that's reported late keeps the way there, and not the way down" {
   expect lead_up(state) == [-900, -600, -300]
 }
 
-fn fall(edit state: State, name: Str, build: Build, way: [Int]) {
+fn come_and_fall(edit state: State, name: Str, build: Build, way: [Int]) {
   var bot = Bot { name, build }
   bot.walk(edit state, way)
   bot.report(edit state, :incident(:fell), point(0))
@@ -43,12 +44,12 @@ fn fall(edit state: State, name: Str, build: Build, way: [Int]) {
 
 test "a spot keeps the longest approach from the newest build that has one" {
   var state = State {}
-  fall(edit state, "short", build: 2, way: [300])
-  fall(edit state, "long", build: 2, way: [600, 300])
-  fall(edit state, "old", build: 1, way: [900, 600, 300])
-  fall(edit state, "none", build: 3, way: [])
+  come_and_fall(edit state, "short", build: 2, way: [300])
+  come_and_fall(edit state, "long", build: 2, way: [600, 300])
+  come_and_fall(edit state, "old", build: 1, way: [900, 600, 300])
+  come_and_fall(edit state, "none", build: 3, way: [])
   expect symptoms(state).approach.player == "long"
-  fall(edit state, "new", build: 3, way: [-300])
+  come_and_fall(edit state, "new", build: 3, way: [-300])
   expect symptoms(state).approach.player == "new"
   expect symptoms(state).kinds == [:fell]
 }

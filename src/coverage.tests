@@ -1,5 +1,6 @@
 import random
-import ./playtest { Bot, point }
+import ./playtest { Bot }
+import ./routes { point }
 import ./state { State }
 
 // At a radius of 200, a tile is 2,400 wide.

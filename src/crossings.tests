@@ -1,12 +1,6 @@
-import ./playtest { Bot, point, tally }
+import ./playtest { Bot, known_spot, tally }
+import ./routes { point }
 import ./state { State }
-
-// A spot at the origin, from build 1, and a player that's about to cross it in build 2.
-fn setting() -> (State, Bot) {
-  var state = State {}, finder = Bot { name: "finder" }
-  finder.report(edit state, :incident(:fell), point(0))
-  (state, Bot { build: 2 })
-}
 
 fn clean(state: State) -> Int { tally(state, spot: 1, build: 2).clean }
 
@@ -14,7 +8,7 @@ fn clean(state: State) -> Int { tally(state, spot: 1, build: 2).clean }
 const onward = [600, 700, 800, 900, 1_000]
 
 test "a crossing is clean once the player has been away for five seconds" {
-  var (state, bot) = setting()
+  var state = known_spot(), bot = Bot { build: 2 }
   bot.walk(edit state, [-500, 0, 400, 500, 600, 700, 800])
   bot.report(edit state, :at, point(900), after: 999)
   expect clean(state) == 0
@@ -25,7 +19,7 @@ test "a crossing is clean once the player has been away for five seconds" {
 }
 
 test "a path crosses a spot if it comes within the radius, even between two reports" {
-  var (state, bot) = setting()
+  var state = known_spot(), bot = Bot { build: 2 }
   (y, z, expected) = each((0, 0, 1), (200, 0, 1), (201, 0, 0), (0, -200, 1), (0, 201, 0))
   bot.walk(edit state, [-700, 500], y, z)
   bot.walk(edit state, onward, y, z)
@@ -33,7 +27,7 @@ test "a path crosses a spot if it comes within the radius, even between two repo
 }
 
 test "a path on the floor above a spot's incidents doesn't cross it" {
-  var (state, bot) = setting()
+  var state = known_spot(), bot = Bot { build: 2 }
   var below = Bot { name: "below" }
   below.report(edit state, :incident(:stuck), point(0, 0, -150))
   bot.walk(edit state, [-500, 0, 500], z: 150)
@@ -42,7 +36,7 @@ test "a path on the floor above a spot's incidents doesn't cross it" {
 }
 
 test "pacing around a spot for an hour is one crossing" {
-  var (state, bot) = setting()
+  var state = known_spot(), bot = Bot { build: 2 }
   for _ in 0..900 { bot.walk(edit state, [-500, 0, 500, 190]) }
 
   bot.walk(edit state, onward)  // The first of these strides leaves the spot.
@@ -52,7 +46,7 @@ test "pacing around a spot for an hour is one crossing" {
 }
 
 test "a player that comes back later crosses again" {
-  var (state, bot) = setting()
+  var state = known_spot(), bot = Bot { build: 2 }
   for _ in 0..3 {
     bot.walk(edit state, [500, 0, 500])
     bot.walk(edit state, onward)
@@ -62,7 +56,7 @@ test "a player that comes back later crosses again" {
 }
 
 test "an incident just after a crossing spoils it, wherever the player says that it was" {
-  var (state, bot) = setting()
+  var state = known_spot(), bot = Bot { build: 2 }
   bot.walk(edit state, [-500, 0, 500, 600, 700, 800])
   bot.report(edit state, :incident(:fell), point(each(0, 900)))
   for _ in 0..3 { bot.walk(edit state, onward) }
@@ -71,7 +65,7 @@ test "an incident just after a crossing spoils it, wherever the player says that
 }
 
 test "a player that falls through a spot from the floor above doesn't cross it" {
-  var (state, bot) = setting()
+  var state = known_spot(), bot = Bot { build: 2 }
   bot.report(edit state, :incident(:fell), point(0, 0, 6_000))
   for second in 1..30 {
     bot.report(edit state, :at, point(0, 0, 6_000 - second * 600))
@@ -83,7 +77,7 @@ test "a player that falls through a spot from the floor above doesn't cross it" 
 type Gap = spawn | teleport | dash | silence | restart
 
 test "a crossing that we didn't see all of isn't clean" {
-  var (state, bot) = setting()
+  var state = known_spot(), bot = Bot { build: 2 }
   bot.walk(edit state, [-500, -100])
   x = each(100, 500)
   match each(Gap.all) {
@@ -103,7 +97,7 @@ test "a crossing that we didn't see all of isn't clean" {
 }
 
 test "a player that passes through a spot on its way out of trouble doesn't cross it" {
-  var (state, bot) = setting()
+  var state = known_spot(), bot = Bot { build: 2 }
   bot.report(edit state, :incident(:stuck), point(-300))
   bot.walk(edit state, [-300; 10])
   if each(true, false) { bot.walk(edit state, [0]) }
@@ -113,7 +107,7 @@ test "a player that passes through a spot on its way out of trouble doesn't cros
 }
 
 test "a stride of just two seconds, ten radii or 360 km/h isn't a gap" {
-  var (state, bot) = setting()
+  var state = known_spot(), bot = Bot { build: 2 }
   bot.walk(edit state, [-500, -100])
   (x, after) = each((500, 2_000), (1_900, 1_000), (500, 60))
   bot.report(edit state, :at, point(x), after)
@@ -122,7 +116,7 @@ test "a stride of just two seconds, ten radii or 360 km/h isn't a gap" {
 }
 
 test "a gap in the five seconds after a crossing spoils it, even one that ends the wait" {
-  var (state, bot) = setting()
+  var state = known_spot(), bot = Bot { build: 2 }
   bot.walk(edit state, [-500, 0])
   bot.walk(edit state, onward[..each(1..5)])
   bot.report(edit state, :at, point(1_000), after: 2_001)
@@ -131,7 +125,7 @@ test "a gap in the five seconds after a crossing spoils it, even one that ends t
 }
 
 test "a slanting path crosses a spot only if it comes within the radius" {
-  var (state, bot) = setting()
+  var state = known_spot(), bot = Bot { build: 2 }
   (offset, expected) = each((141, 1), (142, 0))
   bot.report(edit state, :at, point(offset - 300, -offset - 300, -300))
   bot.report(edit state, :at, point(offset + 600, -offset + 600, 600))
@@ -140,7 +134,7 @@ test "a slanting path crosses a spot only if it comes within the radius" {
 }
 
 test "a walk down a ramp crosses a spot that it enters past the center" {
-  var (state, bot) = setting()
+  var state = known_spot(), bot = Bot { build: 2 }
   var below = Bot { name: "below" }
   below.report(edit state, :incident(:stuck), point(0, 0, -150))
 
@@ -154,7 +148,7 @@ test "a walk down a ramp crosses a spot that it enters past the center" {
 }
 
 // Gives the spot an approach that ends with a stride between these points.
-fn fall(edit state: State, build: Int, from: Point, at: Point = point(0)) {
+fn give_approach(edit state: State, build: Int, from: Point, at: Point = point(0)) {
   var bot = Bot { name: "faller-{build}", build }
   bot.report(edit state, :spawn, from)
   bot.report(edit state, :incident(:fell), at)
@@ -163,8 +157,8 @@ fn fall(edit state: State, build: Int, from: Point, at: Point = point(0)) {
 fn replays(state: State) -> Int { tally(state, spot: 1, build: 2).replays }
 
 test "a crossing is one replay if any of its strides repeats the approach, once it's clean" {
-  var (state, bot) = setting()
-  fall(edit state, build: 1, from: point(-450))
+  var state = known_spot(), bot = Bot { build: 2 }
+  give_approach(edit state, build: 1, from: point(-450))
   ways: List<(List<Int>, Int)> = [
     ([-500, 500], 1),
     ([-500, -50, 0, 50, 500], 1),
@@ -182,8 +176,8 @@ test "a crossing is one replay if any of its strides repeats the approach, once 
 }
 
 test "a crossing that's spoiled or cut short is no replay, and nor is the next for its sake" {
-  var (state, bot) = setting()
-  fall(edit state, build: 1, from: point(-450))
+  var state = known_spot(), bot = Bot { build: 2 }
+  give_approach(edit state, build: 1, from: point(-450))
   bot.walk(edit state, [-500, 500])
   bot.report(edit state, each(:at, :spawn), point(500), after: 2_001)
   bot.walk(edit state, [150, 500])
@@ -192,19 +186,19 @@ test "a crossing that's spoiled or cut short is no replay, and nor is the next f
 }
 
 test "a stride is judged by the approach of its own time, and a replay stays counted" {
-  var (state, bot) = setting()
+  var state = known_spot(), bot = Bot { build: 2 }
   (first, second, expected) = each((-450, 450, 1), (450, -450, 0))
-  fall(edit state, build: 0, from: point(first))
+  give_approach(edit state, build: 0, from: point(first))
   bot.walk(edit state, [-500, 500])
   bot.walk(edit state, onward[..each(0, 5)])
-  fall(edit state, build: 1, from: point(second))
+  give_approach(edit state, build: 1, from: point(second))
   bot.walk(edit state, onward)
   expect clean(state) == 1 and replays(state) == expected
 }
 
 test "a replay passes the approach's incident, which needn't be the spot's center" {
-  var (state, bot) = setting()
-  fall(edit state, build: 1, from: point(-450, 190), at: point(0, 190))
+  var state = known_spot(), bot = Bot { build: 2 }
+  give_approach(edit state, build: 1, from: point(-450, 190), at: point(0, 190))
   (y, crossings, expected) = each((0, 1, 0), (90, 1, 1), (200, 1, 1), (201, 0, 0))
   bot.walk(edit state, [-500, 500], y)
   bot.walk(edit state, onward, y)
@@ -212,8 +206,8 @@ test "a replay passes the approach's incident, which needn't be the spot's cente
 }
 
 test "a stride outside the spot makes a replay only once the crossing has begun" {
-  var (state, bot) = setting()
-  fall(edit state, build: 1, from: point(-450, 190), at: point(0, 190))
+  var state = known_spot(), bot = Bot { build: 2 }
+  give_approach(edit state, build: 1, from: point(-450, 190), at: point(0, 190))
   (ys, expected) = each(([0, 250], 1), ([250, 0], 0))
   for y in ys { bot.walk(edit state, [-500, 500, -500], y) }
 

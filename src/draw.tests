@@ -1,6 +1,6 @@
 // Helpers that draw random values for tests.
 import random
-import ./playtest { point }
+import ./routes { point }
 import ./space { Point }
 
 pub fn pick(edit rng: random.Rng, choices: [Int]) -> Int { choices[rng.below(choices.size)] }

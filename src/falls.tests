@@ -3,16 +3,10 @@
 import random
 import ./draw { pick }
 import ./history { Tally }
-import ./playtest { Bot, point, tally }
+import ./playtest { Bot, known_spot, tally }
+import ./routes { point }
 import ./space { Point }
 import ./state { State }
-
-// Returns a spot at the origin, from build 1.
-fn known_spot() -> State {
-  var state = State {}, finder = Bot { name: "finder" }
-  finder.report(edit state, :incident(:fell), point(0))
-  state
-}
 
 test "a fall that began between two reports isn't also a clean crossing" {
   var state = known_spot(), bot = Bot { build: 2 }

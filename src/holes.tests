@@ -2,10 +2,11 @@
 import random
 import ./datagram { IncidentKind }
 import ./draw { pick }
-import ./playtest { Bot, incidents, point }
+import ./playtest { Bot, incidents }
+import ./routes { point }
 import ./state { State }
 
-fn fall(edit state: State, edit bot: Bot, z: Int = 0) {
+fn report_fall(edit state: State, edit bot: Bot, z: Int = 0) {
   bot.report(edit state, :incident(:fell), point(0, 0, z))
 }
 
@@ -14,7 +15,7 @@ type WayOut = climbs | is_spawned | new_build
 test "whatever a player does in a hole, its fall counts once, and again once it's out" (seed: u64) {
   var rng = random.new(seed), state = State {}, bot = Bot {}, x = 0
   depth = pick(edit rng, [101, 150, 300, 500, 5_000])
-  fall(edit state, edit bot)
+  report_fall(edit state, edit bot)
   for _ in 0..20 {
     match rng.below(4) {
       0 => x = rng.below(4_000) - 2_000
@@ -24,7 +25,7 @@ test "whatever a player does in a hole, its fall counts once, and again once it'
     }
 
     bot.walk(edit state, List.filled(1 + rng.below(15), x), z: -depth)
-    fall(edit state, edit bot)
+    report_fall(edit state, edit bot)
   }
 
   expect incidents(state) == [1]
@@ -36,19 +37,19 @@ test "whatever a player does in a hole, its fall counts once, and again once it'
 
   // This one is reported from the bottom.
   bot.walk(edit state, [0], z: -depth)
-  fall(edit state, edit bot)
+  report_fall(edit state, edit bot)
   expect incidents(state) == [2]
 }
 
 test "a player that has trouble at the bottom, and repeats that and its fall, counts once at each" {
   var state = State {}, bot = Bot {}
   (depth, kind) = (each(300, 500, 5_000), each(IncidentKind.stuck, IncidentKind.fell))
-  fall(edit state, edit bot)
+  report_fall(edit state, edit bot)
   for _ in 0..20 {
     bot.walk(edit state, [0; 7], z: -depth)
     bot.report(edit state, :incident(kind), point(0, 0, -depth))
     bot.walk(edit state, [0; 7], z: -depth)
-    fall(edit state, edit bot)
+    report_fall(edit state, edit bot)
   }
 
   expect incidents(state) == [1, 1]
@@ -58,7 +59,7 @@ test "a fall from where the player was stuck is that incident again, however oft
   var state = State {}, bot = Bot {}
   bot.report(edit state, :incident(:stuck), point(0))
   for _ in 0..5 {
-    fall(edit state, edit bot)
+    report_fall(edit state, edit bot)
     bot.walk(edit state, [0; 9], z: -500)
   }
 
@@ -67,29 +68,29 @@ test "a fall from where the player was stuck is that incident again, however oft
 
 test "a fall that's reported before the way down isn't forgotten at the top" {
   var state = State {}, bot = Bot {}
-  fall(edit state, edit bot)
+  report_fall(edit state, edit bot)
   for z in [15, -5] { bot.report(edit state, :at, point(50, 0, z), after: 100) }
   bot.walk(edit state, [0; 9], z: -500)
-  fall(edit state, edit bot)
+  report_fall(edit state, edit bot)
   expect incidents(state) == [1]
 }
 
 test "a player is back up within half a radius, even straight from trouble at the bottom" {
   var state = State {}, bot = Bot {}
   (z, expected) = each((-100, 2), (-101, 1))
-  fall(edit state, edit bot)
+  report_fall(edit state, edit bot)
   bot.walk(edit state, [0; 7], z: -900)
   if each(false, true) { bot.report(edit state, :incident(:stuck), point(0, 0, -900)) }
   bot.walk(edit state, [0; 5], z: -900)
   bot.walk(edit state, [0], z: z)
-  fall(edit state, edit bot)
+  report_fall(edit state, edit bot)
   expect incidents(state)[0] == expected
 }
 
 test "a player that's down a hole can fall somewhere else, and crosses spots down there" {
   var state = State {}, bot = Bot {}, finder = Bot { name: "finder" }
   finder.report(edit state, :incident(:stuck), point(4_000, 0, -500))
-  fall(edit state, edit bot)
+  report_fall(edit state, edit bot)
   bot.walk(edit state, List.filled_by(20, i => i * 400), z: -500)
   expect playtest.tally(state, spot: 1, build: 1).clean == 1
   (x, expected) = each((200, 2), (201, 3))

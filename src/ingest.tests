@@ -2,7 +2,8 @@ import random
 import ./datagram { Event }
 import ./draw { pick }
 import ./model { Model, Sighting }
-import ./playtest { Bot, point }
+import ./playtest { Bot }
+import ./routes { point }
 import ./space { Point }
 
 // Besides the middle of the world, try its corner.

@@ -3,8 +3,9 @@ import random
 import ./approach { Approach }
 import ./datagram { Event, IncidentKind }
 import ./draw { pick }
-import ./playtest { Bot, incidents, point }
+import ./playtest { Bot, incidents }
 import ./replay
+import ./routes { point }
 import ./space { Point }
 import ./state { State }
 import ./stride { Stride }

@@ -1,7 +1,8 @@
 // A trapped player may climb between floors, and has one incident on each.
 import random
 import ./draw { pick }
-import ./playtest { Bot, incidents, point }
+import ./playtest { Bot, incidents }
+import ./routes { point }
 import ./space { Point }
 import ./state { State }
 

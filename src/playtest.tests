@@ -4,6 +4,7 @@ import ./history { MinClean, Minimums, Tally }
 import ./ingest
 import ./queries
 import ./request { Query }
+import ./routes { Route, point }
 import ./space { Point }
 import ./state { State }
 
@@ -14,8 +15,6 @@ pub data Bot {
   sent: Int = 0,
   time: GameTime = 0,
 }
-
-pub fn point(x: Int, y: Int = 0, z: Int = 0) -> Point { Point { x, y, z } }
 
 // Sends one report, `after` milliseconds after the last.
 pub fn Bot.report(edit self, edit state: State, event: Event, at: Point, after: Size = 1_000) {
@@ -34,7 +33,30 @@ pub fn Bot.walk(edit self, edit state: State, xs: [Int], y: Int = 0, z: Int = 0)
   for x in xs { @report(edit state, :at, point(x, y, z)) }
 }
 
+pub fn Bot.play(edit self, edit state: State, route: Route) {
+  for (event, at) in route { @report(edit state, event, at) }
+}
+
 pub fn Bot.restart(edit self, build: Build) { self = Bot { name: @name, build, run: @run + 1 } }
+
+pub fn new_player(state: State, build: Build) -> Bot {
+  Bot { name: "bot-{state.players.size()}", build }
+}
+
+// Each time is by a new player.
+pub fn play(edit state: State, route: Route, build: Build, times: Int = 1) {
+  for _ in 0..times {
+    var bot = new_player(state, build)
+    bot.play(edit state, route)
+  }
+}
+
+// Returns a state with one spot, from a fall at the origin in build 1.
+pub fn known_spot() -> State {
+  var state = State {}, finder = Bot { name: "finder" }
+  finder.report(edit state, :incident(:fell), point(0))
+  state
+}
 
 pub fn tally(state: State, spot: Int, build: Build) -> Tally {
   (state.spots.histories.get(spot) else panic("no such spot")).in_build(build)
@@ -50,24 +72,4 @@ pub fn ask(state: State, query: Query, min_clean: MinClean) -> List<Text> {
 // Returns each spot's count of incidents, in all builds.
 pub fn incidents(state: State) -> List<Int> {
   state.spots.histories.all().values().map(each => each.tallies.values().sum(it => it.incidents))
-}
-
-// Returns a new player that has made the first reports of a walk. The third is over a hole at
-// 100,100,0, and the tenth is the last.
-pub fn begin_walk(edit state: State, build: Build, reports: Int, z: Int = 0) -> Bot {
-  var bot = Bot { name: "bot-{state.players.size()}", build }
-  bot.report(edit state, :spawn, point(-800, 100, z))
-  bot.walk(edit state, List.filled_by(reports - 1, i => i * 450 - 350), y: 100, z)
-  bot
-}
-
-pub fn walk_over_hole(edit state: State, build: Build, times: Int = 1) {
-  for _ in 0..times { _ = begin_walk(edit state, build, reports: 10) }
-}
-
-pub fn fall_in_hole(edit state: State, build: Build, times: Int = 1) {
-  for _ in 0..times {
-    var bot = begin_walk(edit state, build, reports: 2)
-    bot.report(edit state, :incident(:fell), point(100, 100))
-  }
 }

@@ -1,4 +1,5 @@
-import ./playtest { Bot, point }
+import ./playtest { Bot }
+import ./routes { point }
 
 // Adds a spot with these counts in build 1. If it's to be fixed, build 2 crosses it often enough.
 fn add_spot(edit state: State, incidents: Int, clean: Int, is_fixed: Bool) {

@@ -3,16 +3,17 @@
 import random
 import ./datagram { Build, Event, IncidentKind }
 import ./draw { draw_in_box }
-import ./playtest { Bot, fall_in_hole, point, walk_over_hole }
+import ./playtest { Bot, new_player, play }
+import ./routes { fall, point, walk }
 import ./space { Point }
 import ./state { State }
 
 type Outcome = walks_on | is_stuck_further_on | is_teleported | falls_there | falls_and_is_respawned
 
 // Each walk is by a new player.
-fn walk(edit state: State, build: Build, outcome: Outcome, times: Int = 1) {
+fn take_route(edit state: State, build: Build, outcome: Outcome, times: Int = 1) {
   for _ in 0..times {
-    var bot = Bot { name: "bot-{state.players.size()}", build }
+    var bot = new_player(state, build)
     bot.walk(edit state, [-750, -250])
     match outcome {
       :walks_on => bot.walk(edit state, List.filled_by(8, i => 250 + i * 500))
@@ -42,24 +43,24 @@ fn summary(state: State) -> Text { playtest.ask(state, :spot(1), min_clean: 20)[
 
 test "a rare fall isn't fixed by twenty walks because an older build found it" {
   var state = State {}
-  walk(edit state, build: 2, :walks_on, times: 99)
-  walk(edit state, build: 1, :falls_there)
-  walk(edit state, build: 2, :falls_there)
-  walk(edit state, build: 3, :walks_on, times: 20)
+  take_route(edit state, build: 2, :walks_on, times: 99)
+  take_route(edit state, build: 1, :falls_there)
+  take_route(edit state, build: 2, :falls_there)
+  take_route(edit state, build: 3, :walks_on, times: 20)
   expect summary(state)
     == "spot 1 checking fell at=0,0,0 build=2 incidents=1 crossings=100 rate=1.00% clean_since=20 needs=280"
 }
 
 test "a rare fall isn't fixed by twenty walks because the route was blocked just past it" {
   var state = State {}
-  walk(edit state, build: 1, :falls_there)
+  take_route(edit state, build: 1, :falls_there)
   for i in 0..99 {
     var bot = Bot { name: "blocked-{i}" }
     bot.walk(edit state, [-750, -250, 250, 750])
     bot.report(edit state, :incident(:stuck), point(1_250))
   }
 
-  walk(edit state, build: 2, :walks_on, times: 20)
+  take_route(edit state, build: 2, :walks_on, times: 20)
   expect summary(state)
     == "spot 1 checking fell at=0,0,0 build=1 incidents=1 crossings=100 rate=1.00% clean_since=20 needs=280"
 }
@@ -70,7 +71,7 @@ test "from the build that found a spot on, every walk is one crossing, in any or
   walks: List<(FewBuilds, Outcome)>,
 ) {
   var state = State {}
-  for (build, outcome) in walks { walk(edit state, build, outcome) }
+  for (build, outcome) in walks { take_route(edit state, build, outcome) }
 
   (found_in, found_by) =
     walks.first_where(it => it.1 is :falls_there | :falls_and_is_respawned) else return
@@ -88,34 +89,34 @@ test "from the build that found a spot on, every walk is one crossing, in any or
 
 test "a rare fall isn't fixed by twenty walks because it took the only walk in a build" {
   var state = State {}
-  fall_in_hole(edit state, build: 1)
-  walk_over_hole(edit state, build: 1, times: 99)
-  fall_in_hole(edit state, build: 2)
+  play(edit state, fall(), build: 1)
+  play(edit state, walk(), build: 1, times: 99)
+  play(edit state, fall(), build: 2)
   spot = "fell at=100,100,0 build=2 incidents=1 crossings=1 rate=100.00%"
   expect summary(state) == "spot 1 open {spot} clean_since=0 needs=152"
-  walk_over_hole(edit state, build: 3, times: 151)
+  play(edit state, walk(), build: 3, times: 151)
   expect summary(state) == "spot 1 checking {spot} clean_since=151 needs=1"
-  walk_over_hole(edit state, build: 3)
+  play(edit state, walk(), build: 3)
   expect summary(state) == "spot 1 fixed {spot} clean_since=152 needs=0"
 }
 
 test "the pooled rate has the builds between two incidents, and none before the first" {
   var state = State {}
-  fall_in_hole(edit state, build: 2)
-  for (build, times) in [(2, 24), (3, 50), (4, 24)] { walk_over_hole(edit state, build, times) }
+  play(edit state, fall(), build: 2)
+  for (build, times) in [(2, 24), (3, 50), (4, 24)] { play(edit state, walk(), build, times) }
 
-  fall_in_hole(edit state, build: 4)
+  play(edit state, fall(), build: 4)
   line = "spot 1 open fell at=100,100,0 build=4 incidents=1 crossings=25 rate=4.00% clean_since=0 needs=150"
   expect summary(state) == line
-  walk_over_hole(edit state, build: 1, times: 100)
+  play(edit state, walk(), build: 1, times: 100)
   expect summary(state) == line
 }
 
 test "a fall that has become rare needs enough walks for its newest rate" {
   var state = State {}
-  fall_in_hole(edit state, build: 1, times: 30)
-  fall_in_hole(edit state, build: 2)
-  walk_over_hole(edit state, build: 2, times: 99)
+  play(edit state, fall(), build: 1, times: 30)
+  play(edit state, fall(), build: 2)
+  play(edit state, walk(), build: 2, times: 99)
   expect summary(state).ends_with("rate=1.00% clean_since=0 needs=300")
 }
 
@@ -126,8 +127,9 @@ fn build_lines(state: State) -> List<Text> {
 test "a crossing that a spawn cuts short counts, unless the player was over a radius below" {
   var state = State {}
   (z, last_z, crossings) = each((-50, -50, 2), (0, -200, 2), (0, -201, 1), (0, 201, 2))
-  fall_in_hole(edit state, build: 1)
-  var bot = playtest.begin_walk(edit state, build: 1, reports: 3, z)
+  play(edit state, fall(), build: 1)
+  var bot = Bot {}
+  bot.play(edit state, walk(z: z)[..3])
   bot.report(edit state, :at, point(550, 100, last_z))
   bot.report(edit state, :spawn, point(9_000, 100))
   expect build_lines(state) == ["build 1 incidents=1 crossings={crossings} clean=0"]
@@ -135,8 +137,8 @@ test "a crossing that a spawn cuts short counts, unless the player was over a ra
 
 test "a new spot has no earlier crossings from an older build" {
   var state = State {}
-  walk_over_hole(edit state, build: 1, times: 10)
-  fall_in_hole(edit state, build: 2)
+  play(edit state, walk(), build: 1, times: 10)
+  play(edit state, fall(), build: 2)
   expect build_lines(state) == ["build 2 incidents=1 crossings=1 clean=0"]
 }
 
@@ -184,9 +186,10 @@ test "the stride to an incident crosses what it would if the player first report
 
 test "the stride to an incident makes no crossing clean, and counts one that was under way once" {
   var state = State {}
-  fall_in_hole(edit state, build: 1)
+  play(edit state, fall(), build: 1)
   reports = each(2..=8)
-  var bot = playtest.begin_walk(edit state, build: 1, reports)
+  var bot = Bot {}
+  bot.play(edit state, walk()[..reports])
   bot.report(edit state, :incident(:stuck), point(reports * 450 - 500, 100))
   expect build_lines(state) == ["build 1 incidents=1 crossings=2 clean=0"]
 }

@@ -1,6 +1,6 @@
 import random
 import ./draw { draw_point }
-import ./playtest { point }
+import ./routes { point }
 import ./space { Point, squared_distance }
 import ./waypoint { Waypoint }
 

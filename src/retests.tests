@@ -1,5 +1,6 @@
 import random
-import ./playtest { Bot, fall_in_hole, point }
+import ./playtest { Bot, play }
+import ./routes { Route, fall, point, walk }
 
 const policy: Policy = Policy { minimums: Minimums { clean: 20, replays: 5 }, job_time: 900s }
 
@@ -10,30 +11,24 @@ fn ask(edit state: State, player: PlayerName, build: Build = 2, ms: Int = 0) -> 
   give_job(edit state, player, build, policy, at(ms)).map(job => (job.spot, job.walks))
 }
 
-// Walks from the west over 100,y,0, as a new run. It ends there if the player falls.
-fn walk(edit state: State, name: PlayerName, build: Build, y: Int = 100, falls: Bool = false) {
+// Each route is a new run.
+fn play_as(edit state: State, name: PlayerName, route: Route, build: Build) {
   var bot = Bot { name, build, run: (state.players.get(name)?.run.id else 0) + 1 }
-  bot.report(edit state, :spawn, point(-800, y))
-  bot.walk(edit state, [-350], y)
-  if falls {
-    return bot.report(edit state, :incident(:fell), point(100, y))
-  }
-
-  bot.walk(edit state, List.filled_by(8, i => 100 + i * 450), y)
+  bot.play(edit state, route)
 }
 
 // Returns spots 1 and 2, from one fall each in build 1, at y=100 and y=5100.
 fn two_holes() -> State {
   var state = State {}
-  for y in [100, 5_100] { walk(edit state, "finder-{y}", build: 1, y, falls: true) }
+  for y in [100, 5_100] { play_as(edit state, "finder-{y}", fall(y), build: 1) }
 
   state
 }
 
 test "jobs go to the worst spot until it's fully booked, and then to the next" {
   var state = two_holes()
-  walk(edit state, "unlucky", build: 1, y: 5_100, falls: true)
-  for _ in 0..3 { walk(edit state, "roamer", build: 2, y: 5_100) }
+  play_as(edit state, "unlucky", fall(y: 5_100), build: 1)
+  for _ in 0..3 { play_as(edit state, "roamer", walk(y: 5_100), build: 2) }
 
   for (player, job) in [("ann", (2, 10)), ("bo", (2, 7)), ("cy", (1, 10)), ("di", (1, 10))] {
     expect ask(edit state, player) == job
@@ -46,7 +41,7 @@ test "jobs go to the worst spot until it's fully booked, and then to the next" {
 test "a spot gets no job without a final leg, or in a build that isn't newer than its incidents" {
   var state = State {}, bot = Bot {}
   bot.report(edit state, :incident(:stuck), point(9_000))
-  fall_in_hole(edit state, build: 2)
+  play(edit state, fall(), build: 2)
   for build in [1, 2] { expect ask(edit state, "ann", build) is none }
 
   expect ask(edit state, "ann", build: 3) == (2, 10)
@@ -63,18 +58,18 @@ test "only a replay of its spot, by its player and in its build, takes a walk of
     ("ann", 2, 290, 10),
   )
 
-  walk(edit state, player, build, y)
+  play_as(edit state, player, walk(y: y), build)
   expect state.jobs.booked(1, 2, at(0)) == booked
 }
 
 test "a job ends at its last walk, or when its player asks again, even for nothing" {
   var state = two_holes()
   expect ask(edit state, "ann") == (1, 10)
-  for _ in 0..9 { walk(edit state, "ann", build: 2) }
+  for _ in 0..9 { play_as(edit state, "ann", walk(), build: 2) }
 
   expect state.jobs.booked(1, 2, at(0)) == 1
   if each(true, false) {
-    walk(edit state, "ann", build: 2)
+    play_as(edit state, "ann", walk(), build: 2)
   } else {
     expect ask(edit state, "ann", build: 1) is none
   }
@@ -85,7 +80,7 @@ test "a job ends at its last walk, or when its player asks again, even for nothi
 test "a job lapses at its deadline, whatever walks were made" {
   var state = two_holes()
   expect ask(edit state, "ann", ms: 1_000) == (1, 10)
-  walk(edit state, "ann", build: 2)
+  play_as(edit state, "ann", walk(), build: 2)
   expect state.jobs.booked(1, 2, at(900_999)) == 9
   expect state.jobs.booked(1, 2, at(901_000)) == 0
 }
@@ -94,7 +89,7 @@ test "a job is missed, in its own build, if its player asks again in time with n
   var state = two_holes()
   expect ask(edit state, "ann") == (1, 10)
   (y, ms, misses) = each((290, 0, 1), (290, 899_999, 1), (290, 900_000, 0), (100, 0, 0))
-  walk(edit state, "ann", build: 2, y)
+  play_as(edit state, "ann", walk(y: y), build: 2)
   expect ask(edit state, "ann", build: 3, ms) == (1, 10)
   expect state.jobs.misses(1, 2) == misses and state.jobs.misses(1, 3) == 0
   expect ask(edit state, "ann", build: 2, ms) == (if misses == 1 { 2 } else { 1 }, 10)
@@ -110,7 +105,7 @@ test "three misses block a spot, but not the jobs that are out or the replays th
 
   expect ask(edit state, "di") == (2, 10)
   expect state.jobs.booked(1, 2, at(0)) == 10
-  for _ in 0..20 { walk(edit state, "holder", build: 2) }
+  for _ in 0..20 { play_as(edit state, "holder", walk(), build: 2) }
 
   expect state.jobs.booked(1, 2, at(0)) == 0
   expect state.spots.histories.get(1)?.status(policy.minimums) == :fixed
@@ -121,7 +116,7 @@ test "a closed spot gets no job in any build, and one that's out can still be wa
   for player in ["ann", "bo"] { expect ask(edit state, player) == (1, 10) }
 
   state.spots.close(1, 3)
-  walk(edit state, "ann", build: 2)
+  play_as(edit state, "ann", walk(), build: 2)
   expect ask(edit state, "bo", build: each(2, 3, 4)) == (2, 10)
   expect state.jobs.booked(1, 2, at(0)) == 9 and state.jobs.misses(1, 2) == 1
 }
@@ -144,13 +139,13 @@ test "jobs agree with a plain model, whatever is asked, walked, closed or left t
     (player, build, spot) = ("bot-{rng.below(4)}", 2 + rng.below(2), 1 + rng.below(2))
     match rng.below(45) {
       0 => {
-        walk(edit state, "faller-{step}", build - 1, y: spot * 5_000 - 4_900, falls: true)
+        play_as(edit state, "faller-{step}", fall(y: spot * 5_000 - 4_900), build - 1)
         falls.push((spot, build - 1))
         closed.retain((id, as_of) => id != spot or as_of > build - 1)
       }
       1..=4 => ms += 450_000
       5..=19 => {
-        walk(edit state, player, build, y: spot * 5_000 - 4_900)
+        play_as(edit state, player, walk(y: spot * 5_000 - 4_900), build)
         for edit job in given {
           if (job.player, job.spot, job.build) == (player, spot, build) and job.left(ms) > 0 {
             job.made += 1

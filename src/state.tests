@@ -1,4 +1,5 @@
-import ./playtest { Bot, point }
+import ./playtest { Bot }
+import ./routes { point }
 import ./runs { Run }
 
 test "the radius can change only until something has been collected" {

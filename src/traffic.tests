@@ -1,7 +1,8 @@
 import random
 import ./draw { draw_point }
 import ./history { Tally }
-import ./playtest { Bot, point, tally }
+import ./playtest { Bot, tally }
+import ./routes { moved, point, walk }
 import ./space { Point }
 import ./state { State }
 
@@ -40,14 +41,6 @@ test "jitter between cells before an incident is one crossing" {
   expect tally(state, spot: 1, build: 1).crossings() == 1
 }
 
-// Walks a route along the x axis, in which every point is moved by `by`.
-fn walk_route(edit state: State, edit bot: Bot, times: Int, y: Int, z: Int, by: Point = point(0)) {
-  for _ in 0..times {
-    bot.report(edit state, :spawn, point(by.x - 800, by.y + y, by.z + z))
-    bot.walk(edit state, List.filled_by(9, i => by.x - 350 + i * 450), by.y + y, by.z + z)
-  }
-}
-
 fn spawn_and_fall(edit state: State, at: Point) {
   var bot = Bot { name: "bo" }
   bot.report(edit state, :spawn, at)
@@ -58,13 +51,16 @@ test "a rare fall just under or beside a busy route isn't fixed by twenty walks"
   var state = State {}, bot = Bot {}
   (route_y, y, z) = each((100, 100, -1), (290, 305, 0))
   by = each(point(0), point(37, -1_234, 99), point(-150, 110, -200))
-  walk_route(edit state, edit bot, times: 100, route_y, z: 0, by)
+  route = walk(by.x + 100, by.y + route_y, by.z)
+  for _ in 0..100 { bot.play(edit state, route) }
+
   spawn_and_fall(edit state, point(by.x + 100, by.y + y, by.z + z))
   counts = "incidents=1 crossings=101 rate=0.99%"
   expect playtest.ask(state, :worst(20), 20)[0].ends_with("{counts} clean_since=0 needs=303")
 
   bot.restart(build: 2)
-  walk_route(edit state, edit bot, times: 20, route_y, z: 0, by)
+  for _ in 0..20 { bot.play(edit state, route) }
+
   line = playtest.ask(state, :worst(20), 20)[0]
   expect line.starts_with("spot 1 checking") and line.ends_with("{counts} clean_since=20 needs=283")
   expect playtest.ask(state, :fixed(20), 20).is_empty()
@@ -73,13 +69,10 @@ test "a rare fall just under or beside a busy route isn't fixed by twenty walks"
 test "a busy route on the next floor, or over three radii away, isn't counted" {
   var state = State {}, bot = Bot {}
   (y, z) = each((100, 199), (100, -203), (800, -2))
-  walk_route(edit state, edit bot, times: 100, y, z)
+  for _ in 0..100 { bot.play(edit state, walk(100, y, z)) }
+
   spawn_and_fall(edit state, point(100, 100, -2))
   expect tally(state, spot: 1, build: 1).crossings() == 1
-}
-
-fn moved(from: Point, step: Point, times: Int = 1) -> Point {
-  point(from.x + step.x * times, from.y + step.y * times, from.z + step.z * times)
 }
 
 // Walks a straight line through `via`, which may fall anywhere between two reports.
@@ -147,14 +140,10 @@ test "wherever a spot is, it begins with every walk that passed close, and no di
 test "each walk of a route is one crossing, however it wavers and hops across the grid's lines" {
   var state = State {}, bot = Bot {}
   (y, z) = (each(0, 100, 200), each(0, 50, 99))
-  for walk in 0..10 {
+  for lap in 0..10 {
     bot.report(edit state, :spawn, point(-900, y, z))
     for i in 0..30 {
-      bot.report(
-        edit state,
-        :at,
-        point(i * 60 - 900, y + (walk + i) % 3 * 70 - 70, z + i % 2 * 240),
-      )
+      bot.report(edit state, :at, point(i * 60 - 900, y + (lap + i) % 3 * 70 - 70, z + i % 2 * 240))
     }
   }
 

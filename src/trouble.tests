@@ -1,5 +1,6 @@
 import ./datagram { Event }
-import ./playtest { Bot, incidents, point }
+import ./playtest { Bot, incidents }
+import ./routes { point }
 import ./state { State }
 
 test "a player that's stuck for an hour is one incident, however often it says so" {

@@ -1,0 +1,29 @@
+// The ways that players go in tests, with a server or without.
+import ./datagram { Event }
+import ./space { Point }
+
+// A player's reports, which are a second apart.
+pub type Route = List<(Event, Point)>
+
+pub fn point(x: Int, y: Int = 0, z: Int = 0) -> Point { Point { x, y, z } }
+
+pub fn moved(from: Point, step: Point, times: Int = 1) -> Point {
+  point(from.x + step.x * times, from.y + step.y * times, from.z + step.z * times)
+}
+
+// Begins with a spawn, and goes on by equal strides.
+pub fn straight(from: Point, stride: Point, reports: Int, last: Event = :at) -> Route {
+  List.filled_by(reports, i => {
+    event: Event = if i == 0 { :spawn } else if i == reports - 1 { last } else { :at }
+    (event, moved(from, stride, i))
+  })
+}
+
+// A walk comes from the west, is at this point in its third report, and goes on until its crossing
+// is clean.
+pub fn walk(x: Int = 100, y: Int = 100, z: Int = 0) -> Route {
+  straight(point(x - 900, y, z), point(450), reports: 10)
+}
+
+// A fall begins as a walk does, and ends at that point.
+pub fn fall(y: Int = 100) -> Route { walk(y: y)[..2] + [(:incident(:fell), point(100, y))] }
