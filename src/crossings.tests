@@ -1,3 +1,5 @@
+import ./draw { walk_and_fall }
+import ./history { Tally }
 import ./playtest { Bot, known_spot, tally }
 import ./routes { point }
 import ./state { State }
@@ -213,4 +215,19 @@ test "a stride outside the spot makes a replay only once the crossing has begun"
 
   bot.walk(edit state, onward.map(x => -x))
   expect clean(state) == 1 and replays(state) == expected
+}
+
+test "a fall that began between two reports isn't also a clean crossing" {
+  var state = known_spot(), bot = Bot { build: 2 }
+  bot.walk(edit state, [-600, -190])
+  bot.report(edit state, :at, point(0, 0, -1_100), after: 2_000)  // It began 1.6 seconds ago.
+  for z in [-2_000, -3_000, -4_000] { bot.walk(edit state, [0], z: z) }
+  bot.report(edit state, :incident(:fell), point(0), after: 200)
+  expect tally(state, spot: 1, build: 2).crossings() == 1
+}
+
+test "a fall that's reported in time is one incident, and no other crossing" (seed: u64) {
+  var state = known_spot()
+  walk_and_fall(edit state, seed)
+  expect tally(state, spot: 1, build: 2) == Tally { incidents: 1 }
 }

@@ -27,3 +27,10 @@ pub fn walk(x: Int = 100, y: Int = 100, z: Int = 0) -> Route {
 
 // A fall begins as a walk does, and ends at that point.
 pub fn fall(y: Int = 100) -> Route { walk(y: y)[..2] + [(:incident(:fell), point(100, y))] }
+
+// Returns the height of a player that takes off at time 0, and again `rest` ms after each landing.
+pub fn jump_height(time: Int, peak: Int, rest: Int) -> Int {
+  in_air = (8_163 * peak).isqrt()  // under ordinary gravity
+  phase = time % (in_air + rest)
+  max(4 * peak * phase * (in_air - phase) / (in_air * in_air), 0)
+}

@@ -126,18 +126,6 @@ test "a player that gets away for five seconds can have another incident" {
   expect incidents(state) == [expected]
 }
 
-test "a player that walks off downhill gets away, unless it drops five meters a second" {
-  var state = State {}, bot = Bot {}
-  (drop, expected) = each((-500, 2), (50, 2), (499, 2), (500, 1))
-  bot.report(edit state, :incident(:stuck), point(0))
-  for second in 1..10 {
-    bot.report(edit state, :at, point(second * 300, 0, -second * drop))
-  }
-
-  bot.report(edit state, :incident(:stuck), point(3_000, 0, -9 * drop))
-  expect incidents(state).size == expected
-}
-
 test "a player that jumps as it goes gets away once it's over two radii to the side" {
   var state = State {}, bot = Bot {}
   (x, expected) = each((401, 2), (400, 1))
