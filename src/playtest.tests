@@ -73,3 +73,8 @@ pub fn ask(state: State, query: Query, min_clean: MinClean) -> List<Text> {
 pub fn incidents(state: State) -> List<Int> {
   state.spots.histories.all().values().map(each => each.tallies.values().sum(it => it.incidents))
 }
+
+// Returns spot 1's counts in each build, as SPOT shows them.
+pub fn build_lines(state: State) -> List<Text> {
+  ask(state, :spot(1), min_clean: 20).filter(line => line.starts_with("build "))
+}
