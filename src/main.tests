@@ -1,30 +1,18 @@
 // These tests run the real main on a simulated network, disk and clock.
 import tasks
 import server/scenarios {
-  checkpoint, power_loss, send_sigterm, set_disk_fault, start, udp_connect_to, wait, write_bytes,
+  checkpoint, power_loss, send_sigterm, set_disk_fault, start, wait, write_bytes,
 }
+import ./routes { fall, point, straight, walk, walk_back }
+import ./scenes/client { ask, begin_run, datagram_of, play, reports_of, say, send, send_run }
 
 with scenarios
 
-const players_port: net.Port = 8091
 const addresses: List<Text> = ["--players", "127.0.0.1:8091", "--designers", "127.0.0.1:8090"]
 
 fn with_server(scenario: fn()) {
   options: List<Text> = ["--min-clean", "3", "--min-replays", "0", "--radius", "100"]
   scenarios.run(main, settings: addresses + options, scenario)
-}
-
-// Sends a query on a new connection, and returns the reply.
-fn ask(query: Str) -> Text {
-  reply = write_bytes("designer", "{query}\n", 10s).bytes().utf8_lossy()
-  scenarios.close("designer")
-  reply.trim_end()
-}
-
-// Sends a datagram, and returns the reply, which is empty if there wasn't one.
-fn send(socket: Str, datagram: Str) -> Text {
-  udp_connect_to(socket, players_port)
-  write_bytes(socket, datagram, 10s).bytes().utf8_lossy().trim_end()
 }
 
 test "a run's datagrams are taken only in order" {
@@ -128,9 +116,8 @@ test "a shutdown doesn't wait for an idle designer" {
 }
 
 // Returns a datagram in which a player runs through the origin, and on for five seconds.
-fn crossing(player: Str, build: Int, run: Int = 1) -> Text {
-  reports = List.filled_by(7, second => "{second * 1_000} at {second * 600 - 300} 0 0")
-  "REPORT {player} {build} {run} 1\n{reports.join("\n")}"
+fn crossing(player: Str, build: Int) -> Text {
+  datagram_of(player, build, reports_of(straight(point(-300), point(600), reports: 7)))
 }
 
 test "a spot is fixed by clean crossings in a newer build, and reopens if the bug returns" {
@@ -206,59 +193,33 @@ test "a lost datagram can't make a crossing look clean" {
 
 // Returns these seconds of a player that spends half a minute on a pit's floor, and half on a
 // ledge, in turn.
-fn in_pit(first: Int, last: Int) -> Text {
-  var lines = ""
-  for second in first..=last {
-    event = if second % 10 == 1 { "stuck" } else { "at" }
-    lines.add("\n{second * 1_000} {event} 0 0 {second / 30 % 2 * 250}")
-  }
-
-  lines
+fn in_pit(first: Int, last: Int) -> List<Text> {
+  List.filled_by(last - first + 1, at => {
+    second = first + at
+    "{second * 1_000} {if second % 10 == 1 { "stuck" } else { "at" }} 0 0 {second / 30 % 2 * 250}"
+  })
 }
 
 test "a player that's trapped in a pit counts once on each floor, through a power loss" {
   scenarios.run(main, settings: addresses, () => {
-    expect send("cy", "REPORT cy 1 1 1\n0 spawn 0 0 0{in_pit(1, 1_849)}") == "ACK 1 1"
+    var run = begin_run("cy", build: 1)
+    run.send(["0 spawn 0 0 0"] + in_pit(1, 1_849))
     power_loss()
     start([])
-    expect send("cy", "REPORT cy 1 1 2{in_pit(1_850, 3_600)}") == "ACK 1 2"
+    run.send(in_pit(1_850, 3_600))
     once = "build=1 incidents=1 crossings=1 rate=100.00% clean_since=0 needs=20"
     expect ask("WORST")
       == "OK 2\nspot 1 open stuck at=0,0,0 {once}\nspot 2 open stuck at=0,0,250 {once}"
 
-    out_and_back = "3601000 spawn 5000 0 0\n3602000 spawn 0 0 0\n3603000 stuck 0 0 0"
-    expect send("cy", "REPORT cy 1 1 3\n{out_and_back}") == "ACK 1 3"
+    run.send(["3601000 spawn 5000 0 0", "3602000 spawn 0 0 0", "3603000 stuck 0 0 0"])
     expect ask("WORST 1").starts_with("OK 1\nspot 1 open stuck at=0,0,0 build=1 incidents=2 ")
   })
-}
-
-// Sends a run of reports a second apart, from a spawn by equal strides. The last has this event.
-fn play(player: Str, build: Int, from: (Int, Int), stride: (Int, Int), count: Int, last: Str) {
-  var lines = ""
-  for i in 0..count {
-    event = if i == 0 { "spawn" } else if i == count - 1 { last } else { "at" }
-    lines.add("\n{i * 1_000} {event} {from.0 + i * stride.0} {from.1 + i * stride.1} 0")
-  }
-
-  run = checkpoint().at + 1
-  expect send(player, "REPORT {player} {build} {run} 1{lines}") == "ACK {run} 1"
-}
-
-// A walk passes over 100,y,0 from the west in build 2, and a fall ends there.
-fn walk(player: Str, times: Int, y: Int = 100) {
-  for _ in 0..times {
-    play(player, build: 2, from: (-800, y), stride: (450, 0), count: 10, "at")
-  }
-}
-
-fn fall(player: Str, build: Int, y: Int = 100) {
-  play(player, build, from: (-800, y), stride: (450, 0), count: 3, "fell")
 }
 
 // Runs a server with these options, which has had one fall in build 1.
 fn after_a_fall(options: List<Text>, scenario: fn()) {
   scenarios.run(main, settings: addresses + options, () => {
-    fall("finder", build: 1)
+    play("finder", fall(), build: 1)
     scenario()
   })
 }
@@ -267,40 +228,37 @@ const first_fall = "fell at=100,100,0 build=1 incidents=1 crossings=1 rate=100.0
 
 test "a spot isn't fixed until five walks have come its approach's way" {
   after_a_fall([], () => {
-    walk("ann", times: 20, y: 290)
+    play("ann", walk(y: 290), build: 2, times: 20)
     expect ask("WORST") == "OK 1\nspot 1 checking {first_fall} clean_since=20 needs=5"
-    for _ in 0..5 {
-      play("ann", build: 2, from: (1_000, 100), stride: (-450, 0), count: 10, "at")
-    }
-
-    walk("ann", times: 1, y: 201)
+    play("ann", walk_back(), build: 2, times: 5)
+    play("ann", walk(y: 201), build: 2)
     expect ask("WORST") == "OK 1\nspot 1 checking {first_fall} clean_since=26 needs=5"
-    walk("ann", times: 4, y: 200)
+    play("ann", walk(y: 200), build: 2, times: 4)
     expect ask("WORST") == "OK 1\nspot 1 checking {first_fall} clean_since=30 needs=1"
-    walk("ann", times: 1, y: 200)
+    play("ann", walk(y: 200), build: 2)
     expect ask("FIXED") == "OK 1\nspot 1 fixed {first_fall} clean_since=31 needs=0"
   })
 }
 
 test "with no replays asked for, any twenty clean crossings fix a spot" {
   after_a_fall(["--min-replays", "0"], () => {
-    walk("ann", times: 20, y: 290)
+    play("ann", walk(y: 290), build: 2, times: 20)
     expect ask("FIXED") == "OK 1\nspot 1 fixed {first_fall} clean_since=20 needs=0"
   })
 }
 
 test "a walk at 45 degrees is a replay, and one that's wider or ends in trouble isn't" {
   after_a_fall([], () => {
-    play("ann", build: 2, from: (-500, -500), stride: (300, 300), count: 10, "at")
-    play("bo", build: 2, from: (-500, -502), stride: (300, 301), count: 10, "at")
-    play("cy", build: 2, from: (-800, 100), stride: (450, 0), count: 5, "stuck")
+    play("ann", straight(point(-500, -500), point(300, 300), reports: 10), build: 2)
+    play("bo", straight(point(-500, -502), point(300, 301), reports: 10), build: 2)
+    play("cy", straight(point(-800, 100), point(450, 0), reports: 5, :incident(:stuck)), build: 2)
     expect ask("RETESTS 2") == "OK 1\nretest 1 ready wanted=18 booked=0 replays=1 misses=0"
   })
 }
 
 test "a spot wants the whole minimum again in another build" {
   after_a_fall([], () => {
-    walk("ann", times: 15)
+    play("ann", walk(), build: 2, times: 15)
     expect ask("WORST").ends_with(" needs=5")
     expect ask("RETESTS 2") == "OK 1\nretest 1 ready wanted=5 booked=0 replays=15 misses=0"
     expect ask("RETESTS 3") == "OK 1\nretest 1 ready wanted=20 booked=0 replays=15 misses=0"
@@ -309,7 +267,7 @@ test "a spot wants the whole minimum again in another build" {
 
 test "a spot with no final leg has no approach and gets no job, and bad arguments are refused" {
   scenarios.run(main, settings: addresses, () => {
-    play("ann", build: 1, from: (0, 0), stride: (0, 0), count: 2, "stuck")
+    play("ann", straight(point(0, 0), point(0, 0), reports: 2, :incident(:stuck)), build: 1)
     expect ask("RETESTS 2") == "OK 1\nretest 1 no-approach wanted=20 booked=0 replays=0 misses=0"
     expect ask("JOB ann 2") == "OK 0"
     for args in ["", "2 0", "-1", "x", "2 1 1"] { expect ask("RETESTS {args}") == "ERR args" }
@@ -334,7 +292,7 @@ fn ready(counts: Str) -> Text { "OK 1\nretest 1 ready {counts}" }
 test "two players share the walks that a spot wants, through a restart, and fix it" {
   after_a_fall([], () => {
     expect ask("JOB ann 1") == "OK 0"
-    walk("bo", times: 3)
+    play("bo", walk(), build: 2, times: 3)
     expect ask("JOB ann 2") == job(1, walks: 10)
     expect ask("JOB bo 2") == job(1, walks: 7)
     expect ask("JOB cy 2") == "OK 0"
@@ -342,10 +300,10 @@ test "two players share the walks that a spot wants, through a restart, and fix 
     power_loss()
     start([])
     expect ask("RETESTS 2") == ready("wanted=17 booked=17 replays=3 misses=0")
-    walk("ann", times: 4)
+    play("ann", walk(), build: 2, times: 4)
     expect ask("RETESTS 2") == ready("wanted=13 booked=13 replays=7 misses=0")
-    walk("ann", times: 6)
-    walk("bo", times: 7)
+    play("ann", walk(), build: 2, times: 6)
+    play("bo", walk(), build: 2, times: 7)
     expect ask("FIXED") == "OK 1\nspot 1 fixed {first_fall} clean_since=20 needs=0"
     expect ask("RETESTS 2") == "OK 0"
   })
@@ -353,7 +311,7 @@ test "two players share the walks that a spot wants, through a restart, and fix 
 
 test "three misses block a spot in one build, through a restart" {
   after_a_fall([], () => {
-    fall("other", build: 1, y: 5_100)
+    play("other", fall(y: 5_100), build: 1)
     for (player, spot) in [("ann", 1), ("ann", 2), ("bo", 1), ("bo", 2), ("cy", 1)] {
       expect ask("JOB {player} 2") == job(spot, walks: 10)
     }
@@ -398,8 +356,8 @@ test "a job lasts fifteen minutes by default" {
 test "a retest that falls again ends the spot's jobs until the next build" {
   after_a_fall([], () => {
     expect ask("JOB ann 2") == job(1, walks: 10)
-    walk("ann", times: 6)
-    fall("ann", build: 2)
+    play("ann", walk(), build: 2, times: 6)
+    play("ann", fall(), build: 2)
     expect ask("RETESTS 2") == "OK 0" and ask("JOB bo 2") == "OK 0"
     expect ask("RETESTS 3") == ready("wanted=21 booked=0 replays=0 misses=0")
   })
@@ -407,7 +365,7 @@ test "a retest that falls again ends the spot's jobs until the next build" {
 
 test "players that ask at once share the walks that are wanted, and change no count" {
   after_a_fall([], () => {
-    walk("roamer", times: 3)
+    play("roamer", walk(), build: 2, times: 3)
     spot = ask("SPOT 1")
     replies = simulate(only: [], () => {
       tasks.map_index(4, i => write_bytes("bot-{i}", "JOB bot-{i} 2\n", 10s).bytes().utf8_lossy())
@@ -475,7 +433,7 @@ const only_spot_2: Text = only_spot_1.replace("spot 1", "spot 2").replace("100,1
 
 test "a closed spot stays out of WORST, RETESTS and JOB, through a restart" {
   after_a_fall([], () => {
-    fall("other", build: 1, y: 5_100)
+    play("other", fall(y: 5_100), build: 1)
     expect ask("CLOSE 1 2") == "OK 0"
     power_loss()
     start([])
@@ -492,9 +450,9 @@ test "a closed spot stays out of WORST, RETESTS and JOB, through a restart" {
 test "a fall in the build that closed a spot reopens it, and a late one from before doesn't" {
   after_a_fall([], () => {
     expect ask("CLOSE 1 3") == "OK 0"
-    fall("late", build: 2)
+    play("late", fall(), build: 2)
     expect ask("WORST") == "OK 0"
-    fall("again", build: 3)
+    play("again", fall(), build: 3)
     expect ask("CLOSED") == "OK 0"
     expect ask("WORST")
       == "OK 1\nspot 1 open fell at=100,100,0 build=3 incidents=1 crossings=1 rate=100.00% clean_since=0 needs=20"
@@ -503,7 +461,7 @@ test "a fall in the build that closed a spot reopens it, and a late one from bef
 
 test "closing again replaces the build, and reopening again does nothing" {
   after_a_fall([], () => {
-    fall("other", build: 1, y: 5_100)
+    play("other", fall(y: 5_100), build: 1)
     for args in ["2 9", "1 9", "1 2"] { expect ask("CLOSE {args}") == "OK 0" }
 
     expect ask("CLOSED") == "OK 2\nclosed 1 build=2\nclosed 2 build=9"
@@ -518,16 +476,11 @@ test "a job carries on while its spot is closed" {
   after_a_fall([], () => {
     expect ask("JOB ann 2") == job(1, walks: 10)
     expect ask("CLOSE 1 2") == "OK 0"
-    walk("ann", times: 4)
+    play("ann", walk(), build: 2, times: 4)
     expect ask("JOB bo 2") == "OK 0"
     expect ask("REOPEN 1") == "OK 0"
     expect ask("RETESTS 2") == ready("wanted=16 booked=6 replays=4 misses=0")
   })
-}
-
-// Sends a line, and returns the reply. The connection stays open for the next.
-fn say(line: [u8]) -> Text {
-  write_bytes("same-designer", concat([line, "\n"]), 10s).bytes().utf8_lossy().trim_end()
 }
 
 test "a CLOSE or REOPEN that's refused is told the first reason, and keeps its connection" {
@@ -622,14 +575,6 @@ test "a spot that's closed just as a player falls there in that build ends up op
   })
 }
 
-// Sends these reports as a new player's run.
-fn send_run(player: Str, build: Int, reports: [Text]) {
-  for at, lines in reports.chunks(1_000).list() {
-    datagram = "REPORT {player} {build} 1 {at + 1}\n{lines.join("\n")}"
-    expect send(player, datagram) == "ACK 1 {at + 1}"
-  }
-}
-
 // Returns the incidents of each spot in WORST.
 fn worst_counts() -> List<Text> {
   ask("WORST").words().filter_map(word => word.strip_prefix("incidents=")).map(count => copy count)
@@ -664,11 +609,9 @@ test "a player that hops away downhill has its next incident counted" {
   })
 }
 
-const way_in: List<Text> = ["0 spawn -800 100 0", "1000 at -350 100 0"]
-
 test "a player that falls on under the ground for a minute is one incident" {
   scenarios.run(main, settings: addresses, () => {
-    var reports = way_in + ["2000 fell 100 100 0"]
+    var reports = reports_of(fall())
     for i in 1..=60 {
       event = if i % 10 == 0 { "fell" } else { "at" }
       reports.push("{2_000 + 1_000 * i} {event} 100 100 {-2_000 * i}")
@@ -689,17 +632,19 @@ fn in_hole(first: Int, last: Int) -> List<Text> {
 
 test "a player that lies in a hole for an hour is one incident, through a power loss" {
   scenarios.run(main, settings: addresses, () => {
-    send_run("ann", build: 1, way_in + ["2000 fell 100 100 0"] + in_hole(1, 1_808))
+    var run = begin_run("ann", build: 1)
+    run.send(reports_of(fall()) + in_hole(1, 1_808))
     power_loss()
     start([])
-    expect send("ann", "REPORT ann 1 1 3\n{in_hole(1_809, 3_600).join("\n")}") == "ACK 1 3"
+    run.send(in_hole(1_809, 3_600))
     expect ask("WORST") == only_spot_1
 
-    again = "3603000 spawn -800 100 0\n3604000 at -350 100 0\n3605000 fell 100 100 0"
-    expect send("ann", "REPORT ann 1 1 4\n{again}") == "ACK 1 4"
+    run.send(["3603000 spawn -800 100 0", "3604000 at -350 100 0", "3605000 fell 100 100 0"])
     expect worst_counts() == ["2"]
   })
 }
+
+fn way_to_spot() -> List<Text> { reports_of(walk()[..3]) }
 
 // Returns the points of spot 1's approach.
 fn steps() -> List<Text> {
@@ -711,25 +656,17 @@ fn steps() -> List<Text> {
 
 // Twenty walks fix spot 1, and twenty walks back replay nothing.
 fn expect_only_walks_fix_it() {
-  for _ in 0..20 {
-    play("bo", build: 2, from: (1_000, 100), stride: (-450, 0), count: 10, "at")
-  }
-
+  play("bo", walk_back(), build: 2, times: 20)
   expect ask("RETESTS 2") == ready("wanted=5 booked=0 replays=0 misses=0")
-  for _ in 0..20 {
-    play("bo", build: 3, from: (-800, 100), stride: (450, 0), count: 10, "at")
-  }
-
+  play("bo", walk(), build: 3, times: 20)
   expect ask("WORST") == "OK 0" and ask("FIXED").starts_with("OK 1\nspot 1 fixed ")
 }
-
-const way_to_spot: List<Text> = way_in + ["2000 at 100 100 0"]
 
 test "a fall that's shallow, or begins on the way up, has no step from after it" {
   scenarios.run(main, settings: addresses, () => {
     shallow: List<Text> = ["2500 at 325 100 -120", "3000 at 550 100 -150", "4000 at 1000 100 -150"]
     rising: List<Text> = ["2300 at 235 100 15", "3000 at 550 100 -290", "4000 at 1000 100 -1560"]
-    send_run("ann", build: 1, way_to_spot + each(shallow, rising) + ["4100 fell 100 100 0"])
+    send_run("ann", build: 1, way_to_spot() + each(shallow, rising) + ["4100 fell 100 100 0"])
     expect steps() == ["-800,100,0", "-350,100,0", "100,100,0", "100,100,0"]
     expect_only_walks_fix_it()
   })
@@ -747,7 +684,7 @@ test "a fall just after a step up keeps the gentle descent before it" {
 
 test "a player that jumps before it says that it's stuck keeps its way there" {
   scenarios.run(main, settings: addresses, () => {
-    var reports = copy way_to_spot
+    var reports = way_to_spot()
     jumps = each(1, 20)
     for i in 0..jumps {
       reports.push("{2_500 + 1_000 * i} at 100 100 120")
@@ -763,7 +700,7 @@ test "a player that jumps before it says that it's stuck keeps its way there" {
 test "a climb shows in an approach" {
   scenarios.run(main, settings: addresses, () => {
     climb = List.filled_by(4, i => "{3_000 + 1_000 * i} at 100 100 {150 + 150 * i}")
-    send_run("ann", build: 1, way_to_spot + climb + ["7000 stuck 100 100 600"])
+    send_run("ann", build: 1, way_to_spot() + climb + ["7000 stuck 100 100 600"])
     expect steps().map(step => copy step.cut_last(',').1 else "")
       == ["0", "0", "0", "150", "300", "450", "600", "600"]
   })
@@ -772,13 +709,13 @@ test "a climb shows in an approach" {
 test "a rare fall isn't fixed by twenty walks because the next stride ended in another fall" {
   scenarios.run(main, settings: addresses, () => {
     is_found_first = each(true, false)
-    if is_found_first { fall("finder", build: 1) }
+    if is_found_first { play("finder", fall(), build: 1) }
     for i in 0..99 {
-      send_run("bot-{i}", build: 1, way_in + ["3000 fell 550 100 0"])
+      send_run("bot-{i}", build: 1, reports_of(walk()[..2]) + ["3000 fell 550 100 0"])
     }
 
-    if not is_found_first { fall("finder", build: 1) }
-    walk("ann", times: 20)
+    if not is_found_first { play("finder", fall(), build: 1) }
+    play("ann", walk(), build: 2, times: 20)
     spot = "spot {if is_found_first { 1 } else { 2 }} checking fell at=100,100,0 build=1"
     expect ask("WORST")
       == "OK 1\n{spot} incidents=1 crossings=100 rate=1.00% clean_since=20 needs=280"
@@ -808,7 +745,7 @@ test "an empty line, or one of over 1,024 bytes, closes the connection" {
 
 test "a spot's status follows the options that the server was last started with" {
   after_a_fall([], () => {
-    walk("ann", times: 20)
+    play("ann", walk(), build: 2, times: 20)
     fixed = "OK 1\nspot 1 fixed {first_fall} clean_since=20 needs=0"
     expect ask("FIXED") == fixed
     start(addresses + ["--min-clean", "25"])

@@ -34,3 +34,6 @@ pub fn jump_height(time: Int, peak: Int, rest: Int) -> Int {
   phase = time % (in_air + rest)
   max(4 * peak * phase * (in_air - phase) / (in_air * in_air), 0)
 }
+
+// A walk back passes the same way from the east.
+pub fn walk_back() -> Route { straight(point(1_000, 100), point(-450), reports: 10) }
