@@ -1,7 +1,7 @@
 // Helpers that play the designers and players of a running server.
 import net
 import server/scenarios { checkpoint, udp_connect_to, write_bytes }
-import ../routes { Route }
+import ../routes { Route, point, straight }
 
 const players_port: net.Port = 8091
 
@@ -68,4 +68,9 @@ pub fn send_run(player: Str, build: Int, reports: [Text]) {
 // Each time is a new run.
 pub fn play(player: Str, route: Route, build: Int, times: Int = 1) {
   for _ in 0..times { send_run(player, build, reports_of(route)) }
+}
+
+// Returns a datagram in which a player runs through the origin, and on for five seconds.
+pub fn crossing(player: Str, build: Int) -> Text {
+  datagram_of(player, build, reports_of(straight(point(-300), point(600), reports: 7)))
 }
