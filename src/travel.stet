@@ -10,15 +10,15 @@ import ./stride { Stride }
 import ./trail { Trail }
 import ./trouble { Verdict }
 
-// What the stride to a report counts for. One that can't be clean also spoils the crossings that
-// are under way.
-pub table Role      | tests_ground: Bool | is_traffic: Bool | enters_spots: Bool | can_be_clean: Bool {
-  ordinary          | true               | true             | true               | true
-  unseen            | true               | true             | false              | false  // Only its end is known.
-  out_of_trouble    | true               | true             | false              | false
-  into_incident     | false              | true             | true               | false
-  between_incidents | false              | true             | false              | false
-  uncounted         | false              | false            | false              | false
+// What the stride to a report counts for. One that's unseen counts only where it ends. One that
+// can't be clean also spoils the crossings that are under way.
+pub table Role      | is_visit: Bool | is_traffic: Bool | enters_spots: Bool | can_be_clean: Bool {
+  ordinary          | true           | true             | true               | true
+  unseen            | true           | true             | false              | false
+  out_of_trouble    | true           | true             | false              | false
+  into_incident     | false          | true             | true               | false
+  between_incidents | false          | true             | false              | false
+  uncounted         | false          | false            | false              | false
 }
 
 // `path` is none at a gap, a spawn or the start of a run.
@@ -73,7 +73,7 @@ pub fn record_stride(
   claim state.keeps_records_of(old state)
 
   build = player.run.build
-  if role.tests_ground {
+  if role.is_visit {
     for point in path.points(spacing: visit_spacing(state.radius)) {
       state.coverage.add_visit(point, build, state.radius)
     }
