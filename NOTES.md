@@ -8,12 +8,12 @@
 5. A report that was acknowledged counts exactly once, even if datagrams are lost, repeated or reordered, or the server crashes.
 6. A spot keeps its number and its history from one build to the next. None of its counts ever goes down.
 7. A square of ground is listed as untested exactly when nobody has been seen there.
-8. A spot's rate, and so what it needs to be fixed, doesn't hang on which side of some line its first incident fell. README.md has the bounds on its earlier crossings.
+8. A spot's rate, and so what it needs to be fixed, doesn't hang on which side of some line its first incident fell. docs/rules.md has the bounds on its earlier crossings.
 9. Giving a job never takes a spot's `booked` above its `wanted`, however many players ask at once.
 10. Asking for jobs changes no spot's counts or status.
 11. A spot is never closed while it has an incident in the build that it was closed as of, or in a newer one.
 12. A `CLOSE` or `REOPEN` that got `OK 0` survives a crash.
-13. The final leg of an approach is the way that the player came in, whether it then jumped on the spot or fell and reported that in time. README.md's limits have the cases that the reports can't settle.
+13. The final leg of an approach is the way that the player came in, whether it then jumped on the spot or fell and reported that in time. docs/limits.md has the cases that the reports can't settle.
 
 ## Other rules
 - A player that falls, and later reports `stuck` at the bottom, counts once on each floor, however long it repeats both.

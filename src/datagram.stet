@@ -1,4 +1,4 @@
-// What a player sends: a header, and then a report on each line. README.md has the format.
+// What a player sends: a header, and then a report on each line. docs/reference.md has the format.
 import ./space { Point }
 
 // A larger build is a newer one.

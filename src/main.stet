@@ -1,7 +1,7 @@
 // trouble-spots --players HOST:PORT --designers HOST:PORT [--data DIR] [--radius CM]
 //               [--min-clean N] [--min-replays N] [--job-seconds N]
 //
-// Collects positions and incidents from automated playtesters. README.md has the protocols.
+// Collects positions and incidents from automated playtesters. README.md shows how to use it.
 import cli
 import net
 import serving

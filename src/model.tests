@@ -1,4 +1,4 @@
-// A slow, plain version of clustering, clean crossings and replays, written from README.md. It
+// A slow, plain version of clustering, clean crossings and replays, written from docs/rules.md. It
 // keeps every report and looks back over them, and shares no code with the server. It's given the
 // spots' approaches, and whether a player is in trouble. It only knows paths along an axis.
 import ./datagram { Build, Report }

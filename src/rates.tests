@@ -77,7 +77,7 @@ test "from the build that found a spot on, every walk is one crossing, in any or
   for build in 1..found_in { expect playtest.tally(state, spot, build).earlier == 0 }
 
   for build in found_in..=3 {
-    // As README.md says, the estimate keeps the finder's own walk if it was respawned first.
+    // As docs/rules.md says, the estimate keeps the finder's own walk if it was respawned first.
     extra = if build == found_in and found_by is :falls_and_is_respawned { 1 } else { 0 }
     expect playtest.tally(state, spot, build).crossings()
       == walks.count(it => it.0 == build) + extra

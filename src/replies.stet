@@ -1,4 +1,4 @@
-// The lines that answer a request. README.md has the format.
+// The lines that answer a request. docs/reference.md has the format.
 import ./approach { Approach }
 import ./coverage { Area }
 import ./datagram { Build, IncidentKind }

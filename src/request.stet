@@ -1,4 +1,4 @@
-// What's sent to the designers' port, a line at a time. README.md has the format.
+// What's sent to the designers' port, a line at a time. docs/reference.md has the format.
 import ./coverage { Region }
 import ./datagram { Build, PlayerName, parse_build, parse_positive }
 import ./space { Point }
