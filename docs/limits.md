@@ -15,6 +15,7 @@ The reports can't settle many of these. [The rules](rules.md) and [retesting](re
 | A ledge over two radii up | A player that's quiet there, and over two radii from all of its incidents, has got away, as it would by a lift or a ladder. So one that's trapped between a floor and a single ledge 5 m up counts at each climb, with the default radius. | Stay on one floor, or respawn elsewhere. |
 | A spot that begins between two floors | If it's within a radius of both, as on stairs or in mid-jump, walks on both cross it until an incident on one joins it. The wrong floor alone can have it called fixed. | Report the height of the floor that the incident belongs to. |
 | A fall that's reported late, or after the respawn | The way down counts as travel, and marks a cave below as tested. It can miss a spot that the player passed just before it fell. After the respawn, the approach shows where the player was respawned, and replays have to come from that direction. | Send `fell` before the positions on the way down, and before `spawn`. |
+| A `fell` that's late or repeated | Its point can show as a step in the approach to that player's next incident, and can bend that approach's final leg. | Send `fell` before the positions on the way down, and stop repeating it once it's acknowledged. A `spawn` begins the approach afresh. |
 | A spot that nobody can enter | One that's walled off, or at a spawn point that players only leave, is never fixed, and stays in `WORST` until it's closed. | Walk back through a spawn point from outside. `CLOSE` one that's behind a wall. |
 | An approach that can no longer be walked | If a mend closes that way in, misses block the spot in each build. It stays in `WORST` until it has its replays or is closed, however often it's crossed from other sides. | Spawn just outside the spot, on the final leg's line, if there's room. Otherwise `CLOSE` it. |
 | An incident at a spawn | If it's in a newer build, its approach replaces a good one. The spot is then `no-approach`, gets no job, and is fixed by walks from any side. | Spawn a few radii away, and walk in. |
