@@ -38,6 +38,7 @@ The rules are numbered as in [NOTES.md](../NOTES.md). The proofs trust the store
 **5. Counting once**
 - A datagram that's repeated, early or refused changes nothing. Once one has been acknowledged, a copy changes nothing, whatever has arrived in between.
 - Unless it's `malformed` or `unsaved`, a datagram is refused just when its run is `stale`, its `build` is wrong, or it's the next and its `time` goes back. Otherwise the next one is taken, each of its reports is handled once and in order, and the number to acknowledge is the one that's saved.
+- It's only tested that a datagram, a `CLOSE` or a `REOPEN` survives a crash.
 
 **6. History**
 - No change to the store moves or removes a spot, lowers any of its counts in any build, sets a player's run back, or alters the radius once reports have arrived. These are also checked on every change as the server runs.
@@ -50,18 +51,18 @@ The rules are numbered as in [NOTES.md](../NOTES.md). The proofs trust the store
 - Wherever the grid's lines fall, a point of a walk is taken to be near any incident within half a radius of it. It's never taken to be near one that's over a radius above or below it, or over three radii away.
 - Finding the points along a path, counting each walk once, and giving a new spot the walks of just its own build and newer ones, are only tested.
 
-**9 and 10. Jobs**
+**9. Jobs**
 - Given a spot's counts, it has a `wanted` exactly when it's due, and that's the fewest more replays in that build that would meet the rule for a fix. Its `booked` is the walks left in all of that build's jobs for it that haven't lapsed.
 - If asking for a job raises any spot's `booked`, in any build, that stays within its `wanted`. The job that's chosen is for a spot that's due, and has `wanted` less `booked` walks, up to ten.
 - Asking changes nothing but jobs and misses, and so no spot's counts or status.
 - It's only tested that a job which is handed out is booked, and that players who ask at once are served in turn. So it isn't proved that two players never get the same walks.
 - That a job is given when there is one, which spot it's for, taking walks off it, its deadline, misses, and which spots `RETESTS` lists are also only tested.
 
-**11 and 12. Closed spots**
+**10. Closed spots**
 - No spot is ever closed while it has an incident in the build that it was closed as of, or in a newer one. That means one that was counted, so a report that's taken for part of the player's earlier trouble reopens nothing.
 - A datagram never closes a spot or changes the build that it's closed as of, and reopens it only if it then has such an incident.
 - A closed spot isn't in the ranking for `WORST`, isn't due in any build, and is given in no new job.
 - Unless its arguments are bad or saving fails, `CLOSE` is carried out exactly when the spot exists and the build is newer than all its incidents, and `REOPEN` exactly when the spot exists. They close it as of that build or reopen it, and change no other spot's history, no count and no job. One that gets `ERR missing` or `ERR build` changes nothing.
-- Rule 12, that they survive a crash, and which spots `CLOSED` lists are only tested.
+- Which spots `CLOSED` lists is only tested.
 
-The rest is only tested, including approaches and the crossings on the stride to an incident. Clustering, clean crossings and replays are compared with the plain model in src/model.tests, on random runs, and jobs and closing with one in src/retests.tests.
+The rest is only tested, including approaches (rule 11) and the crossings on the stride to an incident. Clustering, clean crossings and replays are compared with the plain model in src/model.tests, on random runs, and jobs and closing with one in src/retests.tests.
