@@ -30,7 +30,7 @@ These are the ones that SPEC.md, README.md and docs/ don't give.
 ### Crossings and replays
 - A player in trouble crosses nothing, even on a trapped player's stride to its next incident, and tests only the squares where its incidents were counted. The stride that ends its trouble counts as travel, but begins no clean crossing. The stride to a new incident tests only the square where it ends.
 - A player that comes back to a spot within five seconds is still on the same crossing. The five seconds run from its last report within two radii, or from the end of the stride that left the spot if that's later.
-- A replay is made only by a stride that goes somewhere, from the one that enters the spot to the one that shows the crossing to be clean. It counts, and comes off a job, when the crossing becomes clean, even if that began before the job was given.
+- Only a crossing's own strides can make it a replay, from the one that enters the spot to the one that shows it to be clean. A stride that goes nowhere can't follow a final leg. A replay counts, and comes off a job, when its crossing becomes clean, even if that began before the job was given.
 - Traffic in the first saved format still counts toward earlier crossings, but only in the cells that a path entered, so it can miss a route that's close to an incident.
 
 ### Approaches
