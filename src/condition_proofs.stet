@@ -28,14 +28,8 @@ pub fn jumping_adds_no_incident(incident: Report, later: [Report], radius: Radiu
       break
     }
 
-    if condition.observe(
-      if report.event is :spawn { none } else { previous },
-      report,
-      radius,
-    ).is_new {
-      return false
-    }
-
+    from = if report.event is :spawn { none } else { some(previous) }
+    if condition.observe(from, report, radius).is_new { return false }
     previous = report
   }
 
